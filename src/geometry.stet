@@ -1,0 +1,107 @@
+// The parallel lines that cross a picture in one direction, and the Katz criterion.
+
+// Shadow files store a picture's width and height in 16 bits each.
+pub const max_side = 65_535
+
+pub type Side = Int where 1 <= it <= max_side, "has to be from 1 to 65535"
+pub type Coordinate = Int where 0 <= it < max_side
+
+pub data Frame { width: Side, height: Side }
+
+pub fn Frame.area(self) -> Size { @width * @height }
+
+// A line goes from one pixel to the next by p columns to the right and q rows down. The fraction is
+// in lowest terms and q is positive, so each slope can be written in just one way.
+pub data Direction { p: Int, q: Side } where -max_side <= p <= max_side, p.gcd(q) == 1
+
+// Returns none unless p and q are a direction as they stand.
+pub fn Direction.of(p: Int, q: Int) -> Direction? {
+  if not (-max_side <= p <= max_side and 1 <= q <= max_side) or p.gcd(q) != 1 { return none }
+  Direction { p, q }
+}
+
+// How many steps a line can take between the top row and the bottom one.
+fn most_steps(frame: Frame, direction: Direction) -> Coordinate { (frame.height - 1) / direction.q }
+
+// A line only visits every qth row, so the lines fall into families by `y % q`. This is how many
+// lines a family has.
+fn family_size(frame: Frame, direction: Direction) -> Size {
+  frame.width + direction.p.abs() * most_steps(frame, direction)
+}
+
+// How many lines a shadow has a sum for. A few of them may miss every pixel.
+pub fn line_count(frame: Frame, direction: Direction) -> Size {
+  min(direction.q, frame.height) * family_size(frame, direction)
+}
+
+// The pixel (x, y) is on line number `first_line(frame, direction, y) + x`.
+//
+// The textbook numbers the lines by `q * x - p * y`, which scatters a row's pixels over the shadow.
+// Here a row's lines are consecutive, so a whole row is added to a shadow by vector instructions,
+// and neighboring pixels share cache lines while peeling.
+pub fn first_line(frame: Frame, direction: Direction, y: Coordinate) -> Size {
+  require y < frame.height
+  claim result + frame.width <= line_count(frame, direction)
+
+  (y % direction.q) * family_size(frame, direction) + shift(frame, direction, y)
+}
+
+// Where the lines through row y begin within their family.
+fn shift(frame: Frame, direction: Direction, y: Coordinate) -> Size {
+  require y < frame.height
+  claim result + frame.width <= family_size(frame, direction)
+
+  steps = y / direction.q
+  if direction.p > 0 {
+    direction.p * (most_steps(frame, direction) - steps)
+  } else {
+    -direction.p * steps
+  }
+}
+
+// Two pixels are added to the same sum exactly when whole steps lead from one to the other.
+pub proof fn lines_follow_the_direction(
+  frame: Frame,
+  direction: Direction,
+  x: Coordinate,
+  y: Coordinate,
+  other_x: Coordinate,
+  other_y: Coordinate,
+) {
+  require x < frame.width, other_x < frame.width, y < frame.height, other_y < frame.height
+
+  spec steps = other_y / direction.q - y / direction.q
+  claim (first_line(frame, direction, y) + x == first_line(frame, direction, other_y) + other_x)
+    == (other_x == x + steps * direction.p and other_y == y + steps * direction.q)
+
+  families_are_apart(
+    family_size(frame, direction),
+    y % direction.q,
+    shift(frame, direction, y) + x,
+    other_y % direction.q,
+    shift(frame, direction, other_y) + other_x,
+  )
+}
+
+proof fn families_are_apart(size: Int, family: Int, line: Int, other_family: Int, other_line: Int) {
+  require 0 <= line < size, 0 <= other_line < size
+  claim if family * size + line == other_family * size + other_line { family == other_family }
+}
+
+// How far the directions go when one step of each is laid end to end, ignoring their signs.
+pub data Reach { across: Int, down: Int }
+
+pub fn reach(directions: [Direction]) -> Reach {
+  Reach { across: directions.sum(d => d.p.abs()), down: directions.sum(d => Int(d.q)) }
+}
+
+// Katz's criterion: shadows in different directions determine every picture in the frame exactly
+// when they reach across its width or down its height.
+pub fn meets_katz(frame: Frame, directions: [Direction]) -> Bool {
+  claim result
+    == (directions.sum(d => max(d.p, -d.p)) >= frame.width
+      or directions.sum(d => Int(d.q)) >= frame.height)
+
+  total = reach(directions)
+  total.across >= frame.width or total.down >= frame.height
+}
