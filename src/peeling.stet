@@ -97,3 +97,32 @@ inline fn read_off(line: Tally, frame: Frame, edit pixels: [u8?], edit found: Li
     found.push(line)
   }
 }
+
+// The shadows aren't all of one picture.
+pub data Contradiction {}
+
+// Peels, and then checks the view against the whole of every sum, since `peel` takes the shadows on
+// trust. For a complete view, that means casting the very same shadows again.
+pub fn restore(frame: Frame, shadows: [Shadow]) -> View {
+  require every shadow in shadows { shadow.sums.size == line_count(frame, shadow.direction) }
+  claim if succeeds { could_cast(result, shadows) }
+
+  view = peel(frame, shadows)
+  if not could_cast(view, shadows) { fail Contradiction {} }
+  view
+}
+
+// Whether each sum is between the least and the most that the view's unknown pixels allow.
+fn could_cast(view: View, shadows: [Shadow]) -> Bool {
+  darkest = Picture { frame: view.frame, pixels: view.pixels.map(pixel => pixel else 0) }
+  brightest = Picture { frame: view.frame, pixels: view.pixels.map(pixel => pixel else 255) }
+  for shadow in shadows {
+    least = mojette.cast(darkest, shadow.direction).sums
+    most = mojette.cast(brightest, shadow.direction).sums
+    for line, sum in shadow.sums {
+      if not (least[line] <= sum <= most[line]) { return false }
+    }
+  }
+
+  true
+}

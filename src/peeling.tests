@@ -73,3 +73,35 @@ test "the longest lines and the largest coordinates fit in a tally" {
   wide = noise(65_535, 2, 2)
   expect peel_from(wide, directions_of([(0, 1), (1, 1)])).pixels == whole(wide)
 }
+
+test "true shadows never contradict each other" (
+  width: SmallSide,
+  height: SmallSide,
+  seed: u8,
+  slopes: Slopes,
+) {
+  picture = noise(width, height, seed)
+  shadows = directions_of(slopes).map(direction => mojette.cast(picture, direction))
+  expect restore(picture.frame, shadows) == peel(picture.frame, shadows)
+}
+
+test "any one wrong sum contradicts the rest, even if its lowest byte is right" {
+  picture = noise(4, 3, 5)
+  directions = directions_of([(0, 1), (1, 1), (-1, 1), (2, 1)])
+  shadows = directions.map(direction => mojette.cast(picture, direction))
+  s = each(0..shadows.size)
+  for line in 0..shadows[s].sums.size {
+    for error in [u32(1), 256, 1 << 31, 0xffff_ffff] {
+      var wrong = copy shadows
+      wrong[s].sums[line] = wrong[s].sums[line] +% error
+      expect restore(picture.frame, wrong) fails Contradiction {}
+    }
+  }
+}
+
+test "a sum that's too large for its line is a contradiction, though nothing can be read off" {
+  frame = Frame { width: 1, height: 2 }
+  direction = Direction { p: 0, q: 1 }
+  expect restore(frame, [Shadow { direction, sums: [510] }]).known_count() == 0
+  expect restore(frame, [Shadow { direction, sums: [511] }]) fails Contradiction {}
+}
