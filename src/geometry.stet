@@ -20,6 +20,12 @@ pub fn Direction.of(p: Int, q: Int) -> Direction? {
   Direction { p, q }
 }
 
+pub spec fn are_different(directions: [Direction]) -> Bool {
+  every i in 0..directions.size {
+    every j in 0..i { directions[i] != directions[j] }
+  }
+}
+
 // How many steps a line can take between the top row and the bottom one.
 fn most_steps(frame: Frame, direction: Direction) -> Coordinate { (frame.height - 1) / direction.q }
 

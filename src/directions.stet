@@ -1,0 +1,66 @@
+// Chooses a puzzle's directions, so that it takes a set number of shadows to restore its picture.
+import ./geometry { Direction, Frame, max_side }
+
+// Shadow files store the number of shadows in 16 bits.
+pub type Count = Int where 1 <= it <= 65_535, "has to be from 1 to 65535"
+
+// The frame has too few directions that are fair.
+pub data TooFewDirections { found: Size }
+
+// `needed` steps like this one reach across the frame, and one fewer reach neither across nor down.
+pub spec fn is_fair(direction: Direction, frame: Frame, needed: Int) -> Bool {
+  across = max(direction.p, -direction.p)
+  needed * across >= frame.width
+    and (needed - 1) * across < frame.width
+    and (needed - 1) * direction.q < frame.height
+}
+
+// Prefers the narrowest and tallest steps, in mirrored pairs. Those uncover all four corners a
+// little with each shadow, and keep the middle for the last one.
+pub fn choose(frame: Frame, count: Count, needed: Count) -> List<Direction> {
+  claim if succeeds { result.size == count }
+  claim if succeeds {
+    every direction in result { is_fair(direction, frame, needed) }
+  }
+
+  claim if succeeds { geometry.are_different(result) }
+
+  narrowest = frame.width.ceil_div(needed)
+  widest = if needed == 1 { max_side } else { (frame.width - 1) / (needed - 1) }
+  tallest = if needed == 1 { frame.height } else { (frame.height - 1) / (needed - 1) }
+
+  var chosen = List<Direction>()
+  for across in narrowest..widest + 1 {
+    invariant every d in chosen { -across < d.p < across }
+
+    for q in reverse 1..tallest + 1 {
+      invariant every d in chosen { -across < d.p < across or (d.p.abs() == across and d.q >= q) }
+
+      if across.gcd(q) != 1 { continue }
+      chosen.push(Direction { p: across, q })
+      if chosen.size == count { return chosen }
+      chosen.push(Direction { p: -across, q })
+      if chosen.size == count { return chosen }
+    }
+  }
+
+  fail TooFewDirections { found: chosen.size }
+}
+
+// Whichever fair directions a player has gathered, they're enough just if there are `needed`.
+pub proof fn only_the_number_matters(frame: Frame, needed: Count, gathered: [Direction]) {
+  require every direction in gathered { is_fair(direction, frame, needed) }
+  claim geometry.meets_katz(frame, gathered) == (gathered.size >= needed)
+
+  if gathered.size >= needed {
+    spec narrowest = frame.width.ceil_div(needed)
+    prove every d in gathered { max(d.p, -d.p) >= narrowest }
+    prove gathered.sum(d => max(d.p, -d.p)) >= gathered.size * narrowest
+  } else if gathered.size > 0 {
+    spec widest = (frame.width - 1) / (needed - 1)
+    spec tallest = (frame.height - 1) / (needed - 1)
+    prove every d in gathered { max(d.p, -d.p) <= widest and d.q <= tallest }
+    prove gathered.sum(d => max(d.p, -d.p)) <= gathered.size * widest
+    prove gathered.sum(d => Int(d.q)) <= gathered.size * tallest
+  }
+}
