@@ -2,6 +2,7 @@
 import random
 import ./geometry { Direction, Frame }
 import ./mojette { Picture }
+import ./shadow_file
 
 pub type SmallSide = Int where 1 <= it <= 14
 pub type SmallP = Int where -5 <= it <= 5
@@ -21,4 +22,10 @@ pub fn directions_of(slopes: Slopes) -> List<Direction> {
   }
 
   directions
+}
+
+pub fn files_of(picture: Picture, directions: [Direction]) -> List<List<u8>> {
+  var files = List<List<u8>>()
+  shadow_file.encode_each(picture, directions, (_, file) => files.push(copy file))
+  files
 }

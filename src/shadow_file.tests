@@ -1,0 +1,62 @@
+import codec
+import ./samples { Slopes, SmallSide, directions_of, files_of, noise }
+
+fn sample_file() -> List<u8> {
+  files_of(noise(3, 2, 1), directions_of([(1, 1), (-2, 1)]))[1]
+}
+
+// A file with good checksums, whatever its shadow's part holds.
+fn forged(frame: Frame, part: [u8]) -> List<u8> { puzzle_part(frame, [sha256(part)]) + part }
+
+// The hashes were computed by another program. Players may hold files like this, so it must stay.
+test "the format, worked by hand" {
+  picture = Picture { frame: Frame { width: 2, height: 2 }, pixels: [1, 2, 3, 4] }
+  expect codec.hex(files_of(picture, [Direction { p: -1, q: 1 }])[0])
+    == "4d4f4a4554544531020002000100"
+      + "4aadbe6ebf99a18822af3c8a7ad70d7d03c7da9e9fd8080e864ad675b9d09805"
+      + "d7033cfe79fa7d7a959d86589bfcacfbe39058567fc0c20c193d7cee1a1b9294"
+      + "ffffffff01000000010000000500000004000000"
+}
+
+test "each file reads back as its shadow, and all name the same puzzle" (
+  width: SmallSide,
+  height: SmallSide,
+  seed: u8,
+  slopes: Slopes,
+) {
+  picture = noise(width, height, seed)
+  directions = directions_of(slopes)
+  if directions.is_empty() { return }
+  files = files_of(picture, directions).map(file => decode(file))
+  puzzle = Puzzle { id: files[0].puzzle.id, frame: picture.frame, shadow_count: directions.size }
+  expect files == directions.map(d => ShadowFile { puzzle, shadow: mojette.cast(picture, d) })
+}
+
+test "a file with any one bit flipped is refused" {
+  for at in 0..sample_file().size {
+    for bit in 0..8 {
+      var file = sample_file()
+      file[at] ^= u8(1) << bit
+      expect decode(file) fails _
+    }
+  }
+}
+
+test "a file that's cut short anywhere, or has grown, is refused" {
+  file = sample_file()
+  for size in 0..8 { expect decode(file[..size]) fails :not_a_shadow }
+  for size in 8..110 { expect decode(file[..size]) fails :bad_header }
+  for size in 110..file.size { expect decode(file[..size]) fails :bad_sums }
+  expect decode(file + [0]) fails :bad_sums
+}
+
+test "good checksums don't excuse impossible contents" {
+  frame = Frame { width: 1, height: 1 }
+  expect decode(forged(frame, [0, 0, 0, 0, 1, 0, 0, 0, 9, 0, 0, 0])).shadow.sums == [9]
+  expect decode(forged(frame, [])) fails :impossible
+  expect decode(forged(frame, [0, 0, 0, 0, 1, 0, 0, 0])) fails :impossible
+  expect decode(forged(frame, [0, 0, 0, 0, 1, 0, 0, 0, 9, 0, 0, 0, 0])) fails :impossible
+  expect decode(forged(frame, [0, 0, 0, 0, 0, 0, 0, 0, 9, 0, 0, 0])) fails :impossible
+  expect decode(forged(frame, [2, 0, 0, 0, 2, 0, 0, 0, 9, 0, 0, 0])) fails :impossible
+  expect decode(forged(frame, [0, 0, 0, 128, 1, 0, 0, 0, 9, 0, 0, 0])) fails :impossible
+}
