@@ -1,0 +1,39 @@
+import sha256
+import ./samples { directions_of, files_of, noise }
+
+// Any two of these three are enough.
+fn puzzle_files(seed: Int) -> List<ShadowFile> {
+  files_of(noise(4, 9, seed), directions_of([(2, 1), (-2, 1), (3, 1)]))
+    .map(f => shadow_file.decode(f))
+}
+
+test "copies of a shadow count once, in any order" (first: u8, rest: List<u8>) {
+  files = puzzle_files(1)
+  var collection = Collection.new(files[Int(first) % 3]), held = Set.of([first % 3])
+  for pick in rest {
+    collection.add(files[Int(pick) % 3])
+    held.add(pick % 3)
+  }
+
+  expect collection.shadows.size == held.size
+  expect collection.is_enough() == (held.size >= 2)
+  expect (collection.restore().pixels == noise(4, 9, 1).pixels.map(pixel => some(pixel)))
+    == (held.size >= 2)
+}
+
+test "a shadow of another picture is refused, though its size and directions are the same" {
+  var collection = Collection.new(puzzle_files(1)[0])
+  expect collection.add(puzzle_files(2)[each(0, 1)]) fails OtherPuzzle {}
+  expect collection.shadows.size == 1
+}
+
+test "an edited shadow with mended checksums belongs to another puzzle" {
+  files = puzzle_files(1)
+  var shadows = files.map(file => file.shadow)
+  shadows[1].sums[0] += 1
+  parts = shadows.map(shadow => shadow_file.shadow_part(shadow))
+  header = shadow_file.puzzle_part(files[0].puzzle.frame, parts.map(part => sha256.sha256(part)))
+
+  var collection = Collection.new(files[0])
+  expect collection.add(shadow_file.decode(header + parts[1])) fails OtherPuzzle {}
+}
