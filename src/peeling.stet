@@ -5,6 +5,12 @@ import ./mojette { Picture, Shadow }
 // A picture as far as it's known. The pixels go row by row from the top left.
 pub data View { frame: Frame, pixels: List<u8?> } where pixels.size == frame.area()
 
+pub fn View.row(self, y: Size) -> [u8?] {
+  require y < @frame.height
+
+  @pixels[y * @frame.width..(y + 1) * @frame.width]
+}
+
 pub fn View.known_count(self) -> Size { @pixels.count(pixel => pixel is not none) }
 
 // A pixel and its position, packed so that a line's whole state is the sum of its pixels' tallies:
