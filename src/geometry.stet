@@ -8,6 +8,10 @@ pub type Coordinate = Int where 0 <= it < max_side
 
 pub data Frame { width: Side, height: Side }
 
+pub Frame is Shown {
+  fn text(self) -> Text { "{@width} x {@height}" }
+}
+
 pub fn Frame.area(self) -> Size { @width * @height }
 
 // A line goes from one pixel to the next by p columns to the right and q rows down. The fraction is
