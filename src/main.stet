@@ -2,14 +2,18 @@
 import cli
 import io
 import system
+import ./collection { Collection }
 import ./directions { Count }
 import ./geometry { Frame, Side }
-import ./shadow_file
+import ./shadow_file { ShadowFile }
 import ./treasure_map
 
 // Hides a picture in its shadows, and peels it back into view.
 type Command =
   | make(folder: cli.File, Make)  // make up a picture, and write its shadows to an empty folder
+  | check(files: Files)  // say whether these shadows are enough, and exit with 1 if they aren't
+
+type Files = List<cli.File> where it.size > 0
 
 data Make {
   width: Side = 640,    // in pixels
@@ -24,12 +28,16 @@ Command is cli.Cli
 // What was asked for can't be done.
 data Failure { message: Text }
 
+// A file is damaged or belongs to another puzzle.
+data Refusal { message: Text }
+
 fn main() -> u8 {
   command = cli.read<Command>("shadows") catch e { return cli.report(e) }
   run(command) catch e {
     match e {
       Failure(failure) => report(2, failure.message)
       io.Error(error) => report(2, "{error}")
+      Refusal(refusal) => report(3, refusal.message)
     }
   }
 }
@@ -41,6 +49,7 @@ fn report(exit_code: u8, message: Str) -> u8 {
 fn run(command: Command) -> u8 {
   match command {
     :make(folder, options) => make(folder, options)
+    :check(files) => check(files)
   }
 }
 
@@ -69,4 +78,35 @@ fn make(folder: cli.File, options: Make) -> u8 {
   Console.print("Any {needed} will restore it, and fewer won't.")
   Console.print("Keep the seed to yourself, since it draws the picture: {seed}")
   0
+}
+
+fn check(files: Files) -> u8 {
+  gathered = gather(files)
+  Console.print(verdict(gathered))
+  if gathered.is_enough() { 0 } else { 1 }
+}
+
+fn gather(files: Files) -> Collection {
+  var gathered = Collection.new(read_shadow(files[0]))
+  for file in files[1..] {
+    gathered.add(read_shadow(file)) catch collection.OtherPuzzle(_) {
+      fail Refusal { message: "{file} and {files[0]} belong to different puzzles" }
+    }
+  }
+
+  gathered
+}
+
+fn read_shadow(file: cli.File) -> ShadowFile {
+  bytes = io.read(file.path())
+  shadow_file.decode(bytes) catch flaw { fail Refusal { message: "{file} {flaw.message}" } }
+}
+
+fn verdict(gathered: Collection) -> Text {
+  puzzle = gathered.puzzle
+  reach = geometry.reach(gathered.directions())
+  answer = if gathered.is_enough() { "Enough" } else { "Not enough" }
+  "{answer}: you have {gathered.shadows.size} of {puzzle.shadow_count.with_noun("shadow", "shadows")}.\n"
+    + "Katz criterion: {reach.across} of {puzzle.frame.width} across, "
+    + "or {reach.down} of {puzzle.frame.height} down."
 }

@@ -1,11 +1,21 @@
 // These tests run the real main on a simulated machine.
-import server/scenarios { CommandResult, check_concurrent, read_file_bytes, run_command }
+import server/scenarios {
+  CommandResult, check_concurrent, read_file_bytes, run_command, write_file,
+}
 
 import ./mojette
 
 const small = "--width 24 --height 16 --shadows 4 --need 3"
 
 fn with_tool(scene: fn()) { scenarios.run(main, autostart: false, scene) }
+
+// Any three of hunt/01.shadow to hunt/04.shadow are enough.
+fn with_puzzle(scene: fn()) {
+  with_tool(() => {
+    expect run_command("make hunt {small} --seed 7").exit_code == 0
+    scene()
+  })
+}
 
 fn failure(exit_code: Int, message: Str) -> CommandResult {
   CommandResult { exit_code, stderr: "shadows: {message}\n" }
@@ -67,5 +77,40 @@ test "make refuses a puzzle that can't be set" with scenarios {
     }
 
     expect read_file_bytes("hunt/01.shadow") is none
+  })
+}
+
+test "check says whether the shadows are enough, and counts a copy once" with scenarios {
+  with_puzzle(() => {
+    write_file("copy", contents("hunt/01.shadow"))
+    expect run_command("check hunt/01.shadow copy hunt/04.shadow hunt/04.shadow") == CommandResult {
+      exit_code: 1,
+      stdout: "Not enough: you have 2 of 4 shadows.\nKatz criterion: 16 of 24 across, or 12 of 16 down.\n",
+    }
+
+    expect run_command("check hunt/04.shadow copy hunt/02.shadow") == CommandResult {
+      stdout: "Enough: you have 3 of 4 shadows.\nKatz criterion: 24 of 24 across, or 19 of 16 down.\n",
+    }
+  })
+}
+
+test "a damaged, foreign or missing file is named, even beside enough good ones" with scenarios {
+  with_puzzle(() => {
+    good = "check hunt/01.shadow hunt/02.shadow hunt/03.shadow"
+    var bytes = contents("hunt/04.shadow")
+    write_file("short", bytes[..20])
+    bytes[bytes.size - 9] ^= 1
+    write_file("flipped", bytes)
+    write_file("note", "dig here")
+    expect run_command("make other {small} --seed 8").exit_code == 0
+
+    expect run_command("{good} short")
+      == failure(3, "short is damaged: its header is cut short or doesn't match its checksum")
+    expect run_command("{good} flipped")
+      == failure(3, "flipped is damaged: its sums don't match their checksum")
+    expect run_command("{good} note") == failure(3, "note isn't a shadow file")
+    expect run_command("{good} other/01.shadow")
+      == failure(3, "other/01.shadow and hunt/01.shadow belong to different puzzles")
+    expect run_command("{good} lost") == failure(2, "\"lost\": no such file or folder")
   })
 }

@@ -25,5 +25,11 @@ expect_text out 'Any 8 will restore it'
 expect_exit 2 "$PROGRAM" make hunt
 expect_text err "isn't empty"
 
+expect_exit 1 "$PROGRAM" check hunt/0[1-7].shadow
+expect_exit 0 "$PROGRAM" check hunt/0[2-9].shadow
+head -c 5000 hunt/01.shadow > torn.shadow
+expect_exit 3 "$PROGRAM" check torn.shadow
+expect_text err 'torn.shadow is damaged'
+
 expect_exit 0 "$PROGRAM" --help
 expect_text out usage
