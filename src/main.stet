@@ -2,9 +2,11 @@
 import cli
 import io
 import system
+import terminal
 import ./collection { Collection }
 import ./directions { Count }
 import ./geometry { Frame, Side }
+import ./preview
 import ./shadow_file { ShadowFile }
 import ./treasure_map
 
@@ -12,6 +14,7 @@ import ./treasure_map
 type Command =
   | make(folder: cli.File, Make)  // make up a picture, and write its shadows to an empty folder
   | check(files: Files)  // say whether these shadows are enough, and exit with 1 if they aren't
+  | peel(files: Files, Peel)  // show as much of the picture as these shadows reveal
 
 type Files = List<cli.File> where it.size > 0
 
@@ -22,6 +25,10 @@ data Make {
   need: Count?,         // how many of them it takes to restore the picture (default: all)
   seed: u64?,           // draw the same picture as before (default: a new one)
 } where (need else shadows) <= shadows, "--need is more than --shadows"
+
+data Peel {
+  columns: Side = 80,  // the most characters to print across
+}
 
 Command is cli.Cli
 
@@ -50,6 +57,7 @@ fn run(command: Command) -> u8 {
   match command {
     :make(folder, options) => make(folder, options)
     :check(files) => check(files)
+    :peel(files, options) => peel(files, options)
   }
 }
 
@@ -84,6 +92,20 @@ fn check(files: Files) -> u8 {
   gathered = gather(files)
   Console.print(verdict(gathered))
   if gathered.is_enough() { 0 } else { 1 }
+}
+
+fn peel(files: Files, options: Peel) -> u8 {
+  gathered = gather(files)
+  view = gathered.restore() catch _ {
+    fail Refusal { message: "these files are damaged: no picture casts all of their shadows" }
+  }
+
+  io.write_stdout(preview.draw(view, options.columns, terminal.palette(:output)))
+  Console.print(verdict(gathered))
+  Console.print(
+    "{view.known_count().with_commas()} of {view.frame.area().with_commas()} pixels are known."
+  )
+  0
 }
 
 fn gather(files: Files) -> Collection {

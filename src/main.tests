@@ -3,7 +3,9 @@ import server/scenarios {
   CommandResult, check_concurrent, read_file_bytes, run_command, write_file,
 }
 
+import sha256 { sha256 }
 import ./mojette
+import ./palette
 
 const small = "--width 24 --height 16 --shadows 4 --need 3"
 
@@ -112,5 +114,47 @@ test "a damaged, foreign or missing file is named, even beside enough good ones"
     expect run_command("{good} other/01.shadow")
       == failure(3, "other/01.shadow and hunt/01.shadow belong to different puzzles")
     expect run_command("{good} lost") == failure(2, "\"lost\": no such file or folder")
+  })
+}
+
+test "peel draws the map from enough shadows, and marks what fewer leave unknown" with scenarios {
+  with_puzzle(() => {
+    picture = treasure_map.draw(Frame { width: 24, height: 16 }, 7)
+    whole = run_command("peel hunt/04.shadow hunt/01.shadow hunt/03.shadow").stdout
+      .lines()
+      .map(l => "{l}")
+    part = run_command("peel hunt/01.shadow hunt/02.shadow").stdout.lines().map(l => "{l}")
+    for row in 0..8 {
+      symbols = picture.row(2 * row).map(value => palette.symbol_of(value))
+      expect whole[row].char_list() == symbols
+      for x, symbol in part[row].char_list() { expect symbol == '?' or symbol == symbols[x] }
+    }
+
+    expect whole[8..] == [
+      "Enough: you have 3 of 4 shadows.",
+      "Katz criterion: 24 of 24 across, or 17 of 16 down.",
+      "384 of 384 pixels are known.",
+    ]
+
+    // With the steps (8, 7) and (-8, 7), four boxes of 8 by 2 pixels can hide a change.
+    expect part[0].count("?") == 8
+    expect part[10] == "320 of 384 pixels are known."
+  })
+}
+
+test "peel shows nothing if a file is refused" with scenarios {
+  with_puzzle(() => {
+    write_file("torn", contents("hunt/02.shadow")[..200])
+    expect run_command("peel hunt/01.shadow torn")
+      == failure(3, "torn is damaged: its sums don't match their checksum")
+
+    // One pixel can't add up to 256.
+    part: List<u8> = [0, 0, 0, 0, 1, 0, 0, 0, 0, 1, 0, 0]
+    write_file(
+      "forged",
+      shadow_file.puzzle_part(Frame { width: 1, height: 1 }, [sha256(part)]) + part,
+    )
+    expect run_command("peel forged")
+      == failure(3, "these files are damaged: no picture casts all of their shadows")
   })
 }
