@@ -6,9 +6,14 @@ import terminal
 import ./collection { Collection }
 import ./directions { Count }
 import ./geometry { Frame, Side }
+import ./peeling { View }
+import ./png
 import ./preview
 import ./shadow_file { ShadowFile }
 import ./treasure_map
+
+// A file is only ever replaced by `save_png`, which looks first.
+claim never uses files except [files.read, io.make_folders, io.save_new, save_png]
 
 // Hides a picture in its shadows, and peels it back into view.
 type Command =
@@ -28,6 +33,7 @@ data Make {
 
 data Peel {
   columns: Side = 80,  // the most characters to print across
+  out: cli.File?,      // also save every pixel to this PNG file
 }
 
 Command is cli.Cli
@@ -100,12 +106,31 @@ fn peel(files: Files, options: Peel) -> u8 {
     fail Refusal { message: "these files are damaged: no picture casts all of their shadows" }
   }
 
+  if options.out is some(out) { save_png(view, out) }
   io.write_stdout(preview.draw(view, options.columns, terminal.palette(:output)))
   Console.print(verdict(gathered))
   Console.print(
     "{view.known_count().with_commas()} of {view.frame.area().with_commas()} pixels are known."
   )
   0
+}
+
+fn save_png(view: View, out: cli.File) {
+  // It's an easy slip to write `--out *.shadow`, which would destroy a shadow that was hard to win.
+  claim before io.save_with(_, _, _) { last holds_shadow(out) returned false }
+
+  if holds_shadow(out) {
+    fail Failure { message: "{out} is a shadow, so it won't be overwritten" }
+  }
+
+  io.save_with(out.path(), add => png.write(view, add))
+}
+
+fn holds_shadow(file: cli.File) -> Bool {
+  stat = io.stat(file.path()) else return false
+  if stat.kind is not :file { return false }
+  start = io.open(file.path()).read_exact(0, shadow_file.magic.size) else return false
+  start == shadow_file.magic.bytes
 }
 
 fn gather(files: Files) -> Collection {

@@ -1,6 +1,6 @@
 // These tests run the real main on a simulated machine.
 import server/scenarios {
-  CommandResult, check_concurrent, read_file_bytes, run_command, write_file,
+  CommandResult, check_all_or_nothing, check_concurrent, read_file_bytes, run_command, write_file,
 }
 
 import sha256 { sha256 }
@@ -156,5 +156,37 @@ test "peel shows nothing if a file is refused" with scenarios {
     )
     expect run_command("peel forged")
       == failure(3, "these files are damaged: no picture casts all of their shadows")
+  })
+}
+
+test "peel saves the whole picture as a PNG, over an earlier one" with scenarios {
+  with_puzzle(() => {
+    expect run_command("peel hunt/01.shadow --out map.png").exit_code == 0
+    expect run_command("peel hunt/01.shadow hunt/02.shadow hunt/03.shadow --out map.png").exit_code
+      == 0
+
+    picture = treasure_map.draw(Frame { width: 24, height: 16 }, 7)
+    view = View { frame: picture.frame, pixels: picture.pixels.map(value => some(value)) }
+    var expected = List<u8>()
+    png.write(view, piece => expected.extend(piece))
+    expect contents("map.png") == expected
+  })
+}
+
+test "peel won't save over a shadow, whether or not it's an input" with scenarios {
+  with_puzzle(() => {
+    for out in ["hunt/01.shadow", "hunt/02.shadow"] {
+      before = contents(out)
+      expect run_command("peel --out {out} hunt/02.shadow")
+        == failure(2, "{out} is a shadow, so it won't be overwritten")
+      expect contents(out) == before
+    }
+  })
+}
+
+test "whatever fails, the PNG is the old one or the new one" with scenarios {
+  with_puzzle(() => {
+    write_file("map.png", "old")
+    check_all_or_nothing("peel hunt/01.shadow --out map.png")
   })
 }
