@@ -4,7 +4,7 @@ import ./geometry { Direction, Frame, max_side }
 // Shadow files store the number of shadows in 16 bits.
 pub type Count = Int where 1 <= it <= 65_535, "has to be from 1 to 65535"
 
-// The frame has too few directions that are fair.
+// The frame is too small to have enough suitable directions.
 pub data TooFewDirections { found: Size }
 
 // `needed` steps like this one reach across the frame, and one fewer reach neither across nor down.
@@ -15,9 +15,9 @@ pub spec fn is_fair(direction: Direction, frame: Frame, needed: Int) -> Bool {
     and (needed - 1) * direction.q < frame.height
 }
 
-// Prefers the narrowest and tallest steps, in mirrored pairs. Those uncover all four corners a
-// little with each shadow, and keep the middle for the last one.
+// Prefers the narrowest and tallest steps, in mirrored pairs, which uncover all four corners.
 pub fn choose(frame: Frame, count: Count, needed: Count) -> List<Direction> {
+  require needed <= count
   claim if succeeds { result.size == count }
   claim if succeeds {
     every direction in result { is_fair(direction, frame, needed) }
@@ -27,7 +27,7 @@ pub fn choose(frame: Frame, count: Count, needed: Count) -> List<Direction> {
 
   narrowest = frame.width.ceil_div(needed)
   widest = if needed == 1 { max_side } else { (frame.width - 1) / (needed - 1) }
-  tallest = if needed == 1 { frame.height } else { (frame.height - 1) / (needed - 1) }
+  tallest = if needed == 1 { frame.height } else { tallest_step(frame, count, needed) }
 
   var chosen = List<Direction>()
   for across in narrowest..widest + 1 {
@@ -45,6 +45,23 @@ pub fn choose(frame: Frame, count: Count, needed: Count) -> List<Direction> {
   }
 
   fail TooFewDirections { found: chosen.size }
+}
+
+// Taller steps uncover more with each shadow, but the tallest fair ones would give nearly
+// everything away before the last. This is the tallest that keeps the middle half, each way, hidden
+// till then.
+//
+// What's unknown with one shadow to go is `needed` columns of stacked boxes. A box is as tall as
+// the height that the steps leave over, and the boxes in a column are two steps apart, so they need
+// two steps left over to have no gaps. Each step that leans the same way also uncovers a step's
+// height at the end of the outermost column, and one step less in each column further in.
+fn tallest_step(frame: Frame, count: Count, needed: Count) -> Size {
+  require 2 <= needed <= count
+  claim (needed - 1) * result < frame.height
+
+  leaning_one_way = min(needed - 1, count.ceil_div(2))
+  outer_columns = needed / 4
+  min(frame.height / (needed + 1), frame.height / 4 / (leaning_one_way - outer_columns))
 }
 
 // Whichever fair directions a player has gathered, they're enough just if there are `needed`.

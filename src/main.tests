@@ -7,7 +7,7 @@ import sha256 { sha256 }
 import ./mojette
 import ./palette
 
-const small = "--width 24 --height 16 --shadows 4 --need 3"
+const small = "--width 24 --height 32 --shadows 4 --need 3"
 
 fn with_tool(scene: fn()) { scenarios.run(main, autostart: false, scene) }
 
@@ -28,11 +28,11 @@ fn contents(path: Str) -> List<u8> { read_file_bytes(path) else panic("{path} is
 test "make writes each shadow of the seed's picture to its own file" with scenarios {
   with_tool(() => {
     expect run_command("make hunt {small} --seed 7") == CommandResult {
-      stdout: "Wrote 4 shadows of a 24 x 16 picture.\nAny 3 will restore it, and fewer won't.\n"
+      stdout: "Wrote 4 shadows of a 24 x 32 picture.\nAny 3 will restore it, and fewer won't.\n"
         + "Keep the seed to yourself, since it draws the picture: 7\n",
     }
 
-    picture = treasure_map.draw(Frame { width: 24, height: 16 }, 7)
+    picture = treasure_map.draw(Frame { width: 24, height: 32 }, 7)
     for at, direction in directions.choose(picture.frame, 4, 3) {
       expect shadow_file.decode(contents("hunt/0{at + 1}.shadow")).shadow
         == mojette.cast(picture, direction)
@@ -87,11 +87,11 @@ test "check says whether the shadows are enough, and counts a copy once" with sc
     write_file("copy", contents("hunt/01.shadow"))
     expect run_command("check hunt/01.shadow copy hunt/04.shadow hunt/04.shadow") == CommandResult {
       exit_code: 1,
-      stdout: "Not enough: you have 2 of 4 shadows.\nKatz criterion: 16 of 24 across, or 12 of 16 down.\n",
+      stdout: "Not enough: you have 2 of 4 shadows.\nKatz criterion: 16 of 24 across, or 4 of 32 down.\n",
     }
 
     expect run_command("check hunt/04.shadow copy hunt/02.shadow") == CommandResult {
-      stdout: "Enough: you have 3 of 4 shadows.\nKatz criterion: 24 of 24 across, or 19 of 16 down.\n",
+      stdout: "Enough: you have 3 of 4 shadows.\nKatz criterion: 24 of 24 across, or 7 of 32 down.\n",
     }
   })
 }
@@ -119,26 +119,26 @@ test "a damaged, foreign or missing file is named, even beside enough good ones"
 
 test "peel draws the map from enough shadows, and marks what fewer leave unknown" with scenarios {
   with_puzzle(() => {
-    picture = treasure_map.draw(Frame { width: 24, height: 16 }, 7)
+    picture = treasure_map.draw(Frame { width: 24, height: 32 }, 7)
     whole = run_command("peel hunt/04.shadow hunt/01.shadow hunt/03.shadow").stdout
       .lines()
       .map(l => "{l}")
     part = run_command("peel hunt/01.shadow hunt/02.shadow").stdout.lines().map(l => "{l}")
-    for row in 0..8 {
+    for row in 0..16 {
       symbols = picture.row(2 * row).map(value => palette.symbol_of(value))
       expect whole[row].char_list() == symbols
       for x, symbol in part[row].char_list() { expect symbol == '?' or symbol == symbols[x] }
     }
 
-    expect whole[8..] == [
+    expect whole[16..] == [
       "Enough: you have 3 of 4 shadows.",
-      "Katz criterion: 24 of 24 across, or 17 of 16 down.",
-      "384 of 384 pixels are known.",
+      "Katz criterion: 24 of 24 across, or 5 of 32 down.",
+      "768 of 768 pixels are known.",
     ]
 
-    // With the steps (8, 7) and (-8, 7), four boxes of 8 by 2 pixels can hide a change.
+    // The steps (8, 3) and (-8, 3) uncover a box of 8 by 3 pixels in each corner.
     expect part[0].count("?") == 8
-    expect part[10] == "320 of 384 pixels are known."
+    expect part[18] == "96 of 768 pixels are known."
   })
 }
 
@@ -165,7 +165,7 @@ test "peel saves the whole picture as a PNG, over an earlier one" with scenarios
     expect run_command("peel hunt/01.shadow hunt/02.shadow hunt/03.shadow --out map.png").exit_code
       == 0
 
-    picture = treasure_map.draw(Frame { width: 24, height: 16 }, 7)
+    picture = treasure_map.draw(Frame { width: 24, height: 32 }, 7)
     view = View { frame: picture.frame, pixels: picture.pixels.map(value => some(value)) }
     var expected = List<u8>()
     png.write(view, piece => expected.extend(piece))
