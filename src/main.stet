@@ -3,9 +3,12 @@ import cli
 import io
 import system
 import terminal
+import ./banner
 import ./collection { Collection }
 import ./directions { Count }
+import ./font
 import ./geometry { Frame, Side }
+import ./mojette { Picture }
 import ./peeling { View }
 import ./png
 import ./preview
@@ -24,6 +27,7 @@ type Command =
 type Files = List<cli.File> where it.size > 0
 
 data Make {
+  message: Text = "",   // words to write on the map
   width: Side = 640,    // in pixels
   height: Side = 400,   // in pixels
   shadows: Count = 12,  // how many shadows to write
@@ -77,12 +81,14 @@ fn make(folder: cli.File, options: Make) -> u8 {
     }
   }
 
+  seed = options.seed else Random.bytes(8).load_le64(0)
+  picture = draw(frame, seed, options.message)
+
   occupied = Failure { message: "{folder} isn't empty, and each puzzle needs its own folder" }
   io.make_folders(folder.path())
   if not io.list_names(folder.path()).is_empty() { fail occupied }
 
-  seed = options.seed else Random.bytes(8).load_le64(0)
-  shadow_file.encode_each(treasure_map.draw(frame, seed), chosen, (number, file) => {
+  shadow_file.encode_each(picture, chosen, (number, file) => {
     io.save_new("{folder.path()}/{number.zero_pad(2)}.shadow", file)
   }) catch io.Error { reason: :exists, .. } {
     fail occupied
@@ -92,6 +98,21 @@ fn make(folder: cli.File, options: Make) -> u8 {
   Console.print("Any {needed} will restore it, and fewer won't.")
   Console.print("Keep the seed to yourself, since it draws the picture: {seed}")
   0
+}
+
+fn draw(frame: Frame, seed: u64, message: Str) -> Picture {
+  var picture = treasure_map.draw(frame, seed)
+  banner.add(edit picture, message) catch e {
+    fail Failure {
+      message: match e {
+        font.MissingGlyph(missing) =>
+          "the message can't have {missing.letter}, only A to Z, digits and . , ! ? ' - :"
+        banner.TooLong(_) => "the message doesn't fit on a {frame} picture"
+      },
+    }
+  }
+
+  picture
 }
 
 fn check(files: Files) -> u8 {

@@ -5,7 +5,6 @@ import server/scenarios {
 
 import sha256 { sha256 }
 import ./mojette
-import ./palette
 
 const small = "--width 24 --height 32 --shadows 4 --need 3"
 
@@ -17,6 +16,12 @@ fn with_puzzle(scene: fn()) {
     expect run_command("make hunt {small} --seed 7").exit_code == 0
     scene()
   })
+}
+
+// The whole of that puzzle's picture, without going through its shadows.
+fn true_view() -> View {
+  picture = treasure_map.draw(Frame { width: 24, height: 32 }, 7)
+  View { frame: picture.frame, pixels: picture.pixels.map(value => some(value)) }
 }
 
 fn failure(exit_code: Int, message: Str) -> CommandResult {
@@ -119,13 +124,13 @@ test "a damaged, foreign or missing file is named, even beside enough good ones"
 
 test "peel draws the map from enough shadows, and marks what fewer leave unknown" with scenarios {
   with_puzzle(() => {
-    picture = treasure_map.draw(Frame { width: 24, height: 32 }, 7)
+    expected = preview.draw(true_view(), 80, :plain)
     whole = run_command("peel hunt/04.shadow hunt/01.shadow hunt/03.shadow").stdout
       .lines()
       .map(l => "{l}")
     part = run_command("peel hunt/01.shadow hunt/02.shadow").stdout.lines().map(l => "{l}")
     for row in 0..16 {
-      symbols = picture.row(2 * row).map(value => palette.symbol_of(value))
+      symbols = expected.lines()[row].char_list()
       expect whole[row].char_list() == symbols
       for x, symbol in part[row].char_list() { expect symbol == '?' or symbol == symbols[x] }
     }
@@ -165,10 +170,8 @@ test "peel saves the whole picture as a PNG, over an earlier one" with scenarios
     expect run_command("peel hunt/01.shadow hunt/02.shadow hunt/03.shadow --out map.png").exit_code
       == 0
 
-    picture = treasure_map.draw(Frame { width: 24, height: 32 }, 7)
-    view = View { frame: picture.frame, pixels: picture.pixels.map(value => some(value)) }
     var expected = List<u8>()
-    png.write(view, piece => expected.extend(piece))
+    png.write(true_view(), piece => expected.extend(piece))
     expect contents("map.png") == expected
   })
 }
@@ -188,5 +191,23 @@ test "whatever fails, the PNG is the old one or the new one" with scenarios {
   with_puzzle(() => {
     write_file("map.png", "old")
     check_all_or_nothing("peel hunt/01.shadow --out map.png")
+  })
+}
+
+test "a message can be read once there are enough shadows" with scenarios {
+  with_tool(() => {
+    expect run_command("make hunt --width 40 --height 40 --shadows 2 --message oak").exit_code == 0
+    expect run_command("peel hunt/01.shadow hunt/02.shadow").stdout.contains(" █  █ █▀█ █▀▄ ")
+    expect not run_command("peel hunt/01.shadow").stdout.contains("█▀█")
+  })
+}
+
+test "a message that can't be written is refused" with scenarios {
+  with_tool(() => {
+    expect run_command("make hunt {small} --message café")
+      == failure(2, "the message can't have é, only A to Z, digits and . , ! ? ' - :")
+    expect run_command("make hunt {small} --message lighthouse")
+      == failure(2, "the message doesn't fit on a 24 x 32 picture")
+    expect read_file_bytes("hunt/01.shadow") is none
   })
 }

@@ -40,9 +40,15 @@ fn sample_places(size: Side, step: Side) -> List<Size> {
   List.filled_by(size.ceil_div(step), i => (i * step + min((i + 1) * step, size)) / 2)
 }
 
+// Ink is drawn in half blocks, since lettering needs both of a character's pixels to be legible.
 fn symbol(upper: u8?, lower: u8?) -> Char {
-  (some(top), some(_)) = (upper, lower) else return '?'
-  palette.symbol_of(top)
+  (some(top), some(bottom)) = (upper, lower) else return '?'
+  match (palette.material_of(top), palette.material_of(bottom)) {
+    (:ink, :ink) => '█'
+    (:ink, _) => '▀'
+    (_, :ink) => '▄'
+    else => palette.symbol_of(top)
+  }
 }
 
 fn color_code(color: Color, support: ColorSupport) -> Text {

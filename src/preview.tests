@@ -29,3 +29,8 @@ test "a large view is sampled to fit, whichever side is longer" {
   expect draw(view_of(7, pixels), 3, :plain) == ".^.\n"
   expect draw(view_of(1, pixels), 3, :plain) == ".\n.\n"
 }
+
+test "without colors, ink is drawn in half blocks" {
+  ink = pixel(:ink, 0)
+  expect draw(view_of(4, [ink, ink, sand, ink, ink, sand, ink, none]), 80, :plain) == "█▀▄?\n"
+}

@@ -1,0 +1,13 @@
+test "glyphs are set a column apart" {
+  expect rows("Hi !") == ["#.#.###...#", "#.#..#....#", "###..#....#", "#.#..#.....", "#.#.###...#"]
+  expect rows("café") fails MissingGlyph { letter: 'é' }
+}
+
+test "each glyph is a rectangle, and no two are alike" {
+  glyphs = List.filled_by(128, code => glyph(Char(u8(code)))).filter_map(dots => dots)
+  expect Set.of(glyphs.map(dots => "{dots}")).size == glyphs.size
+  for dots in glyphs {
+    parts = dots.words().list()
+    expect parts.size == height and parts.all(part => part.size == parts[0].size)
+  }
+}
