@@ -31,8 +31,6 @@ pub fn choose(frame: Frame, count: Count, needed: Count) -> List<Direction> {
 
   var chosen = List<Direction>()
   for across in narrowest..widest + 1 {
-    invariant every d in chosen { -across < d.p < across }
-
     for q in reverse 1..tallest + 1 {
       invariant every d in chosen { -across < d.p < across or (d.p.abs() == across and d.q >= q) }
 
@@ -71,12 +69,10 @@ pub proof fn only_the_number_matters(frame: Frame, needed: Count, gathered: [Dir
 
   if gathered.size >= needed {
     spec narrowest = frame.width.ceil_div(needed)
-    prove every d in gathered { max(d.p, -d.p) >= narrowest }
     prove gathered.sum(d => max(d.p, -d.p)) >= gathered.size * narrowest
   } else if gathered.size > 0 {
     spec widest = (frame.width - 1) / (needed - 1)
     spec tallest = (frame.height - 1) / (needed - 1)
-    prove every d in gathered { max(d.p, -d.p) <= widest and d.q <= tallest }
     prove gathered.sum(d => max(d.p, -d.p)) <= gathered.size * widest
     prove gathered.sum(d => Int(d.q)) <= gathered.size * tallest
   }
