@@ -1,5 +1,4 @@
 // What a pixel's byte means. Its top three bits are a material, and the rest are a shade of that.
-import arrays
 
 pub data Color { red: u8, green: u8, blue: u8 }
 
@@ -32,15 +31,14 @@ pub fn symbol_of(value: u8) -> Char {
 const colors: List<Color> = List.filled_by(256, value => blend(u8(value)))
 
 fn blend(value: u8) -> Color {
-  material = material_of(value)
-  shade = Int(value) % shade_count
-  [red, green, blue] = arrays.map([16, 8, 0], shift => {
-    dark = Int((material.dark >> shift) & 0xff)
-    light = Int((material.light >> shift) & 0xff)
-    u8(dark + (light - dark) * shade / (shade_count - 1))
-  })
+  Color { red: channel(value, 16), green: channel(value, 8), blue: channel(value, 0) }
+}
 
-  Color { red, green, blue }
+fn channel(value: u8, shift: Int) -> u8 {
+  material = material_of(value)
+  dark = Int((material.dark >> shift) & 0xff)
+  light = Int((material.light >> shift) & 0xff)
+  u8(dark + (light - dark) * (Int(value) % shade_count) / (shade_count - 1))
 }
 
 // Unknown pixels are a checkerboard of two grays, and no known pixel is gray. `column` and `row`
