@@ -139,6 +139,7 @@ fn peel(files: Files, options: Peel) -> u8 {
 fn save_png(view: View, out: cli.File) {
   // It's an easy slip to write `--out *.shadow`, which would destroy a shadow that was hard to win.
   claim before io.save_with(_, _, _) { last holds_shadow(out) returned false }
+  claim never uses files except [files.read, io.save_with]
 
   if holds_shadow(out) {
     fail Failure { message: "{out} is a shadow, so it won't be overwritten" }
