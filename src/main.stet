@@ -128,7 +128,8 @@ fn peel(files: Files, options: Peel) -> u8 {
   }
 
   if options.out is some(out) { save_png(view, out) }
-  io.write_stdout(preview.draw(view, options.columns, terminal.palette(:output)))
+  drawing = preview.draw(view, options.columns, terminal.palette(:output))
+  io.with_stdout(add => add(drawing))
   Console.print(verdict(gathered))
   Console.print(
     "{view.known_count().with_commas()} of {view.frame.area().with_commas()} pixels are known."
@@ -175,7 +176,8 @@ fn verdict(gathered: Collection) -> Text {
   puzzle = gathered.puzzle
   reach = geometry.reach(gathered.directions())
   answer = if gathered.is_enough() { "Enough" } else { "Not enough" }
-  "{answer}: you have {gathered.shadows.size} of {puzzle.shadow_count.with_noun("shadow", "shadows")}.\n"
+  total = puzzle.shadow_count.with_noun("shadow", "shadows")
+  "{answer}: you have {gathered.shadows.size} of {total}.\n"
     + "Katz criterion: {reach.across} of {puzzle.frame.width} across, "
     + "or {reach.down} of {puzzle.frame.height} down."
 }

@@ -1,6 +1,7 @@
 // These tests run the real main on a simulated machine.
 import server/scenarios {
-  CommandResult, check_all_or_nothing, check_concurrent, read_file_bytes, run_command, write_file,
+  CommandResult, check_all_or_nothing, check_concurrent, read_file_bytes, run_command,
+  start_command, write_file,
 }
 
 import sha256 { sha256 }
@@ -209,5 +210,13 @@ test "a message that can't be written is refused" with scenarios {
     expect run_command("make hunt {small} --message lighthouse")
       == failure(2, "the message doesn't fit on a 24 x 32 picture")
     expect read_file_bytes("hunt/01.shadow") is none
+  })
+}
+
+test "a reader that goes away ends peel quietly" with scenarios {
+  with_puzzle(() => {
+    process = start_command("peel hunt/01.shadow")
+    process.close_output()
+    expect process.wait_for_exit(1m) == 141
   })
 }
