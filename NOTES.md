@@ -15,7 +15,7 @@
 ## Other rules
 - Two files belong to one puzzle if they came from the same picture and the same directions. So the same `make` command with the same seed replaces a lost file.
 - A file whose sums were edited and whose hashes were mended belongs to another puzzle. That can only be noticed beside a genuine file.
-- `make` refuses a folder that isn't empty. If it's stopped partway, it leaves only whole files, but not all of them, and the folder has to be emptied for another try.
+- `make` refuses a folder that isn't empty. If it's stopped partway, it leaves only whole shadows, but perhaps not all of them, beside a hidden folder of drafts, and the folder has to be emptied for another try.
 - `make` refuses a picture that's too small for its shadows. As a guide, each side should be `--need` squared, and more for many spare shadows. A puzzle has at most 65,535 shadows.
 - The middle half of the picture, each way, stays hidden until the last shadow. The exception is that upright slits may open with one shadow to go, if the width isn't a multiple of `--need`, or if the picture is so small that wider steps had to be used.
 - Shadows aren't encryption. A player who studies the sums can guess at pixels that peeling leaves unknown.

@@ -31,7 +31,7 @@ test "an edited shadow with mended checksums belongs to another puzzle" {
   files = puzzle_files(1)
   var shadows = files.map(file => file.shadow)
   shadows[1].sums[0] += 1
-  parts = shadows.map(shadow => shadow_file.shadow_part(shadow))
+  parts = shadows.map(shadow => samples.shadow_part(shadow))
   header = shadow_file.puzzle_part(files[0].puzzle.frame, parts.map(part => sha256.sha256(part)))
 
   var collection = Collection.new(files[0])

@@ -35,7 +35,7 @@ fn most_steps(frame: Frame, direction: Direction) -> Coordinate { (frame.height 
 
 // A line only visits every qth row, so the lines fall into families by `y % q`. This is how many
 // lines a family has.
-fn family_size(frame: Frame, direction: Direction) -> Size {
+pub fn family_size(frame: Frame, direction: Direction) -> Size {
   frame.width + direction.p.abs() * most_steps(frame, direction)
 }
 
@@ -67,6 +67,29 @@ fn shift(frame: Frame, direction: Direction, y: Coordinate) -> Size {
   } else {
     -direction.p * steps
   }
+}
+
+// The rows that some neighboring lines of one family cross: `count` of them, q apart, from `top`.
+pub data Crossing { top: Size, count: Size }
+
+// Finds the rows that have a pixel on any of a family's lines from `start` up to `end`.
+pub fn crossing(
+  frame: Frame,
+  direction: Direction,
+  family: Coordinate,
+  start: Size,
+  end: Size,
+) -> Crossing {
+  require family < frame.height, start < end
+
+  // A row has the lines from its shift, which is a multiple of |p|, for the frame's width.
+  across = direction.p.abs()
+  most = most_steps(frame, direction)
+  lowest = if start < frame.width { 0 } else { (start - frame.width) / across + 1 }
+  highest = if across == 0 { most } else { min((end - 1) / across, most) }
+  (first, last) = if direction.p > 0 { (most - highest, most - lowest) } else { (lowest, highest) }
+  last_in_frame = min(last, (frame.height - 1 - family) / direction.q)
+  Crossing { top: family + first * direction.q, count: max(last_in_frame - first + 1, 0) }
 }
 
 // Two pixels are added to the same sum exactly when whole steps lead from one to the other.

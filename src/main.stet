@@ -12,11 +12,12 @@ import ./mojette { Picture }
 import ./peeling { View }
 import ./png
 import ./preview
+import ./publishing
 import ./shadow_file { ShadowFile }
 import ./treasure_map
 
 // A file is only ever replaced by `save_png`, which looks first.
-claim never uses files except [files.read, io.make_folders, io.save_new, save_png]
+claim never uses files except [files.read, io.make_folders, publishing.publish, save_png]
 
 // Hides a picture in its shadows, and peels it back into view.
 type Command =
@@ -88,9 +89,7 @@ fn make(folder: cli.File, options: Make) -> u8 {
   io.make_folders(folder.path())
   if not io.list_names(folder.path()).is_empty() { fail occupied }
 
-  shadow_file.encode_each(picture, chosen, (number, file) => {
-    io.save_new("{folder.path()}/{number.zero_pad(2)}.shadow", file)
-  }) catch io.Error { reason: :exists, .. } {
+  publishing.publish(folder.path(), picture, chosen) catch io.Error { reason: :exists, .. } {
     fail occupied
   }
 

@@ -1,6 +1,6 @@
 // These tests run the real main on a simulated machine.
 import server/scenarios {
-  CommandResult, check_all_or_nothing, check_concurrent, read_file_bytes, run_command,
+  CommandResult, check_all_or_nothing, check_concurrent, main_host, read_file_bytes, run_command,
   start_command, write_file,
 }
 
@@ -70,6 +70,21 @@ test "make leaves an earlier puzzle alone" with scenarios {
 
 test "two setters who pick one folder at once don't mix their puzzles" with scenarios {
   with_tool(() => check_concurrent("make hunt {small} --seed 1", "make hunt {small} --seed 2"))
+}
+
+test "whatever fails, make leaves only whole files, and all of them if it succeeds" with scenarios {
+  with_puzzle(() => {
+    var exit_code = 0
+    simulate(() => {
+      exit_code = run_command("make again {small} --seed 7").exit_code
+    })
+
+    main_host().power_loss()
+    for number in 1..=4 {
+      file = read_file_bytes("again/0{number}.shadow")
+      expect file == contents("hunt/0{number}.shadow") or (file is none and exit_code != 0)
+    }
+  })
 }
 
 test "make refuses a puzzle that can't be set" with scenarios {

@@ -34,3 +34,35 @@ test "the longest and brightest line doesn't overflow" {
   picture = Picture { frame, pixels: List.filled(65_535, u8(255)) }
   expect cast(picture, Direction { p: 0, q: 1 }).sums == [255 * 65_535]
 }
+
+fn cast_range(picture: Picture, direction: Direction, first: Size, end: Size) -> List<u32> {
+  var bytes = List.filled(4 * (end - first), u8(0xee))
+  cast_lines(picture, direction, first, edit bytes)
+  bytes.load_le32s(sum => sum)
+}
+
+test "any range of lines has the sums that the whole shadow does" (
+  width: SmallSide,
+  height: SmallSide,
+  slopes: Slopes,
+  start: u8,
+  size: u8,
+) {
+  picture = noise(width, height, start)
+  for direction in directions_of(slopes) {
+    sums = cast(picture, direction).sums
+    first = Int(start) % sums.size
+    end = min(first + size, sums.size)
+    expect cast_range(picture, direction, first, end) == sums[first..end]
+    expect cast_range(picture, direction, 0, sums.size) == sums
+  }
+}
+
+test "long families and long, bright lines are cast in parts" {
+  (width, height, p) =
+    each((9000, 3, 5000), (9000, 3, -9001), (2, 257, 0), (2, 258, 0), (600, 600, 1))
+  picture = Picture { frame: Frame { width, height }, pixels: List.filled(width * height, u8(255)) }
+  direction = Direction { p, q: 1 }
+  sums = cast(picture, direction).sums
+  expect cast_range(picture, direction, 0, sums.size) == sums
+}

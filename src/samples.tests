@@ -1,7 +1,8 @@
 // Small pictures and directions for the other tests.
 import random
+import sha256 { sha256 }
 import ./geometry { Direction, Frame }
-import ./mojette { Picture }
+import ./mojette { Picture, Shadow }
 import ./shadow_file
 
 pub type SmallSide = Int where 1 <= it <= 14
@@ -24,8 +25,18 @@ pub fn directions_of(slopes: Slopes) -> List<Direction> {
   directions
 }
 
+pub fn shadow_part(shadow: Shadow) -> List<u8> {
+  var part = List<u8>()
+  part.reserve(8 + 4 * shadow.sums.size)
+  part.put_le32(u32.wrap(shadow.direction.p))
+  part.put_le32(u32(shadow.direction.q))
+  for sum in shadow.sums { part.put_le32(sum) }
+  part
+}
+
+// A puzzle's files, made plainly.
 pub fn files_of(picture: Picture, directions: [Direction]) -> List<List<u8>> {
-  var files = List<List<u8>>()
-  shadow_file.encode_each(picture, directions, (_, file) => files.push(copy file))
-  files
+  parts = directions.map(direction => shadow_part(mojette.cast(picture, direction)))
+  header = shadow_file.puzzle_part(picture.frame, parts.map(part => sha256(part)))
+  parts.map(part => header + part)
 }

@@ -12,9 +12,10 @@
 //
 // Every file vouches for all the others. So someone who edits a sum can't just mend a checksum,
 // because that changes the id, and the file then belongs to another puzzle.
-import sha256 { sha256 }
+import sha256 { Sha256, sha256 }
 import ./directions { Count }
 import ./geometry { Direction, Frame, line_count }
+import ./hashing { Digest }
 import ./mojette { Picture, Shadow }
 
 pub const magic = "MOJETTE1"
@@ -33,8 +34,8 @@ pub table Flaw | message: Str {
   impossible   | "is damaged: its size, direction and sums don't fit together"
 }
 
-// Each of the puzzle's files is this, followed by a `shadow_part`.
-pub fn puzzle_part(frame: Frame, digests: [[u8; digest_size]]) -> List<u8> {
+// Each of the puzzle's files is this, followed by its shadow's part.
+pub fn puzzle_part(frame: Frame, digests: [Digest]) -> List<u8> {
   require 1 <= digests.size <= 65_535
 
   var part = copy magic.bytes
@@ -44,22 +45,88 @@ pub fn puzzle_part(frame: Frame, digests: [[u8; digest_size]]) -> List<u8> {
   part
 }
 
-pub fn shadow_part(shadow: Shadow) -> List<u8> {
-  var part = List<u8>()
-  part.reserve(8 + 4 * shadow.sums.size)
-  part.put_le32(u32.wrap(shadow.direction.p))
-  part.put_le32(u32(shadow.direction.q))
-  for sum in shadow.sums { part.put_le32(sum) }
-  part
+fn puzzle_part_size(shadow_count: Count) -> Size {
+  digests_start + (shadow_count + 1) * digest_size
 }
 
-// Passes `save` each direction's file, with its number from 1. Shadows are quick to cast and may be
-// many, so each is cast twice in place of being kept.
-pub fn encode_each<E>(picture: Picture, directions: [Direction], save: fn(Int, [u8]) fails E) {
-  digests = directions.map(direction => sha256(shadow_part(mojette.cast(picture, direction))))
-  header = puzzle_part(picture.frame, digests)
-  for at, direction in directions {
-    save(at + 1, concat([header, shadow_part(mojette.cast(picture, direction))]))
+// A piece of each of a few files fits in a core's cache.
+const piece_size = 128 * 1024
+
+// Casts a few shadows side by side, and makes and hashes their parts, a piece of each at a time.
+pub type PartEncoder {
+  picture: read Picture,
+  directions: [Direction],
+  part_start: Size,
+  position: Size,  // How far into the files it has got.
+  hashes: List<Sha256>,
+  buffers: List<List<u8>>,
+}
+
+// `shadow_count` is for the whole puzzle.
+pub fn PartEncoder.new(
+  picture: Picture,
+  directions: [Direction],
+  shadow_count: Count,
+) -> PartEncoder {
+  part_start = puzzle_part_size(shadow_count)
+  PartEncoder {
+    picture,
+    directions,
+    part_start,
+    position: part_start,
+    hashes: List.filled(directions.size, Sha256.new()),
+    buffers: List.filled(directions.size, []),
+  }
+}
+
+pub fn PartEncoder.is_done(self) -> Bool {
+  @directions.all(direction => @position - @part_start >= part_size(@picture.frame, direction))
+}
+
+pub fn PartEncoder.digests(self) -> List<Digest> { @hashes.map(hash => hash.digest()) }
+
+// Passes `write` the next piece of each part that has one, with its index and its place in its
+// file.
+pub fn PartEncoder.next<E>(edit self, write: fn(Int, Size, [u8]) fails E) {
+  // Pieces end at round places in the file, where the system writes them fastest.
+  next_position = (@position + 1).round_up(piece_size)
+  start = @position - @part_start
+  for i, direction in @directions {
+    end = min(next_position - @part_start, part_size(@picture.frame, direction))
+    if start < end {
+      encode_words(@picture, direction, start / 4, end.ceil_div(4), edit @buffers[i])
+      @buffers[i].truncate(start % 4 + end - start)
+    } else {
+      @buffers[i].clear()
+    }
+  }
+
+  pieces = @buffers.map(buffer => buffer[min(start % 4, buffer.size)..])
+  hashing.add_each(edit @hashes, pieces)
+  for i, piece in pieces {
+    if not piece.is_empty() { write(i, @position, piece) }
+  }
+
+  @position = next_position
+}
+
+fn part_size(frame: Frame, direction: Direction) -> Size { 8 + 4 * line_count(frame, direction) }
+
+// Sets `bytes` to a part's 4-byte numbers from `first` up to `end`. Numbers 0 and 1 are p and q.
+fn encode_words(
+  picture: Picture,
+  direction: Direction,
+  first: Size,
+  end: Size,
+  edit bytes: List<u8>,
+) {
+  bytes.grow_to(4 * (end - first), 0)
+  bytes.truncate(4 * (end - first))
+  slope = [u32.wrap(direction.p), u32(direction.q)]
+  for word in first..min(end, 2) { bytes.store_le32(4 * (word - first), slope[word]) }
+  if end > 2 {
+    first_sum = max(first, 2)
+    mojette.cast_lines(picture, direction, first_sum - 2, edit bytes[4 * (first_sum - first)..])
   }
 }
 

@@ -60,3 +60,21 @@ test "good checksums don't excuse impossible contents" {
   expect decode(forged(frame, [2, 0, 0, 0, 2, 0, 0, 0, 9, 0, 0, 0])) fails :impossible
   expect decode(forged(frame, [0, 0, 0, 128, 1, 0, 0, 0, 9, 0, 0, 0])) fails :impossible
 }
+
+// With 4,094 shadows, the puzzle's part ends just short of a piece, and with 4,095 just after one.
+test "parts that are made a piece at a time are the plain ones" {
+  picture = noise(300, 200, 1)
+  directions = [(1, 1), (-200, 1), (151, 2), (300, 7)].map(((p, q)) => Direction { p, q })
+  shadow_count = each(4, 4094, 4095)
+  var encoder = PartEncoder(picture, directions, shadow_count)
+  var parts = List<List<u8>>.filled(directions.size, [])
+  while not encoder.is_done() {
+    encoder.next((index, at, piece) => {
+      expect at == 46 + 32 * shadow_count + parts[index].size
+      parts[index].extend(piece)
+    })
+  }
+
+  expect parts == directions.map(d => samples.shadow_part(mojette.cast(picture, d)))
+  expect encoder.digests() == parts.map(part => sha256(part))
+}
