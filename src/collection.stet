@@ -1,8 +1,9 @@
 // The shadows that a player has gathered.
 import ./geometry { Direction, line_count }
 import ./mojette { Shadow }
-import ./peeling { View }
+import ./peeling
 import ./shadow_file { Puzzle, ShadowFile }
+import ./view { View }
 
 pub type Collection { pub readonly puzzle: Puzzle, pub readonly shadows: List<Shadow> }
   // Katz's criterion would be wrong if it counted a direction twice.

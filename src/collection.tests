@@ -17,7 +17,8 @@ test "copies of a shadow count once, in any order" (first: u8, rest: List<u8>) {
 
   expect collection.shadows.size == held.size
   expect collection.is_enough() == (held.size >= 2)
-  expect (collection.restore().pixels == noise(4, 9, 1).pixels.map(pixel => some(pixel)))
+  expect (samples.pixels_of(collection.restore())
+      == noise(4, 9, 1).pixels.map(pixel => some(pixel)))
     == (held.size >= 2)
 }
 

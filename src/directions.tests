@@ -38,7 +38,8 @@ test "any shadows that are as many as needed restore the picture, and no fewer d
   for subset in u64(0)..64 {
     gathered = members(shadows, subset)
     view = peeling.restore(picture.frame, gathered)
-    expect (view.pixels == picture.pixels.map(pixel => some(pixel))) == (gathered.size >= needed)
+    expect (samples.pixels_of(view) == picture.pixels.map(pixel => some(pixel)))
+      == (gathered.size >= needed)
   }
 }
 
@@ -49,8 +50,10 @@ test "the middle half of the picture stays hidden until the last shadow" {
   shadows = choose(picture.frame, count, needed).map(direction => mojette.cast(picture, direction))
   for subset in u64(0)..u64(1) << count {
     if subset.count_ones() != needed - 1 { continue }
-    view = peeling.peel(picture.frame, members(shadows, subset))
+    view = peeling.restore(picture.frame, members(shadows, subset))
     expect view.known_count() > 0
-    for y in 60..180 { expect view.row(y)[15..45].all(pixel => pixel is none) }
+    for y in 60..180 {
+      for x in 15..45 { expect view.pixel(x, y) is none }
+    }
   }
 }

@@ -9,12 +9,12 @@ import ./directions { Count }
 import ./font
 import ./geometry { Frame, Side }
 import ./mojette { Picture }
-import ./peeling { View }
 import ./png
 import ./preview
 import ./publishing
 import ./shadow_file { ShadowFile }
 import ./treasure_map
+import ./view { View }
 
 // A file is only ever replaced by `save_png`, which looks first.
 claim never uses files except [files.read, io.make_folders, publishing.publish, save_png]
@@ -131,7 +131,7 @@ fn peel(files: Files, options: Peel) -> u8 {
   io.with_stdout(add => add(drawing))
   Console.print(verdict(gathered))
   Console.print(
-    "{view.known_count().with_commas()} of {view.frame.area().with_commas()} pixels are known."
+    "{view.known_count().with_commas()} of {view.frame().area().with_commas()} pixels are known."
   )
   0
 }

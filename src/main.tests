@@ -6,6 +6,7 @@ import server/scenarios {
 
 import sha256 { sha256 }
 import ./mojette
+import ./samples
 
 const small = "--width 24 --height 32 --shadows 4 --need 3"
 
@@ -22,7 +23,7 @@ fn with_puzzle(scene: fn()) {
 // The whole of that puzzle's picture, without going through its shadows.
 fn true_view() -> View {
   picture = treasure_map.draw(Frame { width: 24, height: 32 }, 7)
-  View { frame: picture.frame, pixels: picture.pixels.map(value => some(value)) }
+  samples.view_of(picture.frame, picture.pixels.map(value => some(value)))
 }
 
 fn failure(exit_code: Int, message: Str) -> CommandResult {

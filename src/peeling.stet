@@ -1,134 +1,240 @@
-// Brings a picture back from its shadows, one pixel at a time.
-import ./geometry { Direction, Frame, first_line, line_count }
-import ./mojette { Picture, Shadow }
+// Brings a picture back from its shadows, by following a plan.
+//
+// Each pixel is read off from one sum, so first those sums are put where their pixels will go. A
+// pixel is one byte, so the lowest byte of a sum is all that's needed. Then the plan's steps are
+// taken in order. A known pixel is subtracted from a sum when that sum's turn comes, which is as
+// it's read off or as it's checked, so no shadow has to be held in memory.
+import ./bundles { Grid }
+import ./geometry { Direction, Frame, crossing, family_size, first_line }
+import ./mojette { Shadow, most_short_terms }
+import ./plan { Plan }
+import ./view { Strip, View, strip_lanes }
 
-// A picture as far as it's known. The pixels go row by row from the top left.
-pub data View { frame: Frame, pixels: List<u8?> } where pixels.size == frame.area()
+// Sums are passed as a file has them, in four little-endian bytes each. They're followed by this
+// many bytes of anything, so that a whole strip's worth can be loaded at any line.
+pub const sums_padding = 4 * strip_lanes
 
-pub fn View.row(self, y: Size) -> [u8?] {
-  require y < @frame.height
+// A cell that's read off from some shadow.
+pub data Spot { x: u16, y: u16 }
 
-  @pixels[y * @frame.width..(y + 1) * @frame.width]
+// The first line of the cell's bundle.
+pub fn Spot.line(self, grid: Grid, direction: Direction) -> Size {
+  first_line(grid.frame, direction, @y) + @x * grid.lanes
 }
 
-pub fn View.known_count(self) -> Size { @pixels.count(pixel => pixel is not none) }
+// The cells that are read off from each of the plan's shadows, in the order of their bundles.
+pub fn spots(plan: Plan) -> List<List<Spot>> {
+  var found = List<List<Spot>>.filled(plan.directions.size, [])
+  for step in plan.steps { found[step.shadow].push(Spot { x: step.x, y: step.y }) }
+  found.parallel_each((shadow, edit list) => {
+    list.sort_by_int(spot => spot.line(plan.grid, plan.directions[shadow]))
+  })
 
-// A pixel and its position, packed so that a line's whole state is the sum of its pixels' tallies:
-//
-//   bits 0 to 15   1, which adds up to a count. A line has fewer than 2^16 pixels
-//   bits 16 to 31  x
-//   bits 32 to 47  y
-//   bits 56 to 63  the pixel's value
-//
-// The sum wraps, and its upper fields carry into each other, but subtracting undoes all of that. So
-// when the count is down to 1, what's left is exactly the last pixel's tally. That spares us a walk
-// along the line to find it, and taking a pixel out of a shadow is one subtraction.
-type Tally = u64
-
-fn position_tally(x: u16, y: u16) -> Tally { 1 | (u64(x) << 16) | (u64(y) << 32) }
-fn value_tally(value: u8) -> Tally { u64(value) << 56 }
-
-fn count_of(tally: Tally) -> u16 { u16.wrap(tally) }
-fn x_of(tally: Tally) -> u16 { u16.wrap(tally >> 16) }
-fn y_of(tally: Tally) -> u16 { u16.wrap(tally >> 32) }
-fn value_of(tally: Tally) -> u8 { u8(tally >> 56) }
-
-// The lines of all the shadows, end to end.
-type Lines {
-  tallies: List<Tally>,
-  // In shadow s, the pixel (x, y) is on line `row_starts[y * shadows.size + s] + x`.
-  row_starts: List<Size>,
+  found
 }
 
-fn Lines.new(frame: Frame, shadows: [Shadow]) -> Lines {
-  var tallies = List<Tally>()
-  var row_starts = List.filled(frame.height * shadows.size, Size(0))
-  tallies.reserve(shadows.sum(shadow => shadow.sums.size))
-  for s, shadow in shadows {
-    start = tallies.size
+// Adds to `lowest` the lowest byte of each sum in the spots' bundles, with one for every lane.
+// `sums` goes from the start of the first spot's bundle to the end of the last one's.
+pub simd fn pick(
+  grid: Grid,
+  direction: Direction,
+  picked: [Spot],
+  sums: [u8],
+  edit lowest: List<u8>,
+) {
+  first = picked[0].line(grid, direction)
+  var at = lowest.size
+  lowest.grow_by(picked.size * grid.lanes, 0)
+  for spot in picked {
+    start = spot.line(grid, direction) - first
+    size = min(grid.lanes, sums.size / 4 - start)
+    copy_lowest(sums[4 * start..4 * (start + size)], edit lowest[at..at + size])
+    at += grid.lanes
+  }
+}
 
-    // A pixel is one byte, so the lowest byte of a sum is all that's needed to read it off.
-    for sum in shadow.sums { tallies.push(value_tally(u8.wrap(sum))) }
-    for y in 0..frame.height {
-      first = start + first_line(frame, shadow.direction, y)
-      row_starts[y * shadows.size + s] = first
-      add_positions(edit tallies[first..first + frame.width], u16(y))
+inline fn copy_lowest(sums: [u8], edit lowest: [u8]) {
+  require sums.size == 4 * lowest.size
+
+  for line in 0..lowest.size { lowest[line] = u8.wrap(sums.load_le32(4 * line)) }
+}
+
+// Puts what `pick` found in its cells.
+pub simd fn place(plan: Plan, picked: [Spot], lowest: [u8], edit strips: [Strip]) {
+  columns = plan.grid.cells().width
+  cells = picked.map(spot => Int(spot.y) * columns + spot.x)
+  for edit strip in strips {
+    lanes = strip.lanes
+    for index, cell in cells {
+      if plan.known[cell] is :short_lanes and not strip.has_short_lanes() { continue }
+      if cells.get(index + 8) is some(later) { strip.pixels.prefetch(later * lanes) }
+      from = index * plan.grid.lanes + strip.first_lane
+      store(edit strip.pixels[cell * lanes..(cell + 1) * lanes], lowest[from..from + lanes])
     }
   }
-
-  Lines { tallies, row_starts }
 }
 
-simd fn add_positions(edit tallies: [Tally], y: u16) {
-  require tallies.size <= geometry.max_side
-
-  for x in 0..tallies.size { tallies[x] = tallies[x] +% position_tally(u16(x), y) }
+// Most strips are full, and a copy whose size is a constant needs no call.
+inline fn store(edit cell: [u8], values: [u8]) {
+  if cell.size == strip_lanes {
+    cell[..strip_lanes].copy_from(values[..strip_lanes])
+  } else {
+    cell.copy_from(values[..cell.size])
+  }
 }
 
-// Finds a line with one unknown pixel, reads that off, subtracts it from every shadow, and carries
-// on until no such line is left. Each pixel is subtracted once from each shadow.
-pub fn peel(frame: Frame, shadows: [Shadow]) -> View {
-  require every shadow in shadows { shadow.sums.size == line_count(frame, shadow.direction) }
+// Takes the plan's steps, once all of its spots have been placed in `strips`.
+pub fn peel(take plan: Plan, take strips: List<Strip>) -> View {
+  slopes = plan.directions.map(direction => plan.grid.slope(direction))
+  var peeled = strips
+  peeled.parallel_each((_, edit strip) => peel_strip(plan, slopes, edit strip))
+  View { grid: plan.grid, known: plan.known, strips: peeled }
+}
 
-  Lines { tallies, row_starts } = Lines.new(frame, shadows)
-  var lines = tallies
-  var pixels = List<u8?>.filled(frame.area(), none)
+simd fn peel_strip(plan: Plan, slopes: [Direction], edit strip: Strip) {
+  cells = plan.grid.cells()
+  (lanes, long_lanes) = (strip.lanes, strip.long_lanes)
+  step_count = if strip.has_short_lanes() { plan.steps.size } else { plan.shared_steps }
+  edit pixels = strip.pixels[..]
+  for index, step in plan.steps[..step_count] {
+    (x, y) = (Int(step.x), Int(step.y))
+    Direction { p, q } = slopes[step.shadow]
+    at = (y * cells.width + x) * lanes
+    var rest = load(pixels, at)
 
-  // The pixels that have been read off but not yet subtracted.
-  var wave = List<Tally>(), next_wave = List<Tally>()
-  for tally in lines { read_off(tally, frame, edit pixels, edit wave) }
-  while not wave.is_empty() {
-    for pixel in wave {
-      row = Int(y_of(pixel)) * shadows.size
-      for start in row_starts[row..row + shadows.size] {
-        edit line = lines[start + x_of(pixel)]
-        line = line -% pixel
-        read_off(line, frame, edit pixels, edit next_wave)
+    // Subtract the line's other cells, below this one and then above it.
+    for sign in [1, -1] {
+      var other_x = x + sign * p, other_y = y + sign * q
+      while 0 <= other_x < cells.width and 0 <= other_y < cells.height {
+        other = load(pixels, (other_y * cells.width + other_x) * lanes)
+        for k in 0..strip_lanes { rest[k] = rest[k] -% other[k] }
+        (other_x, other_y) = (other_x + sign * p, other_y + sign * q)
       }
     }
 
-    swap(edit wave, edit next_wave)
-    next_wave.clear()
-  }
+    // A lane in which this cell has no pixel, or stays unknown, is left at 0.
+    from = u8(if index < plan.shared_steps { 0 } else { long_lanes })
+    to = u8(if x == cells.width - 1 { long_lanes } else { lanes })
+    for k in 0..strip_lanes {
+      rest[k] = if from <= u8(k) and u8(k) < to { rest[k] } else { 0 }
+    }
 
-  View { frame, pixels }
+    store(edit pixels[at..at + lanes], rest)
+  }
 }
 
-// Several lines may come down to the same pixel, and only the first adds it to `found`.
-inline fn read_off(line: Tally, frame: Frame, edit pixels: [u8?], edit found: List<Tally>) {
-  if count_of(line) != 1 { return }
-  edit pixel = pixels[Int(y_of(line)) * frame.width + x_of(line)]
-  if pixel is none {
-    pixel = value_of(line)
-    found.push(line)
+inline fn load(pixels: [u8], at: Int) -> [u8; strip_lanes] {
+  cell = pixels[at..at + strip_lanes]
+  var loaded = [u8(0); strip_lanes]
+  for k in 0..strip_lanes { loaded[k] = cell[k] }
+  loaded
+}
+
+// Checks the view against the whole of each sum in the bundles from `start` up to `end`, since
+// `peel` takes the shadows on trust. Once the known pixels are subtracted, what's left has to be
+// something that the unknown ones could add up to. For a complete view, that's 0.
+pub simd fn could_cast(
+  view: View,
+  direction: Direction,
+  start: Size,
+  end: Size,
+  sums: [u8],
+) -> Bool {
+  grid = view.grid
+  (cells, slope) = (grid.cells(), grid.slope(direction))
+  per_family = family_size(cells, slope)
+  var at = 0
+
+  // A line's cells that those lanes know.
+  var long_known = List<Size>(), short_known = List<Size>()
+  for bundle in start..end {
+    (family, line) = (bundle / per_family, bundle % per_family)
+    rows = crossing(cells, slope, family, line, line + 1)
+    long_known.clear()
+    short_known.clear()
+    if rows.count > 0 {
+      var cell = rows.top * cells.width + bundle - first_line(cells, slope, rows.top)
+      for _ in 0..rows.count {
+        if view.known[cell] is :everything { long_known.push(cell) }
+        if view.known[cell] is not :nothing { short_known.push(cell) }
+        cell += slope.q * cells.width + slope.p
+      }
+    }
+
+    long_most = u32(255 * (rows.count - long_known.size))
+    short_most = u32(255 * (rows.count - short_known.size))
+    lanes = if line == per_family - 1 { grid.long_lanes() } else { grid.lanes }
+    for strip in view.strips {
+      if strip.first_lane >= lanes { break }
+      from = at + 4 * strip.first_lane
+      known = if strip.has_short_lanes() { short_known[..] } else { long_known[..] }
+      rest = subtract_cells(sums[from..from + sums_padding], strip, known)
+      (long_lanes, real_lanes) =
+        (u32(strip.long_lanes), u32(min(lanes - strip.first_lane, strip_lanes)))
+      var too_large: u32 = 0
+      for k in 0..strip_lanes {
+        most = if u32(k) < long_lanes { long_most } else { short_most }
+        too_large |= if u32(k) < real_lanes and rest[k] > most { 1 } else { 0 }
+      }
+
+      if too_large != 0 { return false }
+    }
+
+    at += 4 * lanes
   }
+
+  true
+}
+
+// A line's pixels add up to less than 2^24. So if its sum is too small for them, what's left wraps
+// around to far more than any pixels could make up.
+inline fn subtract_cells(sums: [u8], strip: Strip, cells: [Size]) -> [u32; strip_lanes] {
+  require sums.size == 4 * strip_lanes
+
+  var rest = [u32(0); strip_lanes]
+  for k in 0..strip_lanes { rest[k] = sums.load_le32(4 * k) }
+  for batch in 0..cells.size by most_short_terms {
+    var total = [u16(0); strip_lanes]
+    for cell in cells[batch..min(batch + most_short_terms, cells.size)] {
+      pixels = load(strip.pixels, cell * strip.lanes)
+      for k in 0..strip_lanes { total[k] = total[k] +% u16(pixels[k]) }
+    }
+
+    for k in 0..strip_lanes { rest[k] = rest[k] -% u32(total[k]) }
+  }
+
+  rest
 }
 
 // The shadows aren't all of one picture.
 pub data Contradiction {}
 
-// Peels, and then checks the view against the whole of every sum, since `peel` takes the shadows on
-// trust. For a complete view, that means casting the very same shadows again.
+// Peels, and then checks the view against every shadow.
 pub fn restore(frame: Frame, shadows: [Shadow]) -> View {
-  require every shadow in shadows { shadow.sums.size == line_count(frame, shadow.direction) }
-  claim if succeeds { could_cast(result, shadows) }
-
-  view = peel(frame, shadows)
-  if not could_cast(view, shadows) { fail Contradiction {} }
-  view
-}
-
-// Whether each sum is between the least and the most that the view's unknown pixels allow.
-fn could_cast(view: View, shadows: [Shadow]) -> Bool {
-  darkest = Picture { frame: view.frame, pixels: view.pixels.map(pixel => pixel else 0) }
-  brightest = Picture { frame: view.frame, pixels: view.pixels.map(pixel => pixel else 255) }
-  for shadow in shadows {
-    least = mojette.cast(darkest, shadow.direction).sums
-    most = mojette.cast(brightest, shadow.direction).sums
-    for line, sum in shadow.sums {
-      if not (least[line] <= sum <= most[line]) { return false }
-    }
+  plan = Plan(frame, shadows.map(shadow => shadow.direction))
+  grid = plan.grid
+  var strips = view.blank_strips(grid)
+  for index, picked in spots(plan) {
+    if picked.is_empty() { continue }
+    shadow = shadows[index]
+    var lowest = List<u8>()
+    start = picked[0].line(grid, shadow.direction)
+    pick(grid, shadow.direction, picked, padded(shadow)[4 * start..], edit lowest)
+    place(plan, picked, lowest, edit strips)
   }
 
-  true
+  peeled = peel(plan, strips)
+  for shadow in shadows {
+    end = grid.bundle_count(shadow.direction)
+    if not could_cast(peeled, shadow.direction, 0, end, padded(shadow)) { fail Contradiction {} }
+  }
+
+  peeled
+}
+
+fn padded(shadow: Shadow) -> List<u8> {
+  var bytes = List<u8>()
+  bytes.put_le32s(shadow.sums, sum => sum)
+  bytes.grow_by(sums_padding, 0)
+  bytes
 }

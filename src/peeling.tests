@@ -1,7 +1,10 @@
-import ./samples { Slopes, SmallSide, directions_of, noise }
+import random
+import ./mojette { Picture }
+import ./plain_peeling
+import ./samples { Slopes, SmallSide, directions_of, noise, pixels_of }
 
 fn peel_from(picture: Picture, directions: [Direction]) -> View {
-  peel(picture.frame, directions.map(direction => mojette.cast(picture, direction)))
+  restore(picture.frame, directions.map(direction => mojette.cast(picture, direction)))
 }
 
 fn whole(picture: Picture) -> List<u8?> { picture.pixels.map(pixel => some(pixel)) }
@@ -37,7 +40,7 @@ fn textbook_bin(direction: Direction, width: Int, at: Int) -> Int {
 test "too few shadows leave the middle unknown" {
   picture = Picture { frame: Frame { width: 3, height: 2 }, pixels: [1, 2, 3, 4, 5, 6] }
   expect peel_from(picture, []).known_count() == 0
-  expect peel_from(picture, [Direction { p: 1, q: 1 }]).pixels == [none, none, 3, 4, none, none]
+  expect pixels_of(peel_from(picture, [Direction { p: 1, q: 1 }])) == [none, none, 3, 4, none, none]
 }
 
 test "peeling reveals just what the plain method does" (
@@ -48,7 +51,7 @@ test "peeling reveals just what the plain method does" (
 ) {
   picture = noise(width, height, seed)
   directions = directions_of(slopes)
-  expect peel_from(picture, directions).pixels == plain_peel(picture, directions)
+  expect pixels_of(peel_from(picture, directions)) == plain_peel(picture, directions)
 }
 
 test "in every small collection, what's shown is right, and it's all shown just if Katz is met" {
@@ -61,17 +64,17 @@ test "in every small collection, what's shown is right, and it's all shown just 
     }
 
     view = peel_from(picture, directions)
-    for at, pixel in view.pixels { expect pixel is none or pixel == picture.pixels[at] }
-    expect (view.pixels == whole(picture)) == geometry.meets_katz(picture.frame, directions)
+    for at, pixel in pixels_of(view) { expect pixel is none or pixel == picture.pixels[at] }
+    expect (pixels_of(view) == whole(picture)) == geometry.meets_katz(picture.frame, directions)
   }
 }
 
 test "the longest lines and the largest coordinates fit in a tally" {
   tall = noise(2, 65_535, 1)
-  expect peel_from(tall, directions_of([(0, 1), (1, 1), (-1, 1)])).pixels == whole(tall)
+  expect pixels_of(peel_from(tall, directions_of([(0, 1), (1, 1), (-1, 1)]))) == whole(tall)
   expect peel_from(tall, directions_of([(0, 1)])).known_count() == 0
   wide = noise(65_535, 2, 2)
-  expect peel_from(wide, directions_of([(0, 1), (1, 1)])).pixels == whole(wide)
+  expect pixels_of(peel_from(wide, directions_of([(0, 1), (1, 1)]))) == whole(wide)
 }
 
 test "true shadows never contradict each other" (
@@ -82,7 +85,8 @@ test "true shadows never contradict each other" (
 ) {
   picture = noise(width, height, seed)
   shadows = directions_of(slopes).map(direction => mojette.cast(picture, direction))
-  expect restore(picture.frame, shadows) == peel(picture.frame, shadows)
+  expect pixels_of(restore(picture.frame, shadows))
+    == plain_peeling.peel(picture.frame, shadows).pixels
 }
 
 test "any one wrong sum contradicts the rest, even if its lowest byte is right" {
@@ -104,4 +108,64 @@ test "a sum that's too large for its line is a contradiction, though nothing can
   direction = Direction { p: 0, q: 1 }
   expect restore(frame, [Shadow { direction, sums: [510] }]).known_count() == 0
   expect restore(frame, [Shadow { direction, sums: [511] }]) fails Contradiction {}
+}
+
+// Multiplies each p by `lanes`, and leaves out those that are then not in lowest terms.
+fn widened(slopes: Slopes, lanes: Int) -> List<Direction> {
+  directions_of(slopes).filter_map(slope => Direction.of(slope.p * lanes, slope.q))
+}
+
+// Both give the same view, or both find a contradiction.
+fn expect_plain_outcome(frame: Frame, shadows: [Shadow]) {
+  plain = plain_peeling.restore(frame, shadows) catch _ {
+    expect restore(frame, shadows) fails Contradiction {}
+    return
+  }
+
+  shown = restore(frame, shadows)
+  expect pixels_of(shown) == plain.pixels
+  expect shown.known_count() == plain.pixels.count(pixel => pixel is not none)
+}
+
+test "cells of any width peel as their pixels do, even if a sum is wrong" (
+  columns: SmallSide,
+  height: SmallSide,
+  slopes: Slopes,
+  seed: u16,
+) {
+  var rng = random.new(seed)
+  lanes = [1, 2, 7, 64, 67, 131][rng.below(6)]
+  picture = noise(columns * lanes - rng.below(lanes), height, seed)
+  var shadows = widened(slopes, lanes).map(direction => mojette.cast(picture, direction))
+  expect_plain_outcome(picture.frame, shadows)
+  if shadows.is_empty() { return }
+
+  edit sums = shadows[rng.below(shadows.size)].sums
+  line = rng.below(sums.size)
+  sums[line] = sums[line] +% [u32(1), 100, 256, 700, 65_536, 0xffff_ff00][rng.below(6)]
+  expect_plain_outcome(picture.frame, shadows)
+}
+
+test "every sum of a half-peeled picture is judged as the plain check judges it" {
+  picture = noise(each(10, 11, 12), 4, 1)
+  directions = widened([(1, 1), (-1, 1), (1, 2), (-1, 2)], 3)[..each(1..=4)]
+  shadows = directions.map(direction => mojette.cast(picture, direction))
+  for s, shadow in shadows {
+    for line in 0..shadow.sums.size {
+      for sum in [u32(0), 1, 255, 256, 510, 511, 765, 766] {
+        var wrong = copy shadows
+        wrong[s].sums[line] = sum
+        expect_plain_outcome(picture.frame, wrong)
+      }
+    }
+  }
+}
+
+test "a line of more bright pixels than a u16 can add up is checked exactly" {
+  frame = Frame { width: 2, height: 600 }
+  picture = Picture { frame, pixels: List.filled(1200, u8(255)) }
+  var shadows = directions_of([(0, 1), (2, 1)]).map(direction => mojette.cast(picture, direction))
+  expect pixels_of(restore(frame, shadows)) == whole(picture)
+  shadows[0].sums[1] -= 65_536
+  expect restore(frame, shadows) fails Contradiction {}
 }

@@ -1,7 +1,7 @@
 // Writes a view as a PNG file, with a pixel for each of its own. The data isn't compressed.
 import crc
 import ./palette
-import ./peeling { View }
+import ./view { View }
 
 // The side, in pixels, of the squares that mark what's unknown.
 const square_size = 8
@@ -12,15 +12,15 @@ pub fn write<E>(view: View, add: fn([u8]) fails E) {
   add([0x89, 'P', 'N', 'G', '\r', '\n', 0x1a, '\n'])
 
   var header = List<u8>()
-  header.put_be32(u32(view.frame.width))
-  header.put_be32(u32(view.frame.height))
+  header.put_be32(u32(view.frame().width))
+  header.put_be32(u32(view.frame().height))
   header.extend([8, 2, 0, 0, 0])  // 8 bits each of red, green and blue, and no interlacing.
   add(chunk("IHDR", header))
 
   // The IDAT chunks together are one zlib stream.
   add(chunk("IDAT", [0x78, 0x01]))
   var checksum = Adler32 {}
-  for y in 0..view.frame.height {
+  for y in 0..view.frame().height {
     row = scanline(view, y)
     checksum.add(row)
     for block in row.chunks(max_block_size) {
@@ -34,8 +34,8 @@ pub fn write<E>(view: View, add: fn([u8]) fails E) {
 
 fn scanline(view: View, y: Size) -> List<u8> {
   var row: List<u8> = [0]  // No filter.
-  for x, value in view.row(y) {
-    color = palette.color_of(value, x / square_size, y / square_size)
+  for x in 0..view.frame().width {
+    color = palette.color_of(view.pixel(x, y), x / square_size, y / square_size)
     row.extend([color.red, color.green, color.blue])
   }
 

@@ -1,5 +1,6 @@
 import codec
 import ./geometry { Frame }
+import ./samples { view_of }
 
 fn pieces(view: View) -> List<Text> {
   var written = List<Text>()
@@ -9,7 +10,7 @@ fn pieces(view: View) -> List<Text> {
 
 // The checksums were computed by another program.
 test "a known pixel and an unknown one" {
-  expect pieces(View { frame: Frame { width: 2, height: 1 }, pixels: [0, none] }) == [
+  expect pieces(view_of(Frame { width: 2, height: 1 }, [0, none])) == [
     "89504e470d0a1a0a",
     "0000000d49484452000000020000000108020000007b40e8dd",
     "00000002494441547801ec1a7ed2",
@@ -20,6 +21,6 @@ test "a known pixel and an unknown one" {
 }
 
 test "the widest row is split into blocks" {
-  view = View { frame: Frame { width: 65_535, height: 1 }, pixels: List.filled(65_535, none) }
+  view = view_of(Frame { width: 65_535, height: 1 }, List<u8?>.filled(65_535, none))
   expect pieces(view)[3..7].map(piece => piece.size / 2 - 17) == [65_535, 65_535, 65_535, 1]
 }

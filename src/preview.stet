@@ -4,29 +4,30 @@
 import colors { ColorSupport }
 import ./geometry { Side }
 import ./palette { Color }
-import ./peeling { View }
+import ./view { View }
 
 // Fits the view in a square that's `columns` characters wide.
 pub fn draw(view: View, columns: Side, support: ColorSupport) -> Text {
-  step = max(view.frame.width, view.frame.height).ceil_div(columns)
-  xs = sample_places(view.frame.width, step)
-  ys = sample_places(view.frame.height, step)
+  step = max(view.frame().width, view.frame().height).ceil_div(columns)
+  xs = sample_places(view.frame().width, step)
+  ys = sample_places(view.frame().height, step)
 
   var text = ""
   for row in 0..ys.size by 2 {
     // An odd last row fills both halves of its characters.
-    upper = view.row(ys[row])
-    lower = view.row(ys[min(row + 1, ys.size - 1)])
+    (upper, lower) = (ys[row], ys[min(row + 1, ys.size - 1)])
     if support is :true_color | :ansi256 {
       for column, x in xs {
-        top = color_code(palette.color_of(upper[x], column / 2, row / 2), support)
-        bottom = color_code(palette.color_of(lower[x], column / 2, row / 2), support)
+        top = color_code(palette.color_of(view.pixel(x, upper), column / 2, row / 2), support)
+        bottom = color_code(palette.color_of(view.pixel(x, lower), column / 2, row / 2), support)
         text.add("\u{1b}[38;{top};48;{bottom}m▀")
       }
 
       text.add("\u{1b}[0m")
     } else {
-      for x in xs { text.push_char(symbol(upper[x], lower[x])) }
+      for x in xs {
+        text.push_char(symbol(view.pixel(x, upper), view.pixel(x, lower)))
+      }
     }
 
     text.push('\n')

@@ -1,11 +1,12 @@
 import ./geometry { Frame }
 import ./palette { pixel }
+import ./samples
 
 const sand = pixel(:sand, 0)
 const rock = pixel(:rock, 0)
 
 fn view_of(width: Side, pixels: List<u8?>) -> View {
-  View { frame: Frame { width, height: pixels.size / width }, pixels }
+  samples.view_of(Frame { width, height: pixels.size / width }, pixels)
 }
 
 test "without colors, a character is ? if either of its pixels is unknown" {

@@ -1,9 +1,11 @@
 // Small pictures and directions for the other tests.
 import random
 import sha256 { sha256 }
+import ./bundles { Grid }
 import ./geometry { Direction, Frame }
 import ./mojette { Picture, Shadow }
 import ./shadow_file
+import ./view { View }
 
 pub type SmallSide = Int where 1 <= it <= 14
 pub type SmallP = Int where -5 <= it <= 5
@@ -39,4 +41,21 @@ pub fn files_of(picture: Picture, directions: [Direction]) -> List<List<u8>> {
   parts = directions.map(direction => shadow_part(mojette.cast(picture, direction)))
   header = shadow_file.puzzle_part(picture.frame, parts.map(part => sha256(part)))
   parts.map(part => header + part)
+}
+
+pub fn view_of(frame: Frame, pixels: [u8?]) -> View {
+  grid = Grid { frame, lanes: 1 }
+  var strips = view.blank_strips(grid)
+  for at, pixel in pixels { strips[0].pixels[at] = pixel else 0 }
+  View {
+    grid,
+    known: pixels.map(pixel => if pixel is none { :nothing } else { :everything }),
+    strips,
+  }
+}
+
+// Row by row from the top left.
+pub fn pixels_of(shown: View) -> List<u8?> {
+  width = shown.frame().width
+  List.filled_by(shown.frame().area(), at => shown.pixel(at % width, at / width))
 }

@@ -1,0 +1,58 @@
+// A picture as far as it's known.
+import ./bundles { Grid }
+import ./geometry { Frame }
+import ./plan { Known }
+
+// As many lanes as fill a cache line, and a vector or two.
+pub const strip_lanes = 64
+
+// The same few lanes of every cell, row by row. A core can peel a strip without the others. An
+// unknown or missing pixel is 0, and there are `strip_lanes` spare bytes at the end, so that a
+// whole vector can be loaded at any cell.
+pub data Strip { first_lane: Size, lanes: Size, long_lanes: Size, pixels: List<u8> }
+  where long_lanes <= lanes <= strip_lanes
+
+pub fn Strip.has_short_lanes(self) -> Bool { @long_lanes < @lanes }
+
+pub data View { grid: Grid, known: List<Known>, strips: List<Strip> }
+
+pub fn blank_strips(grid: Grid) -> List<Strip> {
+  List.filled_by(grid.lanes.ceil_div(strip_lanes), index => {
+    first_lane = index * strip_lanes
+    lanes = min(grid.lanes - first_lane, strip_lanes)
+    long_lanes = (grid.long_lanes() - first_lane).clamp(0, lanes)
+    pixels = List.filled(grid.cells().area() * lanes + strip_lanes, u8(0))
+    Strip { first_lane, lanes, long_lanes, pixels }
+  })
+}
+
+pub fn View.frame(self) -> Frame { @grid.frame }
+
+// A cell's unknown pixels are always its first ones, and this is how many lanes they take up.
+pub fn View.unknown_lanes(self, cell: Size) -> Size {
+  match @known[cell] {
+    :nothing => @grid.lanes
+    :short_lanes => @grid.long_lanes()
+    :everything => 0
+  }
+}
+
+pub fn View.pixel(self, x: Size, y: Size) -> u8? {
+  require x < @grid.frame.width, y < @grid.frame.height
+
+  (cell, lane) = (y * @grid.cells().width + x / @grid.lanes, x % @grid.lanes)
+  if lane < @unknown_lanes(cell) { return none }
+  strip = @strips[lane / strip_lanes]
+  strip.pixels[cell * strip.lanes + lane % strip_lanes]
+}
+
+pub fn View.known_count(self) -> Size {
+  columns = @grid.cells().width
+  var count = 0
+  for row in 0..@known.size by columns {
+    for cell in row..row + columns - 1 { count += @grid.lanes - @unknown_lanes(cell) }
+    if @known[row + columns - 1] is :everything { count += @grid.long_lanes() }
+  }
+
+  count
+}
