@@ -1,31 +1,33 @@
 import sha256
-import ./samples { directions_of, files_of, noise }
+import ./mojette
+import ./restoring
+import ./samples { ShadowFile, directions_of, files_of, noise }
 
 // Any two of these three are enough.
 fn puzzle_files(seed: Int) -> List<ShadowFile> {
-  files_of(noise(4, 9, seed), directions_of([(2, 1), (-2, 1), (3, 1)]))
-    .map(f => shadow_file.decode(f))
+  files_of(noise(4, 9, seed), directions_of([(2, 1), (-2, 1), (3, 1)])).map(f => samples.decode(f))
 }
 
 test "copies of a shadow count once, in any order" (first: u8, rest: List<u8>) {
   files = puzzle_files(1)
-  var collection = Collection.new(files[Int(first) % 3]), held = Set.of([first % 3])
+  var collection = Collection.new(files[Int(first) % 3].label), held = Set.of([first % 3])
   for pick in rest {
-    collection.add(files[Int(pick) % 3])
+    collection.add(files[Int(pick) % 3].label)
     held.add(pick % 3)
   }
 
-  expect collection.shadows.size == held.size
+  expect collection.directions.size == held.size
   expect collection.is_enough() == (held.size >= 2)
-  expect (samples.pixels_of(collection.restore())
+  shadows = collection.directions.map(direction => mojette.cast(noise(4, 9, 1), direction))
+  expect (samples.pixels_of(restoring.restore(collection.puzzle.frame, shadows))
       == noise(4, 9, 1).pixels.map(pixel => some(pixel)))
     == (held.size >= 2)
 }
 
 test "a shadow of another picture is refused, though its size and directions are the same" {
-  var collection = Collection.new(puzzle_files(1)[0])
-  expect collection.add(puzzle_files(2)[each(0, 1)]) fails OtherPuzzle {}
-  expect collection.shadows.size == 1
+  var collection = Collection.new(puzzle_files(1)[0].label)
+  expect collection.add(puzzle_files(2)[each(0, 1)].label) fails OtherPuzzle {}
+  expect collection.directions.size == 1
 }
 
 test "an edited shadow with mended checksums belongs to another puzzle" {
@@ -33,8 +35,9 @@ test "an edited shadow with mended checksums belongs to another puzzle" {
   var shadows = files.map(file => file.shadow)
   shadows[1].sums[0] += 1
   parts = shadows.map(shadow => samples.shadow_part(shadow))
-  header = shadow_file.puzzle_part(files[0].puzzle.frame, parts.map(part => sha256.sha256(part)))
+  header =
+    shadow_file.puzzle_part(files[0].label.puzzle.frame, parts.map(part => sha256.sha256(part)))
 
-  var collection = Collection.new(files[0])
-  expect collection.add(shadow_file.decode(header + parts[1])) fails OtherPuzzle {}
+  var collection = Collection.new(files[0].label)
+  expect collection.add(samples.decode(header + parts[1]).label) fails OtherPuzzle {}
 }

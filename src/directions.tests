@@ -1,5 +1,5 @@
 import ./mojette
-import ./peeling
+import ./restoring
 import ./samples { noise }
 
 // The shadows whose bits are set in `subset`.
@@ -37,7 +37,7 @@ test "any shadows that are as many as needed restore the picture, and no fewer d
   shadows = choose(picture.frame, 6, needed).map(direction => mojette.cast(picture, direction))
   for subset in u64(0)..64 {
     gathered = members(shadows, subset)
-    view = peeling.restore(picture.frame, gathered)
+    view = restoring.restore(picture.frame, gathered)
     expect (samples.pixels_of(view) == picture.pixels.map(pixel => some(pixel)))
       == (gathered.size >= needed)
   }
@@ -50,7 +50,7 @@ test "the middle half of the picture stays hidden until the last shadow" {
   shadows = choose(picture.frame, count, needed).map(direction => mojette.cast(picture, direction))
   for subset in u64(0)..u64(1) << count {
     if subset.count_ones() != needed - 1 { continue }
-    view = peeling.restore(picture.frame, members(shadows, subset))
+    view = restoring.restore(picture.frame, members(shadows, subset))
     expect view.known_count() > 0
     for y in 60..180 {
       for x in 15..45 { expect view.pixel(x, y) is none }

@@ -1,4 +1,4 @@
-// The command line, and all of the program's reading and writing.
+// The command line, and what each command prints.
 import cli
 import io
 import system
@@ -7,12 +7,13 @@ import ./banner
 import ./collection { Collection }
 import ./directions { Count }
 import ./font
+import ./gathering { Refusal }
 import ./geometry { Frame, Side }
 import ./mojette { Picture }
 import ./png
 import ./preview
 import ./publishing
-import ./shadow_file { ShadowFile }
+import ./shadow_file
 import ./treasure_map
 import ./view { View }
 
@@ -45,9 +46,6 @@ Command is cli.Cli
 
 // What was asked for can't be done.
 data Failure { message: Text }
-
-// A file is damaged or belongs to another puzzle.
-data Refusal { message: Text }
 
 fn main() -> u8 {
   command = cli.read<Command>("shadows") catch e { return cli.report(e) }
@@ -115,17 +113,13 @@ fn draw(frame: Frame, seed: u64, message: Str) -> Picture {
 }
 
 fn check(files: Files) -> u8 {
-  gathered = gather(files)
+  gathered = gathering.gather(files)
   Console.print(verdict(gathered))
   if gathered.is_enough() { 0 } else { 1 }
 }
 
 fn peel(files: Files, options: Peel) -> u8 {
-  gathered = gather(files)
-  view = gathered.restore() catch _ {
-    fail Refusal { message: "these files are damaged: no picture casts all of their shadows" }
-  }
-
+  (gathered, view) = gathering.gather_and_peel(files)
   if options.out is some(out) { save_png(view, out) }
   drawing = preview.draw(view, options.columns, terminal.palette(:output))
   io.with_stdout(add => add(drawing))
@@ -155,28 +149,12 @@ fn holds_shadow(file: cli.File) -> Bool {
   start == shadow_file.magic.bytes
 }
 
-fn gather(files: Files) -> Collection {
-  var gathered = Collection.new(read_shadow(files[0]))
-  for file in files[1..] {
-    gathered.add(read_shadow(file)) catch collection.OtherPuzzle(_) {
-      fail Refusal { message: "{file} and {files[0]} belong to different puzzles" }
-    }
-  }
-
-  gathered
-}
-
-fn read_shadow(file: cli.File) -> ShadowFile {
-  bytes = io.read(file.path())
-  shadow_file.decode(bytes) catch flaw { fail Refusal { message: "{file} {flaw.message}" } }
-}
-
 fn verdict(gathered: Collection) -> Text {
   puzzle = gathered.puzzle
-  reach = geometry.reach(gathered.directions())
+  reach = geometry.reach(gathered.directions)
   answer = if gathered.is_enough() { "Enough" } else { "Not enough" }
   total = puzzle.shadow_count.with_noun("shadow", "shadows")
-  "{answer}: you have {gathered.shadows.size} of {total}.\n"
+  "{answer}: you have {gathered.directions.size} of {total}.\n"
     + "Katz criterion: {reach.across} of {puzzle.frame.width} across, "
     + "or {reach.down} of {puzzle.frame.height} down."
 }

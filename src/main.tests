@@ -41,7 +41,7 @@ test "make writes each shadow of the seed's picture to its own file" with scenar
 
     picture = treasure_map.draw(Frame { width: 24, height: 32 }, 7)
     for at, direction in directions.choose(picture.frame, 4, 3) {
-      expect shadow_file.decode(contents("hunt/0{at + 1}.shadow")).shadow
+      expect samples.decode(contents("hunt/0{at + 1}.shadow")).shadow
         == mojette.cast(picture, direction)
     }
 

@@ -5,8 +5,8 @@
 // taken in order. A known pixel is subtracted from a sum when that sum's turn comes, which is as
 // it's read off or as it's checked, so no shadow has to be held in memory.
 import ./bundles { Grid }
-import ./geometry { Direction, Frame, crossing, family_size, first_line }
-import ./mojette { Shadow, most_short_terms }
+import ./geometry { Direction, crossing, family_size, first_line }
+import ./mojette { most_short_terms }
 import ./plan { Plan }
 import ./view { Strip, View, strip_lanes }
 
@@ -204,37 +204,4 @@ inline fn subtract_cells(sums: [u8], strip: Strip, cells: [Size]) -> [u32; strip
   }
 
   rest
-}
-
-// The shadows aren't all of one picture.
-pub data Contradiction {}
-
-// Peels, and then checks the view against every shadow.
-pub fn restore(frame: Frame, shadows: [Shadow]) -> View {
-  plan = Plan(frame, shadows.map(shadow => shadow.direction))
-  grid = plan.grid
-  var strips = view.blank_strips(grid)
-  for index, picked in spots(plan) {
-    if picked.is_empty() { continue }
-    shadow = shadows[index]
-    var lowest = List<u8>()
-    start = picked[0].line(grid, shadow.direction)
-    pick(grid, shadow.direction, picked, padded(shadow)[4 * start..], edit lowest)
-    place(plan, picked, lowest, edit strips)
-  }
-
-  peeled = peel(plan, strips)
-  for shadow in shadows {
-    end = grid.bundle_count(shadow.direction)
-    if not could_cast(peeled, shadow.direction, 0, end, padded(shadow)) { fail Contradiction {} }
-  }
-
-  peeled
-}
-
-fn padded(shadow: Shadow) -> List<u8> {
-  var bytes = List<u8>()
-  bytes.put_le32s(shadow.sums, sum => sum)
-  bytes.grow_by(sums_padding, 0)
-  bytes
 }

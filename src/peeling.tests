@@ -1,6 +1,8 @@
 import random
-import ./mojette { Picture }
+import ./geometry { Frame }
+import ./mojette { Picture, Shadow }
 import ./plain_peeling
+import ./restoring { Contradiction, restore }
 import ./samples { Slopes, SmallSide, directions_of, noise, pixels_of }
 
 fn peel_from(picture: Picture, directions: [Direction]) -> View {

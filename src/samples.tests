@@ -4,7 +4,7 @@ import sha256 { sha256 }
 import ./bundles { Grid }
 import ./geometry { Direction, Frame }
 import ./mojette { Picture, Shadow }
-import ./shadow_file
+import ./shadow_file { Label }
 import ./view { View }
 
 pub type SmallSide = Int where 1 <= it <= 14
@@ -58,4 +58,14 @@ pub fn view_of(frame: Frame, pixels: [u8?]) -> View {
 pub fn pixels_of(shown: View) -> List<u8?> {
   width = shown.frame().width
   List.filled_by(shown.frame().area(), at => shown.pixel(at % width, at / width))
+}
+
+pub data ShadowFile { label: Label, shadow: Shadow }
+
+// Decodes a file that's all in memory.
+pub fn decode(file: [u8]) -> ShadowFile {
+  head = shadow_file.decode_head(file.first_items(shadow_file.head_size(file)), file.size)
+  label = head.accept(sha256(file[head.part_start()..]))
+  sums = file[head.sums_start()..].load_le32s(sum => sum)
+  ShadowFile { label, shadow: Shadow { direction: label.direction, sums } }
 }

@@ -16,16 +16,17 @@ import sha256 { Sha256, sha256 }
 import ./directions { Count }
 import ./geometry { Direction, Frame, line_count }
 import ./hashing { Digest }
-import ./mojette { Picture, Shadow }
+import ./mojette { Picture }
 
 pub const magic = "MOJETTE1"
-const digests_start = 14
+pub const digests_start = 14
 const digest_size = 32
+const direction_size = 8
 
 pub data Puzzle { id: List<u8>, frame: Frame, shadow_count: Count }
 
-pub data ShadowFile { puzzle: Puzzle, shadow: Shadow }
-  where shadow.sums.size == line_count(puzzle.frame, shadow.direction)
+// Which shadow a file holds.
+pub data Label { puzzle: Puzzle, direction: Direction }
 
 pub table Flaw | message: Str {
   not_a_shadow | "isn't a shadow file"
@@ -45,8 +46,8 @@ pub fn puzzle_part(frame: Frame, digests: [Digest]) -> List<u8> {
   part
 }
 
-fn puzzle_part_size(shadow_count: Count) -> Size {
-  digests_start + (shadow_count + 1) * digest_size
+fn puzzle_part_size(shadow_count: u16) -> Size {
+  digests_start + (Int(shadow_count) + 1) * digest_size
 }
 
 // A piece of each of a few files fits in a core's cache.
@@ -68,7 +69,7 @@ pub fn PartEncoder.new(
   directions: [Direction],
   shadow_count: Count,
 ) -> PartEncoder {
-  part_start = puzzle_part_size(shadow_count)
+  part_start = puzzle_part_size(u16(shadow_count))
   PartEncoder {
     picture,
     directions,
@@ -110,7 +111,9 @@ pub fn PartEncoder.next<E>(edit self, write: fn(Int, Size, [u8]) fails E) {
   @position = next_position
 }
 
-fn part_size(frame: Frame, direction: Direction) -> Size { 8 + 4 * line_count(frame, direction) }
+fn part_size(frame: Frame, direction: Direction) -> Size {
+  direction_size + 4 * line_count(frame, direction)
+}
 
 // Sets `bytes` to a part's 4-byte numbers from `first` up to `end`. Numbers 0 and 1 are p and q.
 fn encode_words(
@@ -130,53 +133,92 @@ fn encode_words(
   }
 }
 
-pub fn decode(file: [u8]) -> ShadowFile fails Flaw {
+// What's before a file's sums. Its puzzle's part matches its checksum, but the rest is yet to be
+// hashed, so `label` is only what the file says. That's none if it doesn't fit the file's size.
+pub type Head { puzzle_part: List<u8>, pub readonly label: Label? }
+
+// How many bytes `decode_head` needs, given a file's first `digests_start` bytes, or all that it
+// has.
+pub fn head_size(start: [u8]) -> Size {
   claim never panics
-  claim if succeeds { is_vouched_for(file, result.puzzle.id) }
 
-  if not file.starts_with(magic) { fail :not_a_shadow }
-  if file.size < digests_start { fail :bad_header }
-  count = Int(file.load_le16(12))
-  id_start = digests_start + count * digest_size
-  id = file.slice(id_start, id_start + digest_size) else fail :bad_header
-  if id != sha256(file[..id_start]) { fail :bad_header }
-
-  part = file[id_start + digest_size..]
-  if not lists_digest(file, count, sha256(part)) { fail :bad_sums }
-
-  // Anyone can compute a checksum, so the numbers still can't be trusted.
-  width = geometry.Side.of(file.load_le16(8)) else fail :impossible
-  height = geometry.Side.of(file.load_le16(10)) else fail :impossible
-  frame = Frame { width, height }
-  shadow = decode_shadow(frame, part) else fail :impossible
-  ShadowFile { puzzle: Puzzle { id, frame, shadow_count: count }, shadow }
+  puzzle_part_size(start.le16(12) else 0) + direction_size
 }
 
-fn lists_digest(file: [u8], count: Size, digest: [u8]) -> Bool {
-  require digests_start + count * digest_size <= file.size
+pub fn decode_head(start: [u8], file_size: Size) -> Head fails Flaw {
+  claim never panics
+  claim if succeeds {
+    is_sealed(result.puzzle_part) and start.starts_with(result.puzzle_part)
+  }
 
-  for i in 0..count {
+  claim if succeeds and result.label is some(label) {
+    label.puzzle.id == result.puzzle_part.last_items(32)
+  }
+
+  if not start.starts_with(magic) { fail :not_a_shadow }
+  if start.size < digests_start { fail :bad_header }
+  id_start = digests_start + Int(start.load_le16(12)) * digest_size
+  id = start.slice(id_start, id_start + digest_size) else fail :bad_header
+  if id != sha256(start[..id_start]) { fail :bad_header }
+
+  end = id_start + digest_size
+  Head { puzzle_part: start[..end], label: decode_label(start, id, start[end..], file_size - end) }
+}
+
+// Anyone can compute a checksum, so the numbers can't be trusted.
+fn decode_label(start: [u8], id: [u8], part: [u8], size: Int) -> Label? {
+  claim never panics
+  claim if result is some(label) { label.puzzle.id == id }
+
+  width = try geometry.Side.of(try start.le16(8))
+  height = try geometry.Side.of(try start.le16(10))
+  shadow_count = try Count.of(try start.le16(12))
+  direction = try Direction.of(i32.wrap(try part.le32(0)), try part.le32(4))
+  frame = Frame { width, height }
+  if size != part_size(frame, direction) { return none }
+  Label { puzzle: Puzzle { id, frame, shadow_count }, direction }
+}
+
+pub fn Head.part_start(self) -> Size { @puzzle_part.size }
+pub fn Head.sums_start(self) -> Int { @puzzle_part.size + direction_size }
+
+// The hash of a shadow's part, as far as its sums.
+pub fn start_hash(direction: Direction) -> Sha256 {
+  var hash = Sha256.new()
+  hash.add(concat([u32.wrap(direction.p).le_bytes(), u32(direction.q).le_bytes()]))
+  hash
+}
+
+// Judges a file of this head's puzzle by the hash of its shadow's part.
+pub fn Head.accept(self, part_digest: Digest) -> Label fails Flaw {
+  claim never panics
+  claim if succeeds { vouches_for(@puzzle_part, part_digest) and @label == result }
+
+  if not lists_digest(@puzzle_part, part_digest) { fail :bad_sums }
+  @label else fail :impossible
+}
+
+fn lists_digest(puzzle_part: [u8], digest: Digest) -> Bool {
+  claim never panics
+  claim if result { vouches_for(puzzle_part, digest) }
+
+  for i in 0..(puzzle_part.size - digests_start) / digest_size - 1 {
     start = digests_start + i * digest_size
-    if file[start..start + digest_size] == digest { return true }
+    if puzzle_part[start..start + digest_size] == digest { return true }
   }
 
   false
 }
 
-fn decode_shadow(frame: Frame, part: [u8]) -> Shadow? {
-  direction = try Direction.of(i32.wrap(try part.le32(0)), try part.le32(4))
-  lines = line_count(frame, direction)
-  if part.size != 8 + 4 * lines { return none }
-  Shadow { direction, sums: List.filled_by(lines, line => part.load_le32(8 + 4 * line)) }
+// The part is as long as its count of shadows says, and ends with the hash of all that's before
+// that.
+spec fn is_sealed(puzzle_part: [u8]) -> Bool {
+  if puzzle_part.size < 14 { return false }
+  end = 14 + 32 * (Int(puzzle_part[12]) + 256 * Int(puzzle_part[13]))
+  puzzle_part.size == end + 32 and puzzle_part[end..] == sha256(puzzle_part[..end])
 }
 
-// The id is the hash of the file's header, and that lists the hash of everything after the id.
-spec fn is_vouched_for(file: [u8], id: [u8]) -> Bool {
-  if file.size < 14 { return false }
-  count = Int(file[12]) + 256 * Int(file[13])
-  end = 14 + 32 * count
-  file.size >= end + 32
-    and file[end..end + 32] == id
-    and id == sha256(file[..end])
-    and any i in 0..count { file[14 + 32 * i..46 + 32 * i] == sha256(file[end + 32..]) }
+// The digest is one of those that come before the id.
+spec fn vouches_for(puzzle_part: [u8], digest: Digest) -> Bool {
+  any i in 0..(puzzle_part.size - 46) / 32 { puzzle_part[14 + 32 * i..46 + 32 * i] == digest }
 }

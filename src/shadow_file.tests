@@ -1,5 +1,5 @@
 import codec
-import ./samples { Slopes, SmallSide, directions_of, files_of, noise }
+import ./samples { Slopes, SmallSide, decode, directions_of, files_of, noise }
 
 fn sample_file() -> List<u8> {
   files_of(noise(3, 2, 1), directions_of([(1, 1), (-2, 1)]))[1]
@@ -28,8 +28,14 @@ test "each file reads back as its shadow, and all name the same puzzle" (
   directions = directions_of(slopes)
   if directions.is_empty() { return }
   files = files_of(picture, directions).map(file => decode(file))
-  puzzle = Puzzle { id: files[0].puzzle.id, frame: picture.frame, shadow_count: directions.size }
-  expect files == directions.map(d => ShadowFile { puzzle, shadow: mojette.cast(picture, d) })
+  puzzle = Puzzle {
+    id: files[0].label.puzzle.id,
+    frame: picture.frame,
+    shadow_count: directions.size,
+  }
+
+  expect files.map(file => file.label) == directions.map(direction => Label { puzzle, direction })
+  expect files.map(file => file.shadow) == directions.map(d => mojette.cast(picture, d))
 }
 
 test "a file with any one bit flipped is refused" {

@@ -1,0 +1,269 @@
+// Reads the files that a player has gathered, a piece at a time, on all cores.
+import cli
+import cores
+import io
+import sha256 { Sha256, sha256 }
+import ./bundles { Grid }
+import ./collection { Collection }
+import ./geometry { Direction, line_count }
+import ./hashing { Digest, Group }
+import ./peeling { Spot }
+import ./plan { Plan }
+import ./shadow_file { Flaw, Head }
+import ./view { Strip, View }
+
+// A file is damaged or belongs to another puzzle.
+pub data Refusal { message: Text }
+
+// Where a file's bytes come from. A pipe can only be read once, so its bytes are kept.
+type Source = on_disk(Path) | kept(List<u8>)
+
+type OpenSource = on_disk(io.File) | kept([u8])
+
+fn Source.open(self) -> OpenSource {
+  match self {
+    :on_disk(path) => :on_disk(io.open(path))
+    :kept(bytes) => :kept(bytes)
+  }
+}
+
+// Returns how many bytes it read, which is fewer than `into` holds only at the end of the file.
+fn OpenSource.read_at(self, at: Size, edit into: [u8]) -> Size {
+  match self {
+    :on_disk(file) => file.read_at(at, edit into)
+    :kept(bytes) => {
+      piece = bytes[min(at, bytes.size)..].first_items(into.size)
+      into[..piece.size].copy_from(piece)
+      piece.size
+    }
+  }
+}
+
+fn OpenSource.first_bytes(self, count: Size) -> List<u8> {
+  var bytes = List.filled(count, u8(0))
+  bytes.truncate(@read_at(0, edit bytes))
+  bytes
+}
+
+// A file whose head has been read.
+type Glance { source: Source, head: Head }
+
+fn glance_at(file: cli.File) -> Glance {
+  (source, size) = if io.stat(file.path()) is some(stat) and stat.kind is :file {
+    (Source.on_disk(file.path()), stat.size)
+  } else {
+    bytes = io.read(file.path())
+    count = bytes.size
+    (Source.kept(bytes), count)
+  }
+
+  start = read_head(source.open())
+  head = shadow_file.decode_head(start, size) catch flaw { fail refusal(file, flaw) }
+  Glance { source, head }
+}
+
+fn read_head(opened: OpenSource) -> List<u8> {
+  opened.first_bytes(shadow_file.head_size(opened.first_bytes(shadow_file.digests_start)))
+}
+
+fn refusal(file: cli.File, flaw: Flaw) -> Refusal { Refusal { message: "{file} {flaw.message}" } }
+
+// Hashes the whole file, and returns its label. This is for a file that's about to be refused,
+// since being damaged comes before any other reason.
+fn Glance.examine(self, file: cli.File) -> shadow_file.Label {
+  opened = @source.open()
+  var hash = Sha256.new(), at = @head.part_start(), buffer = List.filled(piece_size, u8(0))
+  loop {
+    size = opened.read_at(at, edit buffer)
+    if size == 0 { break }
+    hash.add(buffer[..size])
+    at += size
+  }
+
+  @head.accept(hash.digest()) catch flaw { fail refusal(file, flaw) }
+}
+
+// One of the files. `is_copy` says that an earlier one has the same direction.
+type Entry { file: cli.File, source: Source, direction: Direction, is_copy: Bool }
+
+// Files whose heads agree. Nothing that they say can be trusted until `verify` has read the rest.
+type Hand { head: Head, collection: Collection, entries: List<Entry> }
+
+// If a file's head is wrong, the files before it are verified, so that it's the first bad one
+// that's named.
+fn Hand.new(files: [cli.File]) -> Hand {
+  require not files.is_empty()
+
+  first = glance_at(files[0])
+  label = first.head.label else first.examine(files[0])
+  entry = Entry {
+    file: files[0],
+    source: take first.source,
+    direction: label.direction,
+    is_copy: false,
+  }
+
+  var hand = Hand { head: first.head, collection: Collection.new(label), entries: [entry] }
+  for file in files[1..] {
+    hand.add(file) catch e {
+      hand.verify(none)
+      fail e
+    }
+  }
+
+  hand
+}
+
+fn Hand.add(edit self, file: cli.File) {
+  glance = glance_at(file)
+  label = glance.head.label else glance.examine(file)
+  held = @collection.directions.size
+  @collection.add(label) catch collection.OtherPuzzle(_) {
+    _ = glance.examine(file)
+    fail Refusal { message: "{file} and {@entries[0].file} belong to different puzzles" }
+  }
+
+  is_copy = @collection.directions.size == held
+  @entries.push(Entry { file, source: take glance.source, direction: label.direction, is_copy })
+}
+
+// Returns the files' collection, unless one of them has to be refused.
+pub fn gather(files: [cli.File]) -> Collection {
+  hand = Hand(files)
+  hand.verify(none)
+  hand.collection
+}
+
+// Also peels them. The sums that are read off aren't hashed, so that only proposes a view. It's
+// then checked against the very bytes that are hashed, and those include every sum that it came
+// from.
+pub fn gather_and_peel(files: [cli.File]) -> (Collection, View) {
+  hand = Hand(files)
+  plan = Plan(hand.collection.puzzle.frame, hand.collection.directions)
+  strips = hand.read_spots(plan)
+  peeled = peeling.peel(plan, strips)
+  hand.verify(peeled)
+  if hand.collection.is_enough() != (peeled.known_count() == peeled.frame().area()) {
+    panic("peeling finishes exactly when Katz's criterion is met")
+  }
+
+  (hand.collection, peeled)
+}
+
+// A piece of each of a few files fits in a core's cache.
+const piece_size = 64 * 1024
+
+// Reading this many bytes that aren't wanted takes about as long as starting another read.
+const largest_gap = 4096
+
+// About how many pixels a core picks out before they're placed.
+const job_size = 128 * 1024
+
+// Some of the spots of one shadow.
+data Job { shadow: Size, start: Size, end: Size }
+
+fn Hand.read_spots(self, plan: Plan) -> List<Strip> {
+  spots = peeling.spots(plan)
+  originals =
+    List.filled_by(@entries.size, index => index).filter(index => not @entries[index].is_copy)
+  per_job = job_size.ceil_div(plan.grid.lanes)
+  var jobs = List<Job>()
+  for shadow, list in spots {
+    for start in 0..list.size by per_job {
+      jobs.push(Job { shadow, start, end: min(start + per_job, list.size) })
+    }
+  }
+
+  cores.fold(
+    jobs,
+    :any_order,
+    view.blank_strips(plan.grid),
+    job => {
+      wanted = spots[job.shadow][job.start..job.end]
+      opened = @entries[originals[job.shadow]].source.open()
+      (job, @pick(opened, plan.grid, plan.directions[job.shadow], wanted))
+    },
+    (edit strips, take found) => {
+      (job, lowest) = found
+      peeling.place(plan, spots[job.shadow][job.start..job.end], lowest, edit strips)
+    },
+  )
+}
+
+// Reads the spots' bundles, taking those that are close together in one read.
+fn Hand.pick(
+  self,
+  opened: OpenSource,
+  grid: Grid,
+  direction: Direction,
+  spots: [Spot],
+) -> List<u8> {
+  var lowest = List<u8>(), buffer = List<u8>(), first = 0
+  lowest.reserve(spots.size * grid.lanes)
+  while first < spots.size {
+    start = 4 * spots[first].line(grid, direction)
+    var end = start + 4 * grid.lanes, count = 1
+    while first + count < spots.size and end - start < piece_size {
+      next = 4 * spots[first + count].line(grid, direction)
+      if next - end > largest_gap { break }
+      (end, count) = (next + 4 * grid.lanes, count + 1)
+    }
+
+    // The file's last bundle may be short. If more than that is missing, `verify` will say so.
+    buffer.grow_to(end - start, 0)
+    _ = opened.read_at(@head.sums_start() + start, edit buffer[..end - start])
+    peeling.pick(grid, direction, spots[first..first + count], buffer[..end - start], edit lowest)
+    first += count
+  }
+
+  lowest
+}
+
+// What reading the whole of a file showed.
+data Reading { digest: Digest, could_be_cast: Bool }
+
+// Refuses the first file whose sums are damaged, and then a view that couldn't cast them all.
+fn Hand.verify(self, peeled: read View?) {
+  groups = hashing.groups(@entries.size, cores.count())
+  readings =
+    cores.map(groups, group => @read_all(@entries[group.start..group.end], peeled)).flatten()
+  for index, reading in readings {
+    _ = @head.accept(reading.digest) catch flaw { fail refusal(@entries[index].file, flaw) }
+  }
+
+  if not readings.all(reading => reading.could_be_cast) {
+    fail Refusal { message: "these files are damaged: no picture casts all of their shadows" }
+  }
+}
+
+// Reads a few files side by side, in pieces that are whole bundles.
+fn Hand.read_all(self, entries: [Entry], peeled: read View?) -> List<Reading> {
+  grid = Grid(@collection.puzzle.frame, @collection.directions)
+  per_piece = (piece_size / 4).ceil_div(grid.lanes)
+  opened = entries.map(entry => entry.source.open())
+  var could_be_cast = List.filled(entries.size, true)
+  var buffers = List<List<u8>>.filled(entries.size, [])
+  var hashes = entries.map(entry => shadow_file.start_hash(entry.direction))
+  most = entries.map(entry => grid.bundle_count(entry.direction)).max() else 0
+  for next in 0..most by per_piece {
+    var sizes = List<Size>()
+    for i, entry in entries {
+      count = grid.bundle_count(entry.direction)
+      (start, end) = (min(next, count), min(next + per_piece, count))
+      from = 4 * grid.bundle_start(entry.direction, start)
+      size = 4 * grid.bundle_start(entry.direction, end) - from
+      buffers[i].grow_to(size + peeling.sums_padding, 0)
+      sizes.push(opened[i].read_at(@head.sums_start() + from, edit buffers[i][..size]))
+      if peeled is some(shown) and not entry.is_copy and could_be_cast[i] {
+        could_be_cast[i] = peeling.could_cast(shown, entry.direction, start, end, buffers[i])
+      }
+    }
+
+    hashing.add_each(edit hashes, List.filled_by(entries.size, i => buffers[i][..sizes[i]]))
+  }
+
+  List.filled_by(entries.size, i => Reading {
+    digest: hashes[i].digest(),
+    could_be_cast: could_be_cast[i],
+  })
+}
