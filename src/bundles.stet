@@ -6,7 +6,9 @@
 // `lanes` pixels. A line through the cells stands for a *bundle* of that many neighboring lines,
 // whose sums are next to each other in the shadow. If the directions have no common factor, a cell
 // is a pixel.
-import ./geometry { Direction, Frame, Side, family_size, line_count }
+import ./geometry {
+  Crossing, Direction, Frame, Side, crossing, family_size, first_line, line_count,
+}
 
 pub data Grid { frame: Frame, lanes: Side }
 
@@ -42,4 +44,15 @@ pub fn Grid.bundle_count(self, direction: Direction) -> Size {
 pub fn Grid.bundle_start(self, direction: Direction, bundle: Size) -> Size {
   per_family = family_size(@cells(), @slope(direction))
   bundle / per_family * family_size(@frame, direction) + bundle % per_family * @lanes
+}
+
+// The cells on a bundle's line: `count` of them, `stride` apart, as they're numbered row by row.
+pub data Track { first: Int, stride: Int, count: Size }
+
+pub inline fn track(cells: Frame, slope: Direction, bundle: Size) -> Track {
+  per_family = family_size(cells, slope)
+  (family, line) = (bundle / per_family, bundle % per_family)
+  Crossing { top, count } = crossing(cells, slope, family, line, line + 1)
+  first = if count == 0 { 0 } else { top * cells.width + bundle - first_line(cells, slope, top) }
+  Track { first, stride: slope.q * cells.width + slope.p, count }
 }

@@ -10,7 +10,7 @@ import ./hashing { Digest, Group }
 import ./peeling { Spot }
 import ./plan { Plan }
 import ./shadow_file { Flaw, Head }
-import ./view { Strip, View }
+import ./view { View }
 
 // A file is damaged or belongs to another puzzle.
 pub data Refusal { message: Text }
@@ -140,8 +140,8 @@ pub fn gather(files: [cli.File]) -> Collection {
 pub fn gather_and_peel(files: [cli.File]) -> (Collection, View) {
   hand = Hand(files)
   plan = Plan(hand.collection.puzzle.frame, hand.collection.directions)
-  strips = hand.read_spots(plan)
-  peeled = peeling.peel(plan, strips)
+  var peeled = hand.read_spots(plan)
+  peeling.peel(plan, edit peeled)
   hand.verify(peeled)
   if hand.collection.is_enough() != (peeled.known_count() == peeled.frame().area()) {
     panic("peeling finishes exactly when Katz's criterion is met")
@@ -151,7 +151,7 @@ pub fn gather_and_peel(files: [cli.File]) -> (Collection, View) {
 }
 
 // A piece of each of a few files fits in a core's cache.
-const piece_size = 64 * 1024
+const piece_size = 128 * 1024
 
 // Reading this many bytes that aren't wanted takes about as long as starting another read.
 const largest_gap = 4096
@@ -162,7 +162,7 @@ const job_size = 128 * 1024
 // Some of the spots of one shadow.
 data Job { shadow: Size, start: Size, end: Size }
 
-fn Hand.read_spots(self, plan: Plan) -> List<Strip> {
+fn Hand.read_spots(self, plan: Plan) -> View {
   spots = peeling.spots(plan)
   originals =
     List.filled_by(@entries.size, index => index).filter(index => not @entries[index].is_copy)
@@ -174,20 +174,19 @@ fn Hand.read_spots(self, plan: Plan) -> List<Strip> {
     }
   }
 
-  cores.fold(
-    jobs,
-    :any_order,
-    view.blank_strips(plan.grid),
-    job => {
+  var placed = View.blank(plan.grid, plan.known)
+  for batch in jobs.chunks(8 * cores.count()) {
+    found = cores.map(batch, job => {
       wanted = spots[job.shadow][job.start..job.end]
       opened = @entries[originals[job.shadow]].source.open()
-      (job, @pick(opened, plan.grid, plan.directions[job.shadow], wanted))
-    },
-    (edit strips, take found) => {
-      (job, lowest) = found
-      peeling.place(plan, spots[job.shadow][job.start..job.end], lowest, edit strips)
-    },
-  )
+      lowest = @pick(opened, plan.grid, plan.directions[job.shadow], wanted)
+      peeling.Picked { spots: wanted, lowest }
+    })
+
+    peeling.place(found, edit placed)
+  }
+
+  placed
 }
 
 // Reads the spots' bundles, taking those that are close together in one read.
@@ -245,21 +244,39 @@ fn Hand.read_all(self, entries: [Entry], peeled: read View?) -> List<Reading> {
   var buffers = List<List<u8>>.filled(entries.size, [])
   var hashes = entries.map(entry => shadow_file.start_hash(entry.direction))
   most = entries.map(entry => grid.bundle_count(entry.direction)).max() else 0
-  for next in 0..most by per_piece {
-    var sizes = List<Size>()
+  var wanted = List<Size>()
+  for start in 0..most by per_piece {
+    ends = entries.map(entry => min(start + per_piece, grid.bundle_count(entry.direction)))
+    var sizes = List.filled(entries.size, Size(0))
     for i, entry in entries {
-      count = grid.bundle_count(entry.direction)
-      (start, end) = (min(next, count), min(next + per_piece, count))
+      if ends[i] <= start { continue }
       from = 4 * grid.bundle_start(entry.direction, start)
-      size = 4 * grid.bundle_start(entry.direction, end) - from
+      size = 4 * grid.bundle_start(entry.direction, ends[i]) - from
       buffers[i].grow_to(size + peeling.sums_padding, 0)
-      sizes.push(opened[i].read_at(@head.sums_start() + from, edit buffers[i][..size]))
-      if peeled is some(shown) and not entry.is_copy and could_be_cast[i] {
-        could_be_cast[i] = peeling.could_cast(shown, entry.direction, start, end, buffers[i])
-      }
+      sizes[i] = opened[i].read_at(@head.sums_start() + from, edit buffers[i][..size])
     }
 
-    hashing.add_each(edit hashes, List.filled_by(entries.size, i => buffers[i][..sizes[i]]))
+    pieces = List.filled_by(entries.size, i => buffers[i][..sizes[i]])
+    shown = peeled else {
+      hashing.add_each(edit hashes, pieces, () => {})
+      continue
+    }
+
+    for i, entry in entries {
+      peeling.foresee(shown, entry.direction, start, ends[i], edit wanted)
+    }
+
+    var turn = 0
+    hashing.add_each(edit hashes, pieces, () => {
+      turn += 1
+      if turn % 2 == 0 and wanted.pop() is some(cell) { shown.prefetch(cell) }
+    })
+
+    wanted.clear()
+    for i, entry in entries {
+      if entry.is_copy or not could_be_cast[i] { continue }
+      could_be_cast[i] = peeling.could_cast(shown, entry.direction, start, ends[i], buffers[i])
+    }
   }
 
   List.filled_by(entries.size, i => Reading {

@@ -10,8 +10,9 @@ const block_size = 64
 const turn_size = 2 * block_size
 const largest_group = 4
 
-// Adds each piece to its own hash.
-pub fn add_each(edit hashes: [Sha256], pieces: [[u8]]) {
+// Adds each piece to its own hash. Hashing leaves the way to memory idle, so after every turn this
+// calls `meanwhile`, which can ask for a little of what will be needed next.
+pub fn add_each(edit hashes: [Sha256], pieces: [[u8]], meanwhile: fn()) {
   require hashes.size == pieces.size
 
   // A hash copies whatever isn't a whole block, so each is first brought to the end of one.
@@ -25,6 +26,7 @@ pub fn add_each(edit hashes: [Sha256], pieces: [[u8]]) {
   for at in 0..(rests.map(rest => rest.size).max() else 0) by turn_size {
     for i, rest in rests {
       if at < rest.size { hashes[i].add(rest[at..min(at + turn_size, rest.size)]) }
+      meanwhile()
     }
   }
 }

@@ -4,10 +4,11 @@
 // pixel is one byte, so the lowest byte of a sum is all that's needed. Then the plan's steps are
 // taken in order. A known pixel is subtracted from a sum when that sum's turn comes, which is as
 // it's read off or as it's checked, so no shadow has to be held in memory.
-import ./bundles { Grid }
-import ./geometry { Direction, crossing, family_size, first_line }
+import parallel
+import ./bundles { Grid, track }
+import ./geometry { Direction, family_size, first_line }
 import ./mojette { most_short_terms }
-import ./plan { Plan }
+import ./plan { Known, Plan }
 import ./view { Strip, View, strip_lanes }
 
 // Sums are passed as a file has them, in four little-endian bytes each. They're followed by this
@@ -59,18 +60,37 @@ inline fn copy_lowest(sums: [u8], edit lowest: [u8]) {
   for line in 0..lowest.size { lowest[line] = u8.wrap(sums.load_le32(4 * line)) }
 }
 
-// Puts what `pick` found in its cells.
-pub simd fn place(plan: Plan, picked: [Spot], lowest: [u8], edit strips: [Strip]) {
-  columns = plan.grid.cells().width
-  cells = picked.map(spot => Int(spot.y) * columns + spot.x)
-  for edit strip in strips {
-    lanes = strip.lanes
-    for index, cell in cells {
-      if plan.known[cell] is :short_lanes and not strip.has_short_lanes() { continue }
-      if cells.get(index + 8) is some(later) { strip.pixels.prefetch(later * lanes) }
-      from = index * plan.grid.lanes + strip.first_lane
-      store(edit strip.pixels[cell * lanes..(cell + 1) * lanes], lowest[from..from + lanes])
+// Some spots, and what `pick` found for them.
+pub data Picked { spots: List<Spot>, lowest: List<u8> }
+
+// Puts each spot's bytes in its cell.
+pub fn place(found: [Picked], edit view: View) {
+  bounds = view.strip_bounds()
+  parallel.parts(edit view.pixels, bounds, (index, edit pixels) => {
+    for picked in found {
+      place_in_strip(picked, view.grid, view.known, view.strips[index], edit pixels)
     }
+  })
+}
+
+simd fn place_in_strip(
+  picked: Picked,
+  grid: Grid,
+  known: [Known],
+  strip: Strip,
+  edit pixels: [u8],
+) {
+  (columns, lanes) = (grid.cells().width, strip.lanes)
+  for index, spot in picked.spots {
+    cell = Int(spot.y) * columns + spot.x
+    if known[cell] is :short_lanes and not strip.has_short_lanes() { continue }
+    from = index * grid.lanes + strip.first_lane
+    if picked.spots.get(index + 8) is some(later) {
+      pixels.prefetch((Int(later.y) * columns + later.x) * lanes)
+      picked.lowest.prefetch(from + 8 * grid.lanes)
+    }
+
+    store(edit pixels[cell * lanes..(cell + 1) * lanes], picked.lowest[from..from + lanes])
   }
 }
 
@@ -83,20 +103,24 @@ inline fn store(edit cell: [u8], values: [u8]) {
   }
 }
 
-// Takes the plan's steps, once all of its spots have been placed in `strips`.
-pub fn peel(take plan: Plan, take strips: List<Strip>) -> View {
+// Takes the plan's steps, once all of its spots have been placed in the view.
+pub fn peel(plan: Plan, edit view: View) {
   slopes = plan.directions.map(direction => plan.grid.slope(direction))
-  var peeled = strips
-  peeled.parallel_each((_, edit strip) => peel_strip(plan, slopes, edit strip))
-  View { grid: plan.grid, known: plan.known, strips: peeled }
+  bounds = view.strip_bounds()
+  parallel.parts(edit view.pixels, bounds, (index, edit pixels) => {
+    peel_strip(plan, slopes, view.strips[index], edit pixels)
+  })
 }
 
-simd fn peel_strip(plan: Plan, slopes: [Direction], edit strip: Strip) {
+simd fn peel_strip(plan: Plan, slopes: [Direction], strip: Strip, edit pixels: [u8]) {
   cells = plan.grid.cells()
   (lanes, long_lanes) = (strip.lanes, strip.long_lanes)
   step_count = if strip.has_short_lanes() { plan.steps.size } else { plan.shared_steps }
-  edit pixels = strip.pixels[..]
   for index, step in plan.steps[..step_count] {
+    if plan.steps.get(index + 12) is some(later) {
+      pixels.prefetch((Int(later.y) * cells.width + later.x) * lanes)
+    }
+
     (x, y) = (Int(step.x), Int(step.y))
     Direction { p, q } = slopes[step.shadow]
     at = (y * cells.width + x) * lanes
@@ -130,6 +154,19 @@ inline fn load(pixels: [u8], at: Int) -> [u8; strip_lanes] {
   loaded
 }
 
+// Adds to `wanted` the cells that `could_cast` will load from every strip, for the same bundles.
+pub fn foresee(view: View, direction: Direction, start: Size, end: Size, edit wanted: List<Size>) {
+  if view.grid.lanes < strip_lanes { return }  // Narrow cells share their cache lines.
+  (cells, slope) = (view.grid.cells(), view.grid.slope(direction))
+  for bundle in start..end {
+    line = track(cells, slope, bundle)
+    for index in 0..line.count {
+      cell = line.first + index * line.stride
+      if view.known[cell] is :everything { wanted.push(cell) }
+    }
+  }
+}
+
 // Checks the view against the whole of each sum in the bundles from `start` up to `end`, since
 // `peel` takes the shadows on trust. Once the known pixels are subtracted, what's left has to be
 // something that the unknown ones could add up to. For a complete view, that's 0.
@@ -148,47 +185,73 @@ pub simd fn could_cast(
   // A line's cells that those lanes know.
   var long_known = List<Size>(), short_known = List<Size>()
   for bundle in start..end {
-    (family, line) = (bundle / per_family, bundle % per_family)
-    rows = crossing(cells, slope, family, line, line + 1)
+    line = track(cells, slope, bundle)
     long_known.clear()
     short_known.clear()
-    if rows.count > 0 {
-      var cell = rows.top * cells.width + bundle - first_line(cells, slope, rows.top)
-      for _ in 0..rows.count {
-        if view.known[cell] is :everything { long_known.push(cell) }
-        if view.known[cell] is not :nothing { short_known.push(cell) }
-        cell += slope.q * cells.width + slope.p
-      }
+    for index in 0..line.count {
+      cell = line.first + index * line.stride
+      if view.known[cell] is :everything { long_known.push(cell) }
+      if view.known[cell] is not :nothing { short_known.push(cell) }
     }
 
-    long_most = u32(255 * (rows.count - long_known.size))
-    short_most = u32(255 * (rows.count - short_known.size))
-    lanes = if line == per_family - 1 { grid.long_lanes() } else { grid.lanes }
+    long_most = u32(255 * (line.count - long_known.size))
+    short_most = u32(255 * (line.count - short_known.size))
+    lanes = if bundle % per_family == per_family - 1 { grid.long_lanes() } else { grid.lanes }
+    var largest = [u32(0); strip_lanes]  // Of what's left in the strips that are all long lanes.
     for strip in view.strips {
       if strip.first_lane >= lanes { break }
       from = at + 4 * strip.first_lane
       known = if strip.has_short_lanes() { short_known[..] } else { long_known[..] }
-      rest = subtract_cells(sums[from..from + sums_padding], strip, known)
-      (long_lanes, real_lanes) =
-        (u32(strip.long_lanes), u32(min(lanes - strip.first_lane, strip_lanes)))
-      var too_large: u32 = 0
-      for k in 0..strip_lanes {
-        most = if u32(k) < long_lanes { long_most } else { short_most }
-        too_large |= if u32(k) < real_lanes and rest[k] > most { 1 } else { 0 }
+      rest = subtract_cells(
+        sums[from..from + sums_padding],
+        view.pixels[strip.start..strip.end],
+        strip.lanes,
+        known,
+      )
+      if strip.long_lanes == strip_lanes {
+        for k in 0..strip_lanes { largest[k] = max(largest[k], rest[k]) }
+      } else if exceeds(rest, 0, strip.long_lanes, long_most)
+          or exceeds(
+            rest,
+            strip.long_lanes,
+            min(lanes - strip.first_lane, strip.lanes),
+            short_most,
+          ) {
+        return false
       }
-
-      if too_large != 0 { return false }
     }
 
+    if exceeds(largest, 0, strip_lanes, long_most) { return false }
     at += 4 * lanes
   }
 
   true
 }
 
+// Whether any of the lanes from `start` up to `end` is above `most`.
+inline fn exceeds(values: [u32; strip_lanes], start: Size, end: Size, most: u32) -> Bool {
+  require start <= strip_lanes, end <= strip_lanes
+
+  var above: u64 = 0
+  for k in 0..strip_lanes {
+    above |= if values[k] > most { u64(1) << k } else { 0 }
+  }
+
+  above & first_bits(end) & ~first_bits(start) != 0
+}
+
+inline fn first_bits(count: Size) -> u64 {
+  if count < 64 { (u64(1) << count) - 1 } else { ~u64(0) }
+}
+
 // A line's pixels add up to less than 2^24. So if its sum is too small for them, what's left wraps
 // around to far more than any pixels could make up.
-inline fn subtract_cells(sums: [u8], strip: Strip, cells: [Size]) -> [u32; strip_lanes] {
+inline fn subtract_cells(
+  sums: [u8],
+  strip: [u8],
+  lanes: Size,
+  cells: [Size],
+) -> [u32; strip_lanes] {
   require sums.size == 4 * strip_lanes
 
   var rest = [u32(0); strip_lanes]
@@ -196,7 +259,7 @@ inline fn subtract_cells(sums: [u8], strip: Strip, cells: [Size]) -> [u32; strip
   for batch in 0..cells.size by most_short_terms {
     var total = [u16(0); strip_lanes]
     for cell in cells[batch..min(batch + most_short_terms, cells.size)] {
-      pixels = load(strip.pixels, cell * strip.lanes)
+      pixels = load(strip, cell * lanes)
       for k in 0..strip_lanes { total[k] = total[k] +% u16(pixels[k]) }
     }
 

@@ -12,17 +12,17 @@ pub data Contradiction {}
 pub fn restore(frame: Frame, shadows: [Shadow]) -> View {
   plan = Plan(frame, shadows.map(shadow => shadow.direction))
   grid = plan.grid
-  var strips = view.blank_strips(grid)
+  var peeled = View.blank(grid, plan.known)
   for index, picked in peeling.spots(plan) {
     if picked.is_empty() { continue }
     shadow = shadows[index]
     var lowest = List<u8>()
     start = picked[0].line(grid, shadow.direction)
     peeling.pick(grid, shadow.direction, picked, padded(shadow)[4 * start..], edit lowest)
-    peeling.place(plan, picked, lowest, edit strips)
+    peeling.place([peeling.Picked { spots: picked, lowest }], edit peeled)
   }
 
-  peeled = peeling.peel(plan, strips)
+  peeling.peel(plan, edit peeled)
   for shadow in shadows {
     end = grid.bundle_count(shadow.direction)
     if not peeling.could_cast(peeled, shadow.direction, 0, end, padded(shadow)) {

@@ -4,6 +4,7 @@ import sha256 { sha256 }
 import ./bundles { Grid }
 import ./geometry { Direction, Frame }
 import ./mojette { Picture, Shadow }
+import ./plan { Known }
 import ./shadow_file { Label }
 import ./view { View }
 
@@ -44,14 +45,10 @@ pub fn files_of(picture: Picture, directions: [Direction]) -> List<List<u8>> {
 }
 
 pub fn view_of(frame: Frame, pixels: [u8?]) -> View {
-  grid = Grid { frame, lanes: 1 }
-  var strips = view.blank_strips(grid)
-  for at, pixel in pixels { strips[0].pixels[at] = pixel else 0 }
-  View {
-    grid,
-    known: pixels.map(pixel => if pixel is none { :nothing } else { :everything }),
-    strips,
-  }
+  known: List<Known> = pixels.map(pixel => if pixel is none { :nothing } else { :everything })
+  var shown = View.blank(Grid { frame, lanes: 1 }, known)
+  for at, pixel in pixels { shown.pixels[at] = pixel else 0 }
+  shown
 }
 
 // Row by row from the top left.

@@ -103,7 +103,7 @@ pub fn PartEncoder.next<E>(edit self, write: fn(Int, Size, [u8]) fails E) {
   }
 
   pieces = @buffers.map(buffer => buffer[min(start % 4, buffer.size)..])
-  hashing.add_each(edit @hashes, pieces)
+  hashing.add_each(edit @hashes, pieces, () => {})
   for i, piece in pieces {
     if not piece.is_empty() { write(i, @position, piece) }
   }

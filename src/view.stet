@@ -6,24 +6,33 @@ import ./plan { Known }
 // As many lanes as fill a cache line, and a vector or two.
 pub const strip_lanes = 64
 
-// The same few lanes of every cell, row by row. A core can peel a strip without the others. An
-// unknown or missing pixel is 0, and there are `strip_lanes` spare bytes at the end, so that a
-// whole vector can be loaded at any cell.
-pub data Strip { first_lane: Size, lanes: Size, long_lanes: Size, pixels: List<u8> }
+// The same few lanes of every cell, row by row, which a core can peel without the others. They're
+// the view's `pixels` from `start` up to `end`. That includes `strip_lanes` spare bytes at the end,
+// so that a whole vector can be loaded at any cell.
+pub data Strip { first_lane: Size, lanes: Size, long_lanes: Size, start: Size, end: Size }
   where long_lanes <= lanes <= strip_lanes
 
 pub fn Strip.has_short_lanes(self) -> Bool { @long_lanes < @lanes }
 
-pub data View { grid: Grid, known: List<Known>, strips: List<Strip> }
+// An unknown or missing pixel is 0. The strips share one list so that it gets huge pages.
+pub data View { grid: Grid, known: List<Known>, strips: List<Strip>, pixels: List<u8> }
 
-pub fn blank_strips(grid: Grid) -> List<Strip> {
-  List.filled_by(grid.lanes.ceil_div(strip_lanes), index => {
-    first_lane = index * strip_lanes
+// A view that will know these cells, once its pixels have been filled in.
+pub fn View.blank(grid: Grid, take known: List<Known>) -> View {
+  var strips = List<Strip>(), start = 0
+  for first_lane in 0..grid.lanes by strip_lanes {
     lanes = min(grid.lanes - first_lane, strip_lanes)
     long_lanes = (grid.long_lanes() - first_lane).clamp(0, lanes)
-    pixels = List.filled(grid.cells().area() * lanes + strip_lanes, u8(0))
-    Strip { first_lane, lanes, long_lanes, pixels }
-  })
+    end = start + grid.cells().area() * lanes + strip_lanes
+    strips.push(Strip { first_lane, lanes, long_lanes, start, end })
+    start = end
+  }
+
+  View { grid, known, strips, pixels: List.filled(start, u8(0)) }
+}
+
+pub fn View.strip_bounds(self) -> List<Int> {
+  @strips.map(strip => Int(strip.start)) + [@pixels.size]
 }
 
 pub fn View.frame(self) -> Frame { @grid.frame }
@@ -43,7 +52,7 @@ pub fn View.pixel(self, x: Size, y: Size) -> u8? {
   (cell, lane) = (y * @grid.cells().width + x / @grid.lanes, x % @grid.lanes)
   if lane < @unknown_lanes(cell) { return none }
   strip = @strips[lane / strip_lanes]
-  strip.pixels[cell * strip.lanes + lane % strip_lanes]
+  @pixels[strip.start + cell * strip.lanes + lane % strip_lanes]
 }
 
 pub fn View.known_count(self) -> Size {
@@ -55,4 +64,8 @@ pub fn View.known_count(self) -> Size {
   }
 
   count
+}
+
+pub inline fn View.prefetch(self, cell: Size) {
+  for strip in @strips { @pixels.prefetch(strip.start +% cell *% strip.lanes) }
 }
