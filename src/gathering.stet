@@ -134,21 +134,24 @@ pub fn gather(files: [cli.File]) -> Collection {
   hand.collection
 }
 
-// Also peels them. The sums that are read off aren't hashed, so that only proposes a view. It's
-// then checked against the very bytes that are hashed, and those include every sum that it came
-// from.
-pub fn gather_and_peel(files: [cli.File]) -> (Collection, View) {
+// A view that has been peeled from sums that weren't hashed, so it's not to be shown until `verify`
+// succeeds. That checks it against the very bytes that it hashes, which include all of those sums.
+pub type Proposal { hand: Hand, pub readonly view: View }
+
+pub fn Proposal.new(files: [cli.File]) -> Proposal {
   hand = Hand(files)
   plan = Plan(hand.collection.puzzle.frame, hand.collection.directions)
   var peeled = hand.read_spots(plan)
   peeling.peel(plan, edit peeled)
-  hand.verify(peeled)
   if hand.collection.is_enough() != (peeled.known_count() == peeled.frame().area()) {
     panic("peeling finishes exactly when Katz's criterion is met")
   }
 
-  (hand.collection, peeled)
+  Proposal { hand, view: peeled }
 }
+
+pub fn Proposal.collection(self) -> read Collection { @hand.collection }
+pub fn Proposal.verify(self) { @hand.verify(@view) }
 
 // A piece of each of a few files fits in a core's cache.
 const piece_size = 128 * 1024

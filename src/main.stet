@@ -1,13 +1,16 @@
 // The command line, and what each command prints.
 import cli
+import cores
+import file_changes { Writer }
 import io
 import system
+import tasks
 import terminal
 import ./banner
 import ./collection { Collection }
 import ./directions { Count }
 import ./font
-import ./gathering { Refusal }
+import ./gathering { Proposal, Refusal }
 import ./geometry { Frame, Side }
 import ./mojette { Picture }
 import ./png
@@ -119,8 +122,9 @@ fn check(files: Files) -> u8 {
 }
 
 fn peel(files: Files, options: Peel) -> u8 {
-  (gathered, view) = gathering.gather_and_peel(files)
-  if options.out is some(out) { save_png(view, out) }
+  proposal = Proposal(files)
+  if options.out is some(out) { verify_and_save(proposal, out) } else { proposal.verify() }
+  (gathered, view) = (proposal.collection(), proposal.view)
   drawing = preview.draw(view, options.columns, terminal.palette(:output))
   io.with_stdout(add => add(drawing))
   Console.print(verdict(gathered))
@@ -130,16 +134,74 @@ fn peel(files: Files, options: Peel) -> u8 {
   0
 }
 
-fn save_png(view: View, out: cli.File) {
+fn verify_and_save(proposal: Proposal, out: cli.File) {
+  save_png(proposal, out) catch e {
+    // A refusal comes before any trouble with the PNG.
+    if e is not Refusal(_) { proposal.verify() }
+    fail e
+  }
+}
+
+// Writes a draft, and verifies the proposal while the disk stores that. It's kept only if that
+// succeeds.
+fn save_png(proposal: Proposal, out: cli.File) {
   // It's an easy slip to write `--out *.shadow`, which would destroy a shadow that was hard to win.
+  claim before file_changes.save_by_writer(_, _, _) { last holds_shadow(out) returned false }
   claim before io.save_with(_, _, _) { last holds_shadow(out) returned false }
-  claim never uses files except [files.read, io.save_with]
+  claim never uses files except [
+    files.read,
+    file_changes.save_by_writer,
+    io.save_with,
+    write_png,
+    Writer.flush,
+    Writer.sync,
+  ]
 
   if holds_shadow(out) {
     fail Failure { message: "{out} is a shadow, so it won't be overwritten" }
   }
 
-  io.save_with(out.path(), add => png.write(view, add))
+  // A Writer can't take a device, such as /dev/null.
+  if io.stat(out.path()) is some(stat) and stat.kind is not :file {
+    proposal.verify()
+    io.save_with(out.path(), add => png.write(proposal.view, add))
+    return
+  }
+
+  file_changes.save_by_writer(out.path(), (edit writer) => {
+    writer = write_png(proposal.view, writer.take())
+    writer.flush()
+
+    // A sync goes on after its wait has timed out, and the next one says how it ended.
+    tasks.limit_waits(100us, () => writer.sync()) catch io.Error {
+      reason: :busy | :canceled,
+      ..,
+    } {}
+
+    proposal.verify()
+    writer.sync()
+  })
+}
+
+type PngDraft { writer: Writer, checksum: png.Adler32 = png.Adler32.new() }
+
+// Makes the bands on all cores, and writes them in order.
+fn write_png(view: View, take writer: Writer) -> Writer {
+  var draft = PngDraft { writer }
+  draft.writer.add(png.opening(view.frame()))
+  draft = cores.fold(
+    png.band_tops(view.frame()),
+    :in_order,
+    draft,
+    top => png.band(view, top),
+    (edit written, take band) => {
+      written.writer.add(band.bytes)
+      written.checksum.append(band.checksum)
+    },
+  )
+
+  draft.writer.add(png.ending(draft.checksum))
+  take draft.writer
 }
 
 fn holds_shadow(file: cli.File) -> Bool {

@@ -204,6 +204,21 @@ test "peel won't save over a shadow, whether or not it's an input" with scenario
   })
 }
 
+test "a refusal leaves the PNG as it was, and comes before any trouble with it" with scenarios {
+  with_puzzle(() => {
+    var bytes = contents("hunt/02.shadow")
+    bytes[bytes.size - 9] ^= 1
+    write_file("flipped", bytes)
+    write_file("map.png", "old")
+    for out in ["map.png", "hunt/03.shadow", "nowhere/map.png"] {
+      expect run_command("peel hunt/01.shadow flipped --out {out}")
+        == failure(3, "flipped is damaged: its sums don't match their checksum")
+    }
+
+    expect contents("map.png") == "old".bytes
+  })
+}
+
 test "whatever fails, the PNG is the old one or the new one" with scenarios {
   with_puzzle(() => {
     write_file("map.png", "old")

@@ -9,7 +9,7 @@ import ./bundles { Grid, track }
 import ./geometry { Direction, family_size, first_line }
 import ./mojette { most_short_terms }
 import ./plan { Known, Plan }
-import ./view { Strip, View, strip_lanes }
+import ./view { Strip, View, copy_cell, strip_lanes }
 
 // Sums are passed as a file has them, in four little-endian bytes each. They're followed by this
 // many bytes of anything, so that a whole strip's worth can be loaded at any line.
@@ -90,16 +90,7 @@ simd fn place_in_strip(
       picked.lowest.prefetch(from + 8 * grid.lanes)
     }
 
-    store(edit pixels[cell * lanes..(cell + 1) * lanes], picked.lowest[from..from + lanes])
-  }
-}
-
-// Most strips are full, and a copy whose size is a constant needs no call.
-inline fn store(edit cell: [u8], values: [u8]) {
-  if cell.size == strip_lanes {
-    cell[..strip_lanes].copy_from(values[..strip_lanes])
-  } else {
-    cell.copy_from(values[..cell.size])
+    copy_cell(picked.lowest[from..from + lanes], edit pixels[cell * lanes..(cell + 1) * lanes])
   }
 }
 
@@ -143,7 +134,7 @@ simd fn peel_strip(plan: Plan, slopes: [Direction], strip: Strip, edit pixels: [
       rest[k] = if from <= u8(k) and u8(k) < to { rest[k] } else { 0 }
     }
 
-    store(edit pixels[at..at + lanes], rest)
+    copy_cell(rest, edit pixels[at..at + lanes])
   }
 }
 

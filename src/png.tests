@@ -1,11 +1,33 @@
 import codec
-import ./geometry { Frame }
-import ./samples { view_of }
+import ./geometry { Direction }
+import ./mojette
+import ./plain_png
+import ./restoring
+import ./samples { noise, view_of }
 
+fn file_of(view: View) -> List<u8> {
+  var file = List<u8>()
+  write(view, piece => file.extend(piece))
+  file
+}
+
+// The signature, and then each chunk.
 fn pieces(view: View) -> List<Text> {
-  var written = List<Text>()
-  write(view, piece => written.push(codec.hex(piece)))
-  written
+  file = file_of(view)
+  var found = [codec.hex(file[..8])].list(), at = 8
+  while at < file.size {
+    end = at + 12 + file.load_be32(at)
+    found.push(codec.hex(file[at..end]))
+    at = end
+  }
+
+  found
+}
+
+fn plain_file_of(view: View) -> List<u8> {
+  var file = List<u8>()
+  plain_png.write(view, piece => file.extend(piece))
+  file
 }
 
 // The checksums were computed by another program.
@@ -23,4 +45,21 @@ test "a known pixel and an unknown one" {
 test "the widest row is split into blocks" {
   view = view_of(Frame { width: 65_535, height: 1 }, List<u8?>.filled(65_535, none))
   expect pieces(view)[3..7].map(piece => piece.size / 2 - 17) == [65_535, 65_535, 65_535, 1]
+}
+
+// The larger pictures have several bands, and the widest has rows of several blocks.
+test "a whole or half-peeled view gives the plain version's file" {
+  (width, height, p) = each((20, 9, 7), (21, 9, 7), (5, 3, 9), (400, 300, 134), (30_000, 5, 10_001))
+  picture = noise(width, height, 1)
+  directions = [Direction { p, q: 1 }, Direction { p: -p, q: 1 }, Direction { p, q: 5 }]
+  shadows = directions[..each(1..=3)].map(direction => mojette.cast(picture, direction))
+  shown = restoring.restore(picture.frame, shadows)
+  expect file_of(shown) == plain_file_of(shown)
+}
+
+test "the longest and brightest row doesn't overflow its checksum" {
+  size = 1 + 3 * 65_535
+  checksum = Adler32.of(List.filled(size, u8(255)))
+  expect checksum.total == 255 * size % 65_521
+  expect checksum.weighted == 255 * size * (size + 1) / 2 % 65_521
 }

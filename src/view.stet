@@ -55,6 +55,41 @@ pub fn View.pixel(self, x: Size, y: Size) -> u8? {
   @pixels[strip.start + cell * strip.lanes + lane % strip_lanes]
 }
 
+// Copies a row's pixels, with 0 for those that are unknown.
+pub simd fn View.copy_row(self, y: Size, edit row: [u8]) {
+  require y < @grid.frame.height, row.size == @grid.frame.width
+
+  columns = @grid.cells().width
+  for strip in @strips {
+    for column in 0..columns {
+      size = if column == columns - 1 { strip.long_lanes } else { strip.lanes }
+      if size == 0 { break }
+      from = strip.start + (y * columns + column) * strip.lanes
+      to = column * @grid.lanes + strip.first_lane
+      copy_cell(@pixels[from..from + size], edit row[to..to + size])
+    }
+  }
+}
+
+// Fills `to` from the start of `from`. Most strips are full, and a copy of a constant size is
+// quicker.
+pub inline fn copy_cell(from: [u8], edit to: [u8]) {
+  if to.size == strip_lanes {
+    to[..strip_lanes].copy_from(from[..strip_lanes])
+  } else {
+    to.copy_from(from[..to.size])
+  }
+}
+
+// Passes `visit` the columns where each run of a row's unknown pixels starts and ends.
+pub fn View.each_unknown_run(self, y: Size, visit: fn(Size, Size)) {
+  columns = @grid.cells().width
+  for column in 0..columns {
+    (start, size) = (column * @grid.lanes, @unknown_lanes(y * columns + column))
+    if size > 0 { visit(start, min(start + size, @grid.frame.width)) }
+  }
+}
+
 pub fn View.known_count(self) -> Size {
   columns = @grid.cells().width
   var count = 0
