@@ -6,7 +6,7 @@
 // it's read off or as it's checked, so no shadow has to be held in memory.
 import parallel
 import ./bundles { Grid, track }
-import ./geometry { Direction, family_size, first_line }
+import ./geometry { Direction, crossing, family_size, first_line }
 import ./mojette { most_short_terms }
 import ./plan { Known, Plan }
 import ./view { Strip, View, copy_cell, strip_lanes }
@@ -28,7 +28,10 @@ pub fn spots(plan: Plan) -> List<List<Spot>> {
   var found = List<List<Spot>>.filled(plan.directions.size, [])
   for step in plan.steps { found[step.shadow].push(Spot { x: step.x, y: step.y }) }
   found.parallel_each((shadow, edit list) => {
-    list.sort_by_int(spot => spot.line(plan.grid, plan.directions[shadow]))
+    // The key is worked out once for each spot, since it takes several divisions.
+    var keyed = list.map(spot => (spot.line(plan.grid, plan.directions[shadow]), spot))
+    keyed.sort_by_int(pair => pair.0)
+    list = keyed.map(pair => pair.1)
   })
 
   found
@@ -99,11 +102,17 @@ pub fn peel(plan: Plan, edit view: View) {
   slopes = plan.directions.map(direction => plan.grid.slope(direction))
   bounds = view.strip_bounds()
   parallel.parts(edit view.pixels, bounds, (index, edit pixels) => {
-    peel_strip(plan, slopes, view.strips[index], edit pixels)
+    strip = view.strips[index]
+    match strip.lanes {
+      1 => peel_strip<1>(plan, slopes, strip, edit pixels)
+      2..=8 => peel_strip<8>(plan, slopes, strip, edit pixels)
+      else => peel_strip<strip_lanes>(plan, slopes, strip, edit pixels)
+    }
   })
 }
 
-simd fn peel_strip(plan: Plan, slopes: [Direction], strip: Strip, edit pixels: [u8]) {
+// Works on `n` lanes at once, of which only the strip's own are kept.
+simd fn peel_strip<n>(plan: Plan, slopes: [Direction], strip: Strip, edit pixels: [u8]) {
   cells = plan.grid.cells()
   (lanes, long_lanes) = (strip.lanes, strip.long_lanes)
   step_count = if strip.has_short_lanes() { plan.steps.size } else { plan.shared_steps }
@@ -115,14 +124,14 @@ simd fn peel_strip(plan: Plan, slopes: [Direction], strip: Strip, edit pixels: [
     (x, y) = (Int(step.x), Int(step.y))
     Direction { p, q } = slopes[step.shadow]
     at = (y * cells.width + x) * lanes
-    var rest = load(pixels, at)
+    var rest = load<n>(pixels, at)
 
     // Subtract the line's other cells, below this one and then above it.
     for sign in [1, -1] {
       var other_x = x + sign * p, other_y = y + sign * q
       while 0 <= other_x < cells.width and 0 <= other_y < cells.height {
-        other = load(pixels, (other_y * cells.width + other_x) * lanes)
-        for k in 0..strip_lanes { rest[k] = rest[k] -% other[k] }
+        other = load<n>(pixels, (other_y * cells.width + other_x) * lanes)
+        for k in 0..n { rest[k] = rest[k] -% other[k] }
         (other_x, other_y) = (other_x + sign * p, other_y + sign * q)
       }
     }
@@ -130,24 +139,28 @@ simd fn peel_strip(plan: Plan, slopes: [Direction], strip: Strip, edit pixels: [
     // A lane in which this cell has no pixel, or stays unknown, is left at 0.
     from = u8(if index < plan.shared_steps { 0 } else { long_lanes })
     to = u8(if x == cells.width - 1 { long_lanes } else { lanes })
-    for k in 0..strip_lanes {
+    for k in 0..n {
       rest[k] = if from <= u8(k) and u8(k) < to { rest[k] } else { 0 }
     }
 
-    copy_cell(rest, edit pixels[at..at + lanes])
+    if lanes == n {
+      pixels[at..at + n].copy_from(rest)
+    } else {
+      pixels[at..at + lanes].copy_from(rest[..lanes])
+    }
   }
 }
 
-inline fn load(pixels: [u8], at: Int) -> [u8; strip_lanes] {
-  cell = pixels[at..at + strip_lanes]
-  var loaded = [u8(0); strip_lanes]
-  for k in 0..strip_lanes { loaded[k] = cell[k] }
+inline fn load<n>(pixels: [u8], at: Int) -> [u8; n] {
+  cell = pixels[at..at + n]
+  var loaded = [u8(0); n]
+  for k in 0..n { loaded[k] = cell[k] }
   loaded
 }
 
 // Adds to `wanted` the cells that `could_cast` will load from every strip, for the same bundles.
 pub fn foresee(view: View, direction: Direction, start: Size, end: Size, edit wanted: List<Size>) {
-  if view.grid.lanes < strip_lanes { return }  // Narrow cells share their cache lines.
+  if view.strips.size == 1 { return }  // The processor foresees whole rows by itself.
   (cells, slope) = (view.grid.cells(), view.grid.slope(direction))
   for bundle in start..end {
     line = track(cells, slope, bundle)
@@ -161,7 +174,81 @@ pub fn foresee(view: View, direction: Direction, start: Size, end: Size, edit wa
 // Checks the view against the whole of each sum in the bundles from `start` up to `end`, since
 // `peel` takes the shadows on trust. Once the known pixels are subtracted, what's left has to be
 // something that the unknown ones could add up to. For a complete view, that's 0.
-pub simd fn could_cast(
+pub fn could_cast(view: View, direction: Direction, start: Size, end: Size, sums: [u8]) -> Bool {
+  if view.strips.size == 1 {
+    could_cast_by_rows(view, direction, start, end, sums)
+  } else {
+    could_cast_by_cells(view, direction, start, end, sums)
+  }
+}
+
+// With one strip, the pixels are in plain rows. A cell may be far narrower than a vector, so this
+// subtracts whole rows.
+simd fn could_cast_by_rows(
+  view: View,
+  direction: Direction,
+  start: Size,
+  end: Size,
+  sums: [u8],
+) -> Bool {
+  grid = view.grid
+  (cells, slope, lanes) = (grid.cells(), grid.slope(direction), grid.lanes)
+  per_family = family_size(cells, slope)
+  var bundle = start, at = 0
+  while bundle < end {
+    (family, line) = (bundle / per_family, bundle % per_family)
+    count = min(min(end - bundle, per_family - line), 4096 / lanes)
+    size = grid.bundle_start(direction, bundle + count) - grid.bundle_start(direction, bundle)
+    var rest = sums[at..at + 4 * size].load_le32s(sum => sum)
+    rest.grow_to(count * lanes, 0)  // A family's last bundle may be short.
+    var long_unknown = List.filled(count, u16(0)), short_unknown = List.filled(count, u16(0))
+    rows = crossing(cells, slope, family, line, line + count)
+    for step in 0..rows.count {
+      y = rows.top + step * slope.q
+      offset = first_line(cells, slope, y) - bundle
+      (from, to) = (max(offset, 0), min(offset + cells.width, count))
+      (first_cell, end_cell) = (y * cells.width + from - offset, y * cells.width + to - offset)
+      subtract_row(
+        view.pixels[first_cell * lanes..end_cell * lanes],
+        edit rest[from * lanes..to * lanes],
+      )
+      count_unknown(
+        view.known[first_cell..end_cell],
+        edit long_unknown[from..to],
+        edit short_unknown[from..to],
+      )
+    }
+
+    for index in 0..count {
+      for lane in 0..lanes {
+        unknown = if lane < grid.long_lanes() { long_unknown[index] } else { short_unknown[index] }
+        if rest[index * lanes + lane] > 255 * u32(unknown) { return false }
+      }
+    }
+
+    (bundle, at) = (bundle + count, at + 4 * size)
+  }
+
+  true
+}
+
+inline fn subtract_row(pixels: [u8], edit rest: [u32]) {
+  require pixels.size == rest.size
+
+  for x in 0..rest.size { rest[x] = rest[x] -% u32(pixels[x]) }
+}
+
+// A line has fewer than 2^16 cells, and a guard for that would keep the loop from being vectorized.
+inline fn count_unknown(known: [Known], edit long: [u16], edit short: [u16]) {
+  require long.size == known.size, short.size == known.size
+
+  for x in 0..known.size {
+    long[x] = long[x] +% if known[x] is :everything { 0 } else { 1 }
+    short[x] = short[x] +% if known[x] is :nothing { 1 } else { 0 }
+  }
+}
+
+simd fn could_cast_by_cells(
   view: View,
   direction: Direction,
   start: Size,
@@ -250,7 +337,7 @@ inline fn subtract_cells(
   for batch in 0..cells.size by most_short_terms {
     var total = [u16(0); strip_lanes]
     for cell in cells[batch..min(batch + most_short_terms, cells.size)] {
-      pixels = load(strip, cell * lanes)
+      pixels = load<strip_lanes>(strip, cell * lanes)
       for k in 0..strip_lanes { total[k] = total[k] +% u16(pixels[k]) }
     }
 

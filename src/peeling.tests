@@ -136,7 +136,7 @@ test "cells of any width peel as their pixels do, even if a sum is wrong" (
   seed: u16,
 ) {
   var rng = random.new(seed)
-  lanes = [1, 2, 7, 64, 67, 131][rng.below(6)]
+  lanes = [1, 2, 7, 20, 64, 67, 131][rng.below(7)]
   picture = noise(columns * lanes - rng.below(lanes), height, seed)
   var shadows = widened(slopes, lanes).map(direction => mojette.cast(picture, direction))
   expect_plain_outcome(picture.frame, shadows)
@@ -149,11 +149,13 @@ test "cells of any width peel as their pixels do, even if a sum is wrong" (
 }
 
 test "every sum of a half-peeled picture is judged as the plain check judges it" {
-  picture = noise(each(10, 11, 12), 4, 1)
-  directions = widened([(1, 1), (-1, 1), (1, 2), (-1, 2)], 3)[..each(1..=4)]
+  // Cells of 67 pixels are checked another way than those of 3. Every 22nd of their lines is tried.
+  (width, lanes, stride) = each((10, 3, 1), (11, 3, 1), (12, 3, 1), (221, 67, 22), (266, 67, 22))
+  picture = noise(width, 4, 1)
+  directions = widened([(1, 1), (-1, 1), (1, 2), (-1, 2)], lanes)[..each(1..=4)]
   shadows = directions.map(direction => mojette.cast(picture, direction))
   for s, shadow in shadows {
-    for line in 0..shadow.sums.size {
+    for line in 0..shadow.sums.size by stride {
       for sum in [u32(0), 1, 255, 256, 510, 511, 765, 766] {
         var wrong = copy shadows
         wrong[s].sums[line] = sum
@@ -164,10 +166,19 @@ test "every sum of a half-peeled picture is judged as the plain check judges it"
 }
 
 test "a line of more bright pixels than a u16 can add up is checked exactly" {
-  frame = Frame { width: 2, height: 600 }
-  picture = Picture { frame, pixels: List.filled(1200, u8(255)) }
-  var shadows = directions_of([(0, 1), (2, 1)]).map(direction => mojette.cast(picture, direction))
+  width = each(2, 65)
+  frame = Frame { width, height: 600 }
+  picture = Picture { frame, pixels: List.filled(width * 600, u8(255)) }
+  directions = [Direction { p: 0, q: 1 }, Direction { p: width, q: 1 }]
+  var shadows = directions.map(direction => mojette.cast(picture, direction))
   expect pixels_of(restore(frame, shadows)) == whole(picture)
   shadows[0].sums[1] -= 65_536
   expect restore(frame, shadows) fails Contradiction {}
+}
+
+test "wide steps with no common factor peel in runs, as their pixels do" {
+  picture = noise(5000, 9, 1)
+  directions = [(1201, 2), (-1200, 1), (1300, 1), (-1301, 3)].map(((p, q)) => Direction { p, q })
+  shadows = directions[..each(2..=4)].map(direction => mojette.cast(picture, direction))
+  expect_plain_outcome(picture.frame, shadows)
 }

@@ -109,8 +109,43 @@ fn Peeler.carry_on(edit self, first: Size, lanes: Known) {
   var next = first
   while next < @steps.size {
     Step { x, y, .. } = @steps[next]
-    @subtract(x, y, lanes)
-    next += 1
+
+    // Narrow cells mostly come in runs along a row, whose lines are neighbors too.
+    var count = 1
+    while @steps.get(next + count) is some(step) and step.y == y and step.x == Int(x) + count {
+      count += 1
+    }
+
+    if count < 4 {
+      if @tallies.size > cached_tallies and @steps.get(next + 3) is some(later) { @prefetch(later) }
+      for offset in 0..count { @subtract(u16(Int(x) + offset), y, lanes) }
+    } else {
+      @subtract_run(x, y, count, lanes)
+    }
+
+    next += count
+  }
+}
+
+// About as many as a core's own cache holds.
+const cached_tallies = 256 * 1024
+
+inline fn Peeler.prefetch(self, step: Step) {
+  row = Int(step.y) * @shadow_count
+  for start in @row_starts[row..row + @shadow_count] { @tallies.prefetch(start + step.x) }
+}
+
+simd fn Peeler.subtract_run(edit self, x: u16, y: u16, count: Size, lanes: Known) {
+  for shadow in 0..@shadow_count {
+    first = @row_starts[Int(y) * @shadow_count + shadow] + x
+    var lone_count: u32 = 0
+    for edit tally in @tallies[first..first + count] {
+      tally = tally -% tally_of(y)
+      lone_count = lone_count +% if tally & 0xffff == 1 { 1 } else { 0 }
+    }
+
+    if lone_count == 0 { continue }
+    for line in first..first + count { @read_off(shadow, line, lanes) }
   }
 }
 
