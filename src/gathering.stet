@@ -4,6 +4,7 @@ import cores
 import io
 import sha256 { Sha256, sha256 }
 import ./bundles { Grid }
+import ./checking
 import ./collection { Collection }
 import ./geometry { Direction, line_count }
 import ./hashing { Digest, Group }
@@ -255,7 +256,7 @@ fn Hand.read_all(self, entries: [Entry], peeled: read View?) -> List<Reading> {
       if ends[i] <= start { continue }
       from = 4 * grid.bundle_start(entry.direction, start)
       size = 4 * grid.bundle_start(entry.direction, ends[i]) - from
-      buffers[i].grow_to(size + peeling.sums_padding, 0)
+      buffers[i].grow_to(size + checking.sums_padding, 0)
       sizes[i] = opened[i].read_at(@head.sums_start() + from, edit buffers[i][..size])
     }
 
@@ -266,7 +267,7 @@ fn Hand.read_all(self, entries: [Entry], peeled: read View?) -> List<Reading> {
     }
 
     for i, entry in entries {
-      peeling.foresee(shown, entry.direction, start, ends[i], edit wanted)
+      checking.foresee(shown, entry.direction, start, ends[i], edit wanted)
     }
 
     var turn = 0
@@ -278,7 +279,7 @@ fn Hand.read_all(self, entries: [Entry], peeled: read View?) -> List<Reading> {
     wanted.clear()
     for i, entry in entries {
       if entry.is_copy or not could_be_cast[i] { continue }
-      could_be_cast[i] = peeling.could_cast(shown, entry.direction, start, ends[i], buffers[i])
+      could_be_cast[i] = checking.could_cast(shown, entry.direction, start, ends[i], buffers[i])
     }
   }
 

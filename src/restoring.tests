@@ -1,4 +1,6 @@
-// Drives peeling.stet as gathering.stet does, but with whole shadows in place of files.
+// Drives peeling.stet and checking.stet as gathering.stet does, but with whole shadows in place of
+// files.
+import ./checking
 import ./geometry { Frame }
 import ./mojette { Shadow }
 import ./peeling
@@ -25,7 +27,7 @@ pub fn restore(frame: Frame, shadows: [Shadow]) -> View {
   peeling.peel(plan, edit peeled)
   for shadow in shadows {
     end = grid.bundle_count(shadow.direction)
-    if not peeling.could_cast(peeled, shadow.direction, 0, end, padded(shadow)) {
+    if not checking.could_cast(peeled, shadow.direction, 0, end, padded(shadow)) {
       fail Contradiction {}
     }
   }
@@ -36,6 +38,6 @@ pub fn restore(frame: Frame, shadows: [Shadow]) -> View {
 fn padded(shadow: Shadow) -> List<u8> {
   var bytes = List<u8>()
   bytes.put_le32s(shadow.sums, sum => sum)
-  bytes.grow_by(peeling.sums_padding, 0)
+  bytes.grow_by(checking.sums_padding, 0)
   bytes
 }

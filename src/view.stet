@@ -71,6 +71,14 @@ pub simd fn View.copy_row(self, y: Size, edit row: [u8]) {
   }
 }
 
+// The `n` bytes of a strip from `at` on, as a vector.
+pub inline fn load<n>(pixels: [u8], at: Int) -> [u8; n] {
+  cell = pixels[at..at + n]
+  var loaded = [u8(0); n]
+  for k in 0..n { loaded[k] = cell[k] }
+  loaded
+}
+
 // Fills `to` from the start of `from`. Most strips are full, and a copy of a constant size is
 // quicker.
 pub inline fn copy_cell(from: [u8], edit to: [u8]) {
