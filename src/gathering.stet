@@ -2,12 +2,12 @@
 import cli
 import cores
 import io
-import sha256 { Sha256, sha256 }
+import sha256 { Sha256 }
 import ./bundles { Grid }
 import ./checking
 import ./collection { Collection }
-import ./geometry { Direction, line_count }
-import ./hashing { Digest, Group }
+import ./geometry { Direction }
+import ./hashing { Digest }
 import ./peeling { Spot }
 import ./plan { Plan }
 import ./shadow_file { Flaw, Head }

@@ -20,7 +20,7 @@ import ./shadow_file
 import ./treasure_map
 import ./view { View }
 
-// A file is only ever replaced by `save_png`, which looks first.
+// `publish` replaces no file, and `save_png` looks first.
 claim never uses files except [files.read, io.make_folders, publishing.publish, save_png]
 
 // Hides a picture in its shadows, and peels it back into view.
@@ -122,6 +122,8 @@ fn check(files: Files) -> u8 {
 }
 
 fn peel(files: Files, options: Peel) -> u8 {
+  claim before preview.draw(_, _, _) { Proposal.verify returned _ }
+
   proposal = Proposal(files)
   if options.out is some(out) { verify_and_save(proposal, out) } else { proposal.verify() }
   (gathered, view) = (proposal.collection(), proposal.view)
@@ -135,6 +137,8 @@ fn peel(files: Files, options: Peel) -> u8 {
 }
 
 fn verify_and_save(proposal: Proposal, out: cli.File) {
+  claim if succeeds { Proposal.verify returned _ }
+
   save_png(proposal, out) catch e {
     // A refusal comes before any trouble with the PNG.
     if e is not Refusal(_) { proposal.verify() }
@@ -148,6 +152,7 @@ fn save_png(proposal: Proposal, out: cli.File) {
   // It's an easy slip to write `--out *.shadow`, which would destroy a shadow that was hard to win.
   claim before file_changes.save_by_writer(_, _, _) { last holds_shadow(out) returned false }
   claim before io.save_with(_, _, _) { last holds_shadow(out) returned false }
+  claim if succeeds { Proposal.verify returned _ }
   claim never uses files except [
     files.read,
     file_changes.save_by_writer,
@@ -169,6 +174,8 @@ fn save_png(proposal: Proposal, out: cli.File) {
   }
 
   file_changes.save_by_writer(out.path(), (edit writer) => {
+    claim if succeeds { Proposal.verify returned _ }
+
     writer = write_png(proposal.view, writer.take())
     writer.flush()
 

@@ -6,6 +6,8 @@ import server/scenarios {
 
 import sha256 { sha256 }
 import ./mojette
+import ./plain_peeling
+import ./plain_png
 import ./samples
 
 const small = "--width 24 --height 32 --shadows 4 --need 3"
@@ -136,6 +138,48 @@ test "a damaged, foreign or missing file is named, even beside enough good ones"
     expect run_command("{good} other/01.shadow")
       == failure(3, "other/01.shadow and hunt/01.shadow belong to different puzzles")
     expect run_command("{good} lost") == failure(2, "\"lost\": no such file or folder")
+  })
+}
+
+test "of several bad files, the first is named, and damage comes before being foreign"
+    with scenarios {
+  with_puzzle(() => {
+    expect run_command("make other {small} --seed 8").exit_code == 0
+    for (name, original) in [("flipped", "hunt/04.shadow"), ("stray", "other/02.shadow")] {
+      var bytes = contents(original)
+      bytes[bytes.size - 9] ^= 1
+      write_file(name, bytes)
+    }
+
+    write_file("grown", contents("hunt/03.shadow") + [0, 0, 0, 0])
+    bad = ["flipped", "stray", "grown"]
+    for command in ["check", "peel"] {
+      for first in bad {
+        for second in bad[..] + ["lost", "other/01.shadow"] {
+          expect run_command("{command} hunt/04.shadow {first} hunt/01.shadow {second}")
+            == failure(3, "{first} is damaged: its sums don't match their checksum")
+        }
+      }
+    }
+  })
+}
+
+test "files of several pieces, with a copy among them, peel as the plain version does"
+    with scenarios {
+  with_tool(() => {
+    picture = samples.noise(401, 330, 1)
+    (p, other_p) = each((134, -134), (134, -135))
+    chosen =
+      [(p, 31), (other_p, 29), (p, 27)].map(((across, q)) => geometry.Direction { p: across, q })
+    for index, file in samples.files_of(picture, chosen) { write_file("{index}", file) }
+    (names, count) = each(("0 0 1", 2), ("0 0 1 2", 3))
+    expect run_command("peel {names} --out map.png").exit_code == 0
+
+    shadows = chosen[..count].map(direction => mojette.cast(picture, direction))
+    var expected = List<u8>()
+    plain = samples.view_of(picture.frame, plain_peeling.restore(picture.frame, shadows).pixels)
+    plain_png.write(plain, piece => expected.extend(piece))
+    expect contents("map.png") == expected
   })
 }
 

@@ -12,6 +12,15 @@ import ./shadow_file { PartEncoder }
 
 // Fails with `exists` if one of the names is taken.
 pub fn publish(folder: Path, picture: Picture, directions: [Direction]) {
+  claim never uses files except [
+    io.make_folders,
+    write_drafts,
+    io.rename_new,
+    io.remove,
+    io.remove_tree,
+    io.sync,
+  ]
+
   drafts: Path = "{folder}/.drafts-{Random.below(1 << 62)}"
   io.make_folders(drafts, durable: false)
   {

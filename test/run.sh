@@ -31,5 +31,21 @@ head -c 5000 hunt/01.shadow > torn.shadow
 expect_exit 3 "$PROGRAM" check torn.shadow
 expect_text err 'torn.shadow is damaged'
 
+# A pipe can only be read once, and a device can't be replaced.
+expect_exit 0 "$PROGRAM" peel hunt/0[1-8].shadow
+mv out whole
+cat hunt/01.shadow | expect_exit 0 "$PROGRAM" peel /dev/stdin hunt/0[2-8].shadow --out /dev/null
+cmp out whole
+
+# There may be more shadows than files that can be open at once.
+(
+  ulimit -n 100
+  export STET_CORES=4
+  expect_exit 0 "$PROGRAM" make many --width 200 --height 200 --shadows 300 --need 2
+  [ "$(ls -A many | wc -l)" -eq 300 ]
+  expect_exit 0 "$PROGRAM" peel many/*
+  expect_text out 'you have 300 of 300 shadows'
+)
+
 expect_exit 0 "$PROGRAM" --help
 expect_text out usage
