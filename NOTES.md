@@ -20,5 +20,6 @@
 - The middle half of the picture, each way, stays hidden until the last shadow. The exception is that upright slits may open with one shadow to go, if the width isn't a multiple of `--need`, or if the picture is so small that wider steps had to be used.
 - Shadows aren't encryption. A player who studies the sums can guess at pixels that peeling leaves unknown.
 - A message may have the letters A to Z, which become capitals, digits, spaces and `. , ! ? ' - :`. One that has anything else, or can't fit, is refused.
+- If several files are bad, the first one is named. A file that's rewritten while it's being read may be refused as damaged.
 - `peel` exits with 0 even if the picture is incomplete. Its `--out` replaces any file but a shadow.
 - A terminal with fewer than 256 colors gets the drawing without colors.
