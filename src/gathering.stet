@@ -1,5 +1,4 @@
 // Reads the files that a player has gathered, a piece at a time, on all cores.
-import cli
 import cores
 import io
 import sha256 { Sha256 }
@@ -12,6 +11,9 @@ import ./peeling { Spot }
 import ./plan { Plan }
 import ./shadow_file { Flaw, Head }
 import ./view { View }
+
+// A file that a player has named.
+pub data Given { name: Text, path: Path }
 
 // A file is damaged or belongs to another puzzle.
 pub data Refusal { message: Text }
@@ -49,11 +51,11 @@ fn OpenSource.first_bytes(self, count: Size) -> List<u8> {
 // A file whose head has been read.
 type Glance { source: Source, head: Head }
 
-fn glance_at(file: cli.File) -> Glance {
-  (source, size) = if io.stat(file.path()) is some(stat) and stat.kind is :file {
-    (Source.on_disk(file.path()), stat.size)
+fn glance_at(file: Given) -> Glance {
+  (source, size) = if io.stat(file.path) is some(stat) and stat.kind is :file {
+    (Source.on_disk(file.path), stat.size)
   } else {
-    bytes = io.read(file.path())
+    bytes = io.read(file.path)
     count = bytes.size
     (Source.kept(bytes), count)
   }
@@ -67,11 +69,11 @@ fn read_head(opened: OpenSource) -> List<u8> {
   opened.first_bytes(shadow_file.head_size(opened.first_bytes(shadow_file.digests_start)))
 }
 
-fn refusal(file: cli.File, flaw: Flaw) -> Refusal { Refusal { message: "{file} {flaw.message}" } }
+fn refusal(file: Given, flaw: Flaw) -> Refusal { Refusal { message: "{file.name} {flaw.message}" } }
 
 // Hashes the whole file, and returns its label. This is for a file that's about to be refused,
 // since being damaged comes before any other reason.
-fn Glance.examine(self, file: cli.File) -> shadow_file.Label {
+fn Glance.examine(self, file: Given) -> shadow_file.Label {
   opened = @source.open()
   var hash = Sha256.new(), at = @head.part_start(), buffer = List.filled(piece_size, u8(0))
   loop {
@@ -85,14 +87,14 @@ fn Glance.examine(self, file: cli.File) -> shadow_file.Label {
 }
 
 // One of the files. `is_copy` says that an earlier one has the same direction.
-type Entry { file: cli.File, source: Source, direction: Direction, is_copy: Bool }
+type Entry { file: Given, source: Source, direction: Direction, is_copy: Bool }
 
 // Files whose heads agree. Nothing that they say can be trusted until `verify` has read the rest.
 type Hand { head: Head, collection: Collection, entries: List<Entry> }
 
 // If a file's head is wrong, the files before it are verified, so that it's the first bad one
 // that's named.
-fn Hand.new(files: [cli.File]) -> Hand {
+fn Hand.new(files: [Given]) -> Hand {
   require not files.is_empty()
 
   first = glance_at(files[0])
@@ -115,13 +117,13 @@ fn Hand.new(files: [cli.File]) -> Hand {
   hand
 }
 
-fn Hand.add(edit self, file: cli.File) {
+fn Hand.add(edit self, file: Given) {
   glance = glance_at(file)
   label = glance.head.label else glance.examine(file)
   held = @collection.directions.size
   @collection.add(label) catch collection.OtherPuzzle(_) {
     _ = glance.examine(file)
-    fail Refusal { message: "{file} and {@entries[0].file} belong to different puzzles" }
+    fail Refusal { message: "{file.name} and {@entries[0].file.name} belong to different puzzles" }
   }
 
   is_copy = @collection.directions.size == held
@@ -129,7 +131,7 @@ fn Hand.add(edit self, file: cli.File) {
 }
 
 // Returns the files' collection, unless one of them has to be refused.
-pub fn gather(files: [cli.File]) -> Collection {
+pub fn gather(files: [Given]) -> Collection {
   hand = Hand(files)
   hand.verify(none)
   hand.collection
@@ -139,7 +141,7 @@ pub fn gather(files: [cli.File]) -> Collection {
 // succeeds. That checks it against the very bytes that it hashes, which include all of those sums.
 pub type Proposal { hand: Hand, pub readonly view: View }
 
-pub fn Proposal.new(files: [cli.File]) -> Proposal {
+pub fn Proposal.new(files: [Given]) -> Proposal {
   hand = Hand(files)
   plan = Plan(hand.collection.puzzle.frame, hand.collection.directions)
   var peeled = hand.read_spots(plan)

@@ -10,7 +10,7 @@ import ./banner
 import ./collection { Collection }
 import ./directions { Count }
 import ./font
-import ./gathering { Proposal, Refusal }
+import ./gathering { Given, Proposal, Refusal }
 import ./geometry { Frame, Side }
 import ./mojette { Picture }
 import ./png
@@ -115,8 +115,12 @@ fn draw(frame: Frame, seed: u64, message: Str) -> Picture {
   picture
 }
 
+fn given(files: Files) -> List<Given> {
+  files.map(file => Given { name: "{file}", path: file.path() })
+}
+
 fn check(files: Files) -> u8 {
-  gathered = gathering.gather(files)
+  gathered = gathering.gather(given(files))
   Console.print(verdict(gathered))
   if gathered.is_enough() { 0 } else { 1 }
 }
@@ -124,7 +128,7 @@ fn check(files: Files) -> u8 {
 fn peel(files: Files, options: Peel) -> u8 {
   claim before preview.draw(_, _, _) { Proposal.verify returned _ }
 
-  proposal = Proposal(files)
+  proposal = Proposal(given(files))
   if options.out is some(out) { verify_and_save(proposal, out) } else { proposal.verify() }
   (gathered, view) = (proposal.collection(), proposal.view)
   drawing = preview.draw(view, options.columns, terminal.palette(:output))

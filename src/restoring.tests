@@ -1,43 +1,40 @@
-// Drives peeling.stet and checking.stet as gathering.stet does, but with whole shadows in place of
-// files.
-import ./checking
+// Saves shadows as files, and peels those just as the command does.
+import sha256 { sha256 }
+import system { FakeDisk }
+import ./gathering { Given, Proposal }
 import ./geometry { Frame }
 import ./mojette { Shadow }
-import ./peeling
 import ./plan { Plan }
+import ./samples
+import ./shadow_file
 import ./view { View }
 
 // The shadows aren't all of one picture.
 pub data Contradiction {}
 
-// Peels, and then checks the view against every shadow.
+// The files' checksums are good, whatever the sums are.
 pub fn restore(frame: Frame, shadows: [Shadow]) -> View {
-  plan = Plan(frame, shadows.map(shadow => shadow.direction))
-  grid = plan.grid
-  var peeled = View.blank(grid, plan.known)
-  for index, picked in peeling.spots(plan) {
-    if picked.is_empty() { continue }
-    shadow = shadows[index]
-    var lowest = List<u8>()
-    start = picked[0].line(grid, shadow.direction)
-    peeling.pick(grid, shadow.direction, picked, padded(shadow)[4 * start..], edit lowest)
-    peeling.place([peeling.Picked { spots: picked, lowest }], edit peeled)
+  // The command needs a file, so only the plan can say what no shadows reveal.
+  if shadows.is_empty() {
+    plan = Plan(frame, [])
+    return View.blank(plan.grid, plan.known)
   }
 
-  peeling.peel(plan, edit peeled)
-  for shadow in shadows {
-    end = grid.bundle_count(shadow.direction)
-    if not checking.could_cast(peeled, shadow.direction, 0, end, padded(shadow)) {
+  parts = shadows.map(shadow => samples.shadow_part(shadow))
+  header = shadow_file.puzzle_part(frame, parts.map(part => sha256(part)))
+  var disk = FakeDisk.new(), files = List<Given>()
+  for index, part in parts {
+    disk.files["{index}"] = header + part
+    files.push(Given { name: "{index}", path: "./{index}" })
+  }
+
+  with Fs, Disk, FileInfo, FileControl = take disk {
+    proposal = Proposal(files)
+    proposal.verify() catch gathering.Refusal(refusal) {
+      expect refusal.message == "these files are damaged: no picture casts all of their shadows"
       fail Contradiction {}
     }
+
+    proposal.view
   }
-
-  peeled
-}
-
-fn padded(shadow: Shadow) -> List<u8> {
-  var bytes = List<u8>()
-  bytes.put_le32s(shadow.sums, sum => sum)
-  bytes.grow_by(checking.sums_padding, 0)
-  bytes
 }
