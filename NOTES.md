@@ -2,6 +2,7 @@
 
 ## Open questions
 - SPEC.md says that a damaged or foreign file is refused, but not what becomes of the good files beside it. For now the whole command stops and names the file, so that a player can't miss it.
+- Should the default width be 648? At 640, which 12 doesn't divide, slits show 14% of the middle half with one shadow to go. It stays 640 for now, so that an earlier `make` command still replaces a lost file.
 
 ## Rules that must always hold
 1. Any collection that meets the Katz criterion restores the picture exactly.
@@ -17,7 +18,7 @@
 - A file whose sums were edited and whose hashes were mended belongs to another puzzle. That can only be noticed beside a genuine file.
 - `make` refuses a folder that isn't empty. If it's stopped partway, it leaves only whole shadows, but perhaps not all of them, beside a hidden folder of drafts, and the folder has to be emptied for another try.
 - `make` refuses a picture that's too small for its shadows. As a guide, each side should be `--need` squared, and more for many spare shadows. A puzzle has at most 65,535 shadows.
-- The middle half of the picture, each way, stays hidden until the last shadow. The exception is that upright slits may open with one shadow to go, if the width isn't a multiple of `--need`, or if the picture is so small that wider steps had to be used.
+- The middle half of the picture, each way, stays hidden with two shadows to go. If all the steps have one width, the slits that may open with one to go are each narrower than `--need` pixels.
 - Shadows aren't encryption. A player who studies the sums can guess at pixels that peeling leaves unknown.
 - A message may have the letters A to Z, which become capitals, digits, spaces and `. , ! ? ' - :`. One that has anything else, or can't fit, is refused.
 - If several files are bad, the first one is named. A file that's rewritten while it's being read may be refused as damaged.

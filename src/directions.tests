@@ -43,8 +43,21 @@ test "any shadows that are as many as needed restore the picture, and no fewer d
   }
 }
 
-// The width is a multiple of `needed`. Otherwise thin slits open, at the last shadow but one.
-test "the middle half of the picture stays hidden until the last shadow" {
+// The columns in which any pixel of the middle half, each way, is known.
+fn open_columns(picture: mojette.Picture, gathered: [mojette.Shadow]) -> List<Int> {
+  Frame { width, height } = picture.frame
+  view = restoring.restore(picture.frame, gathered)
+  var open = List<Int>()
+  for x in width.ceil_div(4)..3 * width / 4 {
+    for y in height.ceil_div(4)..3 * height / 4 {
+      if view.pixel(x, y) is not none { open.push_unique(x) }
+    }
+  }
+
+  open
+}
+
+test "the middle half stays hidden until the last shadow, if the number needed divides the width" {
   picture = noise(60, 240, 3)
   (count, needed) = each((2, 2), (6, 2), (3, 3), (6, 3), (4, 4), (6, 4), (6, 5), (6, 6))
   shadows = choose(picture.frame, count, needed).map(direction => mojette.cast(picture, direction))
@@ -56,4 +69,44 @@ test "the middle half of the picture stays hidden until the last shadow" {
       for x in 15..45 { expect view.pixel(x, y) is none }
     }
   }
+}
+
+test "at other widths, it stays hidden with two shadows to go, and with one, only slits open" {
+  picture = noise(each(61..=65), 240, 3)
+  (count, needed) = each((2, 2), (4, 2), (3, 3), (5, 3), (4, 4), (6, 4), (6, 5), (6, 6))
+  step = picture.frame.width.ceil_div(needed)
+  slit = needed * step - picture.frame.width
+  shadows = choose(picture.frame, count, needed).map(direction => mojette.cast(picture, direction))
+  expect shadows.all(shadow => shadow.direction.p.abs() == step)
+  for subset in u64(0)..u64(1) << count {
+    to_go = needed - subset.count_ones()
+    if to_go is not 1..=2 { continue }
+    open = open_columns(picture, members(shadows, subset))
+    expect if to_go == 2 { open.is_empty() } else { open.all(x => x % step >= step - slit) }
+  }
+}
+
+test "with the defaults, 10 shadows hide the middle half, and 11 show 44 of its 320 columns" {
+  picture = noise(640, 400, 3)
+  shadows = choose(picture.frame, 12, 12).map(direction => mojette.cast(picture, direction))
+  expect open_columns(picture, shadows[..10]).is_empty()
+  expect open_columns(picture, shadows[..11]).size == 44
+
+  // README.md suggests this width instead.
+  wider = noise(648, 400, 3)
+  cast = choose(wider.frame, 12, 12).map(direction => mojette.cast(wider, direction))
+  expect open_columns(wider, cast[..11]).is_empty()
+}
+
+test "with two shadows to go, it's hidden in a small picture too, which may have wider steps" (
+  width: u8,
+  height: u8,
+  spare: u8,
+  pick: u8,
+) {
+  picture = noise(Int(width) + 1, Int(height) + 1, 3)
+  needed = 3 + Int(pick) % 4
+  chosen = choose(picture.frame, needed + spare % 8, needed) catch _ { return }
+  shadows = chosen.last_items(needed - 2).map(direction => mojette.cast(picture, direction))
+  expect open_columns(picture, shadows).is_empty()
 }
