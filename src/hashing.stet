@@ -36,10 +36,25 @@ pub data Group { start: Size, end: Size } where start <= end
 
 // Shares out the files, so that every core gets about as many.
 pub fn groups(file_count: Size, core_count: Size) -> List<Group> {
-  require core_count >= 1
+  require 1 <= core_count <= 256, file_count <= 1 << 48
+  claim never panics
+  claim every group in result { group.end <= file_count }
+  claim every index in 0..file_count {
+    any group in result { group.start <= index < group.end }
+  }
 
   count = min(file_count, file_count.ceil_div(largest_group).round_up(core_count))
-  List.filled_by(count, i => {
-    Group { start: i * file_count / count, end: (i + 1) * file_count / count }
-  })
+  var found = List<Group>(), start: Size = 0
+  for i in 0..count {
+    invariant start <= file_count and (i < count or start == file_count)
+    invariant every index in 0..start {
+      any group in found { group.start <= index < group.end }
+    }
+
+    end = start + (file_count - start) / (count - i)
+    found.push(Group { start, end })
+    start = end
+  }
+
+  found
 }

@@ -20,7 +20,23 @@ import ./shadow_file
 import ./treasure_map
 import ./view { View }
 
-// `publish` replaces no file, and `save_png` looks first.
+// Only `save_png` can replace a file, and it looks first. Of the other calls, three could do harm:
+// `open_to_write`, `write_at` and `remove_tree`. `publish` claims that it keeps those to its
+// drafts.
+claim never uses files except [
+  files.read,
+  io.make_folders,
+  io.create_new,
+  io.rename_new,
+  io.remove_folder_if_empty,
+  io.sync,
+  io.File.sync,
+  io.open_to_write,
+  io.File.write_at,
+  io.remove_tree,
+  save_png,
+]
+
 claim never uses files except [files.read, io.make_folders, publishing.publish, save_png]
 
 // Hides a picture in its shadows, and peels it back into view.
@@ -154,19 +170,25 @@ fn verify_and_save(proposal: Proposal, out: cli.File) {
 // succeeds.
 fn save_png(proposal: Proposal, out: cli.File) {
   // It's an easy slip to write `--out *.shadow`, which would destroy a shadow that was hard to win.
-  claim before file_changes.save_by_writer(_, _, _) { last holds_shadow(out) returned false }
-  claim before io.save_with(_, _, _) { last holds_shadow(out) returned false }
+  claim before file_changes.save_by_writer(path, _, _) {
+    path == out.path() and last holds_shadow(path) returned false
+  }
+
+  claim before io.save_with(path, _, _) {
+    path == out.path() and last holds_shadow(path) returned false
+  }
+
   claim if succeeds { Proposal.verify returned _ }
   claim never uses files except [
     files.read,
     file_changes.save_by_writer,
     io.save_with,
-    write_png,
+    Writer.add,
     Writer.flush,
     Writer.sync,
   ]
 
-  if holds_shadow(out) {
+  if holds_shadow(out.path()) {
     fail Failure { message: "{out} is a shadow, so it won't be overwritten" }
   }
 
@@ -215,11 +237,25 @@ fn write_png(view: View, take writer: Writer) -> Writer {
   take draft.writer
 }
 
-fn holds_shadow(file: cli.File) -> Bool {
-  stat = io.stat(file.path()) else return false
+fn holds_shadow(path: Path) -> Bool {
+  claim never uses files except [files.read]
+  claim every contents: List<u8> {
+    if succeeds and io.holds(path.display(), contents) and is_plain_file(path) {
+      result == contents.starts_with(shadow_file.magic)
+    }
+  }
+
+  stat = io.stat(path) else return false
   if stat.kind is not :file { return false }
-  start = io.open(file.path()).read_exact(0, shadow_file.magic.size) else return false
+  start = io.open(path).read_exact(0, shadow_file.magic.size) else return false
   start == shadow_file.magic.bytes
+}
+
+// The system hasn't said that it's missing, or that it's a folder, a pipe or a device.
+spec fn is_plain_file(path: Path) -> Bool {
+  every io.stat(asked) returned found {
+    asked != path or (found is some(stat) and stat.kind is :file)
+  }
 }
 
 fn verdict(gathered: Collection) -> Text {
