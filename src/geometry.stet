@@ -1,4 +1,5 @@
 // The parallel lines that cross a picture in one direction, and the Katz criterion.
+part proofs/geometry
 
 // Shadow files store a picture's width and height in 16 bits each.
 pub const max_side = 65_535
@@ -13,6 +14,8 @@ pub Frame is Shown {
 }
 
 pub fn Frame.area(self) -> Size { @width * @height }
+
+pub spec fn Frame.has(self, x: Int, y: Int) -> Bool { 0 <= x < @width and 0 <= y < @height }
 
 // A line goes from one pixel to the next by p columns to the right and q rows down. The fraction is
 // in lowest terms and q is positive, so each slope can be written in just one way.
@@ -52,8 +55,22 @@ pub fn line_count(frame: Frame, direction: Direction) -> Size {
 pub fn first_line(frame: Frame, direction: Direction, y: Coordinate) -> Size {
   require y < frame.height
   claim result + frame.width <= line_count(frame, direction)
+  claim result == line_start(frame, direction, y)
 
   (y % direction.q) * family_size(frame, direction) + shift(frame, direction, y)
+}
+
+// `first_line`, for claims.
+pub spec fn line_start(frame: Frame, direction: Direction, y: Int) -> Int {
+  opaque
+
+  if not (0 <= y < frame.height) { return 0 }
+  (y % direction.q) * family_size(frame, direction) + shift(frame, direction, y)
+}
+
+// Row y has a pixel on one of the lines from `first` up to `end`.
+pub spec fn meets(frame: Frame, direction: Direction, y: Int, first: Int, end: Int) -> Bool {
+  first - frame.width < line_start(frame, direction, y) < end
 }
 
 // Where the lines through row y begin within their family.
@@ -72,6 +89,32 @@ fn shift(frame: Frame, direction: Direction, y: Coordinate) -> Size {
 // The rows that some neighboring lines of one family cross: `count` of them, q apart, from `top`.
 pub data Crossing { top: Size, count: Size }
 
+// These are just the rows that have a pixel on the lines from `first` up to `end`.
+pub spec fn Crossing.covers(
+  self,
+  frame: Frame,
+  direction: Direction,
+  first: Int,
+  end: Int,
+) -> Bool {
+  opaque
+
+  (every step in 0..@count {
+    y = @top + step * direction.q
+    y < frame.height and meets(frame, direction, y, first, end)
+  })
+    and every y in 0..frame.height {
+      if meets(frame, direction, y, first, end) {
+        any step in 0..@count { y == @top + step * direction.q }
+      }
+    }
+}
+
+// After the last of the rows comes the frame's end.
+pub spec fn Crossing.row(self, frame: Frame, direction: Direction, step: Int) -> Int {
+  if step < @count { @top + step * direction.q } else { frame.height }
+}
+
 // Finds the rows that have a pixel on any of a family's lines from `start` up to `end`.
 pub fn crossing(
   frame: Frame,
@@ -80,7 +123,11 @@ pub fn crossing(
   start: Size,
   end: Size,
 ) -> Crossing {
-  require family < frame.height, start < end
+  require family < min(direction.q, frame.height), start < end <= family_size(frame, direction)
+
+  spec base = family * family_size(frame, direction)
+  claim result.covers(frame, direction, base + start, base + end)
+  claim result.count <= frame.height
 
   // A row has the lines from its shift, which is a multiple of |p|, for the frame's width.
   across = direction.p.abs()
@@ -89,7 +136,24 @@ pub fn crossing(
   highest = if across == 0 { most } else { min((end - 1) / across, most) }
   (first, last) = if direction.p > 0 { (most - highest, most - lowest) } else { (lowest, highest) }
   last_in_frame = min(last, (frame.height - 1 - family) / direction.q)
-  Crossing { top: family + first * direction.q, count: max(last_in_frame - first + 1, 0) }
+  rows = Crossing { top: family + first * direction.q, count: max(last_in_frame - first + 1, 0) }
+  prove every y in 0..frame.height {
+    meets(frame, direction, y, base + start, base + end)
+      == (y % direction.q == family and first <= y / direction.q <= last)
+  } by {
+    meets_by_shift(frame, direction, family, start, end, y)
+    prove 0 <= y / direction.q <= most
+    if direction.p > 0 {
+      multiples_in_range(across, start - frame.width, end, most - y / direction.q)
+    }
+
+    if direction.p < 0 {
+      multiples_in_range(across, start - frame.width, end, y / direction.q)
+    }
+  }
+
+  proof steps_cover(frame, direction, family, base + start, base + end, first, last, rows)
+  rows
 }
 
 // Two pixels are added to the same sum exactly when whole steps lead from one to the other.
