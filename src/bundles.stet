@@ -6,17 +6,39 @@
 // `lanes` pixels. A line through the cells stands for a *bundle* of that many neighboring lines,
 // whose sums are next to each other in the shadow. If the directions have no common factor, a cell
 // is a pixel.
+part proofs/bundles
+
 import ./geometry {
-  Crossing, Direction, Frame, Side, crossing, family_size, first_line, line_count,
+  Crossing, Direction, Frame, Side, crossing, family_size, first_line, line_count, line_start,
+  shift,
 }
 
 pub data Grid { frame: Frame, lanes: Side }
 
 pub fn Grid.new(frame: Frame, directions: [Direction]) -> Grid {
+  claim never panics
+  claim result.frame == frame and every direction in directions { result.suits(direction) }
+
   var factor = 0
-  for direction in directions { factor = factor.gcd(direction.p) }
+  for done, direction in directions {
+    invariant 0 <= factor <= geometry.max_side
+    invariant every earlier in directions[..done] {
+      if factor == 0 { earlier.p == 0 } else { earlier.p % factor == 0 }
+    }
+
+    spec wider = factor
+    factor = factor.gcd(direction.p)
+    prove every earlier in directions[..done] {
+      if wider > 0 { earlier.p % factor == 0 }
+    } by {
+      factor_of_a_factor(earlier.p, wider, factor)
+    }
+  }
+
   Grid { frame, lanes: if factor == 0 { frame.width } else { factor } }
 }
+
+pub spec fn Grid.suits(self, direction: Direction) -> Bool { direction.p % @lanes == 0 }
 
 // The frame, measured in cells.
 pub fn Grid.cells(self) -> Frame {
@@ -27,10 +49,21 @@ pub fn Grid.cells(self) -> Frame {
 // and the rest are *short*, by one pixel in each row.
 pub fn Grid.long_lanes(self) -> Side { (@frame.width - 1) % @lanes + 1 }
 
+// Cells are numbered row by row.
+pub spec fn Grid.cell(self, column: Int, y: Int) -> Int { y * @cells().width + column }
+
+// Whether the cell in this column and row has a pixel in this lane.
+pub spec fn Grid.has(self, column: Int, y: Int, lane: Int) -> Bool {
+  @cells().has(column, y) and (lane < @long_lanes() or column < @cells().width - 1)
+}
+
 // The direction, measured in cells.
 pub fn Grid.slope(self, direction: Direction) -> Direction {
   require direction.p % @lanes == 0
+  claim never panics
+  claim result.p * @lanes == direction.p and result.q == direction.q
 
+  proof slope_is_in_lowest_terms(direction, @lanes)
   Direction { p: direction.p / @lanes, q: direction.q }
 }
 
@@ -39,10 +72,46 @@ pub fn Grid.bundle_count(self, direction: Direction) -> Size {
   line_count(@cells(), @slope(direction))
 }
 
+pub spec fn Grid.per_family(self, direction: Direction) -> Int {
+  require @suits(direction)
+
+  family_size(@cells(), @slope(direction))
+}
+
+// How many lines a bundle has.
+pub spec fn Grid.bundle_size(self, direction: Direction, bundle: Int) -> Int {
+  require @suits(direction)
+
+  if bundle % @per_family(direction) == @per_family(direction) - 1 { @long_lanes() } else { @lanes }
+}
+
+// `bundle_start`, for claims.
+pub spec fn Grid.lines_before(self, direction: Direction, bundle: Int) -> Int {
+  opaque
+
+  require @suits(direction)
+
+  size = @per_family(direction)
+  bundle / size * family_size(@frame, direction) + bundle % size * @lanes
+}
+
 // The number of a bundle's first line, which is also where the bundle before it ends. The last
 // bundle of each family only crosses rows' last cells, and only has the long lanes.
 pub fn Grid.bundle_start(self, direction: Direction, bundle: Size) -> Size {
+  require direction.p % @lanes == 0, bundle <= @bundle_count(direction)
+  claim never panics
+  claim result == @lines_before(direction, bundle) and result <= line_count(@frame, direction)
+
+  proof {
+    bundles_hold_every_line(self, direction)
+    bundles_are_in_order(self, direction, bundle, @bundle_count(direction))
+    unfold @lines_before(direction, bundle)
+  }
+
   per_family = family_size(@cells(), @slope(direction))
+  prove 0 <= bundle / per_family * family_size(@frame, direction)
+  prove 0 <= bundle % per_family * @lanes
+  prove line_count(@frame, direction) <= 1 << 50
   bundle / per_family * family_size(@frame, direction) + bundle % per_family * @lanes
 }
 

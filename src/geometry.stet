@@ -74,7 +74,7 @@ pub spec fn meets(frame: Frame, direction: Direction, y: Int, first: Int, end: I
 }
 
 // Where the lines through row y begin within their family.
-fn shift(frame: Frame, direction: Direction, y: Coordinate) -> Size {
+pub fn shift(frame: Frame, direction: Direction, y: Coordinate) -> Size {
   require y < frame.height
   claim result + frame.width <= family_size(frame, direction)
 

@@ -4,7 +4,6 @@
 // pixel is one byte, so the lowest byte of a sum is all that's needed. Then the plan's steps are
 // taken in order. A known pixel is subtracted from a sum when that sum's turn comes, which is as
 // it's read off or as it's checked, so no shadow has to be held in memory.
-import parallel
 import ./bundles { Grid }
 import ./geometry { Direction, first_line }
 import ./plan { Known, Plan }
@@ -64,11 +63,9 @@ pub data Picked { spots: List<Spot>, lowest: List<u8> }
 
 // Puts each spot's bytes in its cell.
 pub fn place(found: [Picked], edit view: View) {
-  bounds = view.strip_bounds()
-  parallel.parts(edit view.pixels, bounds, (index, edit pixels) => {
-    for picked in found {
-      place_in_strip(picked, view.grid, view.known, view.strips[index], edit pixels)
-    }
+  grid = view.grid
+  view.fill_strips((strip, known, edit pixels) => {
+    for picked in found { place_in_strip(picked, grid, known, strip, edit pixels) }
   })
 }
 
@@ -96,9 +93,7 @@ simd fn place_in_strip(
 // Takes the plan's steps, once all of its spots have been placed in the view.
 pub fn peel(plan: Plan, edit view: View) {
   slopes = plan.directions.map(direction => plan.grid.slope(direction))
-  bounds = view.strip_bounds()
-  parallel.parts(edit view.pixels, bounds, (index, edit pixels) => {
-    strip = view.strips[index]
+  view.fill_strips((strip, _, edit pixels) => {
     match strip.lanes {
       1 => peel_strip<1>(plan, slopes, strip, edit pixels)
       2..=8 => peel_strip<8>(plan, slopes, strip, edit pixels)

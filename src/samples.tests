@@ -47,7 +47,10 @@ pub fn files_of(picture: Picture, directions: [Direction]) -> List<List<u8>> {
 pub fn view_of(frame: Frame, pixels: [u8?]) -> View {
   known: List<Known> = pixels.map(pixel => if pixel is none { :nothing } else { :everything })
   var shown = View.blank(Grid { frame, lanes: 1 }, known)
-  for at, pixel in pixels { shown.pixels[at] = pixel else 0 }
+  shown.fill_strips((_, _, edit bytes) => {
+    for at, pixel in pixels { bytes[at] = pixel else 0 }
+  })
+
   shown
 }
 

@@ -1,4 +1,5 @@
 // A picture as far as it's known.
+import parallel
 import ./bundles { Grid }
 import ./geometry { Frame }
 import ./plan { Known }
@@ -15,12 +16,39 @@ pub data Strip { first_lane: Size, lanes: Size, long_lanes: Size, start: Size, e
 pub fn Strip.has_short_lanes(self) -> Bool { @long_lanes < @lanes }
 
 // An unknown or missing pixel is 0. The strips share one list so that it gets huge pages.
-pub data View { grid: Grid, known: List<Known>, strips: List<Strip>, pixels: List<u8> }
+pub type View {
+  pub readonly grid: Grid,
+  pub readonly known: List<Known>,
+  pub readonly strips: List<Strip>,
+  pub readonly pixels: List<u8>,
+}
+  // Every place in the frame has a byte of its own, and a mark that says whether it's known.
+  claim @known.size == @grid.cells().area()
+  claim @strips.size == @grid.lanes.ceil_div(strip_lanes) and are_end_to_end(@grid, @strips)
+  claim @pixels.size == @strips[@strips.size - 1].end
+
+spec fn are_end_to_end(grid: Grid, strips: [Strip]) -> Bool {
+  every index, strip in strips {
+    strip.first_lane == index * strip_lanes
+      and strip.lanes == min(grid.lanes - strip.first_lane, strip_lanes)
+      and strip.long_lanes == max(min(grid.long_lanes() - strip.first_lane, strip.lanes), 0)
+      and strip.start == (if index == 0 { 0 } else { strips[index - 1].end })
+      and strip.end == strip.start + grid.cells().area() * strip.lanes + strip_lanes
+      and strip.start <= strip.end <= strips[strips.size - 1].end
+  }
+}
 
 // A view that will know these cells, once its pixels have been filled in.
 pub fn View.blank(grid: Grid, take known: List<Known>) -> View {
+  require known.size == grid.cells().area()
+  claim result.grid == grid and result.known == known
+
   var strips = List<Strip>(), start = 0
-  for first_lane in 0..grid.lanes by strip_lanes {
+  for index in 0..grid.lanes.ceil_div(strip_lanes) {
+    invariant strips.size == index and are_end_to_end(grid, strips)
+    invariant start == if index == 0 { 0 } else { strips[index - 1].end }
+
+    first_lane = index * strip_lanes
     lanes = min(grid.lanes - first_lane, strip_lanes)
     long_lanes = (grid.long_lanes() - first_lane).clamp(0, lanes)
     end = start + grid.cells().area() * lanes + strip_lanes
@@ -31,8 +59,12 @@ pub fn View.blank(grid: Grid, take known: List<Known>) -> View {
   View { grid, known, strips, pixels: List.filled(start, u8(0)) }
 }
 
-pub fn View.strip_bounds(self) -> List<Int> {
-  @strips.map(strip => Int(strip.start)) + [@pixels.size]
+// Passes `fill` each strip, what's known of the cells, and the strip's pixels, on all cores.
+pub inline fn View.fill_strips(edit self, fill: pure fn(Strip, [Known], edit [u8])) {
+  bounds = @strips.map(strip => Int(strip.start)) + [@pixels.size]
+  parallel.parts(edit @pixels, bounds, (index, edit pixels) => {
+    fill(@strips[index], @known, edit pixels)
+  })
 }
 
 pub fn View.frame(self) -> Frame { @grid.frame }
@@ -48,11 +80,49 @@ pub fn View.unknown_lanes(self, cell: Size) -> Size {
 
 pub fn View.pixel(self, x: Size, y: Size) -> u8? {
   require x < @grid.frame.width, y < @grid.frame.height
+  claim never panics
+  claim result == @shows(x, y)
+
+  proof {
+    bundles.lanes_make_pixels(@grid, x / @grid.lanes, y, x % @grid.lanes)
+    cell_has_its_bytes(self, x / @grid.lanes, y, x % @grid.lanes / strip_lanes)
+  }
 
   (cell, lane) = (y * @grid.cells().width + x / @grid.lanes, x % @grid.lanes)
   if lane < @unknown_lanes(cell) { return none }
   strip = @strips[lane / strip_lanes]
   @pixels[strip.start + cell * strip.lanes + lane % strip_lanes]
+}
+
+// `pixel`, for claims.
+pub spec fn View.shows(self, x: Int, y: Int) -> u8? {
+  (cell, lane) = (@grid.cell(x / @grid.lanes, y), x % @grid.lanes)
+  if @knows(cell, lane) { @stored(cell, lane) } else { none }
+}
+
+pub spec fn View.knows(self, cell: Int, lane: Int) -> Bool {
+  match @known.get(cell) else :nothing {
+    :nothing => false
+    :short_lanes => lane >= @grid.long_lanes()
+    :everything => true
+  }
+}
+
+pub spec fn View.stored(self, cell: Int, lane: Int) -> u8 {
+  strip = @strips.get(lane / strip_lanes) else return 0
+  @pixels.get(strip.start + cell * strip.lanes + lane % strip_lanes) else 0
+}
+
+pub proof fn cell_has_its_bytes(view: View, column: Int, y: Int, index: Int) {
+  require view.grid.cells().has(column, y), 0 <= index < view.strips.size
+
+  spec cell = view.grid.cell(column, y)
+  spec strip = view.strips[index]
+  claim 0 <= cell < view.known.size and 0 <= cell * strip.lanes
+  claim strip.start + cell * strip.lanes + strip.lanes + strip_lanes <= strip.end
+
+  mul_monotonic(y + 1, view.grid.cells().height, view.grid.cells().width)
+  mul_monotonic(cell + 1, view.known.size, strip.lanes)
 }
 
 // Copies a row's pixels, with 0 for those that are unknown.

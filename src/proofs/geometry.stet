@@ -1,7 +1,7 @@
 part of geometry
 
 // A row has a pixel on some lines of one family just if it's in that family, and its shift is near.
-proof fn meets_by_shift(
+pub proof fn meets_by_shift(
   frame: Frame,
   direction: Direction,
   family: Int,
@@ -14,6 +14,8 @@ proof fn meets_by_shift(
   spec base = family * family_size(frame, direction)
   claim meets(frame, direction, y, base + start, base + end)
     == (y % direction.q == family and start - frame.width < shift(frame, direction, y) < end)
+  claim line_start(frame, direction, y)
+    == (y % direction.q) * family_size(frame, direction) + shift(frame, direction, y)
 
   size = family_size(frame, direction)
   prove line_start(frame, direction, y) == (y % direction.q) * size + shift(frame, direction, y)
