@@ -115,13 +115,38 @@ pub fn Grid.bundle_start(self, direction: Direction, bundle: Size) -> Size {
   bundle / per_family * family_size(@frame, direction) + bundle % per_family * @lanes
 }
 
-// The cells on a bundle's line: `count` of them, `stride` apart, as they're numbered row by row.
-pub data Track { first: Int, stride: Int, count: Size }
+// The cells on a bundle's line: one in each of the `rows`, and `stride` apart.
+pub data Track { first: Int, stride: Int, rows: Crossing }
 
-pub inline fn track(cells: Frame, slope: Direction, bundle: Size) -> Track {
+pub inline fn track(grid: Grid, direction: Direction, bundle: Size) -> Track {
+  proved require grid.suits(direction), bundle < grid.bundle_count(direction)
+  claim never panics
+  claim result.rows.covers(grid.cells(), grid.slope(direction), bundle, bundle + 1)
+  claim result.rows.count <= grid.frame.height and result.stride.abs() < 1 << 34
+  claim every step in 0..result.rows.count {
+    y = result.rows.row(grid.cells(), grid.slope(direction), step)
+    column = bundle - line_start(grid.cells(), grid.slope(direction), y)
+    grid.cells().has(column, y) and result.first + step * result.stride == grid.cell(column, y)
+  }
+
+  (cells, slope) = (grid.cells(), grid.slope(direction))
   per_family = family_size(cells, slope)
   (family, line) = (bundle / per_family, bundle % per_family)
-  Crossing { top, count } = crossing(cells, slope, family, line, line + 1)
-  first = if count == 0 { 0 } else { top * cells.width + bundle - first_line(cells, slope, top) }
-  Track { first, stride: slope.q * cells.width + slope.p, count }
+  proof bundle_has_a_family(grid, direction, bundle)
+  rows = crossing(cells, slope, family, line, line + 1)
+  stride = slope.q * cells.width + slope.p
+  if rows.count == 0 { return Track { first: 0, stride, rows } }
+
+  proof geometry.between_rows(cells, slope, bundle, bundle + 1, rows, 0)
+  first = rows.top * cells.width + bundle - first_line(cells, slope, rows.top)
+  prove every step in 0..rows.count {
+    y = rows.row(cells, slope, step)
+    column = bundle - line_start(cells, slope, y)
+    cells.has(column, y) and first + step * stride == grid.cell(column, y)
+  } by {
+    geometry.between_rows(cells, slope, bundle, bundle + 1, rows, step)
+    geometry.steps_stay_on_a_line(cells, slope, rows.top, step)
+  }
+
+  Track { first, stride, rows }
 }

@@ -150,6 +150,7 @@ pub fn Proposal.new(files: [Given]) -> Proposal {
     panic("peeling finishes exactly when Katz's criterion is met")
   }
 
+  if not checking.blanks_are_clean(peeled) { panic("peeling leaves 0 where it finds no pixel") }
   Proposal { hand, view: peeled }
 }
 

@@ -55,6 +55,14 @@ pub proof fn sum_of_bytes(layer: Layer, direction: Direction, line: Int, end: In
   if end > 0 { sum_of_bytes(layer, direction, line, end - 1) }
 }
 
+pub proof fn sum_of_bits(layer: Layer, direction: Direction, line: Int, end: Int) {
+  require layer.is_at_most(1), 0 <= end
+  decreases end
+  claim 0 <= layer.sum_above(direction, line, end) <= end
+
+  if end > 0 { sum_of_bits(layer, direction, line, end - 1) }
+}
+
 proof fn rows_add_nothing(layer: Layer, direction: Direction, line: Int, from: Int, to: Int) {
   require 0 <= from <= to
   require every y in from..to { not meets(layer.frame, direction, y, line, line + 1) }

@@ -1,7 +1,8 @@
 // A picture as far as it's known.
 import parallel
 import ./bundles { Grid }
-import ./geometry { Frame }
+import ./geometry { Direction, Frame }
+import ./layer { Layer }
 import ./plan { Known }
 
 // As many lanes as fill a cache line, and a vector or two.
@@ -100,6 +101,24 @@ pub spec fn View.shows(self, x: Int, y: Int) -> u8? {
   if @knows(cell, lane) { @stored(cell, lane) } else { none }
 }
 
+// The picture with this value in place of each unknown pixel.
+pub spec fn View.filled_with(self, value: u8) -> Layer {
+  opaque
+
+  claim result.frame == @grid.frame
+  claim every y in 0..@grid.frame.height {
+    every x in 0..@grid.frame.width { result.at(x, y) == (@shows(x, y) else value) }
+  }
+
+  Layer.of(@grid.frame, (x, y) => @shows(x, y) else value)
+}
+
+// The sum is between the least and the most that the line's unknown pixels allow. If it has none,
+// those are the same.
+pub spec fn View.allows(self, direction: Direction, line: Int, sum: Int) -> Bool {
+  @filled_with(0).sum(direction, line) <= sum <= @filled_with(255).sum(direction, line)
+}
+
 pub spec fn View.knows(self, cell: Int, lane: Int) -> Bool {
   match @known.get(cell) else :nothing {
     :nothing => false
@@ -143,6 +162,8 @@ pub simd fn View.copy_row(self, y: Size, edit row: [u8]) {
 
 // The `n` bytes of a strip from `at` on, as a vector.
 pub inline fn load<n>(pixels: [u8], at: Int) -> [u8; n] {
+  claim every k in 0..n { result[k] == pixels[at + k] }
+
   cell = pixels[at..at + n]
   var loaded = [u8(0); n]
   for k in 0..n { loaded[k] = cell[k] }

@@ -112,3 +112,14 @@ pub proof fn between_rows(
     if other > step { mul_monotonic(step + 1, other, direction.q) }
   }
 }
+
+pub proof fn steps_stay_on_a_line(frame: Frame, direction: Direction, y: Int, steps: Int) {
+  require 0 <= y, 0 <= steps, y + steps * direction.q < frame.height
+  claim line_start(frame, direction, y + steps * direction.q)
+    == line_start(frame, direction, y) - steps * direction.p
+
+  below = y + steps * direction.q
+  division_is_unique(below, direction.q, y / direction.q + steps, y % direction.q)
+  meets_by_shift(frame, direction, 0, 0, 1, y)
+  meets_by_shift(frame, direction, 0, 0, 1, below)
+}
