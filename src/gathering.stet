@@ -1,12 +1,11 @@
 // Reads the files that a player has gathered, a piece at a time, on all cores.
 import cores
 import io
-import sha256 { Sha256 }
 import ./bundles { Grid }
 import ./checking
 import ./collection { Collection }
 import ./geometry { Direction }
-import ./hashing { Digest }
+import ./hashing { Hash }
 import ./peeling { Spot }
 import ./plan { Plan }
 import ./shadow_file { Flaw, Head }
@@ -75,7 +74,7 @@ fn refusal(file: Given, flaw: Flaw) -> Refusal { Refusal { message: "{file.name}
 // since being damaged comes before any other reason.
 fn Glance.examine(self, file: Given) -> shadow_file.Label {
   opened = @source.open()
-  var hash = Sha256.new(), at = @head.part_start(), buffer = List.filled(piece_size, u8(0))
+  var hash = Hash.new(), at = @head.part_start(), buffer = List.filled(piece_size, u8(0))
   loop {
     size = opened.read_at(at, edit buffer)
     if size == 0 { break }
@@ -83,7 +82,7 @@ fn Glance.examine(self, file: Given) -> shadow_file.Label {
     at += size
   }
 
-  @head.accept(hash.digest()) catch flaw { fail refusal(file, flaw) }
+  @head.accept(hash) catch flaw { fail refusal(file, flaw) }
 }
 
 // One of the files. `is_copy` says that an earlier one has the same direction.
@@ -226,7 +225,7 @@ fn Hand.pick(
 }
 
 // What reading the whole of a file showed.
-data Reading { digest: Digest, could_be_cast: Bool }
+data Reading { hash: Hash, could_be_cast: Bool }
 
 // Refuses the first file whose sums are damaged, and then a view that couldn't cast them all.
 fn Hand.verify(self, peeled: read View?) {
@@ -234,7 +233,7 @@ fn Hand.verify(self, peeled: read View?) {
   readings =
     cores.map(groups, group => @read_all(@entries[group.start..group.end], peeled)).flatten()
   for index, reading in readings {
-    _ = @head.accept(reading.digest) catch flaw { fail refusal(@entries[index].file, flaw) }
+    _ = @head.accept(reading.hash) catch flaw { fail refusal(@entries[index].file, flaw) }
   }
 
   if not readings.all(reading => reading.could_be_cast) {
@@ -286,8 +285,5 @@ fn Hand.read_all(self, entries: [Entry], peeled: read View?) -> List<Reading> {
     }
   }
 
-  List.filled_by(entries.size, i => Reading {
-    digest: hashes[i].digest(),
-    could_be_cast: could_be_cast[i],
-  })
+  List.filled_by(entries.size, i => Reading { hash: hashes[i], could_be_cast: could_be_cast[i] })
 }

@@ -2,7 +2,7 @@
 //
 // Each round of SHA-256 waits for the one before. If a core takes short turns at a few hashes, it
 // works on one while another waits, and gets through up to a third more.
-import sha256 { Sha256 }
+import sha256 { Sha256, sha256_of }
 
 pub type Digest = [u8; 32]
 
@@ -10,24 +10,70 @@ const block_size = 64
 const turn_size = 2 * block_size
 const largest_group = 4
 
+// A SHA-256 hash, which for proofs remembers what it has been given.
+pub type Hash { state: Sha256, pub readonly input: ProofOnly<List<u8>> }
+  claim @input.size >= 1 << 60 or @state.has_input(@input)
+
+pub fn Hash.new() -> Hash {
+  claim result.input == []
+
+  Hash { state: Sha256.new(), input: proof_only([]) }
+}
+
+pub inline fn Hash.add(edit self, bytes: [u8]) {
+  claim @input == old @input + bytes
+
+  spec was = @state
+  @state.add(bytes)
+  proof if @input.size + bytes.size < 1 << 60 { @state.add_appends_input(was, @input, bytes) }
+  @input = proof_only(@input + bytes)
+}
+
+pub fn Hash.digest(self) -> Digest {
+  claim if @input.size < 1 << 60 { result == sha256_of(@input) }
+
+  proof if @input.size < 1 << 60 { @state.digest_matches_spec(@input) }
+  @state.digest()
+}
+
 // Adds each piece to its own hash. Hashing leaves the way to memory idle, so after every turn this
 // calls `meanwhile`, which can ask for a little of what will be needed next.
-pub fn add_each(edit hashes: [Sha256], pieces: [[u8]], meanwhile: fn()) {
+pub fn add_each(edit hashes: [Hash], pieces: [[u8]], meanwhile: fn()) {
   require hashes.size == pieces.size
+  claim every i, hash in hashes { hash.input == (old hashes)[i].input + pieces[i] }
 
   // A hash copies whatever isn't a whole block, so each is first brought to the end of one.
-  var rests = List<[u8]>()
+  var rests = List<[u8]>(), longest = 0
   for i, piece in pieces {
-    lead = min((-hashes[i].size()).floor_mod(block_size), piece.size)
+    invariant rests.size == i and every rest in rests { rest.size <= longest }
+    invariant every j, hash in hashes {
+      hash.input + (if j < i { rests[j] } else { pieces[j] }) == (old hashes)[j].input + pieces[j]
+    }
+
+    lead = min((block_size - hashes[i].state.size().floor_mod(block_size)) % block_size, piece.size)
     hashes[i].add(piece[..lead])
     rests.push(piece[lead..])
+    longest = max(longest, piece.size - lead)
   }
 
-  for at in 0..(rests.map(rest => rest.size).max() else 0) by turn_size {
+  spec led = hashes
+  var at: Size = 0
+  while at < longest {
+    invariant every j, hash in hashes {
+      hash.input == led[j].input + rests[j][..min(at, rests[j].size)]
+    }
+
     for i, rest in rests {
+      invariant every j, hash in hashes {
+        hash.input
+          == led[j].input + rests[j][..min(if j < i { at + turn_size } else { at }, rests[j].size)]
+      }
+
       if at < rest.size { hashes[i].add(rest[at..min(at + turn_size, rest.size)]) }
       meanwhile()
     }
+
+    at += turn_size
   }
 }
 

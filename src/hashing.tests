@@ -1,5 +1,5 @@
 test "taking turns changes no hash" (rounds: List<(u8, u8, u8)>) {
-  var hashes = List.filled(3, Sha256.new()), wholes = List<List<u8>>.filled(3, [])
+  var hashes = List.filled(3, Hash.new()), wholes = List<List<u8>>.filled(3, [])
   for round, (a, b, c) in rounds {
     pieces = [a, b, c].map(size => List.filled_by(3 * Int(size), at => u8.wrap(at * round + size)))
     add_each(edit hashes, pieces.map(piece => piece[..]), () => {})

@@ -3,6 +3,7 @@ import random
 import sha256 { sha256 }
 import ./bundles { Grid }
 import ./geometry { Direction, Frame }
+import ./hashing { Hash }
 import ./mojette { Picture, Shadow }
 import ./plan { Known }
 import ./shadow_file { Label }
@@ -65,7 +66,9 @@ pub data ShadowFile { label: Label, shadow: Shadow }
 // Decodes a file that's all in memory.
 pub fn decode(file: [u8]) -> ShadowFile {
   head = shadow_file.decode_head(file.first_items(shadow_file.head_size(file)), file.size)
-  label = head.accept(sha256(file[head.part_start()..]))
+  var part = Hash.new()
+  part.add(file[head.part_start()..])
+  label = head.accept(part)
   sums = file[head.sums_start()..].load_le32s(sum => sum)
   ShadowFile { label, shadow: Shadow { direction: label.direction, sums } }
 }

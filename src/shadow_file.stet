@@ -12,10 +12,10 @@
 //
 // Every file vouches for all the others. So someone who edits a sum can't just mend a checksum,
 // because that changes the id, and the file then belongs to another puzzle.
-import sha256 { Sha256, sha256 }
+import sha256 { sha256, sha256_of }
 import ./directions { Count }
 import ./geometry { Direction, Frame, line_count }
-import ./hashing { Digest }
+import ./hashing { Digest, Hash }
 import ./mojette { Picture }
 
 pub const magic = "MOJETTE1"
@@ -23,7 +23,8 @@ pub const digests_start = 14
 const digest_size = 32
 const direction_size = 8
 
-pub data Puzzle { id: List<u8>, frame: Frame, shadow_count: Count }
+// `header` is the puzzle's part of its files.
+pub data Puzzle { header: List<u8>, frame: Frame, shadow_count: Count }
 
 // Which shadow a file holds.
 pub data Label { puzzle: Puzzle, direction: Direction }
@@ -59,7 +60,7 @@ pub type PartEncoder {
   directions: [Direction],
   part_start: Size,
   position: Size,  // How far into the files it has got.
-  hashes: List<Sha256>,
+  hashes: List<Hash>,
   buffers: List<List<u8>>,
 }
 
@@ -75,7 +76,7 @@ pub fn PartEncoder.new(
     directions,
     part_start,
     position: part_start,
-    hashes: List.filled(directions.size, Sha256.new()),
+    hashes: List.filled(directions.size, Hash.new()),
     buffers: List.filled(directions.size, []),
   }
 }
@@ -135,24 +136,25 @@ fn encode_words(
 
 // What's before a file's sums. Its puzzle's part matches its checksum, but the rest is yet to be
 // hashed, so `label` is only what the file says. That's none if it doesn't fit the file's size.
-pub type Head { puzzle_part: List<u8>, pub readonly label: Label? }
+pub type Head { pub readonly header: List<u8>, pub readonly label: Label? }
+  claim is_sealed(@header)
+  claim if @label is some(label) { label.puzzle.header == @header }
 
 // How many bytes `decode_head` needs, given a file's first `digests_start` bytes, or all that it
 // has.
 pub fn head_size(start: [u8]) -> Size {
   claim never panics
+  claim result == 54 + 32 * if start.size < 14 { 0 } else { number_at(start, 12) }
 
   puzzle_part_size(start.le16(12) else 0) + direction_size
 }
 
 pub fn decode_head(start: [u8], file_size: Size) -> Head fails Flaw {
   claim never panics
-  claim if succeeds {
-    is_sealed(result.puzzle_part) and start.starts_with(result.puzzle_part)
-  }
-
-  claim if succeeds and result.label is some(label) {
-    label.puzzle.id == result.puzzle_part.last_items(32)
+  claim if succeeds { start.starts_with(result.header) }
+  claim if succeeds and result.label is some(label) { is_head(start, file_size, label) }
+  claim every label: Label {
+    if is_head(start, file_size, label) { succeeds and result.label == some(label) }
   }
 
   if not start.starts_with(magic) { fail :not_a_shadow }
@@ -162,63 +164,135 @@ pub fn decode_head(start: [u8], file_size: Size) -> Head fails Flaw {
   if id != sha256(start[..id_start]) { fail :bad_header }
 
   end = id_start + digest_size
-  Head { puzzle_part: start[..end], label: decode_label(start, id, start[end..], file_size - end) }
+  Head { header: start[..end], label: decode_label(start[..end], start[end..], file_size - end) }
 }
 
 // Anyone can compute a checksum, so the numbers can't be trusted.
-fn decode_label(start: [u8], id: [u8], part: [u8], size: Int) -> Label? {
+fn decode_label(header: [u8], part: [u8], size: Int) -> Label? {
+  require header.size >= digests_start
   claim never panics
-  claim if result is some(label) { label.puzzle.id == id }
+  claim if result is some(label) { is_label(header, part, size, label) }
+  claim every label: Label {
+    if is_label(header, part, size, label) { result == some(label) }
+  }
 
-  width = try geometry.Side.of(try start.le16(8))
-  height = try geometry.Side.of(try start.le16(10))
-  shadow_count = try Count.of(try start.le16(12))
-  direction = try Direction.of(i32.wrap(try part.le32(0)), try part.le32(4))
+  width = try geometry.Side.of(header.load_le16(8))
+  height = try geometry.Side.of(header.load_le16(10))
+  shadow_count = try Count.of(header.load_le16(12))
+  direction = try decode_direction(part)
   frame = Frame { width, height }
   if size != part_size(frame, direction) { return none }
-  Label { puzzle: Puzzle { id, frame, shadow_count }, direction }
+  Label { puzzle: Puzzle { header, frame, shadow_count }, direction }
 }
 
-pub fn Head.part_start(self) -> Size { @puzzle_part.size }
-pub fn Head.sums_start(self) -> Int { @puzzle_part.size + direction_size }
+fn decode_direction(part: [u8]) -> Direction? {
+  claim never panics
+  claim if result is some(direction) { starts_part(part, direction) }
+  claim every direction: Direction {
+    if starts_part(part, direction) { result == some(direction) }
+  }
+
+  Direction.of(i32.wrap(try part.le32(0)), try part.le32(4))
+}
+
+pub fn Head.part_start(self) -> Size { @header.size }
+pub fn Head.sums_start(self) -> Int { @header.size + direction_size }
 
 // The hash of a shadow's part, as far as its sums.
-pub fn start_hash(direction: Direction) -> Sha256 {
-  var hash = Sha256.new()
-  hash.add(concat([u32.wrap(direction.p).le_bytes(), u32(direction.q).le_bytes()]))
+pub fn start_hash(direction: Direction) -> Hash {
+  claim never panics
+  claim result.input.size == 8 and starts_part(result.input, direction)
+
+  var start = List.filled(direction_size, u8(0)), hash = Hash.new()
+  start.store_le32(0, u32.wrap(direction.p))
+  start.store_le32(4, u32(direction.q))
+  hash.add(start)
   hash
 }
 
 // Judges a file of this head's puzzle by the hash of its shadow's part.
-pub fn Head.accept(self, part_digest: Digest) -> Label fails Flaw {
+pub fn Head.accept(self, part: Hash) -> Label fails Flaw {
   claim never panics
-  claim if succeeds { vouches_for(@puzzle_part, part_digest) and @label == result }
+  claim if succeeds { @label == result }
+  claim if part.input.size < 1 << 60 {
+    succeeds == (vouches_for(@header, part.input) and @label is not none)
+  }
 
-  if not lists_digest(@puzzle_part, part_digest) { fail :bad_sums }
+  if not lists_digest(@header, part.digest()) { fail :bad_sums }
   @label else fail :impossible
 }
 
-fn lists_digest(puzzle_part: [u8], digest: Digest) -> Bool {
+fn lists_digest(header: [u8], digest: Digest) -> Bool {
   claim never panics
-  claim if result { vouches_for(puzzle_part, digest) }
+  claim result == lists(header, digest)
 
-  for i in 0..(puzzle_part.size - digests_start) / digest_size - 1 {
+  for i in 0..(header.size - digests_start) / digest_size - 1 {
     start = digests_start + i * digest_size
-    if puzzle_part[start..start + digest_size] == digest { return true }
+    if header[start..start + digest_size] == digest { return true }
   }
 
   false
 }
 
-// The part is as long as its count of shadows says, and ends with the hash of all that's before
-// that.
-spec fn is_sealed(puzzle_part: [u8]) -> Bool {
-  if puzzle_part.size < 14 { return false }
-  end = 14 + 32 * (Int(puzzle_part[12]) + 256 * Int(puzzle_part[13]))
-  puzzle_part.size == end + 32 and puzzle_part[end..] == sha256(puzzle_part[..end])
+// The rest says what a good file is, for claims. It has its own numbers, from the top of this file.
+
+// The file holds the shadow that the label names, with a sum for each line, and it isn't damaged.
+pub spec fn is_intact(file: [u8], label: Label) -> Bool {
+  header = label.puzzle.header
+  is_head(file, file.size, label) and vouches_for(header, file[header.size..])
 }
 
-// The digest is one of those that come before the id.
-spec fn vouches_for(puzzle_part: [u8], digest: Digest) -> Bool {
-  any i in 0..(puzzle_part.size - 46) / 32 { puzzle_part[14 + 32 * i..46 + 32 * i] == digest }
+// A file of this size that starts with these bytes has this label.
+pub spec fn is_head(start: [u8], file_size: Int, label: Label) -> Bool {
+  header = label.puzzle.header
+  is_sealed(header)
+    and start.size >= header.size
+    and start[..header.size] == header
+    and is_label(header, start[header.size..], file_size - header.size, label)
+}
+
+// The header is as long as its count of shadows says, and ends with the hash of all that's before
+// that.
+spec fn is_sealed(header: [u8]) -> Bool {
+  if header.size < 14 { return false }
+  end = 14 + 32 * number_at(header, 12)
+  header[..8] == "MOJETTE1".bytes
+    and header.size == end + 32
+    and header[end..] == sha256_of(header[..end])
+}
+
+spec fn is_label(header: [u8], part: [u8], part_size: Int, label: Label) -> Bool {
+  puzzle = label.puzzle
+  puzzle.header == header
+    and puzzle.frame.width == number_at(header, 8)
+    and puzzle.frame.height == number_at(header, 10)
+    and puzzle.shadow_count == number_at(header, 12)
+    and starts_part(part, label.direction)
+    and part_size == 8 + 4 * line_count(puzzle.frame, label.direction)
+}
+
+pub spec fn starts_part(part: [u8], direction: Direction) -> Bool {
+  part.size >= 8
+    and part.load_le32(0) == direction.p.floor_mod(1 << 32)
+    and part.load_le32(4) == direction.q
+}
+
+spec fn number_at(header: [u8], at: Int) -> Int {
+  (header.get(at) else 0) + 256 * (header.get(at + 1) else 0)
+}
+
+// The part's hash is one of those that come before the id.
+pub spec fn vouches_for(header: [u8], part: [u8]) -> Bool { lists(header, sha256_of(part)) }
+
+spec fn lists(header: [u8], digest: [u8]) -> Bool {
+  any i in 0..(header.size - 46) / 32 { header[14 + 32 * i..46 + 32 * i] == digest }
+}
+
+// A direction can be written in just one way.
+pub proof fn same_direction_same_bytes(a: [u8], b: [u8], direction: Direction) {
+  require starts_part(a, direction), starts_part(b, direction)
+  claim a[..8] == b[..8]
+
+  prove a[0] == b[0] and a[1] == b[1] and a[2] == b[2] and a[3] == b[3]
+  prove a[4] == b[4] and a[5] == b[5] and a[6] == b[6] and a[7] == b[7]
 }

@@ -29,7 +29,7 @@ test "each file reads back as its shadow, and all name the same puzzle" (
   if directions.is_empty() { return }
   files = files_of(picture, directions).map(file => decode(file))
   puzzle = Puzzle {
-    id: files[0].label.puzzle.id,
+    header: files[0].label.puzzle.header,
     frame: picture.frame,
     shadow_count: directions.size,
   }
