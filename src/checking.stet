@@ -607,11 +607,19 @@ inline fn add_cells(view: View, index: Size, cells: [Size]) -> [u16; strip_lanes
 // Adds to `wanted` the cells that `could_cast` will load from every strip, for the same bundles.
 pub fn foresee(view: View, direction: Direction, start: Size, end: Size, edit wanted: List<Size>) {
   require direction.p % view.grid.lanes == 0, end <= view.grid.bundle_count(direction)
+  claim never panics
 
   if view.strips.size == 1 { return }  // The processor foresees whole rows by itself.
   for bundle in start..end {
     line = track(view.grid, direction, bundle)
     for index in 0..line.rows.count {
+      spec y = line.rows.row(view.grid.cells(), view.grid.slope(direction), index)
+      proof cell_has_its_bytes(
+        view,
+        bundle - line_start(view.grid.cells(), view.grid.slope(direction), y),
+        y,
+        0,
+      )
       cell = line.first + index * line.stride
       if view.known[cell] is :everything { wanted.push(cell) }
     }

@@ -4,82 +4,87 @@ import io
 import ./bundles { Grid }
 import ./checking
 import ./collection { Collection }
-import ./geometry { Direction }
+import ./geometry { Direction, line_count }
 import ./hashing { Hash }
 import ./peeling { Spot }
 import ./plan { Plan }
-import ./shadow_file { Flaw, Head }
+import ./scanning { Scan, piece_size }
+import ./shadow_file { Flaw, Head, Label, Puzzle, is_head, is_intact }
+import ./sources { Given, OpenSource, Source }
 import ./view { View }
-
-// A file that a player has named.
-pub data Given { name: Text, path: Path }
 
 // A file is damaged or belongs to another puzzle.
 pub data Refusal { message: Text }
-
-// Where a file's bytes come from. A pipe can only be read once, so its bytes are kept.
-type Source = on_disk(Path) | kept(List<u8>)
-
-type OpenSource = on_disk(io.File) | kept([u8])
-
-fn Source.open(self) -> OpenSource {
-  match self {
-    :on_disk(path) => :on_disk(io.open(path))
-    :kept(bytes) => :kept(bytes)
-  }
-}
-
-// Returns how many bytes it read, which is fewer than `into` holds only at the end of the file.
-fn OpenSource.read_at(self, at: Size, edit into: [u8]) -> Size {
-  match self {
-    :on_disk(file) => file.read_at(at, edit into)
-    :kept(bytes) => {
-      piece = bytes[min(at, bytes.size)..].first_items(into.size)
-      into[..piece.size].copy_from(piece)
-      piece.size
-    }
-  }
-}
-
-fn OpenSource.first_bytes(self, count: Size) -> List<u8> {
-  var bytes = List.filled(count, u8(0))
-  bytes.truncate(@read_at(0, edit bytes))
-  bytes
-}
 
 // A file whose head has been read.
 type Glance { source: Source, head: Head }
 
 fn glance_at(file: Given) -> Glance {
-  (source, size) = if io.stat(file.path) is some(stat) and stat.kind is :file {
-    (Source.on_disk(file.path), stat.size)
-  } else {
-    bytes = io.read(file.path)
-    count = bytes.size
-    (Source.kept(bytes), count)
+  claim never panics
+  claim every contents: List<u8> {
+    if succeeds and file.holds(contents) {
+      result.source.leads_to(file, contents)
+        and if result.head.label is some(label) { is_head(contents, contents.size, label) }
+    }
   }
 
-  start = read_head(source.open())
-  head = shadow_file.decode_head(start, size) catch flaw { fail refusal(file, flaw) }
+  source = if io.stat(file.path) is some(stat) and stat.kind is :file {
+    Source.on_disk(file.path)
+  } else {
+    Source.kept(io.read(file.path))
+  }
+
+  head = read_head(source.open()) catch Flaw(flaw) { fail refusal(file, flaw) }
   Glance { source, head }
 }
 
-fn read_head(opened: OpenSource) -> List<u8> {
-  opened.first_bytes(shadow_file.head_size(opened.first_bytes(shadow_file.digests_start)))
+fn read_head(opened: OpenSource) -> Head {
+  claim never panics
+  claim every contents: List<u8> {
+    if succeeds and opened.holds(contents) and result.label is some(label) {
+      is_head(contents, contents.size, label)
+    }
+  }
+
+  // A good file's head is always read back.
+  claim every contents: List<u8> {
+    every label: Label {
+      if opened.holds(contents) and is_head(contents, contents.size, label) {
+        fails io.Error or (succeeds and result.label == some(label))
+      }
+    }
+  }
+
+  size = opened.size()
+  start = opened.first_bytes(shadow_file.head_size(opened.first_bytes(shadow_file.digests_start)))
+  prove every contents: List<u8> {
+    every label: Label {
+      if opened.holds(contents) {
+        is_head(start, size, label) == is_head(contents, contents.size, label)
+      }
+    }
+  } by {
+    shadow_file.the_start_is_enough(contents, start, label)
+  }
+
+  shadow_file.decode_head(start, size)
 }
 
 fn refusal(file: Given, flaw: Flaw) -> Refusal { Refusal { message: "{file.name} {flaw.message}" } }
 
 // Hashes the whole file, and returns its label. This is for a file that's about to be refused,
 // since being damaged comes before any other reason.
-fn Glance.examine(self, file: Given) -> shadow_file.Label {
+fn Glance.examine(self, file: Given) -> Label {
+  claim never panics
+  claim if succeeds { @head.label == result }
+
   opened = @source.open()
   var hash = Hash.new(), at = @head.part_start(), buffer = List.filled(piece_size, u8(0))
   loop {
     size = opened.read_at(at, edit buffer)
     if size == 0 { break }
     hash.add(buffer[..size])
-    at += size
+    at = Size.of(at + size) else fail io.error(file.path, :too_large)
   }
 
   @head.accept(hash) catch flaw { fail refusal(file, flaw) }
@@ -90,11 +95,35 @@ type Entry { file: Given, source: Source, direction: Direction, is_copy: Bool }
 
 // Files whose heads agree. Nothing that they say can be trusted until `verify` has read the rest.
 type Hand { head: Head, collection: Collection, entries: List<Entry> }
+  claim @head.label is some(label) and label.puzzle == @collection.puzzle
+  claim @entries.size > 0
+    and every entry in @entries { @collection.directions.has(entry.direction) }
+  claim every direction in @collection.directions {
+    any entry in @entries { entry.direction == direction and not entry.is_copy }
+  }
+
+spec fn Entry.is_glanced(self, puzzle: Puzzle) -> Bool {
+  every contents: List<u8> {
+    if @file.holds(contents) {
+      @source.leads_to(@file, contents)
+        and is_head(contents, contents.size, Label { puzzle, direction: @direction })
+    }
+  }
+}
+
+// There's an entry for each file, which has the direction and the puzzle that its head says.
+spec fn Hand.is_of(self, files: [Given]) -> Bool {
+  @entries.size == files.size and every index, entry in @entries {
+    entry.file == files[index] and entry.is_glanced(@collection.puzzle)
+  }
+}
 
 // If a file's head is wrong, the files before it are verified, so that it's the first bad one
 // that's named.
 fn Hand.new(files: [Given]) -> Hand {
   require not files.is_empty()
+  claim never panics
+  claim if succeeds { result.is_of(files) }
 
   first = glance_at(files[0])
   label = first.head.label else first.examine(files[0])
@@ -106,8 +135,10 @@ fn Hand.new(files: [Given]) -> Hand {
   }
 
   var hand = Hand { head: first.head, collection: Collection.new(label), entries: [entry] }
-  for file in files[1..] {
-    hand.add(file) catch e {
+  for index in 1..files.size {
+    invariant hand.is_of(files[..index])
+
+    hand.add(files[index]) catch e {
       hand.verify(none)
       fail e
     }
@@ -117,6 +148,16 @@ fn Hand.new(files: [Given]) -> Hand {
 }
 
 fn Hand.add(edit self, file: Given) {
+  claim never panics
+  claim @collection.puzzle == old @collection.puzzle
+  claim if succeeds {
+    held = old @entries.size
+    @entries.size == held + 1
+      and identical(@entries[..held], old @entries)
+      and @entries[held].file == file
+      and @entries[held].is_glanced(@collection.puzzle)
+  }
+
   glance = glance_at(file)
   label = glance.head.label else glance.examine(file)
   held = @collection.directions.size
@@ -129,16 +170,43 @@ fn Hand.add(edit self, file: Given) {
   @entries.push(Entry { file, source: take glance.source, direction: label.direction, is_copy })
 }
 
+// Each file is an undamaged shadow of the collection's puzzle, and the collection has just their
+// directions.
+pub spec fn make_up(files: [Given], gathered: Collection) -> Bool {
+  (every file in files {
+    any direction in gathered.directions { holds_intact(file, gathered.puzzle, direction) }
+  })
+    and every direction in gathered.directions {
+      any file in files { holds_intact(file, gathered.puzzle, direction) }
+    }
+}
+
+spec fn holds_intact(file: Given, puzzle: Puzzle, direction: Direction) -> Bool {
+  every contents: List<u8> {
+    if file.holds(contents) { is_intact(contents, Label { puzzle, direction }) }
+  }
+}
+
 // Returns the files' collection, unless one of them has to be refused.
 pub fn gather(files: [Given]) -> Collection {
+  require not files.is_empty()
+  claim never uses files except [files.read]
+  claim never panics
+  claim if succeeds { make_up(files, result) }
+
   hand = Hand(files)
   hand.verify(none)
+  prove every entry in hand.entries {
+    holds_intact(entry.file, hand.collection.puzzle, entry.direction)
+  }
+
   hand.collection
 }
 
 // A view that has been peeled from sums that weren't hashed, so it's not to be shown until `verify`
 // succeeds. That checks it against the very bytes that it hashes, which include all of those sums.
 pub type Proposal { hand: Hand, pub readonly view: View }
+  claim @hand.can_check(@view)
 
 pub fn Proposal.new(files: [Given]) -> Proposal {
   hand = Hand(files)
@@ -156,9 +224,6 @@ pub fn Proposal.new(files: [Given]) -> Proposal {
 pub fn Proposal.collection(self) -> read Collection { @hand.collection }
 pub fn Proposal.verify(self) { @hand.verify(@view) }
 
-// A piece of each of a few files fits in a core's cache.
-const piece_size = 128 * 1024
-
 // Reading this many bytes that aren't wanted takes about as long as starting another read.
 const largest_gap = 4096
 
@@ -169,6 +234,8 @@ const job_size = 128 * 1024
 data Job { shadow: Size, start: Size, end: Size }
 
 fn Hand.read_spots(self, plan: Plan) -> View {
+  claim if succeeds { result.grid == plan.grid and result.known == plan.known }
+
   spots = peeling.spots(plan)
   originals =
     List.filled_by(@entries.size, index => index).filter(index => not @entries[index].is_copy)
@@ -182,6 +249,8 @@ fn Hand.read_spots(self, plan: Plan) -> View {
 
   var placed = View.blank(plan.grid, plan.known)
   for batch in jobs.chunks(8 * cores.count()) {
+    invariant placed.grid == plan.grid and placed.known == plan.known
+
     found = cores.map(batch, job => {
       wanted = spots[job.shadow][job.start..job.end]
       opened = @entries[originals[job.shadow]].source.open()
@@ -224,66 +293,156 @@ fn Hand.pick(
   lowest
 }
 
-// What reading the whole of a file showed.
-data Reading { hash: Hash, could_be_cast: Bool }
+spec fn Hand.can_check(self, peeled: View) -> Bool {
+  checking.has_clean_blanks(peeled)
+    and peeled.grid.frame == @collection.puzzle.frame
+    and every direction in @collection.directions { peeled.grid.suits(direction) }
+}
+
+// The file isn't damaged, and the view, if there is one, could have cast its sums. Those of a
+// second copy aren't looked at.
+spec fn Entry.is_verified(self, puzzle: Puzzle, peeled: read View?) -> Bool {
+  label = Label { puzzle, direction: @direction }
+  every contents: List<u8> {
+    if @source.holds(contents) and is_head(contents, contents.size, label) {
+      is_intact(contents, label)
+        and if peeled is some(view) and not @is_copy { allows_file(view, contents, label) }
+    }
+  }
+}
+
+spec fn allows_file(view: View, contents: [u8], label: Label) -> Bool {
+  start = label.puzzle.header.size + 8
+  lines = line_count(label.puzzle.frame, label.direction)
+  start <= contents.size and checking.allows_all(view, label.direction, 0, lines, contents[start..])
+}
 
 // Refuses the first file whose sums are damaged, and then a view that couldn't cast them all.
 fn Hand.verify(self, peeled: read View?) {
-  groups = hashing.groups(@entries.size, cores.count())
-  readings =
-    cores.map(groups, group => @read_all(@entries[group.start..group.end], peeled)).flatten()
-  for index, reading in readings {
-    _ = @head.accept(reading.hash) catch flaw { fail refusal(@entries[index].file, flaw) }
+  proved require if peeled is some(view) { @can_check(view) }
+  claim never uses files except [files.read]
+  claim never panics
+  claim if succeeds {
+    every entry in @entries { entry.is_verified(@collection.puzzle, peeled) }
   }
 
-  if not readings.all(reading => reading.could_be_cast) {
+  groups = hashing.groups(@entries.size, cores.count())
+  readings = cores.map(groups, group => @read_all(group, peeled))
+  prove every number, group in groups { readings[number].size == group.end - group.start }
+  prove every number, group in groups {
+    every index, reading in readings[number] {
+      reading.is_of(@entries[group.start + index], @collection.puzzle, peeled)
+    }
+  }
+
+  for number, some_files in readings {
+    invariant every done in 0..number {
+      every reading in readings[done] { reading.is_listed_in(@head) }
+    }
+
+    for index, reading in some_files {
+      invariant every earlier in some_files[..index] { earlier.is_listed_in(@head) }
+
+      _ = @head.accept(reading.hash) catch flaw { fail refusal(reading.file, flaw) }
+    }
+  }
+
+  if not readings.all(some_files => some_files.all(reading => reading.could_be_cast)) {
     fail Refusal { message: "these files are damaged: no picture casts all of their shadows" }
+  }
+
+  prove every number, group in groups {
+    every index in group.start..group.end {
+      reading = readings[number][index - group.start]
+      reading.is_listed_in(@head)
+        and reading.could_be_cast
+        and reading.is_of(@entries[index], @collection.puzzle, peeled)
+    }
+  }
+}
+
+// What reading the whole of a file showed.
+data Reading { file: Given, hash: Hash, could_be_cast: Bool }
+
+spec fn Reading.is_listed_in(self, head: Head) -> Bool {
+  @hash.input.size >= 1 << 60 or shadow_file.vouches_for(head.header, @hash.input)
+}
+
+spec fn Reading.is_of(self, entry: Entry, puzzle: Puzzle, peeled: read View?) -> Bool {
+  label = Label { puzzle, direction: entry.direction }
+  every contents: List<u8> {
+    if entry.source.holds(contents) and is_head(contents, contents.size, label) {
+      @hash.input == contents[puzzle.header.size..]
+        and if @could_be_cast and peeled is some(view) and not entry.is_copy {
+          allows_file(view, contents, label)
+        }
+    }
   }
 }
 
 // Reads a few files side by side, in pieces that are whole bundles.
-fn Hand.read_all(self, entries: [Entry], peeled: read View?) -> List<Reading> {
-  grid = Grid(@collection.puzzle.frame, @collection.directions)
-  per_piece = (piece_size / 4).ceil_div(grid.lanes)
-  opened = entries.map(entry => entry.source.open())
-  var could_be_cast = List.filled(entries.size, true)
-  var buffers = List<List<u8>>.filled(entries.size, [])
-  var hashes = entries.map(entry => shadow_file.start_hash(entry.direction))
-  most = entries.map(entry => grid.bundle_count(entry.direction)).max() else 0
-  var wanted = List<Size>()
-  for start in 0..most by per_piece {
-    ends = entries.map(entry => min(start + per_piece, grid.bundle_count(entry.direction)))
-    var sizes = List.filled(entries.size, Size(0))
-    for i, entry in entries {
-      if ends[i] <= start { continue }
-      from = 4 * grid.bundle_start(entry.direction, start)
-      size = 4 * grid.bundle_start(entry.direction, ends[i]) - from
-      buffers[i].grow_to(size + checking.sums_padding, 0)
-      sizes[i] = opened[i].read_at(@head.sums_start() + from, edit buffers[i][..size])
-    }
-
-    pieces = List.filled_by(entries.size, i => buffers[i][..sizes[i]])
-    shown = peeled else {
-      hashing.add_each(edit hashes, pieces, () => {})
-      continue
-    }
-
-    for i, entry in entries {
-      checking.foresee(shown, entry.direction, start, ends[i], edit wanted)
-    }
-
-    var turn = 0
-    hashing.add_each(edit hashes, pieces, () => {
-      turn += 1
-      if turn % 2 == 0 and wanted.pop() is some(cell) { shown.prefetch(cell) }
-    })
-
-    wanted.clear()
-    for i, entry in entries {
-      if entry.is_copy or not could_be_cast[i] { continue }
-      could_be_cast[i] = checking.could_cast(shown, entry.direction, start, ends[i], buffers[i])
+fn Hand.read_all(self, group: hashing.Group, peeled: read View?) -> List<Reading> {
+  proved require group.end <= @entries.size, if peeled is some(view) { @can_check(view) }
+  claim never panics
+  claim if succeeds {
+    result.size == group.end - group.start and every index, reading in result {
+      reading.is_of(@entries[group.start + index], @collection.puzzle, peeled)
     }
   }
 
-  List.filled_by(entries.size, i => Reading { hash: hashes[i], could_be_cast: could_be_cast[i] })
+  entries = @entries[group.start..group.end]
+  grid = peeled?.grid else Grid(@collection.puzzle.frame, @collection.directions)
+  var scans = List<Scan>(), hashes = List<Hash>()
+  for index, entry in entries {
+    invariant scans.size == index and hashes.size == index
+    invariant every done, scan in scans {
+      @is_scan_of(scan, entries[done], peeled) and scan.is_new()
+    }
+
+    invariant every done, hash in hashes {
+      hash.input.size == 8 and shadow_file.starts_part(hash.input, entries[done].direction)
+    }
+
+    view = if entry.is_copy { none } else { peeled }
+    scans.push(Scan(entry.source.open(), @head.sums_start(), grid, entry.direction, view))
+    hashes.push(shadow_file.start_hash(entry.direction))
+  }
+
+  spec started = hashes
+  scanning.read_to_end(edit scans, edit hashes, peeled)
+  readings = List.filled_by(entries.size, i => Reading {
+    file: entries[i].file,
+    hash: hashes[i],
+    could_be_cast: scans[i].could_be_cast,
+  })
+
+  prove every i, entry in entries {
+    every contents: List<u8> {
+      label = Label { puzzle: @collection.puzzle, direction: entry.direction }
+      if entry.source.holds(contents) and is_head(contents, contents.size, label) {
+        readings[i].hash.input == contents[@head.header.size..]
+          and if readings[i].could_be_cast and peeled is some(view) and not entry.is_copy {
+            allows_file(view, contents, label)
+          }
+      }
+    }
+  } by {
+    prove scans[i].opened.holds(contents)
+    prove scans[i].sums == contents[@head.header.size + 8..]
+    shadow_file.same_direction_same_bytes(
+      started[i].input,
+      contents[@head.header.size..],
+      entry.direction,
+    )
+  }
+
+  readings
+}
+
+spec fn Hand.is_scan_of(self, scan: Scan, entry: Entry, peeled: read View?) -> Bool {
+  scan.opened.is_of(entry.source)
+    and scan.sums_start == @head.header.size + 8
+    and scan.grid.frame == @collection.puzzle.frame
+    and scan.direction == entry.direction
+    and (entry.is_copy or identical(scan.view, peeled))
 }

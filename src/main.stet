@@ -10,13 +10,14 @@ import ./banner
 import ./collection { Collection }
 import ./directions { Count }
 import ./font
-import ./gathering { Given, Proposal, Refusal }
+import ./gathering { Proposal, Refusal }
 import ./geometry { Frame, Side }
 import ./mojette { Picture }
 import ./png
 import ./preview
 import ./publishing
 import ./shadow_file
+import ./sources { Given }
 import ./treasure_map
 import ./view { View }
 

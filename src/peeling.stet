@@ -63,6 +63,8 @@ pub data Picked { spots: List<Spot>, lowest: List<u8> }
 
 // Puts each spot's bytes in its cell.
 pub fn place(found: [Picked], edit view: View) {
+  claim view.grid == old view.grid and view.known == old view.known
+
   grid = view.grid
   view.fill_strips((strip, known, edit pixels) => {
     for picked in found { place_in_strip(picked, grid, known, strip, edit pixels) }
@@ -92,6 +94,8 @@ simd fn place_in_strip(
 
 // Takes the plan's steps, once all of its spots have been placed in the view.
 pub fn peel(plan: Plan, edit view: View) {
+  claim view.grid == old view.grid and view.known == old view.known
+
   slopes = plan.directions.map(direction => plan.grid.slope(direction))
   view.fill_strips((strip, _, edit pixels) => {
     match strip.lanes {

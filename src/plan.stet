@@ -22,6 +22,9 @@ pub type Plan {
 // Finds a line with one unknown cell, reads that off, subtracts it from every shadow, and carries
 // on until no such line is left. Once there are enough directions, the rest aren't needed.
 pub fn Plan.new(frame: Frame, all_directions: [Direction]) -> Plan {
+  claim result.grid.frame == frame
+    and every direction in all_directions { result.grid.suits(direction) }
+
   grid = Grid(frame, all_directions)
   directions = all_directions[..needed_count(frame, all_directions)]
   cells = grid.cells()

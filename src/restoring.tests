@@ -1,12 +1,13 @@
 // Saves shadows as files, and peels those just as the command does.
 import sha256 { sha256 }
 import system { FakeDisk }
-import ./gathering { Given, Proposal }
+import ./gathering { Proposal }
 import ./geometry { Frame }
 import ./mojette { Shadow }
 import ./plan { Plan }
 import ./samples
 import ./shadow_file
+import ./sources { Given }
 import ./view { View }
 
 // The shadows aren't all of one picture.

@@ -296,3 +296,11 @@ pub proof fn same_direction_same_bytes(a: [u8], b: [u8], direction: Direction) {
   prove a[0] == b[0] and a[1] == b[1] and a[2] == b[2] and a[3] == b[3]
   prove a[4] == b[4] and a[5] == b[5] and a[6] == b[6] and a[7] == b[7]
 }
+
+pub proof fn the_start_is_enough(file: [u8], start: [u8], label: Label) {
+  spec size = 54 + 32 * if file.size < 14 { 0 } else { number_at(file, 12) }
+
+  require start == file[..min(size, file.size)]
+
+  claim is_head(start, file.size, label) == is_head(file, file.size, label)
+}

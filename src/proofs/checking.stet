@@ -155,6 +155,19 @@ pub proof fn allowed_lines_join(
   }
 }
 
+pub proof fn more_sums_change_nothing(
+  view: View,
+  direction: Direction,
+  end: Int,
+  sums: [u8],
+  more: [u8],
+) {
+  require allows_all(view, direction, 0, end, sums), sums.is_prefix_of(more)
+  claim allows_all(view, direction, 0, end, more)
+
+  prove every line in 0..end { sums.load_le32(4 * line) == more.load_le32(4 * line) }
+}
+
 // The rest is for checking by rows.
 
 spec fn is_stretch(view: View, direction: Direction, bundle: Int, count: Int) -> Bool {
