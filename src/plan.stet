@@ -1,7 +1,10 @@
 // Works out which pixels peeling reveals, in what order, and from which sums. That depends on the
 // directions alone, so it's done before any sum is read, and once for a whole cell (bundles.stet).
+part proofs/plan
+
 import ./bundles { Grid }
-import ./geometry { Direction, Frame, first_line, line_count }
+import ./geometry { Direction, Frame, first_line, line_count, line_start }
+import ./layer { Layer }
 
 // Which of a cell's lanes are known. The short ones have fewer pixels, so more of them peel.
 pub type Known = nothing | short_lanes | everything
@@ -17,35 +20,87 @@ pub type Plan {
   // The first steps are for all lanes, and the rest for short ones.
   pub readonly shared_steps: Size,
   pub readonly known: List<Known>,  // For each cell, row by row, after the last step.
+  pub readonly order: ProofOnly<Order>,
+}
+  claim @order.cells == @grid.cells() and @order.explains(@steps, @known)
+  claim @order.slopes.size == @directions.size
+  claim every index, direction in @directions {
+    @grid.suits(direction) and @order.slopes[index] == @grid.slope(direction)
+  }
+
+// For each cell, `turns` has the number of the step that reads it off, from 1, or else 0.
+pub spec data Order { cells: Frame, slopes: List<Direction>, turns: Layer }
+
+// Nothing is marked as known unless a step reads it off, as the last unknown cell on its line. The
+// exception is the short lanes of a row's last cell, which have no pixels.
+pub spec fn Order.explains(self, steps: [Step], known: [Known]) -> Bool {
+  @turns.frame == @cells
+    and known.size == @cells.area()
+    and (every index, step in steps {
+      @cells.has(step.x, step.y)
+        and @turns.at(step.x, step.y) == index + 1
+        and @is_last_on_its_line(known, step)
+    })
+    and every y in 0..@cells.height {
+      every x in 0..@cells.width { @is_accounted_for(steps, known, x, y) }
+    }
+}
+
+pub spec fn Order.is_accounted_for(self, steps: [Step], known: [Known], x: Int, y: Int) -> Bool {
+  turn = @turns.at(x, y)
+  if turn == 0 {
+    @mark(known, x, y) is :nothing or (@mark(known, x, y) is :short_lanes and x == @cells.width - 1)
+  } else {
+    1 <= turn <= steps.size
+      and steps[turn - 1].x == x
+      and steps[turn - 1].y == y
+      and @mark(known, x, y) is not :nothing
+  }
+}
+
+// The line's other cells have earlier turns, and are known in all the lanes that this one is.
+pub spec fn Order.is_last_on_its_line(self, known: [Known], step: Step) -> Bool {
+  opaque
+
+  slope = @slopes.get(step.shadow) else return false
+  line = line_start(@cells, slope, step.y) + step.x
+  every y in 0..@cells.height {
+    x = line - line_start(@cells, slope, y)
+    if y != step.y and @cells.has(x, y) {
+      @turns.at(x, y) < @turns.at(step.x, step.y)
+        and @mark(known, x, y).covers(@mark(known, step.x, step.y))
+    }
+  }
+}
+
+pub spec fn Order.mark(self, known: [Known], x: Int, y: Int) -> Known {
+  known.get(y * @cells.width + x) else :nothing
+}
+
+pub spec fn Known.covers(self, lanes: Known) -> Bool {
+  self is :everything or (self is :short_lanes and lanes is :short_lanes)
 }
 
 // Finds a line with one unknown cell, reads that off, subtracts it from every shadow, and carries
 // on until no such line is left. Once there are enough directions, the rest aren't needed.
 pub fn Plan.new(frame: Frame, all_directions: [Direction]) -> Plan {
   claim result.grid.frame == frame
-    and every direction in all_directions { result.grid.suits(direction) }
+  claim every direction in all_directions { result.grid.suits(direction) }
+  claim result.directions.is_prefix_of(all_directions)
 
   grid = Grid(frame, all_directions)
   directions = all_directions[..needed_count(frame, all_directions)]
-  cells = grid.cells()
-  var peeler = Peeler(cells, directions.map(direction => grid.slope(direction)))
-  peeler.carry_on(0, :everything)
-  shared_steps = peeler.steps.size
-
-  // The short lanes have no pixel in a row's last cell, so for them it's as good as known.
+  lines = Lines(grid.cells(), directions.map(direction => grid.slope(direction)))
+  var peeler = Peeler(lines)
+  peeler.carry_on(lines, 0, :everything)
+  shared_steps = peeler.found.steps.size
   if grid.long_lanes() < grid.lanes {
-    x = cells.width - 1
-    for y in 0..cells.height {
-      if peeler.known[y * cells.width + x] is :nothing {
-        peeler.known[y * cells.width + x] = :short_lanes
-        peeler.subtract(u16(x), u16(y), :short_lanes)
-      }
-    }
-
-    peeler.carry_on(shared_steps, :short_lanes)
+    peeler.skip_last_column(lines)
+    peeler.carry_on(lines, shared_steps, :short_lanes)
   }
 
-  Plan { grid, directions, steps: take peeler.steps, shared_steps, known: take peeler.known }
+  Found { steps, known, order } = take peeler.found
+  Plan { grid, directions, steps, shared_steps, known, order }
 }
 
 // How many of the first directions it takes to meet Katz's criterion, or all, if they don't.
@@ -68,62 +123,223 @@ type Tally = u32
 
 fn tally_of(y: u16) -> Tally { 1 | (u32(y) << 16) }
 
-type Peeler {
-  width: geometry.Side,
-  shadow_count: Size,
-  tallies: List<Tally>,  // The lines of all the shadows, end to end.
-  // In shadow s, the cell (x, y) is on line `row_starts[y * shadow_count + s] + x`.
-  row_starts: List<Size>,
-  known: List<Known>,
-  steps: List<Step> = [],
+// Numbers the lines of all the shadows, end to end.
+type Lines {
+  cells: Frame,
+  slopes: List<Direction>,
+  starts: List<Size>,      // Where each shadow's lines start, and where the last one's end.
+  row_starts: List<Size>,  // The line of each row's first cell, by row and then by shadow.
+}
+  claim are_end_to_end(@cells, @slopes, @starts)
+  claim @row_starts.size == @cells.height * @slopes.size
+  claim every at, start in @row_starts { start == row_start_at(@cells, @slopes, @starts, at) }
+
+fn Lines.new(cells: Frame, take slopes: List<Direction>) -> Lines {
+  claim result.cells == cells and result.slopes == slopes
+
+  var starts: List<Size> = [0], row_starts = List<Size>()
+  for done, slope in slopes {
+    invariant are_end_to_end(cells, slopes[..done], starts)
+
+    starts.push(starts[done] + line_count(cells, slope))
+  }
+
+  for y in 0..cells.height {
+    invariant row_starts.size == y * slopes.size
+    invariant every at, start in row_starts { start == row_start_at(cells, slopes, starts, at) }
+
+    for shadow, slope in slopes {
+      invariant row_starts.size == y * slopes.size + shadow
+      invariant every at, start in row_starts { start == row_start_at(cells, slopes, starts, at) }
+
+      proof row_start_is_there(cells, slopes, starts, y, shadow)
+      row_starts.push(starts[shadow] + first_line(cells, slope, y))
+    }
+  }
+
+  Lines { cells, slopes, starts, row_starts }
 }
 
+// In this shadow, the cell (x, y) is on line `row_start(shadow, y) + x`.
+inline fn Lines.row_start(self, shadow: Size, y: Size) -> Size {
+  proved require shadow < @slopes.size, y < @cells.height
+  claim result == @starts[shadow] + line_start(@cells, @slopes[shadow], y)
+  claim @starts[shadow] <= result and result + @cells.width <= @starts[shadow + 1]
+
+  proof row_start_is_there(@cells, @slopes, @starts, y, shadow)
+  @row_starts[y * @slopes.size + shadow]
+}
+
+// The cells that have been read off so far.
+type Found { steps: List<Step>, known: List<Known>, order: ProofOnly<Order> }
+  claim @order.explains(@steps, @known)
+
+// Several lines may come down to the same cell, and only the first gets a step. `left` has a 1 for
+// each cell that's still in the tally, and the steps from `next` on are among those.
+inline fn Found.read_off(
+  edit self,
+  lines: Lines,
+  shadow: Size,
+  line: Size,
+  tally: Tally,
+  lanes: Known,
+  left: ProofOnly<Layer>,
+  next: ProofOnly<Int>,
+) {
+  proved require @awaits(lines, left, next, lanes), shadow < lines.slopes.size
+  proved require tally == tally_for(left, lines.slopes[shadow], line - lines.starts[shadow])
+  claim @awaits(lines, left, next, lanes) and (old @steps).is_prefix_of(@steps)
+
+  if u16.wrap(tally) != 1 { return }
+  y = Int(tally >> 16)
+  proof tally_names_the_last_row(left, lines.slopes[shadow], line - lines.starts[shadow], tally)
+  x = line - lines.row_start(shadow, y)
+  if @known[y * lines.cells.width + x] is :nothing {
+    step = Step { x: u16(x), y: u16(y), shadow: u16(shadow) }
+    proof step_is_explained(self, lines, left, next, lanes, step)
+    @order = proof_only(@order.with_turn(step, @steps.size + 1))
+    @known[y * lines.cells.width + x] = lanes
+    @steps.push(step)
+  }
+}
+
+// `left` has a 1 for each cell that hasn't been subtracted from the tallies.
+type Peeler { tallies: List<Tally>, found: Found, left: ProofOnly<Layer> }
+
 // Starts with a step for each cell that's alone on a line.
-fn Peeler.new(cells: Frame, slopes: [Direction]) -> Peeler {
-  var peeler = Peeler {
-    width: cells.width,
-    shadow_count: slopes.size,
-    tallies: List.filled(slopes.sum(slope => line_count(cells, slope)), u32(0)),
-    row_starts: List.filled(cells.height * slopes.size, Size(0)),
-    known: List.filled(cells.area(), Known.nothing),
+fn Peeler.new(lines: Lines) -> Peeler {
+  claim result.is_ready(lines, 0, :everything)
+
+  spec left = ones(lines.cells)
+  var tallies = List.filled(lines.starts[lines.slopes.size], u32(0))
+  for shadow in 0..lines.slopes.size {
+    invariant tallies.size == lines.starts[lines.slopes.size]
+    invariant every done in 0..shadow { lines.are_counted(done, tallies, left) }
+    invariant every line in lines.starts[shadow]..tallies.size { tallies[line] == 0 }
+
+    count_cells(lines, shadow, edit tallies)
   }
 
-  var start = 0
-  for shadow, slope in slopes {
-    for y in 0..cells.height {
-      first = start + first_line(cells, slope, y)
-      peeler.row_starts[y * slopes.size + shadow] = first
-      for edit tally in peeler.tallies[first..first + cells.width] {
-        tally = tally +% tally_of(u16(y))
-      }
+  var found = Found {
+    steps: [],
+    known: List.filled(lines.cells.area(), Known.nothing),
+    order: proof_only(
+      Order { cells: lines.cells, slopes: lines.slopes, turns: zeros(lines.cells) }
+    ),
+  }
+
+  for shadow in 0..lines.slopes.size {
+    invariant found.awaits(lines, left, 0, :everything)
+
+    for line in lines.starts[shadow]..lines.starts[shadow + 1] {
+      invariant found.awaits(lines, left, 0, :everything)
+
+      found.read_off(
+        lines,
+        shadow,
+        line,
+        tallies[line],
+        :everything,
+        proof_only(left),
+        proof_only(0),
+      )
+    }
+  }
+
+  Peeler { tallies, found, left: proof_only(left) }
+}
+
+// Adds every cell to its line in one shadow.
+fn count_cells(lines: Lines, shadow: Size, edit tallies: [Tally]) {
+  proved require shadow < lines.slopes.size, tallies.size == lines.starts[lines.slopes.size]
+  proved require every line in lines.starts[shadow]..lines.starts[shadow + 1] { tallies[line] == 0 }
+  claim lines.are_counted(shadow, tallies, ones(lines.cells))
+    and lines.are_same_but_for(shadow, old tallies, tallies)
+
+  spec (all, slope, start) = (ones(lines.cells), lines.slopes[shadow], lines.starts[shadow])
+  for y in 0..lines.cells.height {
+    invariant lines.are_same_but_for(shadow, old tallies, tallies)
+    invariant every line in start..lines.starts[shadow + 1] {
+      tallies[line] == tally_above(all, slope, line - start, y)
     }
 
-    end = start + line_count(cells, slope)
-    for line in start..end { peeler.read_off(shadow, line, :everything) }
-    start = end
-  }
+    first = lines.row_start(shadow, y)
+    spec before = tallies
+    for edit tally in tallies[first..first + lines.cells.width] {
+      tally = tally +% tally_of(u16(y))
+    }
 
-  peeler
+    prove every line in start..lines.starts[shadow + 1] {
+      tallies[line] == tally_above(all, slope, line - start, y + 1)
+    } by {
+      prove tallies[line]
+        == if first <= line < first + lines.cells.width {
+          before[line] +% tally_of(u16(y))
+        } else {
+          before[line]
+        }
+
+      tally_gains_a_row(all, slope, line - start, u16(y), before[line])
+    }
+  }
+}
+
+// The short lanes have no pixel in a row's last cell, so for them it's as good as known.
+fn Peeler.skip_last_column(edit self, lines: Lines) {
+  proved require @is_ready(lines, @found.steps.size, :everything)
+  claim @is_ready(lines, old @found.steps.size, :short_lanes)
+
+  spec next = @found.steps.size
+  x = lines.cells.width - 1
+  for y in 0..lines.cells.height {
+    invariant @is_ready(lines, next, :short_lanes)
+
+    if @found.known[y * lines.cells.width + x] is :nothing {
+      proof last_cell_is_explained(@found, lines, @left, next, y)
+      @found.known[y * lines.cells.width + x] = :short_lanes
+      @subtract(lines, u16(x), u16(y), :short_lanes, proof_only(next))
+    }
+  }
 }
 
 // Subtracts the cells of the steps from `first` on, including those of the steps that this leads
 // to.
-fn Peeler.carry_on(edit self, first: Size, lanes: Known) {
+fn Peeler.carry_on(edit self, lines: Lines, first: Size, lanes: Known) {
+  proved require @is_ready(lines, first, lanes)
+  claim @is_ready(lines, @found.steps.size, lanes)
+
   var next = first
-  while next < @steps.size {
-    Step { x, y, .. } = @steps[next]
+  while next < @found.steps.size {
+    invariant @is_ready(lines, next, lanes)
+
+    Step { x, y, .. } = @found.steps[next]
 
     // Narrow cells mostly come in runs along a row, whose lines are neighbors too.
     var count = 1
-    while @steps.get(next + count) is some(step) and step.y == y and step.x == Int(x) + count {
+    while @found.steps.get(next + count) is some(step)
+        and step.y == y
+        and step.x == Int(x) + count {
+      invariant count >= 1 and is_run(@found.steps, next, count, x, y)
+
       count += 1
     }
 
     if count < 4 {
-      if @tallies.size > cached_tallies and @steps.get(next + 3) is some(later) { @prefetch(later) }
-      for offset in 0..count { @subtract(u16(Int(x) + offset), y, lanes) }
+      if @tallies.size > cached_tallies and @found.steps.get(next + 3) is some(later) {
+        @prefetch(lines, later)
+      }
+
+      spec run = @found.steps
+      for offset in 0..count {
+        invariant @is_ready(lines, next + offset, lanes) and run.is_prefix_of(@found.steps)
+
+        prove @found.steps[next + offset] == run[next + offset]
+        proof run_can_go(@found, lines, @left, next + offset, lanes, 1, x + offset, y)
+        @subtract(lines, u16(Int(x) + offset), y, lanes, proof_only(next + offset + 1))
+      }
     } else {
-      @subtract_run(x, y, count, lanes)
+      proof run_can_go(@found, lines, @left, next, lanes, count, x, y)
+      @subtract_run(lines, x, y, count, lanes, proof_only(next + count))
     }
 
     next += count
@@ -133,41 +349,78 @@ fn Peeler.carry_on(edit self, first: Size, lanes: Known) {
 // About as many as a core's own cache holds.
 const cached_tallies = 256 * 1024
 
-inline fn Peeler.prefetch(self, step: Step) {
-  row = Int(step.y) * @shadow_count
-  for start in @row_starts[row..row + @shadow_count] { @tallies.prefetch(start + step.x) }
+inline fn Peeler.prefetch(self, lines: Lines, step: Step) {
+  row = Int(step.y) * lines.slopes.size
+  for start in lines.row_starts[row..row + lines.slopes.size] { @tallies.prefetch(start + step.x) }
 }
 
-simd fn Peeler.subtract_run(edit self, x: u16, y: u16, count: Size, lanes: Known) {
-  for shadow in 0..@shadow_count {
-    first = @row_starts[Int(y) * @shadow_count + shadow] + x
-    var lone_count: u32 = 0
-    for edit tally in @tallies[first..first + count] {
-      tally = tally -% tally_of(y)
-      lone_count = lone_count +% if tally & 0xffff == 1 { 1 } else { 0 }
-    }
+// After this, the steps from `next` on are those that are yet to be subtracted.
+simd fn Peeler.subtract_run(
+  edit self,
+  lines: Lines,
+  x: u16,
+  y: u16,
+  count: Size,
+  lanes: Known,
+  next: ProofOnly<Int>,
+) {
+  proved require @can_subtract(lines, x, y, count, next, lanes)
+  claim @is_ready(lines, next, lanes)
 
+  spec after = without(@left, x, y, count)
+  for shadow in 0..lines.slopes.size {
+    invariant @is_halfway(lines, shadow, after) and @found.awaits(lines, after, next, lanes)
+
+    first = lines.row_start(shadow, y) + x
+    spec before = @tallies
+    lone_count = subtract_each(edit @tallies[first..first + count], y)
+    proof run_is_subtracted(lines, shadow, @left, x, y, count, before, @tallies)
     if lone_count == 0 { continue }
-    for line in first..first + count { @read_off(shadow, line, lanes) }
+    for line in first..first + count {
+      invariant @found.awaits(lines, after, next, lanes)
+
+      @found.read_off(lines, shadow, line, @tallies[line], lanes, proof_only(after), next)
+    }
   }
+
+  @left = proof_only(after)
 }
 
-inline fn Peeler.subtract(edit self, x: u16, y: u16, lanes: Known) {
-  for shadow in 0..@shadow_count {
-    line = @row_starts[Int(y) * @shadow_count + shadow] + x
+// Returns how many of the lines are down to one cell.
+inline fn subtract_each(edit tallies: [Tally], y: u16) -> u32 {
+  claim every line, tally in tallies { tally == (old tallies)[line] -% tally_of(y) }
+
+  var lone_count: u32 = 0
+  for edit tally in tallies {
+    tally = tally -% tally_of(y)
+    lone_count = lone_count +% if tally & 0xffff == 1 { 1 } else { 0 }
+  }
+
+  lone_count
+}
+
+inline fn Peeler.subtract(
+  edit self,
+  lines: Lines,
+  x: u16,
+  y: u16,
+  lanes: Known,
+  next: ProofOnly<Int>,
+) {
+  proved require @can_subtract(lines, x, y, 1, next, lanes)
+  claim @is_ready(lines, next, lanes) and (old @found.steps).is_prefix_of(@found.steps)
+
+  spec after = without(@left, x, y, 1)
+  for shadow in 0..lines.slopes.size {
+    invariant @is_halfway(lines, shadow, after) and @found.awaits(lines, after, next, lanes)
+    invariant (old @found.steps).is_prefix_of(@found.steps)
+
+    line = lines.row_start(shadow, y) + x
+    spec before = @tallies
     @tallies[line] = @tallies[line] -% tally_of(y)
-    @read_off(shadow, line, lanes)
+    proof run_is_subtracted(lines, shadow, @left, x, y, 1, before, @tallies)
+    @found.read_off(lines, shadow, line, @tallies[line], lanes, proof_only(after), next)
   }
-}
 
-// Several lines may come down to the same cell, and only the first gets a step.
-inline fn Peeler.read_off(edit self, shadow: Size, line: Size, lanes: Known) {
-  tally = @tallies[line]
-  if u16.wrap(tally) != 1 { return }
-  y = Int(tally >> 16)
-  x = line - @row_starts[y * @shadow_count + shadow]
-  if @known[y * @width + x] is :nothing {
-    @known[y * @width + x] = lanes
-    @steps.push(Step { x: u16(x), y: u16(y), shadow: u16(shadow) })
-  }
+  @left = proof_only(after)
 }
