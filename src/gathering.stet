@@ -2,14 +2,16 @@
 import cores
 import io
 import ./bundles { Grid }
+import ./certainty
 import ./checking
 import ./collection { Collection }
 import ./geometry { Direction, line_count }
 import ./hashing { Hash }
+import ./mojette { Picture }
 import ./peeling { Spot }
 import ./plan { Plan }
 import ./scanning { Scan, piece_size }
-import ./shadow_file { Flaw, Head, Label, Puzzle, is_head, is_intact }
+import ./shadow_file { Flaw, Head, Label, Puzzle, has_sums_of, is_head, is_intact }
 import ./sources { Given, OpenSource, Source }
 import ./view { View }
 
@@ -205,24 +207,116 @@ pub fn gather(files: [Given]) -> Collection {
 
 // A view that has been peeled from sums that weren't hashed, so it's not to be shown until `verify`
 // succeeds. That checks it against the very bytes that it hashes, which include all of those sums.
-pub type Proposal { hand: Hand, pub readonly view: View }
-  claim @hand.can_check(@view)
+pub type Proposal { hand: Hand, pub readonly view: View, plan: ProofOnly<Plan> }
+  claim @hand.can_check(@view) and @view.grid == @plan.grid and @view.known == @plan.known
+  claim every direction in @plan.directions { @hand.collection.directions.has(direction) }
+  claim @view.shows_all() == @hand.collection.is_enough()
 
 pub fn Proposal.new(files: [Given]) -> Proposal {
+  claim never uses files except [files.read]
+  claim if succeeds { result.is_of(files) }
+
   hand = Hand(files)
   plan = Plan(hand.collection.puzzle.frame, hand.collection.directions)
   var peeled = hand.read_spots(plan)
   peeling.peel(plan, edit peeled)
-  if hand.collection.is_enough() != (peeled.known_count() == peeled.frame().area()) {
+  if hand.collection.is_enough() != peeled.is_complete() {
     panic("peeling finishes exactly when Katz's criterion is met")
   }
 
   if not checking.blanks_are_clean(peeled) { panic("peeling leaves 0 where it finds no pixel") }
-  Proposal { hand, view: peeled }
+  Proposal { hand, view: peeled, plan: proof_only(plan) }
 }
 
 pub fn Proposal.collection(self) -> read Collection { @hand.collection }
-pub fn Proposal.verify(self) { @hand.verify(@view) }
+
+pub fn Proposal.verify(self) {
+  claim never panics
+  claim if succeeds { @is_verified() }
+
+  @hand.verify(@view)
+  prove every picture: Picture {
+    if @hand.has_shadows_of(picture) { @view.agrees_with(picture) }
+  } by {
+    prove @hand.entries[0].is_shadow_of(@hand.collection.puzzle, picture)
+    prove every entry in @hand.entries {
+      if not entry.is_copy { certainty.allows_shadow(@view, picture, entry.direction) }
+    } by {
+      label = Label { puzzle: @hand.collection.puzzle, direction: entry.direction }
+      prove every contents: List<u8> {
+        if allows_file(@view, contents, label) and has_sums_of(contents, label, picture) {
+          certainty.allows_shadow(@view, picture, entry.direction)
+        }
+      } by {
+        allowed_file_is_an_allowed_shadow(@view, contents, label, picture)
+      }
+    }
+
+    certainty.known_pixels_are_right(@view, @plan, picture)
+  }
+}
+
+proof fn allowed_file_is_an_allowed_shadow(view: View, file: [u8], label: Label, picture: Picture) {
+  require allows_file(view, file, label), has_sums_of(file, label, picture)
+  claim certainty.allows_shadow(view, picture, label.direction)
+
+  start = label.puzzle.header.size + 8
+  prove every line in 0..line_count(picture.frame, label.direction) {
+    view.allows(label.direction, line, picture.sum(label.direction, line))
+  } by {
+    prove file[start..].load_le32(4 * line) == file.load_le32(start + 4 * line)
+  }
+}
+
+// `new` reads the files' heads and `verify` reads the rest, so each can say only its half. A caller
+// of both can prove `make_up` and `is_true_to`.
+pub spec fn Proposal.is_of(self, files: [Given]) -> Bool { @hand.is_of(files) }
+
+pub spec fn Proposal.is_verified(self) -> Bool {
+  (every entry in @hand.entries { entry.is_verified(@hand.collection.puzzle, @view) })
+    and every picture: Picture {
+      if @hand.has_shadows_of(picture) { @view.agrees_with(picture) }
+    }
+}
+
+// These two are steps on the way from those to `make_up` and `is_true_to`.
+pub spec fn Proposal.has_intact_files(self) -> Bool {
+  every entry in @hand.entries {
+    holds_intact(entry.file, @hand.collection.puzzle, entry.direction)
+  }
+}
+
+pub spec fn Proposal.has_shadows_of(self, picture: Picture) -> Bool {
+  @hand.has_shadows_of(picture)
+}
+
+spec fn Hand.has_shadows_of(self, picture: Picture) -> Bool {
+  every entry in @entries { entry.is_shadow_of(@collection.puzzle, picture) }
+}
+
+spec fn Entry.is_shadow_of(self, puzzle: Puzzle, picture: Picture) -> Bool {
+  label = Label { puzzle, direction: @direction }
+  any contents: List<u8> {
+    @source.holds(contents)
+      and is_head(contents, contents.size, label)
+      and has_sums_of(contents, label, picture)
+  }
+}
+
+// Whichever picture cast the shadows in these files, each pixel that the view shows is its pixel.
+pub spec fn is_true_to(view: View, files: [Given]) -> Bool {
+  every picture: Picture {
+    if every file in files { holds_shadow_of(file, picture) } { view.agrees_with(picture) }
+  }
+}
+
+pub spec fn holds_shadow_of(file: Given, picture: Picture) -> Bool {
+  any contents: List<u8> {
+    file.holds(contents) and every label: Label {
+      if is_head(contents, contents.size, label) { has_sums_of(contents, label, picture) }
+    }
+  }
+}
 
 // Reading this many bytes that aren't wanted takes about as long as starting another read.
 const largest_gap = 4096

@@ -110,3 +110,27 @@ pub proof fn sums_gain_a_row(
     rows_add_nothing(layer, direction, line, y + 1, next)
   }
 }
+
+pub proof fn sums_differ_in_one_row(
+  a: Layer,
+  b: Layer,
+  direction: Direction,
+  line: Int,
+  row: Int,
+  end: Int,
+) {
+  require 0 <= row, 0 <= end
+  require every y in 0..end {
+    y == row or a.on_line(direction, line, y) == b.on_line(direction, line, y)
+  }
+
+  decreases end
+  claim a.sum_above(direction, line, end) - b.sum_above(direction, line, end)
+    == if row < end {
+      a.on_line(direction, line, row) - b.on_line(direction, line, row)
+    } else {
+      0
+    }
+
+  if end > 0 { sums_differ_in_one_row(a, b, direction, line, row, end - 1) }
+}

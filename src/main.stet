@@ -85,8 +85,8 @@ fn report(exit_code: u8, message: Str) -> u8 {
 fn run(command: Command) -> u8 {
   match command {
     :make(folder, options) => make(folder, options)
-    :check(files) => check(files)
-    :peel(files, options) => peel(files, options)
+    :check(files) => check(given(files))
+    :peel(files, options) => peel(given(files), options)
   }
 }
 
@@ -136,17 +136,42 @@ fn given(files: Files) -> List<Given> {
   files.map(file => Given { name: "{file}", path: file.path() })
 }
 
-fn check(files: Files) -> u8 {
-  gathered = gathering.gather(given(files))
+fn check(files: [Given]) -> u8 {
+  require not files.is_empty()
+  claim before verdict(gathered) { gathering.make_up(files, gathered) }
+  claim if succeeds {
+    any verdict(gathered) returned _ {
+      result == if gathered.is_enough() { 0 } else { 1 }
+    }
+  }
+
+  gathered = gathering.gather(files)
   Console.print(verdict(gathered))
   if gathered.is_enough() { 0 } else { 1 }
 }
 
-fn peel(files: Files, options: Peel) -> u8 {
+fn peel(files: [Given], options: Peel) -> u8 {
   claim before preview.draw(_, _, _) { Proposal.verify returned _ }
 
-  proposal = Proposal(given(files))
+  // Every pixel that's shown is right, and all are shown just if the shadows are said to be enough.
+  claim before preview.draw(view, _, _) { gathering.is_true_to(view, files) }
+  claim before verdict(gathered) {
+    gathering.make_up(files, gathered)
+      and any preview.draw(view, _, _) returned _ { view.shows_all() == gathered.is_enough() }
+  }
+
+  proposal = Proposal(files)
   if options.out is some(out) { verify_and_save(proposal, out) } else { proposal.verify() }
+  prove proposal.is_of(files) and proposal.is_verified()
+  prove proposal.has_intact_files()
+  prove gathering.make_up(files, proposal.collection())
+  prove every picture: Picture {
+    if every file in files { gathering.holds_shadow_of(file, picture) } {
+      proposal.has_shadows_of(picture)
+    }
+  }
+
+  prove gathering.is_true_to(proposal.view, files)
   (gathered, view) = (proposal.collection(), proposal.view)
   drawing = preview.draw(view, options.columns, terminal.palette(:output))
   io.with_stdout(add => add(drawing))
@@ -158,7 +183,7 @@ fn peel(files: Files, options: Peel) -> u8 {
 }
 
 fn verify_and_save(proposal: Proposal, out: cli.File) {
-  claim if succeeds { Proposal.verify returned _ }
+  claim if succeeds { Proposal.verify returned _ and proposal.is_verified() }
 
   save_png(proposal, out) catch e {
     // A refusal comes before any trouble with the PNG.
@@ -179,7 +204,10 @@ fn save_png(proposal: Proposal, out: cli.File) {
     path == out.path() and last holds_shadow(path) returned false
   }
 
-  claim if succeeds { Proposal.verify returned _ }
+  // It's the proposal's view that's saved, and a device gets it only once it's verified.
+  claim before write_png(view, _) { view == proposal.view }
+  claim before io.save_with(_, _, _) { proposal.is_verified() }
+  claim if succeeds { Proposal.verify returned _ and proposal.is_verified() }
   claim never uses files except [
     files.read,
     file_changes.save_by_writer,
@@ -201,7 +229,7 @@ fn save_png(proposal: Proposal, out: cli.File) {
   }
 
   file_changes.save_by_writer(out.path(), (edit writer) => {
-    claim if succeeds { Proposal.verify returned _ }
+    claim if succeeds { Proposal.verify returned _ and proposal.is_verified() }
 
     writer = write_png(proposal.view, writer.take())
     writer.flush()

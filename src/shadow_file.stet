@@ -242,6 +242,16 @@ pub spec fn is_intact(file: [u8], label: Label) -> Bool {
   is_head(file, file.size, label) and vouches_for(header, file[header.size..])
 }
 
+// The file has the picture's size, and its sums in the direction that the label names.
+pub spec fn has_sums_of(file: [u8], label: Label, picture: Picture) -> Bool {
+  start = label.puzzle.header.size + 8
+  label.puzzle.frame == picture.frame
+    and file.size == start + 4 * line_count(picture.frame, label.direction)
+    and every line in 0..line_count(picture.frame, label.direction) {
+      file.load_le32(start + 4 * line) == picture.sum(label.direction, line)
+    }
+}
+
 // A file of this size that starts with these bytes has this label.
 pub spec fn is_head(start: [u8], file_size: Int, label: Label) -> Bool {
   header = label.puzzle.header

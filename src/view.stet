@@ -3,6 +3,7 @@ import parallel
 import ./bundles { Grid }
 import ./geometry { Direction, Frame }
 import ./layer { Layer }
+import ./mojette { Picture }
 import ./plan { Known }
 
 // As many lanes as fill a cache line, and a vector or two.
@@ -101,6 +102,21 @@ pub spec fn View.shows(self, x: Int, y: Int) -> u8? {
   if @knows(cell, lane) { @stored(cell, lane) } else { none }
 }
 
+// Every pixel that it shows is the picture's.
+pub spec fn View.agrees_with(self, picture: Picture) -> Bool {
+  @grid.frame == picture.frame and every y in 0..picture.frame.height {
+    every x in 0..picture.frame.width {
+      @shows(x, y) is none or @shows(x, y) == picture.pixel(x, y)
+    }
+  }
+}
+
+pub spec fn View.shows_all(self) -> Bool {
+  every y in 0..@grid.frame.height {
+    every x in 0..@grid.frame.width { @shows(x, y) is not none }
+  }
+}
+
 // The picture with this value in place of each unknown pixel.
 pub spec fn View.filled_with(self, value: u8) -> Layer {
   opaque
@@ -187,6 +203,28 @@ pub fn View.each_unknown_run(self, y: Size, visit: fn(Size, Size)) {
     (start, size) = (column * @grid.lanes, @unknown_lanes(y * columns + column))
     if size > 0 { visit(start, min(start + size, @grid.frame.width)) }
   }
+}
+
+pub fn View.is_complete(self) -> Bool {
+  claim result == @shows_all()
+
+  columns = @grid.cells().width
+  gap = @known.find_where(mark => mark is not :everything)
+  proof if gap is some(cell) {
+    quotient_bound(cell, columns, @grid.frame.height)
+    bundles.lanes_make_pixels(@grid, cell % columns, cell / columns, 0)
+    index_splits(cell % columns, 0, @grid.lanes)
+    prove @shows(cell % columns * @grid.lanes, cell / columns) is none
+  } else {
+    prove every y in 0..@grid.frame.height {
+      every x in 0..@grid.frame.width { @shows(x, y) is not none }
+    } by {
+      bundles.lanes_make_pixels(@grid, x / @grid.lanes, y, x % @grid.lanes)
+      cell_has_its_bytes(self, x / @grid.lanes, y, 0)
+    }
+  }
+
+  gap is none
 }
 
 pub fn View.known_count(self) -> Size {

@@ -105,6 +105,28 @@ pub proof fn lines_keep_their_lane(
   }
 }
 
+pub proof fn pixel_is_on_its_bundle(
+  grid: Grid,
+  direction: Direction,
+  column: Int,
+  y: Int,
+  lane: Int,
+) {
+  require grid.suits(direction), 0 <= lane < grid.lanes, grid.has(column, y, lane)
+
+  spec bundle = line_start(grid.cells(), grid.slope(direction), y) + column
+  spec line = grid.lines_before(direction, bundle) + lane
+  claim 0 <= bundle and lane < grid.bundle_size(direction, bundle)
+  claim line == line_start(grid.frame, direction, y) + column * grid.lanes + lane
+  claim 0 <= line < line_count(grid.frame, direction)
+
+  (cells, slope) = (grid.cells(), grid.slope(direction))
+  geometry.meets_by_shift(cells, slope, 0, 0, 1, y)
+  index_splits(y % direction.q, shift(cells, slope, y) + column, grid.per_family(direction))
+  lines_keep_their_lane(grid, direction, bundle, lane, y)
+  prove first_line(grid.frame, direction, y) == line_start(grid.frame, direction, y)
+}
+
 pub proof fn lanes_make_pixels(grid: Grid, column: Int, y: Int, lane: Int) {
   require 0 <= lane < grid.lanes
   claim grid.has(column, y, lane) == grid.frame.has(column * grid.lanes + lane, y)
