@@ -113,6 +113,10 @@ fn write_parts(
 
 fn write_some(edit encoder: PartEncoder, files: [io.File]) {
   for _ in 0..pieces_between_syncs {
-    encoder.next((index, at, piece) => files[index].write_at(at, piece))
+    encoder.advance()
+    for index, file in files {
+      piece = encoder.piece(index)
+      if not piece.is_empty() { file.write_at(encoder.part_start + encoder.start, piece) }
+    }
   }
 }

@@ -12,6 +12,8 @@
 //
 // Every file vouches for all the others. So someone who edits a sum can't just mend a checksum,
 // because that changes the id, and the file then belongs to another puzzle.
+part proofs/shadow_file
+
 import sha256 { sha256, sha256_of }
 import ./directions { Count }
 import ./geometry { Direction, Frame, line_count }
@@ -39,11 +41,24 @@ pub table Flaw | message: Str {
 // Each of the puzzle's files is this, followed by its shadow's part.
 pub fn puzzle_part(frame: Frame, digests: [Digest]) -> List<u8> {
   require 1 <= digests.size <= 65_535
+  claim is_header(result, frame, digests.size) and every digest in digests { lists(result, digest) }
 
   var part = copy magic.bytes
-  for number in [frame.width, frame.height, digests.size] { part.put_le16(u16(number)) }
-  for digest in digests { part.extend(digest) }
+  part.put_le16(u16(frame.width))
+  part.put_le16(u16(frame.height))
+  part.put_le16(u16(digests.size))
+  spec start = part
+  for done, digest in digests {
+    invariant part.size == 14 + 32 * done and part[..14] == start
+    invariant every i in 0..done { part[14 + 32 * i..46 + 32 * i] == digests[i] }
+
+    part.extend(digest)
+  }
+
+  spec body = part
   part.extend(sha256(part))
+  prove part[..body.size] == body and part[..14] == start
+  prove every i, digest in digests { part[14 + 32 * i..46 + 32 * i] == digest }
   part
 }
 
@@ -56,13 +71,19 @@ const piece_size = 128 * 1024
 
 // Casts a few shadows side by side, and makes and hashes their parts, a piece of each at a time.
 pub type PartEncoder {
-  picture: read Picture,
-  directions: [Direction],
-  part_start: Size,
-  position: Size,  // How far into the files it has got.
+  pub readonly picture: read Picture,
+  pub readonly directions: [Direction],
+  pub readonly part_start: Size,
+  pub readonly start: Size = 0,  // The latest pieces are the parts' bytes from here up to `end`.
+  pub readonly end: Size = 0,
   hashes: List<Hash>,
   buffers: List<List<u8>>,
 }
+  claim @start <= @end and @hashes.size == @directions.size and @buffers.size == @directions.size
+  claim every i, direction in @directions {
+    @hashes[i].input == stretch_of(@picture, direction, 0, @end)
+      and piece_in(@buffers[i], @start) == stretch_of(@picture, direction, @start, @end)
+  }
 
 // `shadow_count` is for the whole puzzle.
 pub fn PartEncoder.new(
@@ -70,46 +91,83 @@ pub fn PartEncoder.new(
   directions: [Direction],
   shadow_count: Count,
 ) -> PartEncoder {
-  part_start = puzzle_part_size(u16(shadow_count))
+  claim result.picture == picture and result.directions == directions
+  claim result.part_start == 46 + 32 * shadow_count and result.end == 0
+
   PartEncoder {
     picture,
     directions,
-    part_start,
-    position: part_start,
+    part_start: puzzle_part_size(u16(shadow_count)),
     hashes: List.filled(directions.size, Hash.new()),
     buffers: List.filled(directions.size, []),
   }
 }
 
 pub fn PartEncoder.is_done(self) -> Bool {
-  @directions.all(direction => @position - @part_start >= part_size(@picture.frame, direction))
+  claim result == every direction in @directions { @end >= part_of(@picture, direction).size }
+
+  @directions.all(direction => @end >= part_size(@picture.frame, direction))
 }
 
-pub fn PartEncoder.digests(self) -> List<Digest> { @hashes.map(hash => hash.digest()) }
+pub fn PartEncoder.digests(self) -> List<Digest> {
+  proved require @is_done()
+  claim result.size == @directions.size
+  claim every i, digest in result { digest == sha256_of(part_of(@picture, @directions[i])) }
 
-// Passes `write` the next piece of each part that has one, with its index and its place in its
-// file.
-pub fn PartEncoder.next<E>(edit self, write: fn(Int, Size, [u8]) fails E) {
+  prove every i, hash in @hashes { hash.input == part_of(@picture, @directions[i]) }
+  @hashes.map(hash => hash.digest())
+}
+
+// It's empty once the part has ended.
+pub fn PartEncoder.piece(self, index: Size) -> [u8] {
+  require index < @directions.size
+  claim result == stretch_of(@picture, @directions[index], @start, @end)
+
+  piece_in(@buffers[index], @start)
+}
+
+// Makes and hashes the next piece of each part.
+pub fn PartEncoder.advance(edit self) {
+  claim @picture == old @picture and @directions == old @directions
+  claim @part_start == old @part_start and @start == old @end
+
   // Pieces end at round places in the file, where the system writes them fastest.
-  next_position = (@position + 1).round_up(piece_size)
-  start = @position - @part_start
+  (start, end) = (@end, (@part_start + @end + 1).round_up(piece_size) - @part_start)
   for i, direction in @directions {
-    end = min(next_position - @part_start, part_size(@picture.frame, direction))
-    if start < end {
-      encode_words(@picture, direction, start / 4, end.ceil_div(4), edit @buffers[i])
-      @buffers[i].truncate(start % 4 + end - start)
-    } else {
-      @buffers[i].clear()
+    invariant @buffers.size == @directions.size
+    invariant every done in 0..i {
+      piece_in(@buffers[done], start) == stretch_of(@picture, @directions[done], start, end)
     }
+
+    encode_stretch(@picture, direction, start, end, edit @buffers[i])
   }
 
-  pieces = @buffers.map(buffer => buffer[min(start % 4, buffer.size)..])
+  pieces = @buffers.map(buffer => piece_in(buffer, start))
   hashing.add_each(edit @hashes, pieces, () => {})
-  for i, piece in pieces {
-    if not piece.is_empty() { write(i, @position, piece) }
+  (@start, @end) = (start, end)
+}
+
+// A buffer starts with a whole 4-byte number, and a piece may start in the middle of one.
+fn piece_in(buffer: [u8], start: Size) -> [u8] { buffer[min(start % 4, buffer.size)..] }
+
+fn encode_stretch(
+  picture: Picture,
+  direction: Direction,
+  start: Size,
+  end: Size,
+  edit buffer: List<u8>,
+) {
+  claim piece_in(buffer, start) == stretch_of(picture, direction, start, end)
+
+  last = min(end, part_size(picture.frame, direction))
+  if start >= last {
+    buffer.clear()
+    return
   }
 
-  @position = next_position
+  encode_words(picture, direction, start / 4, last.ceil_div(4), edit buffer)
+  proof words_make_the_part(picture, direction, start / 4, buffer)
+  buffer.truncate(start % 4 + last - start)
 }
 
 fn part_size(frame: Frame, direction: Direction) -> Size {
@@ -124,13 +182,24 @@ fn encode_words(
   end: Size,
   edit bytes: List<u8>,
 ) {
+  require first < end
+  claim bytes.size == 4 * (end - first)
+  claim every at in 0..end - first {
+    bytes.load_le32(4 * at) == word_of(picture, direction, first + at)
+  }
+
   bytes.grow_to(4 * (end - first), 0)
   bytes.truncate(4 * (end - first))
-  slope = [u32.wrap(direction.p), u32(direction.q)]
-  for word in first..min(end, 2) { bytes.store_le32(4 * (word - first), slope[word]) }
+  if first == 0 { bytes.store_le32(0, u32.wrap(direction.p)) }
+  if first <= 1 < end { bytes.store_le32(4 * (1 - first), u32(direction.q)) }
   if end > 2 {
-    first_sum = max(first, 2)
-    mojette.cast_lines(picture, direction, first_sum - 2, edit bytes[4 * (first_sum - first)..])
+    skipped = max(2 - first, 0)
+    mojette.cast_lines(picture, direction, first + skipped - 2, edit bytes[4 * skipped..])
+    prove every at in skipped..end - first {
+      bytes.load_le32(4 * at) == picture.sum(direction, first + at - 2)
+    } by {
+      prove bytes.load_le32(4 * at) == bytes[4 * skipped..].load_le32(4 * (at - skipped))
+    }
   }
 }
 
@@ -298,19 +367,68 @@ spec fn lists(header: [u8], digest: [u8]) -> Bool {
   any i in 0..(header.size - 46) / 32 { header[14 + 32 * i..46 + 32 * i] == digest }
 }
 
-// A direction can be written in just one way.
-pub proof fn same_direction_same_bytes(a: [u8], b: [u8], direction: Direction) {
-  require starts_part(a, direction), starts_part(b, direction)
-  claim a[..8] == b[..8]
-
-  prove a[0] == b[0] and a[1] == b[1] and a[2] == b[2] and a[3] == b[3]
-  prove a[4] == b[4] and a[5] == b[5] and a[6] == b[6] and a[7] == b[7]
+pub spec fn is_header(header: [u8], frame: Frame, shadow_count: Int) -> Bool {
+  is_sealed(header)
+    and number_at(header, 8) == frame.width
+    and number_at(header, 10) == frame.height
+    and number_at(header, 12) == shadow_count
 }
 
-pub proof fn the_start_is_enough(file: [u8], start: [u8], label: Label) {
-  spec size = 54 + 32 * if file.size < 14 { 0 } else { number_at(file, 12) }
+// The shadow's part of a picture's file.
+pub spec fn part_of(picture: Picture, direction: Direction) -> List<u8> {
+  opaque
 
-  require start == file[..min(size, file.size)]
+  claim result.size == 8 + 4 * line_count(picture.frame, direction)
+  claim every at, byte in result { byte == byte_of(word_of(picture, direction, at / 4), at % 4) }
 
-  claim is_head(start, file.size, label) == is_head(file, file.size, label)
+  range_list(0, 8 + 4 * line_count(picture.frame, direction))
+    .map(at => byte_of(word_of(picture, direction, at / 4), at % 4))
+}
+
+// Those of a part's bytes that are from `start` up to `end`.
+pub spec fn stretch_of(picture: Picture, direction: Direction, start: Size, end: Size) -> List<u8> {
+  part = part_of(picture, direction)
+  part[min(min(start, end), part.size)..min(end, part.size)]
+}
+
+spec fn word_of(picture: Picture, direction: Direction, index: Int) -> Int {
+  if index == 0 { return direction.p.floor_mod(1 << 32) }
+  if index == 1 { direction.q } else { picture.sum(direction, index - 2) }
+}
+
+spec fn byte_of(word: Int, place: Int) -> u8 {
+  opaque
+
+  shifted = if place == 0 {
+    word
+  } else if place == 1 {
+    word / 0x100
+  } else if place == 2 {
+    word / 0x1_0000
+  } else {
+    word / 0x100_0000
+  }
+
+  u8(shifted.floor_mod(256))
+}
+
+// What `make` writes is a file that isn't damaged, and it has the picture's sums.
+pub proof fn made_files_are_good(puzzle: Puzzle, picture: Picture, direction: Direction) {
+  require puzzle.frame == picture.frame, is_header(puzzle.header, puzzle.frame, puzzle.shadow_count)
+  require vouches_for(puzzle.header, part_of(picture, direction))
+
+  spec file = puzzle.header + part_of(picture, direction)
+  claim is_intact(file, Label { puzzle, direction })
+    and has_sums_of(file, Label { puzzle, direction }, picture)
+
+  (part, start) = (part_of(picture, direction), puzzle.header.size)
+  prove file[start..] == part and file[..start] == puzzle.header
+  part_has_its_words(picture, direction, 0)
+  part_has_its_words(picture, direction, 1)
+  prove every line in 0..line_count(picture.frame, direction) {
+    file.load_le32(start + 8 + 4 * line) == picture.sum(direction, line)
+  } by {
+    part_has_its_words(picture, direction, line + 2)
+    prove file.load_le32(start + 8 + 4 * line) == part.load_le32(4 * (line + 2))
+  }
 }

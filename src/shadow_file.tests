@@ -75,10 +75,13 @@ test "parts that are made a piece at a time are the plain ones" {
   var encoder = PartEncoder(picture, directions, shadow_count)
   var parts = List<List<u8>>.filled(directions.size, [])
   while not encoder.is_done() {
-    encoder.next((index, at, piece) => {
-      expect at == 46 + 32 * shadow_count + parts[index].size
-      parts[index].extend(piece)
-    })
+    encoder.advance()
+    for index, edit part in parts {
+      piece = encoder.piece(index)
+      if piece.is_empty() { continue }
+      expect encoder.part_start + encoder.start == 46 + 32 * shadow_count + part.size
+      part.extend(piece)
+    }
   }
 
   expect parts == directions.map(d => samples.shadow_part(mojette.cast(picture, d)))
