@@ -15,6 +15,29 @@ pub spec fn is_fair(direction: Direction, frame: Frame, needed: Int) -> Bool {
     and (needed - 1) * direction.q < frame.height
 }
 
+// There are `count` different directions. Any `needed` of them are enough, and no fewer are.
+pub spec fn make_a_puzzle(chosen: [Direction], frame: Frame, count: Int, needed: Int) -> Bool {
+  chosen.size == count and geometry.are_different(chosen) and every gathered: List<Direction> {
+    if every direction in gathered { chosen.has(direction) } {
+      geometry.are_enough(frame, gathered) == (gathered.size >= needed)
+    }
+  }
+}
+
+pub proof fn fair_directions_make_a_puzzle(chosen: [Direction], frame: Frame, needed: Count) {
+  require geometry.are_different(chosen),
+    every direction in chosen { is_fair(direction, frame, needed) }
+  claim make_a_puzzle(chosen, frame, chosen.size, needed)
+
+  prove every gathered: List<Direction> {
+    if every direction in gathered { chosen.has(direction) } {
+      geometry.are_enough(frame, gathered) == (gathered.size >= needed)
+    }
+  } by {
+    only_the_number_matters(frame, needed, gathered)
+  }
+}
+
 // Prefers the narrowest and tallest steps, in mirrored pairs, which uncover all four corners.
 pub fn choose(frame: Frame, count: Count, needed: Count) -> List<Direction> {
   require needed <= count
@@ -65,7 +88,7 @@ fn tallest_step(frame: Frame, count: Count, needed: Count) -> Size {
 // Whichever fair directions a player has gathered, they're enough just if there are `needed`.
 pub proof fn only_the_number_matters(frame: Frame, needed: Count, gathered: [Direction]) {
   require every direction in gathered { is_fair(direction, frame, needed) }
-  claim geometry.meets_katz(frame, gathered) == (gathered.size >= needed)
+  claim geometry.are_enough(frame, gathered) == (gathered.size >= needed)
 
   if gathered.size >= needed {
     spec narrowest = frame.width.ceil_div(needed)

@@ -194,10 +194,13 @@ pub fn reach(directions: [Direction]) -> Reach {
 
 // Katz's criterion: shadows in different directions determine every picture in the frame exactly
 // when they reach across its width or down its height.
+pub spec fn are_enough(frame: Frame, directions: [Direction]) -> Bool {
+  directions.sum(d => max(d.p, -d.p)) >= frame.width
+    or directions.sum(d => Int(d.q)) >= frame.height
+}
+
 pub fn meets_katz(frame: Frame, directions: [Direction]) -> Bool {
-  claim result
-    == (directions.sum(d => max(d.p, -d.p)) >= frame.width
-      or directions.sum(d => Int(d.q)) >= frame.height)
+  claim result == are_enough(frame, directions)
 
   total = reach(directions)
   total.across >= frame.width or total.down >= frame.height

@@ -91,6 +91,18 @@ fn run(command: Command) -> u8 {
 }
 
 fn make(folder: cli.File, options: Make) -> u8 {
+  claim if succeeds { publishing.publish returned _ }
+  claim before publishing.publish(to, picture, chosen) {
+    to == folder.path()
+      and picture.frame == Frame { width: options.width, height: options.height }
+      and directions.make_a_puzzle(
+        chosen,
+        picture.frame,
+        options.shadows,
+        options.need else options.shadows,
+      )
+  }
+
   frame = Frame { width: options.width, height: options.height }
   needed = options.need else options.shadows
   chosen = directions.choose(frame, options.shadows, needed) catch _ {
@@ -100,6 +112,7 @@ fn make(folder: cli.File, options: Make) -> u8 {
     }
   }
 
+  proof directions.fair_directions_make_a_puzzle(chosen, frame, needed)
   seed = options.seed else Random.bytes(8).load_le64(0)
   picture = draw(frame, seed, options.message)
 
@@ -118,6 +131,8 @@ fn make(folder: cli.File, options: Make) -> u8 {
 }
 
 fn draw(frame: Frame, seed: u64, message: Str) -> Picture {
+  claim if succeeds { result.frame == frame }
+
   var picture = treasure_map.draw(frame, seed)
   banner.add(edit picture, message) catch e {
     fail Failure {

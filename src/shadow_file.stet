@@ -103,6 +103,10 @@ pub fn PartEncoder.new(
   }
 }
 
+pub spec fn PartEncoder.is_same_job(self, other: PartEncoder) -> Bool {
+  @picture == other.picture and @directions == other.directions and @part_start == other.part_start
+}
+
 pub fn PartEncoder.is_done(self) -> Bool {
   claim result == every direction in @directions { @end >= part_of(@picture, direction).size }
 
@@ -128,8 +132,7 @@ pub fn PartEncoder.piece(self, index: Size) -> [u8] {
 
 // Makes and hashes the next piece of each part.
 pub fn PartEncoder.advance(edit self) {
-  claim @picture == old @picture and @directions == old @directions
-  claim @part_start == old @part_start and @start == old @end
+  claim @is_same_job(old self) and @start == old @end
 
   // Pieces end at round places in the file, where the system writes them fastest.
   (start, end) = (@end, (@part_start + @end + 1).round_up(piece_size) - @part_start)
