@@ -30,6 +30,14 @@ fn glance_at(file: Given) -> Glance {
     }
   }
 
+  claim every contents: List<u8> {
+    every label: Label {
+      if file.holds(contents) and is_head(contents, contents.size, label) {
+        fails io.Error or (succeeds and result.head.label == some(label))
+      }
+    }
+  }
+
   source = if io.stat(file.path) is some(stat) and stat.kind is :file {
     Source.on_disk(file.path)
   } else {
@@ -126,6 +134,9 @@ fn Hand.new(files: [Given]) -> Hand {
   require not files.is_empty()
   claim never panics
   claim if succeeds { result.is_of(files) }
+  claim every puzzle: Puzzle {
+    if are_good(files, puzzle) { never fails Refusal }
+  }
 
   first = glance_at(files[0])
   label = first.head.label else first.examine(files[0])
@@ -141,7 +152,20 @@ fn Hand.new(files: [Given]) -> Hand {
     invariant hand.is_of(files[..index])
 
     hand.add(files[index]) catch e {
-      hand.verify(none)
+      prove hand.is_of(files[..index])
+      prove every puzzle: Puzzle {
+        if are_good(files, puzzle) { puzzle == hand.collection.puzzle }
+      }
+
+      hand.verify(none) catch earlier {
+        prove hand.is_of(files[..index])
+        prove every puzzle: Puzzle {
+          if are_good(files, puzzle) { hand.is_good() }
+        }
+
+        fail earlier
+      }
+
       fail e
     }
   }
@@ -159,6 +183,9 @@ fn Hand.add(edit self, file: Given) {
       and @entries[held].file == file
       and @entries[held].is_glanced(@collection.puzzle)
   }
+
+  claim if fails { identical(self, old self) }
+  claim if is_good(file, old @collection.puzzle) { never fails Refusal }
 
   glance = glance_at(file)
   label = glance.head.label else glance.examine(file)
@@ -189,15 +216,38 @@ spec fn holds_intact(file: Given, puzzle: Puzzle, direction: Direction) -> Bool 
   }
 }
 
+// Each file is an undamaged shadow of this puzzle.
+pub spec fn are_good(files: [Given], puzzle: Puzzle) -> Bool {
+  every file in files { is_good(file, puzzle) }
+}
+
+spec fn is_good(file: Given, puzzle: Puzzle) -> Bool {
+  any contents: List<u8> {
+    file.holds(contents)
+      and any direction: Direction { is_intact(contents, Label { puzzle, direction }) }
+  }
+}
+
 // Returns the files' collection, unless one of them has to be refused.
 pub fn gather(files: [Given]) -> Collection {
   require not files.is_empty()
   claim never uses files except [files.read]
   claim never panics
   claim if succeeds { make_up(files, result) }
+  claim every puzzle: Puzzle {
+    if are_good(files, puzzle) { never fails Refusal }
+  }
 
   hand = Hand(files)
-  hand.verify(none)
+  hand.verify(none) catch e {
+    prove hand.is_of(files)
+    prove every puzzle: Puzzle {
+      if are_good(files, puzzle) { hand.is_good() }
+    }
+
+    fail e
+  }
+
   prove every entry in hand.entries {
     holds_intact(entry.file, hand.collection.puzzle, entry.direction)
   }
@@ -411,6 +461,16 @@ spec fn allows_file(view: View, contents: [u8], label: Label) -> Bool {
   start <= contents.size and checking.allows_all(view, label.direction, 0, lines, contents[start..])
 }
 
+spec fn Hand.is_good(self) -> Bool {
+  every entry in @entries { entry.is_good(@collection.puzzle) }
+}
+
+spec fn Entry.is_good(self, puzzle: Puzzle) -> Bool {
+  any contents: List<u8> {
+    @source.holds(contents) and is_intact(contents, Label { puzzle, direction: @direction })
+  }
+}
+
 // Refuses the first file whose sums are damaged, and then a view that couldn't cast them all.
 fn Hand.verify(self, peeled: read View?) {
   proved require if peeled is some(view) { @can_check(view) }
@@ -420,12 +480,24 @@ fn Hand.verify(self, peeled: read View?) {
     every entry in @entries { entry.is_verified(@collection.puzzle, peeled) }
   }
 
+  claim if fails Refusal and peeled is none { not @is_good() }
+
   groups = hashing.groups(@entries.size, cores.count())
   readings = cores.map(groups, group => @read_all(group, peeled))
   prove every number, group in groups { readings[number].size == group.end - group.start }
   prove every number, group in groups {
     every index, reading in readings[number] {
       reading.is_of(@entries[group.start + index], @collection.puzzle, peeled)
+    }
+  }
+
+  prove every number, group in groups {
+    every index, reading in readings[number] {
+      if @entries[group.start + index].is_good(@collection.puzzle) {
+        reading.is_listed_in(@head)
+          and reading.hash.input.size < 1 << 60
+          and (reading.could_be_cast or peeled is not none)
+      }
     }
   }
 
@@ -467,6 +539,7 @@ spec fn Reading.is_of(self, entry: Entry, puzzle: Puzzle, peeled: read View?) ->
   every contents: List<u8> {
     if entry.source.holds(contents) and is_head(contents, contents.size, label) {
       @hash.input == contents[puzzle.header.size..]
+        and (@could_be_cast or peeled is not none)
         and if @could_be_cast and peeled is some(view) and not entry.is_copy {
           allows_file(view, contents, label)
         }
@@ -515,6 +588,7 @@ fn Hand.read_all(self, group: hashing.Group, peeled: read View?) -> List<Reading
       label = Label { puzzle: @collection.puzzle, direction: entry.direction }
       if entry.source.holds(contents) and is_head(contents, contents.size, label) {
         readings[i].hash.input == contents[@head.header.size..]
+          and (readings[i].could_be_cast or peeled is not none)
           and if readings[i].could_be_cast and peeled is some(view) and not entry.is_copy {
             allows_file(view, contents, label)
           }
@@ -538,5 +612,5 @@ spec fn Hand.is_scan_of(self, scan: Scan, entry: Entry, peeled: read View?) -> B
     and scan.sums_start == @head.header.size + 8
     and scan.grid.frame == @collection.puzzle.frame
     and scan.direction == entry.direction
-    and (entry.is_copy or identical(scan.view, peeled))
+    and if entry.is_copy { scan.view is none } else { identical(scan.view, peeled) }
 }

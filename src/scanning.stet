@@ -55,7 +55,7 @@ pub fn Scan.new(
   Scan { opened, sums_start, grid, direction, view }
 }
 
-pub spec fn Scan.is_new(self) -> Bool { @end == 0 and @sums.size == 0 }
+pub spec fn Scan.is_new(self) -> Bool { @end == 0 and @sums.size == 0 and @could_be_cast }
 
 spec fn Scan.is_same_job(self, other: Scan) -> Bool {
   identical(@opened, other.opened)
@@ -65,7 +65,8 @@ spec fn Scan.is_same_job(self, other: Scan) -> Bool {
     and identical(@view, other.view)
 }
 
-// If the file has a sum for each line, `sums` has the first `count` of them.
+// If the file has a sum for each line, `sums` has the first `count` of them, and only a view can
+// have found fault with them.
 pub spec fn Scan.has_sums(self, count: Int) -> Bool {
   every contents: List<u8> {
     if @opened.holds(contents)
@@ -73,6 +74,7 @@ pub spec fn Scan.has_sums(self, count: Int) -> Bool {
       0 <= @sums_start + 4 * count <= contents.size
         and 0 <= count
         and @sums == contents[@sums_start..@sums_start + 4 * count]
+        and (@could_be_cast or @view is not none)
     }
   }
 }
@@ -92,7 +94,9 @@ fn Scan.read_piece(edit self) {
     if succeeds
         and @opened.holds(contents)
         and contents.size == @sums_start + 4 * line_count(@grid.frame, @direction) {
-      @sums_start <= from <= to <= contents.size and @buffer[..@size] == contents[from..to]
+      @sums_start <= from <= to <= contents.size
+        and @buffer[..@size] == contents[from..to]
+        and @could_be_cast == old @could_be_cast
     }
   }
 
@@ -127,6 +131,7 @@ fn Scan.read_piece(edit self) {
 fn Scan.check_piece(edit self) {
   claim never panics
   claim @is_same_job(old self) and @sums == old @sums and @checked == @end == old @end
+  claim @view is not none or @could_be_cast == old @could_be_cast
 
   if @could_be_cast and @checked < @end and @view is some(view) {
     is_allowed = checking.could_cast(view, @direction, @checked, @end, @buffer)
@@ -197,6 +202,7 @@ pub fn read_to_end(edit scans: [Scan], edit hashes: [Hash], shown: read View?) {
         scan.is_same_job(hashed[j])
           and scan.sums == hashed[j].sums
           and scan.end == hashed[j].end
+          and (scan.view is not none or scan.could_be_cast == hashed[j].could_be_cast)
           and (j >= i or scan.checked == scan.end)
       }
 

@@ -11,6 +11,14 @@ pub proof fn same_direction_same_bytes(a: [u8], b: [u8], direction: Direction) {
   prove a[4] == b[4] and a[5] == b[5] and a[6] == b[6] and a[7] == b[7]
 }
 
+pub proof fn a_file_has_one_label(file: [u8], size: Int, a: Label, b: Label) {
+  about is_head(file, size, a), is_head(file, size, b)
+
+  require is_head(file, size, a), is_head(file, size, b)
+
+  claim a == b
+}
+
 pub proof fn the_start_is_enough(file: [u8], start: [u8], label: Label) {
   spec size = 54 + 32 * if file.size < 14 { 0 } else { number_at(file, 12) }
 
