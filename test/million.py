@@ -53,3 +53,11 @@ known = [at for at, color in enumerate(part) if color not in UNKNOWN]
 assert 0 < len(known) < SIDE * SIDE / 2
 assert f"{len(known):,} of 1,000,000 pixels are known" in printed
 assert all(part[at] == whole[at] for at in known)
+
+# A long, low picture needs steps of several widths, which is the slowest way to peel.
+run("make", "banner", "--width", "20000", "--height", "50", "--seed", "5")
+start = time.monotonic()
+printed = run("peel", *glob.glob("banner/*")).decode()
+seconds = time.monotonic() - start
+assert seconds < 10, f"peeling took {seconds} s"
+assert "1,000,000 of 1,000,000 pixels are known" in printed
