@@ -69,6 +69,9 @@ pub fn Grid.slope(self, direction: Direction) -> Direction {
 
 // A shadow's bundles are numbered as the lines of its `slope` through the `cells` are.
 pub fn Grid.bundle_count(self, direction: Direction) -> Size {
+  require direction.p % @lanes == 0
+  claim never panics
+
   line_count(@cells(), @slope(direction))
 }
 

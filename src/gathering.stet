@@ -260,7 +260,8 @@ pub fn gather(files: [Given]) -> Collection {
 pub type Proposal { hand: Hand, pub readonly view: View, plan: ProofOnly<Plan> }
   claim @hand.can_check(@view) and @view.grid == @plan.grid and @view.known == @plan.known
   claim every direction in @plan.directions { @hand.collection.directions.has(direction) }
-  claim @view.shows_all() == @hand.collection.is_enough()
+  claim @view.shows_all()
+    == geometry.are_enough(@hand.collection.puzzle.frame, @hand.collection.directions)
 
 pub fn Proposal.new(files: [Given]) -> Proposal {
   claim never uses files except [files.read]

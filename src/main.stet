@@ -170,9 +170,11 @@ fn peel(files: [Given], options: Peel) -> u8 {
 
   // Every pixel that's shown is right, and all are shown just if the shadows are said to be enough.
   claim before preview.draw(view, _, _) { gathering.is_true_to(view, files) }
+  claim before verdict(gathered) { gathering.make_up(files, gathered) }
   claim before verdict(gathered) {
-    gathering.make_up(files, gathered)
-      and any preview.draw(view, _, _) returned _ { view.shows_all() == gathered.is_enough() }
+    any preview.draw(view, _, _) returned _ {
+      view.shows_all() == geometry.are_enough(gathered.puzzle.frame, gathered.directions)
+    }
   }
 
   proposal = Proposal(files)
@@ -221,7 +223,7 @@ fn save_png(proposal: Proposal, out: cli.File) {
 
   // It's the proposal's view that's saved, and a device gets it only once it's verified.
   claim before write_png(view, _) { view == proposal.view }
-  claim before io.save_with(_, _, _) { proposal.is_verified() }
+  claim before png.write(view, _) { view == proposal.view and proposal.is_verified() }
   claim if succeeds { Proposal.verify returned _ and proposal.is_verified() }
   claim never uses files except [
     files.read,
