@@ -26,13 +26,7 @@ pub fn Grid.new(frame: Frame, directions: [Direction]) -> Grid {
       if factor == 0 { earlier.p == 0 } else { earlier.p % factor == 0 }
     }
 
-    spec wider = factor
     factor = factor.gcd(direction.p)
-    prove every earlier in directions[..done] {
-      if wider > 0 { earlier.p % factor == 0 }
-    } by {
-      factor_of_a_factor(earlier.p, wider, factor)
-    }
   }
 
   Grid { frame, lanes: if factor == 0 { frame.width } else { factor } }
@@ -63,7 +57,6 @@ pub fn Grid.slope(self, direction: Direction) -> Direction {
   claim never panics
   claim result.p * @lanes == direction.p and result.q == direction.q
 
-  proof slope_is_in_lowest_terms(direction, @lanes)
   Direction { p: direction.p / @lanes, q: direction.q }
 }
 
@@ -108,7 +101,6 @@ pub fn Grid.bundle_start(self, direction: Direction, bundle: Size) -> Size {
   proof {
     bundles_hold_every_line(self, direction)
     bundles_are_in_order(self, direction, bundle, @bundle_count(direction))
-    unfold @lines_before(direction, bundle)
   }
 
   per_family = family_size(@cells(), @slope(direction))
@@ -147,7 +139,6 @@ pub inline fn track(grid: Grid, direction: Direction, bundle: Size) -> Track {
     column = bundle - line_start(cells, slope, y)
     cells.has(column, y) and first + step * stride == grid.cell(column, y)
   } by {
-    geometry.between_rows(cells, slope, bundle, bundle + 1, rows, step)
     geometry.steps_stay_on_a_line(cells, slope, rows.top, step)
   }
 

@@ -35,7 +35,6 @@ pub proof fn known_pixels_are_right(view: View, plan: Plan, picture: Picture) {
     }
   } by {
     (column, lane) = (x / view.grid.lanes, x % view.grid.lanes)
-    bundles.lanes_make_pixels(view.grid, column, y, lane)
     if view.knows(view.grid.cell(column, y), lane) {
       pixel_is_right(view, plan, picture, column, y, lane)
     }
@@ -54,7 +53,6 @@ proof fn pixel_is_right(view: View, plan: Plan, picture: Picture, column: Int, y
   prove order.is_accounted_for(plan.steps, plan.known, column, y)
   step = plan.steps[order.turns.at(column, y) - 1]
   unfold order.is_last_on_its_line(plan.known, step)
-  prove step.shadow < plan.directions.size
   direction = plan.directions[step.shadow]
   slope = grid.slope(direction)
   bundle = line_start(grid.cells(), slope, y) + column

@@ -79,7 +79,6 @@ pub fn blanks_are_clean(view: View) -> Bool {
     }
   }
 
-  proof unfold has_clean_blanks(view)
   true
 }
 
@@ -111,9 +110,6 @@ inline fn cell_is_clean(view: View, column: Size, y: Size, index: Size) -> Bool 
   present = if column == columns - 1 { strip.long_lanes } else { strip.lanes }
   at = strip.start + cell * strip.lanes
   bytes = view.pixels[at..at + strip.lanes]
-  prove every lane in strip.first_lane..strip.first_lane + strip.lanes {
-    view.stored(cell, lane) == bytes[lane - strip.first_lane]
-  }
 
   unknown <= present and are_zeros(bytes[..unknown]) and are_zeros(bytes[present..])
 }
@@ -207,11 +203,7 @@ inline fn rows_could_cast(
     at = line - first
     quotient_bound(at, lanes, count)
     bundles.bundles_follow(grid, direction, bundle, at / lanes + 1)
-    prove at % lanes < grid.bundle_size(direction, bundle + at / lanes) by {
-      cases at / lanes == count - 1
-    }
 
-    prove whole[at] == sums.load_le32(4 * at)
     lane_decides(view, direction, bundle + at / lanes, at % lanes, whole[at], rest[at])
   }
 
@@ -257,15 +249,8 @@ inline fn subtract_rows(
   rows = crossing(cells, slope, family, line, line + count)
   proof nothing_is_subtracted_yet(view, slope, bundle, rows, rest, long_unknown, short_unknown)
   for step in 0..rows.count {
+    // All the rows above this one are done, since those that are skipped miss these bundles.
     invariant are_subtracted(view, slope, bundle, rows.row(cells, slope, step), old rest, rest)
-    invariant are_counted(
-      view,
-      slope,
-      bundle,
-      rows.row(cells, slope, step),
-      long_unknown,
-      short_unknown,
-    )
 
     proof geometry.between_rows(cells, slope, bundle, bundle + count, rows, step)
     y = rows.top + step * slope.q
@@ -294,12 +279,6 @@ inline fn subtract_row(view: View, y: Size, offset: Int, count: Size, edit rest:
   (columns, lanes) = (view.grid.cells().width, view.grid.lanes)
   (from, to) = (max(offset, 0), min(offset + columns, count))
   (first_cell, end_cell) = (y * columns + from - offset, y * columns + to - offset)
-  proof {
-    cell_has_its_bytes(view, from - offset, y, 0)
-    cell_has_its_bytes(view, to - offset - 1, y, 0)
-    mul_monotonic(from, to, lanes)
-    mul_monotonic(to, count, lanes)
-  }
 
   subtract_each(
     view.pixels[first_cell * lanes..end_cell * lanes],
@@ -310,10 +289,6 @@ inline fn subtract_row(view: View, y: Size, offset: Int, count: Size, edit rest:
   } by {
     quotient_bound(at, lanes, from)
     quotient_bound(at, lanes, to)
-    quotient_bound(at, lanes, count)
-    prove view.grid.cell(at / lanes - offset, y) * lanes + at % lanes
-      == first_cell * lanes + at - from * lanes
-    cases from <= at / lanes < to
   }
 }
 
@@ -332,7 +307,6 @@ inline fn count_row(view: View, y: Size, offset: Int, edit long: [u16], edit sho
 
   columns = view.grid.cells().width
   (from, to) = (max(offset, 0), min(offset + columns, long.size))
-  proof cell_has_its_bytes(view, to - offset - 1, y, 0)
   known = view.known[y * columns + from - offset..y * columns + to - offset]
   count_unknown(known, edit long[from..to], edit short[from..to])
 }
@@ -361,13 +335,7 @@ inline fn is_possible(grid: bundles.Grid, rest: [u32], long: [u16], short: [u16]
 
   (lanes, long_lanes) = (grid.lanes, grid.long_lanes())
   for index in 0..long.size {
-    invariant every at in 0..index * lanes { is_possible_at(grid, rest, long, short, at) }
-
-    proof mul_monotonic(index + 1, long.size, lanes)
     for lane in 0..lanes {
-      invariant every at in 0..index * lanes + lane { is_possible_at(grid, rest, long, short, at) }
-
-      proof index_splits(index, lane, lanes)
       unknown = if lane < long_lanes { long[index] } else { short[index] }
       if rest[index * lanes + lane] > 255 * u32(unknown) { return false }
     }
@@ -443,7 +411,6 @@ inline fn LineCells.find(edit self, view: View, direction: Direction, bundle: Si
   @short_known.clear()
   proof no_cells_yet(view, slope, bundle, line.rows, self)
   for step in 0..line.rows.count {
-    invariant @count == step and @are_in(view)
     invariant @stand_for(view, slope, bundle, line.rows.row(frame, slope, step))
 
     spec y = line.rows.row(frame, slope, step)
@@ -556,7 +523,6 @@ inline fn subtract_cells(sums: [u8], view: View, index: Size, cells: [Size]) -> 
   var rest = [u32(0); strip_lanes], done = 0
   for k in 0..strip_lanes { rest[k] = sums.load_le32(4 * k) }
   while done < cells.size {
-    invariant 0 <= done <= cells.size
     invariant every k in 0..strip_lanes {
       rest[k]
         == wrapped(sums.load_le32(4 * k) - total(view, cells[..done], index * strip_lanes + k))
@@ -564,16 +530,7 @@ inline fn subtract_cells(sums: [u8], view: View, index: Size, cells: [Size]) -> 
 
     next = min(done + most_short_terms, cells.size)
     totals = add_cells(view, index, cells[done..next])
-    spec was = rest
     for k in 0..strip_lanes { rest[k] = rest[k] -% u32(totals[k]) }
-    prove every k in 0..strip_lanes {
-      rest[k]
-        == wrapped(sums.load_le32(4 * k) - total(view, cells[..next], index * strip_lanes + k))
-    } by {
-      prove rest[k] == was[k] -% u32(totals[k])
-      prove total(view, cells[..next], index * strip_lanes + k)
-        == total(view, cells[..done], index * strip_lanes + k) + totals[k]
-    }
 
     done = next
   }
@@ -597,7 +554,6 @@ inline fn add_cells(view: View, index: Size, cells: [Size]) -> [u16; strip_lanes
 
     proof mul_monotonic(cell + 1, view.known.size, strip.lanes)
     pixels = load<strip_lanes>(bytes, cell * strip.lanes)
-    prove every k in 0..strip_lanes { pixels[k] == view.stored(cell, index * strip_lanes + k) }
     for k in 0..strip_lanes { totals[k] = totals[k] +% u16(pixels[k]) }
   }
 

@@ -67,15 +67,6 @@ fn read_head(opened: OpenSource) -> Head {
 
   size = opened.size()
   start = opened.first_bytes(shadow_file.head_size(opened.first_bytes(shadow_file.digests_start)))
-  prove every contents: List<u8> {
-    every label: Label {
-      if opened.holds(contents) {
-        is_head(start, size, label) == is_head(contents, contents.size, label)
-      }
-    }
-  } by {
-    shadow_file.the_start_is_enough(contents, start, label)
-  }
 
   shadow_file.decode_head(start, size)
 }
@@ -240,7 +231,6 @@ pub fn gather(files: [Given]) -> Collection {
 
   hand = Hand(files)
   hand.verify(none) catch e {
-    prove hand.is_of(files)
     prove every puzzle: Puzzle {
       if are_good(files, puzzle) { hand.is_good() }
     }
@@ -289,7 +279,6 @@ pub fn Proposal.verify(self) {
   prove every picture: Picture {
     if @hand.has_shadows_of(picture) { @view.agrees_with(picture) }
   } by {
-    prove @hand.entries[0].is_shadow_of(@hand.collection.puzzle, picture)
     prove every entry in @hand.entries {
       if not entry.is_copy { certainty.allows_shadow(@view, picture, entry.direction) }
     } by {
@@ -310,13 +299,6 @@ pub fn Proposal.verify(self) {
 proof fn allowed_file_is_an_allowed_shadow(view: View, file: [u8], label: Label, picture: Picture) {
   require allows_file(view, file, label), has_sums_of(file, label, picture)
   claim certainty.allows_shadow(view, picture, label.direction)
-
-  start = label.puzzle.header.size + 8
-  prove every line in 0..line_count(picture.frame, label.direction) {
-    view.allows(label.direction, line, picture.sum(label.direction, line))
-  } by {
-    prove file[start..].load_le32(4 * line) == file.load_le32(start + 4 * line)
-  }
 }
 
 // `new` reads the files' heads and `verify` reads the rest, so each can say only its half. A caller
@@ -394,8 +376,6 @@ fn Hand.read_spots(self, plan: Plan) -> View {
 
   var placed = View.blank(plan.grid, plan.known)
   for batch in jobs.chunks(8 * cores.count()) {
-    invariant placed.grid == plan.grid and placed.known == plan.known
-
     found = cores.map(batch, job => {
       wanted = spots[job.shadow][job.start..job.end]
       opened = @entries[originals[job.shadow]].source.open()

@@ -142,7 +142,6 @@ pub fn crossing(
       == (y % direction.q == family and first <= y / direction.q <= last)
   } by {
     meets_by_shift(frame, direction, family, start, end, y)
-    prove 0 <= y / direction.q <= most
     if direction.p > 0 {
       multiples_in_range(across, start - frame.width, end, most - y / direction.q)
     }

@@ -23,16 +23,13 @@ pub fn Hash.new() -> Hash {
 pub inline fn Hash.add(edit self, bytes: [u8]) {
   claim @input == old @input + bytes
 
-  spec was = @state
   @state.add(bytes)
-  proof if @input.size + bytes.size < 1 << 60 { @state.add_appends_input(was, @input, bytes) }
   @input = proof_only(@input + bytes)
 }
 
 pub fn Hash.digest(self) -> Digest {
   claim if @input.size < 1 << 60 { result == sha256_of(@input) }
 
-  proof if @input.size < 1 << 60 { @state.digest_matches_spec(@input) }
   @state.digest()
 }
 
@@ -59,10 +56,6 @@ pub fn add_each(edit hashes: [Hash], pieces: [[u8]], meanwhile: fn()) {
   spec led = hashes
   var at: Size = 0
   while at < longest {
-    invariant every j, hash in hashes {
-      hash.input == led[j].input + rests[j][..min(at, rests[j].size)]
-    }
-
     for i, rest in rests {
       invariant every j, hash in hashes {
         hash.input

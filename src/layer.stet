@@ -85,7 +85,6 @@ pub proof fn sums_start_at_zero(
   claim every line in first..end {
     layer.sum_above(direction, line, rows.row(layer.frame, direction, 0)) == 0
   } by {
-    geometry.before_first_row(layer.frame, direction, first, end, rows)
     rows_add_nothing(layer, direction, line, 0, rows.row(layer.frame, direction, 0))
   }
 }

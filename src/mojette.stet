@@ -118,7 +118,6 @@ simd fn cast_stretch(
   proof layer.sums_start_at_zero(pixels, direction, first, first + short_sums.size, rows)
   var batch: Size = 0
   loop {
-    invariant batch <= rows.count and every short in short_sums { short == 0 }
     invariant batch == 0 or every line in 0..short_sums.size {
       sums.load_le32(4 * line)
         == pixels.sum_above(direction, first + line, rows.row(frame, direction, batch))
@@ -176,17 +175,9 @@ inline fn add_rows(
     }
 
     y = rows.top + step * direction.q
-    proof geometry.between_rows(frame, direction, first, first + short_sums.size, rows, step)
     offset = first_line(frame, direction, y) - first
     (from, to) = (max(offset, 0), min(offset + frame.width, short_sums.size))
-    spec before = short_sums
     add_short(edit short_sums[from..to], picture.row(y)[from - offset..to - offset])
-    prove every line, short in short_sums {
-      short == before[line] + pixels.on_line(direction, first + line, y)
-        and short <= before[line] + 255
-    } by {
-      cases from <= line < to
-    }
 
     proof layer.sums_gain_a_row(pixels, direction, first, first + short_sums.size, rows, step)
   }
@@ -211,11 +202,6 @@ inline fn carry(edit short_sums: [u16], edit sums: [u8], is_first: Bool) {
 
   for line in 0..short_sums.size {
     invariant every at in 4 * line..sums.size { sums[at] == (old sums)[at] }
-    invariant every done in 0..line {
-      sums.load_le32(4 * done)
-        == (if is_first { u32(0) } else { (old sums).load_le32(4 * done) })
-          +% u32((old short_sums)[done])
-    }
 
     earlier = if is_first { 0 } else { sums.load_le32(4 * line) }
     sums.store_le32(4 * line, earlier +% u32(short_sums[line]))

@@ -149,10 +149,6 @@ fn Lines.new(cells: Frame, take slopes: List<Direction>) -> Lines {
     invariant every at, start in row_starts { start == row_start_at(cells, slopes, starts, at) }
 
     for shadow, slope in slopes {
-      invariant row_starts.size == y * slopes.size + shadow
-      invariant every at, start in row_starts { start == row_start_at(cells, slopes, starts, at) }
-
-      proof row_start_is_there(cells, slopes, starts, y, shadow)
       row_starts.push(starts[shadow] + first_line(cells, slope, y))
     }
   }
@@ -213,7 +209,6 @@ fn Peeler.new(lines: Lines) -> Peeler {
   spec left = ones(lines.cells)
   var tallies = List.filled(lines.starts[lines.slopes.size], u32(0))
   for shadow in 0..lines.slopes.size {
-    invariant tallies.size == lines.starts[lines.slopes.size]
     invariant every done in 0..shadow { lines.are_counted(done, tallies, left) }
     invariant every line in lines.starts[shadow]..tallies.size { tallies[line] == 0 }
 
@@ -232,8 +227,6 @@ fn Peeler.new(lines: Lines) -> Peeler {
     invariant found.awaits(lines, left, 0, :everything)
 
     for line in lines.starts[shadow]..lines.starts[shadow + 1] {
-      invariant found.awaits(lines, left, 0, :everything)
-
       found.read_off(
         lines,
         shadow,
@@ -258,7 +251,6 @@ fn count_cells(lines: Lines, shadow: Size, edit tallies: [Tally]) {
 
   spec (all, slope, start) = (ones(lines.cells), lines.slopes[shadow], lines.starts[shadow])
   for y in 0..lines.cells.height {
-    invariant lines.are_same_but_for(shadow, old tallies, tallies)
     invariant every line in start..lines.starts[shadow + 1] {
       tallies[line] == tally_above(all, slope, line - start, y)
     }
@@ -272,13 +264,6 @@ fn count_cells(lines: Lines, shadow: Size, edit tallies: [Tally]) {
     prove every line in start..lines.starts[shadow + 1] {
       tallies[line] == tally_above(all, slope, line - start, y + 1)
     } by {
-      prove tallies[line]
-        == if first <= line < first + lines.cells.width {
-          before[line] +% tally_of(u16(y))
-        } else {
-          before[line]
-        }
-
       tally_gains_a_row(all, slope, line - start, u16(y), before[line])
     }
   }
@@ -292,8 +277,6 @@ fn Peeler.skip_last_column(edit self, lines: Lines) {
   spec next = @found.steps.size
   x = lines.cells.width - 1
   for y in 0..lines.cells.height {
-    invariant @is_ready(lines, next, :short_lanes)
-
     if @found.known[y * lines.cells.width + x] is :nothing {
       proof last_cell_is_explained(@found, lines, @left, next, y)
       @found.known[y * lines.cells.width + x] = :short_lanes
@@ -329,11 +312,7 @@ fn Peeler.carry_on(edit self, lines: Lines, first: Size, lanes: Known) {
         @prefetch(lines, later)
       }
 
-      spec run = @found.steps
       for offset in 0..count {
-        invariant @is_ready(lines, next + offset, lanes) and run.is_prefix_of(@found.steps)
-
-        prove @found.steps[next + offset] == run[next + offset]
         proof run_can_go(@found, lines, @left, next + offset, lanes, 1, x + offset, y)
         @subtract(lines, u16(Int(x) + offset), y, lanes, proof_only(next + offset + 1))
       }
@@ -377,8 +356,6 @@ simd fn Peeler.subtract_run(
     proof run_is_subtracted(lines, shadow, @left, x, y, count, before, @tallies)
     if lone_count == 0 { continue }
     for line in first..first + count {
-      invariant @found.awaits(lines, after, next, lanes)
-
       @found.read_off(lines, shadow, line, @tallies[line], lanes, proof_only(after), next)
     }
   }
@@ -413,7 +390,6 @@ inline fn Peeler.subtract(
   spec after = without(@left, x, y, 1)
   for shadow in 0..lines.slopes.size {
     invariant @is_halfway(lines, shadow, after) and @found.awaits(lines, after, next, lanes)
-    invariant (old @found.steps).is_prefix_of(@found.steps)
 
     line = lines.row_start(shadow, y) + x
     spec before = @tallies

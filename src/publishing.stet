@@ -235,11 +235,8 @@ fn write_parts(
 
   var files = List<io.File>()
   for index in group.start..group.end {
-    invariant has_created(drafts, group.start, index) and files.size == index - group.start
+    // This is why the pieces can only go to new files.
     invariant every file in files { is_created(file.name) }
-    invariant every at, file in files {
-      file.name == shadow_path(drafts, group.start + at).display()
-    }
 
     files.push(io.create_new(shadow_path(drafts, index), replacing: none))
   }

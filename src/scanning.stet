@@ -51,7 +51,6 @@ pub fn Scan.new(
   claim identical(result.opened, opened) and result.sums_start == sums_start and result.grid == grid
   claim result.direction == direction and identical(result.view, view) and result.is_new()
 
-  proof bundles.bundles_hold_every_line(grid, direction)
   Scan { opened, sums_start, grid, direction, view }
 }
 
@@ -102,10 +101,7 @@ fn Scan.read_piece(edit self) {
 
   per_piece = (piece_size / 4).ceil_div(@grid.lanes)
   end = min(@end + per_piece, @grid.bundle_count(@direction))
-  proof {
-    bundles.bundles_are_in_order(@grid, @direction, @end, end)
-    prove (end - @end) * @grid.lanes <= per_piece * @grid.lanes
-  }
+  proof { bundles.bundles_are_in_order(@grid, @direction, @end, end) }
 
   from = 4 * @grid.bundle_start(@direction, @end)
   wanted = 4 * @grid.bundle_start(@direction, end) - from
@@ -135,11 +131,6 @@ fn Scan.check_piece(edit self) {
 
   if @could_be_cast and @checked < @end and @view is some(view) {
     is_allowed = checking.could_cast(view, @direction, @checked, @end, @buffer)
-    proof if is_allowed {
-      (first, end) =
-        (@grid.lines_before(@direction, @checked), @grid.lines_before(@direction, @end))
-      checking.allowed_lines_join(view, @direction, 0, first, end, @sums, @buffer)
-    }
 
     @could_be_cast = is_allowed
   }

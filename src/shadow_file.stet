@@ -55,10 +55,7 @@ pub fn puzzle_part(frame: Frame, digests: [Digest]) -> List<u8> {
     part.extend(digest)
   }
 
-  spec body = part
   part.extend(sha256(part))
-  prove part[..body.size] == body and part[..14] == start
-  prove every i, digest in digests { part[14 + 32 * i..46 + 32 * i] == digest }
   part
 }
 
@@ -137,7 +134,6 @@ pub fn PartEncoder.advance(edit self) {
   // Pieces end at round places in the file, where the system writes them fastest.
   (start, end) = (@end, (@part_start + @end + 1).round_up(piece_size) - @part_start)
   for i, direction in @directions {
-    invariant @buffers.size == @directions.size
     invariant every done in 0..i {
       piece_in(@buffers[done], start) == stretch_of(@picture, @directions[done], start, end)
     }
@@ -198,11 +194,6 @@ fn encode_words(
   if end > 2 {
     skipped = max(2 - first, 0)
     mojette.cast_lines(picture, direction, first + skipped - 2, edit bytes[4 * skipped..])
-    prove every at in skipped..end - first {
-      bytes.load_le32(4 * at) == picture.sum(direction, first + at - 2)
-    } by {
-      prove bytes.load_le32(4 * at) == bytes[4 * skipped..].load_le32(4 * (at - skipped))
-    }
   }
 }
 
@@ -425,13 +416,11 @@ pub proof fn made_files_are_good(puzzle: Puzzle, picture: Picture, direction: Di
     and has_sums_of(file, Label { puzzle, direction }, picture)
 
   (part, start) = (part_of(picture, direction), puzzle.header.size)
-  prove file[start..] == part and file[..start] == puzzle.header
   part_has_its_words(picture, direction, 0)
   part_has_its_words(picture, direction, 1)
   prove every line in 0..line_count(picture.frame, direction) {
     file.load_le32(start + 8 + 4 * line) == picture.sum(direction, line)
   } by {
     part_has_its_words(picture, direction, line + 2)
-    prove file.load_le32(start + 8 + 4 * line) == part.load_le32(4 * (line + 2))
   }
 }

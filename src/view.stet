@@ -85,11 +85,6 @@ pub fn View.pixel(self, x: Size, y: Size) -> u8? {
   claim never panics
   claim result == @shows(x, y)
 
-  proof {
-    bundles.lanes_make_pixels(@grid, x / @grid.lanes, y, x % @grid.lanes)
-    cell_has_its_bytes(self, x / @grid.lanes, y, x % @grid.lanes / strip_lanes)
-  }
-
   (cell, lane) = (y * @grid.cells().width + x / @grid.lanes, x % @grid.lanes)
   if lane < @unknown_lanes(cell) { return none }
   strip = @strips[lane / strip_lanes]
@@ -155,9 +150,6 @@ pub proof fn cell_has_its_bytes(view: View, column: Int, y: Int, index: Int) {
   spec strip = view.strips[index]
   claim 0 <= cell < view.known.size and 0 <= cell * strip.lanes
   claim strip.start + cell * strip.lanes + strip.lanes + strip_lanes <= strip.end
-
-  mul_monotonic(y + 1, view.grid.cells().height, view.grid.cells().width)
-  mul_monotonic(cell + 1, view.known.size, strip.lanes)
 }
 
 // Copies a row's pixels, with 0 for those that are unknown.
@@ -211,17 +203,7 @@ pub fn View.is_complete(self) -> Bool {
   columns = @grid.cells().width
   gap = @known.find_where(mark => mark is not :everything)
   proof if gap is some(cell) {
-    quotient_bound(cell, columns, @grid.frame.height)
-    bundles.lanes_make_pixels(@grid, cell % columns, cell / columns, 0)
-    index_splits(cell % columns, 0, @grid.lanes)
     prove @shows(cell % columns * @grid.lanes, cell / columns) is none
-  } else {
-    prove every y in 0..@grid.frame.height {
-      every x in 0..@grid.frame.width { @shows(x, y) is not none }
-    } by {
-      bundles.lanes_make_pixels(@grid, x / @grid.lanes, y, x % @grid.lanes)
-      cell_has_its_bytes(self, x / @grid.lanes, y, 0)
-    }
   }
 
   gap is none

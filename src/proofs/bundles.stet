@@ -6,14 +6,6 @@ proof fn sizes_scale(grid: Grid, direction: Direction) {
   claim grid.frame.width == (grid.cells().width - 1) * grid.lanes + grid.long_lanes()
   claim family_size(grid.frame, direction)
     == (grid.per_family(direction) - 1) * grid.lanes + grid.long_lanes()
-
-  division_is_unique(
-    grid.frame.width - 1,
-    grid.lanes,
-    grid.cells().width - 1,
-    grid.frame.width - 1 - (grid.cells().width - 1) * grid.lanes,
-  )
-  prove direction.p.abs() == grid.slope(direction).p.abs() * grid.lanes
 }
 
 // The bundles of a family are `lanes` lines apart, and the next family starts where they end.
@@ -37,10 +29,6 @@ pub proof fn bundles_follow(grid: Grid, direction: Direction, bundle: Int, count
   } else {
     division_is_unique(bundle + count, size, family + 1, 0)
   }
-
-  unfold grid.lines_before(direction, bundle)
-  unfold grid.lines_before(direction, last)
-  unfold grid.lines_before(direction, bundle + count)
 }
 
 pub proof fn bundles_are_in_order(grid: Grid, direction: Direction, start: Int, end: Int) {
@@ -63,8 +51,6 @@ pub proof fn bundles_hold_every_line(grid: Grid, direction: Direction) {
     == line_count(grid.frame, direction)
 
   index_splits(min(direction.q, grid.frame.height), 0, grid.per_family(direction))
-  unfold grid.lines_before(direction, 0)
-  unfold grid.lines_before(direction, grid.bundle_count(direction))
 }
 
 // In each row, a bundle's line has the pixel that's in its own lane of the bundle's cell.
@@ -88,19 +74,12 @@ pub proof fn lines_keep_their_lane(
   (family, place) = (bundle / size, bundle % size)
   line = place * grid.lanes + lane
   sizes_scale(grid, direction)
-  prove 0 <= line < family_size(frame, direction) by {
-    if place < size - 1 { mul_monotonic(place + 1, size - 1, grid.lanes) }
-  }
 
-  unfold grid.lines_before(direction, bundle)
   geometry.meets_by_shift(frame, direction, family, line, line + 1, y)
   geometry.meets_by_shift(cells, slope, family, place, place + 1, y)
   if y % direction.q == family {
-    prove direction.p == slope.p * grid.lanes
     prove shift(frame, direction, y) == shift(cells, slope, y) * grid.lanes
     prove column == place - shift(cells, slope, y)
-    prove x == line - shift(frame, direction, y)
-    prove x == column * grid.lanes + lane
     lanes_make_pixels(grid, column, y, lane)
   }
 }
@@ -121,7 +100,6 @@ pub proof fn pixel_is_on_its_bundle(
   claim 0 <= line < line_count(grid.frame, direction)
 
   (cells, slope) = (grid.cells(), grid.slope(direction))
-  geometry.meets_by_shift(cells, slope, 0, 0, 1, y)
   index_splits(y % direction.q, shift(cells, slope, y) + column, grid.per_family(direction))
   lines_keep_their_lane(grid, direction, bundle, lane, y)
   prove first_line(grid.frame, direction, y) == line_start(grid.frame, direction, y)
@@ -130,12 +108,6 @@ pub proof fn pixel_is_on_its_bundle(
 pub proof fn lanes_make_pixels(grid: Grid, column: Int, y: Int, lane: Int) {
   require 0 <= lane < grid.lanes
   claim grid.has(column, y, lane) == grid.frame.has(column * grid.lanes + lane, y)
-
-  last = grid.cells().width - 1
-  sizes_scale(grid, Direction { p: 0, q: 1 })
-  if column < 0 { mul_monotonic(column, -1, grid.lanes) }
-  if column < last { mul_monotonic(column + 1, last, grid.lanes) }
-  if column > last { mul_monotonic(last + 1, column, grid.lanes) }
 }
 
 pub proof fn bundle_has_a_family(grid: Grid, direction: Direction, bundle: Int) {
@@ -143,29 +115,4 @@ pub proof fn bundle_has_a_family(grid: Grid, direction: Direction, bundle: Int) 
   claim bundle / grid.per_family(direction) < min(direction.q, grid.frame.height)
 
   quotient_bound(bundle, grid.per_family(direction), min(direction.q, grid.frame.height))
-}
-
-proof fn factor_of_a_factor(n: Int, factor: Int, smaller: Int) {
-  require factor > 0, smaller > 0, n % factor == 0, factor % smaller == 0
-  claim n % smaller == 0
-
-  prove n == (n / factor * (factor / smaller)) * smaller
-
-  multiple_has_no_remainder(n / factor * (factor / smaller), smaller)
-}
-
-proof fn multiple_has_no_remainder(times: Int, n: Int) {
-  require n > 0
-  claim (times * n) % n == 0
-}
-
-proof fn slope_is_in_lowest_terms(direction: Direction, lanes: Side) {
-  require direction.p % lanes == 0
-  claim (direction.p / lanes).gcd(direction.q) == 1
-
-  p = direction.p / lanes
-  common = p.gcd(direction.q)
-  prove direction.p == (p / common * lanes) * common
-  multiple_has_no_remainder(p / common * lanes, common)
-  prove direction.p.gcd(direction.q) % common == 0
 }

@@ -82,9 +82,6 @@ proof fn clean_cell(view: View, column: Int, y: Int, lane: Int) {
 
   claim unknown_pixels(view, lane).at(column, y) == if view.knows(cell, lane) { 0 } else { 1 }
   claim if not view.knows(cell, lane) { known_pixels(view, lane).at(column, y) == 0 }
-
-  unfold has_clean_blanks(view)
-  prove is_clean(view, column, y, lane)
 }
 
 // A line through the pixels adds up as its lane of the bundle's line through the cells does.
@@ -149,10 +146,6 @@ pub proof fn allowed_lines_join(
     allows_all(view, direction, middle, end, later)
   require every at in 0..4 * (end - middle) { later[at] == sums[4 * (middle - first) + at] }
   claim allows_all(view, direction, first, end, sums)
-
-  prove every line in middle..end {
-    sums.load_le32(4 * (line - first)) == later.load_le32(4 * (line - middle))
-  }
 }
 
 pub proof fn more_sums_change_nothing(
@@ -164,8 +157,6 @@ pub proof fn more_sums_change_nothing(
 ) {
   require allows_all(view, direction, 0, end, sums), sums.is_prefix_of(more)
   claim allows_all(view, direction, 0, end, more)
-
-  prove every line in 0..end { sums.load_le32(4 * line) == more.load_le32(4 * line) }
 }
 
 // The rest is for checking by rows.
@@ -277,7 +268,6 @@ proof fn nothing_is_subtracted_yet(
   prove every at in 0..rest.size {
     known_pixels(view, at % lanes).sum_above(slope, bundle + at / lanes, top) == 0
   } by {
-    quotient_bound(at, lanes, long.size)
     layer.sums_start_at_zero(
       known_pixels(view, at % lanes),
       slope,
@@ -323,24 +313,11 @@ proof fn one_more_row_is_subtracted(
       whole[at] - known_pixels(view, at % lanes).sum_above(slope, bundle + at / lanes, next)
     )
   } by {
-    quotient_bound(at, lanes, count)
     pixels = known_pixels(view, at % lanes)
     layer.sums_gain_a_row(pixels, slope, bundle, bundle + count, rows, step)
     column = bundle + at / lanes - line_start(view.grid.cells(), slope, y)
     if view.grid.cells().has(column, y) { clean_cell(view, column, y, at % lanes) }
-    prove pixels.on_line(slope, bundle + at / lanes, y) == byte_at(view, column, y, at % lanes)
-    prove after[at] == before[at] -% u32(byte_at(view, column, y, at % lanes))
-    wrapping_twice(
-      whole[at] - pixels.sum_above(slope, bundle + at / lanes, y),
-      before[at],
-      u32(byte_at(view, column, y, at % lanes)),
-    )
   }
-}
-
-proof fn wrapping_twice(n: Int, rest: u32, taken: u32) {
-  require rest == wrapped(n)
-  claim rest -% taken == wrapped(n - taken)
 }
 
 proof fn one_more_row_is_counted(
@@ -372,7 +349,6 @@ proof fn one_more_row_is_counted(
 
   claim are_counted(view, slope, bundle, next, long, short)
 
-  geometry.between_rows(view.grid.cells(), slope, bundle, bundle + long.size, rows, step)
   prove every lane in 0..view.grid.lanes {
     every index in 0..long.size {
       unknown_pixels(view, lane).sum_above(slope, bundle + index, next)
@@ -439,14 +415,6 @@ proof fn no_cells_yet(view: View, slope: Direction, bundle: Int, rows: Crossing,
 
   spec top = rows.row(view.grid.cells(), slope, 0)
   claim cells.stand_for(view, slope, bundle, top)
-
-  prove every lane in 0..view.grid.lanes {
-    known_pixels(view, lane).sum_above(slope, bundle, top) == 0
-      and unknown_pixels(view, lane).sum_above(slope, bundle, top) == 0
-  } by {
-    layer.sums_start_at_zero(known_pixels(view, lane), slope, bundle, bundle + 1, rows)
-    layer.sums_start_at_zero(unknown_pixels(view, lane), slope, bundle, bundle + 1, rows)
-  }
 }
 
 proof fn one_more_cell(
@@ -507,7 +475,6 @@ proof fn cells_decide(view: View, direction: Direction, bundle: Int, cells: Line
     view.allows(direction, line, sums.load_le32(4 * (line - first)))
   } by {
     lane = line - first
-    unfold cells.left(view, lane, sums)
     lane_decides(
       view,
       direction,

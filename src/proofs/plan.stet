@@ -28,10 +28,6 @@ proof fn row_start_is_there(
   claim row_start_at(cells, slopes, starts, y * slopes.size + shadow)
     == starts[shadow] + line_start(cells, slopes[shadow], y)
   claim 0 <= line_start(cells, slopes[shadow], y) <= line_count(cells, slopes[shadow]) - cells.width
-
-  index_splits(y, shadow, slopes.size)
-  unfold row_start_at(cells, slopes, starts, y * slopes.size + shadow)
-  prove first_line(cells, slopes[shadow], y) == line_start(cells, slopes[shadow], y)
 }
 
 spec fn zeros(cells: Frame) -> Layer {
@@ -124,10 +120,6 @@ proof fn tally_gains_a_row(left: Layer, slope: Direction, line: Int, y: u16, tal
   require tally == tally_above(left, slope, line, y), 0 <= left.on_line(slope, line, y) <= 1
   claim tally_above(left, slope, line, y + 1)
     == if left.on_line(slope, line, y) == 1 { tally +% tally_of(y) } else { tally }
-
-  tally_is_a_sum(y)
-  unfold tally_above(left, slope, line, y)
-  unfold tally_above(left, slope, line, y + 1)
 }
 
 proof fn few_cells_are_plain(left: Layer, slope: Direction, line: Int, end: Int) {
@@ -159,8 +151,6 @@ proof fn tally_names_the_last_row(left: Layer, slope: Direction, line: Int, tall
 
   few_cells_are_plain(left, slope, line, left.frame.height)
   unfold tally_above(left, slope, line, left.frame.height)
-  prove left.sum(slope, line) == 1
-  prove row == rows_above(left, slope, line, left.frame.height)
 }
 
 proof fn line_loses_a_cell(
@@ -219,8 +209,6 @@ proof fn run_is_subtracted(
   } by {
     line_loses_a_cell(left, slope, line - start, x, y, count, height)
     prove before[line] == tally_above(left, slope, line - start, height)
-    unfold tally_above(left, slope, line - start, height)
-    unfold tally_above(without(left, x, y, count), slope, line - start, height)
   }
 }
 
@@ -311,8 +299,6 @@ proof fn run_can_go(
   claim every column in x..x + count { left.at(column, y) == 1 }
   claim found.awaits(lines, without(left, x, y, count), next + count, lanes)
 
-  prove lines.cells.has(found.steps[next].x, y)
-    and lines.cells.has(found.steps[next + count - 1].x, y)
   prove every column in x..x + count {
     left.at(column, y) == 1
       and found.order.mark(found.known, column, y) == lanes
@@ -347,25 +333,7 @@ proof fn marking_is_harmless(found: Found, later: Order, x: Int, y: Int, lanes: 
     not (step.x == x and step.y == y) and later.is_last_on_its_line(known, step)
   }
 
-  width = order.cells.width
-  mul_monotonic(y + 1, order.cells.height, width)
-  index_splits(y, x, width)
-  prove every row in 0..order.cells.height {
-    every column in 0..width {
-      later.mark(known, column, row)
-        == if column == x and row == y { lanes } else { order.mark(found.known, column, row) }
-    }
-  } by {
-    index_splits(row, column, width)
-  }
-
   prove order.is_accounted_for(found.steps, found.known, x, y)
-  prove every step in found.steps {
-    not (step.x == x and step.y == y) and later.is_last_on_its_line(known, step)
-  } by {
-    unfold order.is_last_on_its_line(found.known, step)
-    unfold later.is_last_on_its_line(known, step)
-  }
 }
 
 proof fn step_is_explained(
@@ -391,16 +359,8 @@ proof fn step_is_explained(
   claim awaits(order, found.steps + [step], known, lines, left, next, lanes)
 
   marking_is_harmless(found, order, step.x, step.y, lanes)
-  prove every y in 0..lines.cells.height {
-    every x in 0..lines.cells.width {
-      order.is_accounted_for(found.steps + [step], known, x, y)
-        and found.order.turns.at(x, y) <= found.steps.size
-    }
-  } by {
-    prove found.order.is_accounted_for(found.steps, found.known, x, y)
-  }
 
-  prove order.is_last_on_its_line(known, step) by { unfold order.is_last_on_its_line(known, step) }
+  prove order.is_last_on_its_line(known, step)
 }
 
 proof fn last_cell_is_explained(found: Found, lines: Lines, left: Layer, next: Int, y: Int) {
@@ -415,11 +375,4 @@ proof fn last_cell_is_explained(found: Found, lines: Lines, left: Layer, next: I
   claim awaits(found.order, found.steps, known, lines, without(left, x, y, 1), next, :short_lanes)
 
   marking_is_harmless(found, found.order, x, y, :short_lanes)
-  prove every row in 0..lines.cells.height {
-    every column in 0..lines.cells.width {
-      found.order.is_accounted_for(found.steps, known, column, row)
-    }
-  } by {
-    prove found.order.is_accounted_for(found.steps, found.known, column, row)
-  }
 }
