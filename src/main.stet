@@ -148,6 +148,9 @@ fn draw(frame: Frame, seed: u64, message: Str) -> Picture {
 }
 
 fn given(files: Files) -> List<Given> {
+  claim result.size == files.size
+    and every index, file in files { result[index].path == file.path() }
+
   files.map(file => Given { name: "{file}", path: file.path() })
 }
 
@@ -156,7 +159,7 @@ fn check(files: [Given]) -> u8 {
   claim before verdict(gathered) { gathering.make_up(files, gathered) }
   claim if succeeds {
     any verdict(gathered) returned _ {
-      result == if gathered.is_enough() { 0 } else { 1 }
+      result == if geometry.are_enough(gathered.puzzle.frame, gathered.directions) { 0 } else { 1 }
     }
   }
 
@@ -170,6 +173,10 @@ fn peel(files: [Given], options: Peel) -> u8 {
 
   // Every pixel that's shown is right, and all are shown just if the shadows are said to be enough.
   claim before preview.draw(view, _, _) { gathering.is_true_to(view, files) }
+  claim before preview.draw(view, _, _) {
+    every save_png(saved, _) returned _ { saved.view == view }
+  }
+
   claim before verdict(gathered) { gathering.make_up(files, gathered) }
   claim before verdict(gathered) {
     any preview.draw(view, _, _) returned _ {
