@@ -37,6 +37,11 @@ mv out whole
 cat hunt/01.shadow | expect_exit 0 "$PROGRAM" peel /dev/stdin hunt/0[2-8].shadow --out /dev/null
 cmp out whole
 
+# A pipe that isn't a shadow is refused long before its end, which may never come.
+{ head -c 50000000 /dev/zero && touch drained; } | expect_exit 3 "$PROGRAM" check /dev/stdin
+expect_text err "isn't a shadow file"
+[ ! -e drained ] || { echo "check read all 50 MB of a pipe that isn't a shadow"; exit 1; }
+
 # There may be more shadows than files that can be open at once.
 (
   ulimit -n 100
