@@ -24,9 +24,8 @@ type Glance { source: Source, head: Head }
 fn glance_at(file: Given) -> Glance {
   claim never panics
   claim every contents: List<u8> {
-    if succeeds and file.holds(contents) {
-      result.source.leads_to(file, contents)
-        and if result.head.label is some(label) { is_head(contents, contents.size, label) }
+    if succeeds and file.holds(contents) and result.head.label is some(label) {
+      result.source.leads_to(file, contents) and is_head(contents, contents.size, label)
     }
   }
 
@@ -41,7 +40,7 @@ fn glance_at(file: Given) -> Glance {
   source = if io.stat(file.path) is some(stat) and stat.kind is :file {
     Source.on_disk(file.path)
   } else {
-    Source.kept(io.read(file.path))
+    Source.kept(sources.read_stream(file.path))
   }
 
   head = read_head(source.open()) catch Flaw(flaw) { fail refusal(file, flaw) }

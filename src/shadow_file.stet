@@ -220,32 +220,56 @@ pub fn decode_head(start: [u8], file_size: Size) -> Head fails Flaw {
     if is_head(start, file_size, label) { succeeds and result.label == some(label) }
   }
 
+  header = decode_header(start)
+  label = decode_label(header, start[header.size..]) else return Head { header, label: none }
+  Head { header, label: if file_size == label.file_size() { label } else { none } }
+}
+
+// The size of a good file that starts with this head, or none if no good file does.
+pub fn stated_size(start: [u8]) -> Size? {
+  claim never panics
+  claim every label: Label {
+    every file_size: Int {
+      if is_head(start, file_size, label) { result == some(file_size) }
+    }
+  }
+
+  header = decode_header(start) catch _ { return none }
+  (try decode_label(header, start[header.size..])).file_size()
+}
+
+fn Label.file_size(self) -> Size { @puzzle.header.size + part_size(@puzzle.frame, @direction) }
+
+// The puzzle's part of a file that starts with these bytes.
+fn decode_header(start: [u8]) -> [u8] fails Flaw {
+  claim never panics
+  claim if succeeds { start.starts_with(result) and is_sealed(result) }
+  claim every header: List<u8> {
+    if start.starts_with(header) and is_sealed(header) { succeeds and result == header }
+  }
+
   if not start.starts_with(magic) { fail :not_a_shadow }
   if start.size < digests_start { fail :bad_header }
   id_start = digests_start + Int(start.load_le16(12)) * digest_size
   id = start.slice(id_start, id_start + digest_size) else fail :bad_header
   if id != sha256(start[..id_start]) { fail :bad_header }
-
-  end = id_start + digest_size
-  Head { header: start[..end], label: decode_label(start[..end], start[end..], file_size - end) }
+  start[..id_start + digest_size]
 }
 
 // Anyone can compute a checksum, so the numbers can't be trusted.
-fn decode_label(header: [u8], part: [u8], size: Int) -> Label? {
+fn decode_label(header: [u8], part: [u8]) -> Label? {
   require header.size >= digests_start
   claim never panics
-  claim if result is some(label) { is_label(header, part, size, label) }
+  claim if result is some(label) { is_label(header, part, label) }
   claim every label: Label {
-    if is_label(header, part, size, label) { result == some(label) }
+    if is_label(header, part, label) { result == some(label) }
   }
 
   width = try geometry.Side.of(header.load_le16(8))
   height = try geometry.Side.of(header.load_le16(10))
   shadow_count = try Count.of(header.load_le16(12))
   direction = try decode_direction(part)
-  frame = Frame { width, height }
-  if size != part_size(frame, direction) { return none }
-  Label { puzzle: Puzzle { header, frame, shadow_count }, direction }
+  Label { puzzle: Puzzle { header, frame: Frame { width, height }, shadow_count }, direction }
 }
 
 fn decode_direction(part: [u8]) -> Direction? {
@@ -321,7 +345,8 @@ pub spec fn is_head(start: [u8], file_size: Int, label: Label) -> Bool {
   is_sealed(header)
     and start.size >= header.size
     and start[..header.size] == header
-    and is_label(header, start[header.size..], file_size - header.size, label)
+    and is_label(header, start[header.size..], label)
+    and file_size == header.size + 8 + 4 * line_count(label.puzzle.frame, label.direction)
 }
 
 // The header is as long as its count of shadows says, and ends with the hash of all that's before
@@ -334,14 +359,13 @@ spec fn is_sealed(header: [u8]) -> Bool {
     and header[end..] == sha256_of(header[..end])
 }
 
-spec fn is_label(header: [u8], part: [u8], part_size: Int, label: Label) -> Bool {
+spec fn is_label(header: [u8], part: [u8], label: Label) -> Bool {
   puzzle = label.puzzle
   puzzle.header == header
     and puzzle.frame.width == number_at(header, 8)
     and puzzle.frame.height == number_at(header, 10)
     and puzzle.shadow_count == number_at(header, 12)
     and starts_part(part, label.direction)
-    and part_size == 8 + 4 * line_count(puzzle.frame, label.direction)
 }
 
 pub spec fn starts_part(part: [u8], direction: Direction) -> Bool {

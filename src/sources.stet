@@ -1,15 +1,14 @@
 // Where a file's bytes come from, and what it means to claims that a file holds them.
 import io
+import system
+import ./shadow_file { Label, is_head }
 
 // A file that a player has named.
 pub data Given { name: Text, path: Path }
 
 // Every read of the file has agreed with `contents`. No proof can know that a file stays as it is,
 // so this is the condition of each claim about one.
-pub spec fn Given.holds(self, contents: [u8]) -> Bool {
-  io.holds(@path.display(), contents)
-    and every io.read(from, _) returned bytes { from != @path or bytes == contents }
-}
+pub spec fn Given.holds(self, contents: [u8]) -> Bool { io.holds(@path.display(), contents) }
 
 // Where a file's bytes come from. A pipe can only be read once, so its bytes are kept.
 pub type Source = on_disk(Path) | kept(List<u8>)
@@ -92,4 +91,52 @@ pub fn OpenSource.first_bytes(self, count: Size) -> List<u8> {
   var bytes = List.filled(count, u8(0))
   bytes.truncate(@read_at(0, edit bytes))
   bytes
+}
+
+// Reads a pipe or a device. That may never end, so this stops as soon as it can't be a good file,
+// and what it returns then has no good head either.
+pub fn read_stream(path: Path) -> List<u8> {
+  claim never panics
+  claim every contents: List<u8> {
+    every label: Label {
+      if succeeds
+          and io.holds(path.display(), contents)
+          and (is_head(contents, contents.size, label) or is_head(result, result.size, label)) {
+        result == contents
+      }
+    }
+  }
+
+  var input = io.reader(path), bytes = List<u8>()
+  read_up_to(edit input, shadow_file.digests_start, edit bytes)
+  read_up_to(edit input, shadow_file.head_size(bytes), edit bytes)
+  if shadow_file.stated_size(bytes) is some(size) { read_up_to(edit input, size + 1, edit bytes) }
+  bytes
+}
+
+// Adds to `bytes` until it has `size` of them, or the input ends.
+fn read_up_to(edit input: io.Reader, size: Int, edit bytes: List<u8>) {
+  proved require input.position() == bytes.size <= size, input.end == system.no_limit
+  claim never panics
+  claim input.name == old input.name and input.end == old input.end
+  claim input.position() == bytes.size <= size and (old bytes).is_prefix_of(bytes)
+  claim every contents: List<u8> {
+    if succeeds and io.holds(input.name, contents) and (old bytes).is_prefix_of(contents) {
+      bytes == contents[..min(size, contents.size)]
+    }
+  }
+
+  while bytes.size < size and input.fill(1) > 0 {
+    invariant input.name == old input.name and input.end == old input.end
+    invariant input.position() == bytes.size <= size and (old bytes).is_prefix_of(bytes)
+    invariant every contents: List<u8> {
+      if io.holds(input.name, contents) and (old bytes).is_prefix_of(contents) {
+        bytes.is_prefix_of(contents)
+      }
+    }
+
+    count = min(input.buffered().size, size - bytes.size)
+    bytes.extend(input.buffered()[..count])
+    input.skip(count)
+  }
 }
