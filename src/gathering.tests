@@ -59,3 +59,12 @@ test "a file that shrinks after its head was read is refused, even if its header
   _ = saved([header + part])
   expect proposal.verify() fails Refusal { .. }
 }
+
+test "one wrong bit in a direction doesn't make a view far larger than its picture" {
+  // A step as tall as the picture leaves one pixel on each line, so any p fits the file's size.
+  var files = files_of(noise(11, 600, 1), [Direction { p: 11, q: 600 }])
+  files[0][79] ^= 0x80  // Now p is 32,779.
+  proposal = Proposal(saved(files))
+  expect proposal.view.pixels.size < 2 * 11 * 600
+  expect proposal.verify() fails Refusal { .. }
+}
