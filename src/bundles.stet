@@ -19,6 +19,10 @@ pub fn Grid.new(frame: Frame, directions: [Direction]) -> Grid {
   claim never panics
   claim result.frame == frame and every direction in directions { result.suits(direction) }
 
+  // Whatever directions the files name, a row of cells takes less than twice the room of its
+  // pixels.
+  claim result.cells().width * result.lanes < 2 * frame.width
+
   var factor = 0
   for done, direction in directions {
     invariant 0 <= factor <= geometry.max_side
