@@ -4,8 +4,8 @@
 // Then a line only joins pixels whose `x % lanes` is the same, and the picture falls apart into
 // that many narrow ones, which all peel in the same order. So we cut each row into *cells* of
 // `lanes` pixels. A line through the cells stands for a *bundle* of that many neighboring lines,
-// whose sums are next to each other in the shadow. If the directions have no common factor, a cell
-// is a pixel.
+// whose sums are next to each other in the shadow. If the directions have no common factor, or one
+// that would leave a cell mostly empty, a cell is a pixel.
 part proofs/bundles
 
 import ./geometry {
@@ -33,7 +33,8 @@ pub fn Grid.new(frame: Frame, directions: [Direction]) -> Grid {
     factor = factor.gcd(direction.p)
   }
 
-  Grid { frame, lanes: if factor == 0 { frame.width } else { factor } }
+  if factor == 0 { return Grid { frame, lanes: frame.width } }
+  Grid { frame, lanes: if factor < 2 * frame.width { factor } else { 1 } }
 }
 
 pub spec fn Grid.suits(self, direction: Direction) -> Bool { direction.p % @lanes == 0 }
