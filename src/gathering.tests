@@ -1,5 +1,6 @@
 import sha256
 import system { FakeDisk }
+import ./mojette
 import ./samples { directions_of, files_of, noise }
 
 with Fs, Disk, FileInfo, FileControl = FakeDisk.new()
@@ -67,4 +68,18 @@ test "one wrong bit in a direction doesn't make a view far larger than its pictu
   proposal = Proposal(saved(files))
   expect proposal.view.pixels.size < 2 * 11 * 600
   expect proposal.verify() fails Refusal { .. }
+}
+
+test "two different shadows in one direction are refused, whichever comes first" {
+  (one, other) = each((1, 2), (2, 1))
+  direction = Direction { p: 3, q: 1 }
+  parts =
+    [one, other].list().map(seed => samples.shadow_part(mojette.cast(noise(3, 4, seed), direction)))
+  header = shadow_file.puzzle_part(
+    geometry.Frame { width: 3, height: 4 },
+    parts.map(part => sha256.sha256(part)),
+  )
+  expect peel(saved(parts.map(part => header + part))) fails Refusal {
+    message: "these files are damaged: no picture casts all of their shadows",
+  }
 }
