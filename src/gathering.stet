@@ -423,14 +423,12 @@ spec fn Hand.can_check(self, peeled: View) -> Bool {
     and every direction in @collection.directions { peeled.grid.suits(direction) }
 }
 
-// The file isn't damaged, and the view, if there is one, could have cast its sums. Those of a
-// second copy aren't looked at.
+// The file isn't damaged, and the view, if there is one, could have cast its sums.
 spec fn Entry.is_verified(self, puzzle: Puzzle, peeled: read View?) -> Bool {
   label = Label { puzzle, direction: @direction }
   every contents: List<u8> {
     if @source.holds(contents) and is_head(contents, contents.size, label) {
-      is_intact(contents, label)
-        and if peeled is some(view) and not @is_copy { allows_file(view, contents, label) }
+      is_intact(contents, label) and if peeled is some(view) { allows_file(view, contents, label) }
     }
   }
 }
