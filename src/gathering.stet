@@ -90,8 +90,8 @@ fn Glance.examine(self, file: Given) -> Label {
   @head.accept(hash) catch flaw { fail refusal(file, flaw) }
 }
 
-// One of the files. `is_copy` says that an earlier one has the same direction.
-type Entry { file: Given, source: Source, direction: Direction, is_copy: Bool }
+// One of the files.
+type Entry { file: Given, source: Source, direction: Direction }
 
 // Files whose heads agree. Nothing that they say can be trusted until `verify` has read the rest.
 type Hand { head: Head, collection: Collection, entries: List<Entry> }
@@ -99,7 +99,7 @@ type Hand { head: Head, collection: Collection, entries: List<Entry> }
   claim @entries.size > 0
     and every entry in @entries { @collection.directions.has(entry.direction) }
   claim every direction in @collection.directions {
-    any entry in @entries { entry.direction == direction and not entry.is_copy }
+    any entry in @entries { entry.direction == direction }
   }
 
 spec fn Entry.is_glanced(self, puzzle: Puzzle) -> Bool {
@@ -130,13 +130,7 @@ fn Hand.new(files: [Given]) -> Hand {
 
   first = glance_at(files[0])
   label = first.head.label else first.examine(files[0])
-  entry = Entry {
-    file: files[0],
-    source: take first.source,
-    direction: label.direction,
-    is_copy: false,
-  }
-
+  entry = Entry { file: files[0], source: take first.source, direction: label.direction }
   var hand = Hand { head: first.head, collection: Collection.new(label), entries: [entry] }
   for index in 1..files.size {
     invariant hand.is_of(files[..index])
@@ -179,14 +173,12 @@ fn Hand.add(edit self, file: Given) {
 
   glance = glance_at(file)
   label = glance.head.label else glance.examine(file)
-  held = @collection.directions.size
   @collection.add(label) catch collection.OtherPuzzle(_) {
     _ = glance.examine(file)
     fail Refusal { message: "{file.name} and {@entries[0].file.name} belong to different puzzles" }
   }
 
-  is_copy = @collection.directions.size == held
-  @entries.push(Entry { file, source: take glance.source, direction: label.direction, is_copy })
+  @entries.push(Entry { file, source: take glance.source, direction: label.direction })
 }
 
 // Each file is an undamaged shadow of the collection's puzzle, and the collection has just their
@@ -279,7 +271,7 @@ pub fn Proposal.verify(self) {
     if @hand.has_shadows_of(picture) { @view.agrees_with(picture) }
   } by {
     prove every entry in @hand.entries {
-      if not entry.is_copy { certainty.allows_shadow(@view, picture, entry.direction) }
+      certainty.allows_shadow(@view, picture, entry.direction)
     } by {
       label = Label { puzzle: @hand.collection.puzzle, direction: entry.direction }
       prove every contents: List<u8> {
@@ -363,8 +355,11 @@ fn Hand.read_spots(self, plan: Plan) -> View {
   claim if succeeds { result.grid == plan.grid and result.known == plan.known }
 
   spots = peeling.spots(plan)
-  originals =
-    List.filled_by(@entries.size, index => index).filter(index => not @entries[index].is_copy)
+  originals = plan.directions.map(direction => {
+    @entries.find_where(entry => entry.direction == direction)
+      else panic("a file has each direction")
+  })
+
   per_job = job_size.ceil_div(plan.grid.lanes)
   var jobs = List<Job>()
   for shadow, list in spots {
@@ -518,9 +513,7 @@ spec fn Reading.is_of(self, entry: Entry, puzzle: Puzzle, peeled: read View?) ->
     if entry.source.holds(contents) and is_head(contents, contents.size, label) {
       @hash.input == contents[puzzle.header.size..]
         and (@could_be_cast or peeled is not none)
-        and if @could_be_cast and peeled is some(view) and not entry.is_copy {
-          allows_file(view, contents, label)
-        }
+        and if @could_be_cast and peeled is some(view) { allows_file(view, contents, label) }
     }
   }
 }
@@ -548,8 +541,7 @@ fn Hand.read_all(self, group: hashing.Group, peeled: read View?) -> List<Reading
       hash.input.size == 8 and shadow_file.starts_part(hash.input, entries[done].direction)
     }
 
-    view = if entry.is_copy { none } else { peeled }
-    scans.push(Scan(entry.source.open(), @head.sums_start(), grid, entry.direction, view))
+    scans.push(Scan(entry.source.open(), @head.sums_start(), grid, entry.direction, peeled))
     hashes.push(shadow_file.start_hash(entry.direction))
   }
 
@@ -567,7 +559,7 @@ fn Hand.read_all(self, group: hashing.Group, peeled: read View?) -> List<Reading
       if entry.source.holds(contents) and is_head(contents, contents.size, label) {
         readings[i].hash.input == contents[@head.header.size..]
           and (readings[i].could_be_cast or peeled is not none)
-          and if readings[i].could_be_cast and peeled is some(view) and not entry.is_copy {
+          and if readings[i].could_be_cast and peeled is some(view) {
             allows_file(view, contents, label)
           }
       }
@@ -590,5 +582,5 @@ spec fn Hand.is_scan_of(self, scan: Scan, entry: Entry, peeled: read View?) -> B
     and scan.sums_start == @head.header.size + 8
     and scan.grid.frame == @collection.puzzle.frame
     and scan.direction == entry.direction
-    and if entry.is_copy { scan.view is none } else { identical(scan.view, peeled) }
+    and identical(scan.view, peeled)
 }
