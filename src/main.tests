@@ -5,6 +5,7 @@ import server/scenarios {
 }
 
 import sha256 { sha256 }
+import sim
 import ./mojette
 import ./plain_peeling
 import ./plain_png
@@ -245,6 +246,28 @@ test "peel won't save over a shadow, whether or not it's an input" with scenario
         == failure(2, "{out} is a shadow, so it won't be overwritten")
       expect contents(out) == before
     }
+  })
+}
+
+test "a shadow that arrives at the PNG's name while it's being written is kept" with scenarios {
+  with_puzzle(() => {
+    shadow = contents("hunt/02.shadow")
+    var were_kept = List<Bool>()
+    loop {
+      write_file("map.png", "old")
+      (_, arrival) = sim.pause_at_file_operation(
+        were_kept.size + 1,
+        1m,
+        () => run_command("peel hunt/01.shadow --out map.png"),
+        _ => write_file("map.png", shadow),
+      )
+
+      if arrival is none { break }
+      were_kept.push(contents("map.png") == shadow)
+    }
+
+    // No look can see one that comes during the two operations that put the draft in its place.
+    expect were_kept.count(is_kept => not is_kept) == 2
   })
 }
 
