@@ -228,6 +228,8 @@ fn save_png(proposal: Proposal, out: cli.File) {
     path == out.path() and last holds_shadow(path) returned false
   }
 
+  claim before holds_shadow(path) { path == out.path() }
+
   // It's the proposal's view that's saved, and a device gets it only once it's verified.
   claim before write_png(view, _) { view == proposal.view }
   claim before png.write(view, _) { view == proposal.view and proposal.is_verified() }
@@ -254,6 +256,14 @@ fn save_png(proposal: Proposal, out: cli.File) {
 
   file_changes.save_by_writer(out.path(), (edit writer) => {
     claim if succeeds { Proposal.verify returned _ and proposal.is_verified() }
+
+    // The draft replaces the file only if that still wasn't a shadow once all the slow work was
+    // done.
+    claim if succeeds {
+      Writer.sync returned _
+        and after Writer.sync(_) returned _ { holds_shadow(_) returned false }
+        and after Proposal.verify(_) returned _ { holds_shadow(_) returned false }
+    }
 
     writer = write_png(proposal.view, writer.take())
     writer.flush()
