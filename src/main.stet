@@ -243,9 +243,8 @@ fn save_png(proposal: Proposal, out: cli.File) {
     Writer.sync,
   ]
 
-  if holds_shadow(out.path()) {
-    fail Failure { message: "{out} is a shadow, so it won't be overwritten" }
-  }
+  is_a_shadow = Failure { message: "{out} is a shadow, so it won't be overwritten" }
+  if holds_shadow(out.path()) { fail is_a_shadow }
 
   // A Writer can't take a device, such as /dev/null.
   if io.stat(out.path()) is some(stat) and stat.kind is not :file {
@@ -276,6 +275,7 @@ fn save_png(proposal: Proposal, out: cli.File) {
 
     proposal.verify()
     writer.sync()
+    if holds_shadow(out.path()) { fail is_a_shadow }
   })
 }
 
