@@ -18,7 +18,7 @@
 - A file whose sums were edited and whose hashes were mended belongs to another puzzle. That can only be noticed beside a genuine file.
 - `make` refuses a folder that isn't empty. If it's stopped partway, it leaves only whole shadows, but perhaps not all of them, beside a hidden folder of drafts, and the folder has to be emptied for another try.
 - `make` refuses a picture that's too small for its shadows. As a guide, each side should be `--need` squared, and more for many spare shadows. A puzzle has at most 65,535 shadows.
-- The middle half of the picture, each way, stays hidden with two shadows to go. If all the steps have one width, the slits that may open with one to go are each narrower than `--need` pixels.
+- The middle half of the picture, each way, stays hidden with two shadows to go, except that with `--need` of 8 or more, a sliver may show at its corners. If all the steps have one width, that's narrower than a quarter of `--need` pixels, and the slits that may open with one to go are each narrower than `--need` pixels. If they don't, most of it may show.
 - Shadows aren't encryption. A player who studies the sums can guess at pixels that peeling leaves unknown.
 - A message may have the letters A to Z, which become capitals, digits, spaces and `. , ! ? ' - :`. One that has anything else, or can't fit, is refused.
 - If several files are bad, the first one is named. A file that's rewritten while it's being read may be refused as damaged.

@@ -70,7 +70,7 @@ pub fn choose(frame: Frame, count: Count, needed: Count) -> List<Direction> {
 
 // Taller steps uncover more with each shadow, but the tallest fair ones would give nearly
 // everything away before the last. This is the tallest that keeps the middle half, each way, hidden
-// till then.
+// till then, apart from the slits and slivers that NOTES.md describes.
 //
 // What's unknown with one shadow to go is `needed` columns of stacked boxes. A box is as tall as
 // the height that the steps leave over, and the boxes in a column are two steps apart, so they need

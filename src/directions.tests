@@ -110,3 +110,31 @@ test "with two shadows to go, it's hidden in a small picture too, which may have
   shadows = chosen.last_items(needed - 2).map(direction => mojette.cast(picture, direction))
   expect open_columns(picture, shadows).is_empty()
 }
+
+// All but two of a puzzle's shadows. Those that lean one way come first, and uncover the most.
+fn all_but_two(picture: mojette.Picture, needed: Count) -> List<mojette.Shadow> {
+  chosen = choose(picture.frame, needed, needed).sorted_by(direction => direction.p < 0)
+  chosen[..needed - 2].map(direction => mojette.cast(picture, direction))
+}
+
+test "with 8 or more needed, two to go can show a sliver at either side of the middle half" {
+  (width, height, needed, sliver) =
+    each((641, 400, 8, [161, 479]), (800, 600, 12, [200, 599]), (500, 500, 8, [125, 374]))
+  picture = noise(width, height, 3)
+  expect open_columns(picture, all_but_two(picture, needed)).sorted() == sliver.list()
+}
+
+test "each such sliver is narrower than a quarter of the number needed" {
+  needed = each(8, 12)
+  width = needed * 23 + each(0..needed)
+  picture = noise(width, 251, 3)
+  open = open_columns(picture, all_but_two(picture, needed))
+  expect open.all(x => 4 * min(x + 1, width - x) - width < needed)
+}
+
+test "with one to go, steps of mixed widths can open 26 of the middle half's 38 columns" {
+  picture = noise(78, 100, 3)
+  shadows =
+    choose(picture.frame, 64, 4).last_items(3).map(direction => mojette.cast(picture, direction))
+  expect open_columns(picture, shadows).size == 26
+}
