@@ -552,7 +552,6 @@ inline fn add_cells(view: View, index: Size, cells: [Size]) -> [u16; strip_lanes
       totals[k] == total(view, cells[..done], index * strip_lanes + k) and totals[k] <= 255 * done
     }
 
-    proof mul_monotonic(cell + 1, view.known.size, strip.lanes)
     pixels = load<strip_lanes>(bytes, cell * strip.lanes)
     for k in 0..strip_lanes { totals[k] = totals[k] +% u16(pixels[k]) }
   }

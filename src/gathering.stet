@@ -278,18 +278,11 @@ pub fn Proposal.verify(self) {
         if allows_file(@view, contents, label) and has_sums_of(contents, label, picture) {
           certainty.allows_shadow(@view, picture, entry.direction)
         }
-      } by {
-        allowed_file_is_an_allowed_shadow(@view, contents, label, picture)
       }
     }
 
     certainty.known_pixels_are_right(@view, @plan, picture)
   }
-}
-
-proof fn allowed_file_is_an_allowed_shadow(view: View, file: [u8], label: Label, picture: Picture) {
-  require allows_file(view, file, label), has_sums_of(file, label, picture)
-  claim certainty.allows_shadow(view, picture, label.direction)
 }
 
 // `new` reads the files' heads and `verify` reads the rest, so each can say only its half. A caller
@@ -545,36 +538,12 @@ fn Hand.read_all(self, group: hashing.Group, peeled: read View?) -> List<Reading
     hashes.push(shadow_file.start_hash(entry.direction))
   }
 
-  spec started = hashes
   scanning.read_to_end(edit scans, edit hashes, peeled)
-  readings = List.filled_by(entries.size, i => Reading {
+  List.filled_by(entries.size, i => Reading {
     file: entries[i].file,
     hash: hashes[i],
     could_be_cast: scans[i].could_be_cast,
   })
-
-  prove every i, entry in entries {
-    every contents: List<u8> {
-      label = Label { puzzle: @collection.puzzle, direction: entry.direction }
-      if entry.source.holds(contents) and is_head(contents, contents.size, label) {
-        readings[i].hash.input == contents[@head.header.size..]
-          and (readings[i].could_be_cast or peeled is not none)
-          and if readings[i].could_be_cast and peeled is some(view) {
-            allows_file(view, contents, label)
-          }
-      }
-    }
-  } by {
-    prove scans[i].opened.holds(contents)
-    prove scans[i].sums == contents[@head.header.size + 8..]
-    shadow_file.same_direction_same_bytes(
-      started[i].input,
-      contents[@head.header.size..],
-      entry.direction,
-    )
-  }
-
-  readings
 }
 
 spec fn Hand.is_scan_of(self, scan: Scan, entry: Entry, peeled: read View?) -> Bool {

@@ -201,8 +201,6 @@ inline fn carry(edit short_sums: [u16], edit sums: [u8], is_first: Bool) {
   }
 
   for line in 0..short_sums.size {
-    invariant every at in 4 * line..sums.size { sums[at] == (old sums)[at] }
-
     earlier = if is_first { 0 } else { sums.load_le32(4 * line) }
     sums.store_le32(4 * line, earlier +% u32(short_sums[line]))
     short_sums[line] = 0

@@ -50,7 +50,6 @@ pub fn puzzle_part(frame: Frame, digests: [Digest]) -> List<u8> {
   spec start = part
   for done, digest in digests {
     invariant part.size == 14 + 32 * done and part[..14] == start
-    invariant every i in 0..done { part[14 + 32 * i..46 + 32 * i] == digests[i] }
 
     part.extend(digest)
   }

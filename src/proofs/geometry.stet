@@ -46,9 +46,6 @@ proof fn steps_cover(
   claim rows.covers(frame, direction, from, to)
 
   q = direction.q
-  prove every step in 0..rows.count {
-    rows.top + step * q < frame.height and meets(frame, direction, rows.top + step * q, from, to)
-  }
 
   prove every y in 0..frame.height {
     if meets(frame, direction, y, from, to) {

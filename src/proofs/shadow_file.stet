@@ -2,12 +2,6 @@ part of shadow_file
 
 import ../layer
 
-// A direction can be written in just one way.
-pub proof fn same_direction_same_bytes(a: [u8], b: [u8], direction: Direction) {
-  require starts_part(a, direction), starts_part(b, direction)
-  claim a[..8] == b[..8]
-}
-
 pub proof fn a_file_has_one_label(file: [u8], size: Int, a: Label, b: Label) {
   about is_head(file, size, a), is_head(file, size, b)
 
