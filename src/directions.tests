@@ -31,6 +31,11 @@ test "every frame of at least 200 by 200 has room for a dozen different directio
   expect Set.of(choose(frame, 12, 1 + Int(pick) % 12)).size == 12
 }
 
+test "205 by 200 has room for a dozen, though few heights are prime to its step of 18" {
+  expect choose(Frame { width: 205, height: 200 }, 12, 12).map(d => Int(d.q))
+    == [17, 17, 13, 13, 11, 11, 7, 7, 5, 5, 1, 1]
+}
+
 test "any shadows that are as many as needed restore the picture, and no fewer do" {
   picture = noise(each(24, 25, 29), 48, 3)
   needed = each(1..=5)
