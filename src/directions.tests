@@ -31,6 +31,16 @@ test "every frame of at least 200 by 200 has room for a dozen different directio
   expect Set.of(choose(frame, 12, 1 + Int(pick) % 12)).size == 12
 }
 
+// Larger frames have a choice of widths, and more heights.
+test "so do all the smallest of those frames, which have the fewest steps to choose from" {
+  needed = each(1..=12)
+  for width in 200..=280 {
+    for height in 200..=230 {
+      expect choose(Frame { width, height }, 12, needed).size == 12
+    }
+  }
+}
+
 test "205 by 200 has room for a dozen, though few heights are prime to its step of 18" {
   expect choose(Frame { width: 205, height: 200 }, 12, 12).map(d => Int(d.q))
     == [17, 17, 13, 13, 11, 11, 7, 7, 5, 5, 1, 1]
