@@ -39,6 +39,7 @@ pub proof fn fair_directions_make_a_puzzle(chosen: [Direction], frame: Frame, ne
 }
 
 // Prefers the narrowest and tallest steps, in mirrored pairs, which uncover all four corners.
+// They're taller than usual only if there would otherwise be too few.
 pub fn choose(frame: Frame, count: Count, needed: Count) -> List<Direction> {
   require needed <= count
   claim if succeeds { result.size == count }
@@ -48,10 +49,27 @@ pub fn choose(frame: Frame, count: Count, needed: Count) -> List<Direction> {
 
   claim if succeeds { geometry.are_different(result) }
 
+  usual = if needed == 1 { frame.height } else { tallest_step(frame, count, needed) }
+  tallest_fair = if needed == 1 { frame.height } else { (frame.height - 1) / (needed - 1) }
+  var found = 0
+  for tallest in usual..tallest_fair + 1 {
+    chosen = steps_up_to(frame, count, needed, tallest)
+    if tallest > usual and not hide_the_middle(chosen, frame, count, needed) { break }
+    if chosen.size == count { return chosen }
+    found = chosen.size
+  }
+
+  fail TooFewDirections { found }
+}
+
+// The first `count` fair steps that are no taller than `tallest`, or as many as there are.
+fn steps_up_to(frame: Frame, count: Count, needed: Count, tallest: Size) -> List<Direction> {
+  require tallest <= frame.height, (needed - 1) * tallest < frame.height
+  claim every direction in result { is_fair(direction, frame, needed) }
+  claim geometry.are_different(result)
+
   narrowest = frame.width.ceil_div(needed)
   widest = if needed == 1 { max_side } else { (frame.width - 1) / (needed - 1) }
-  tallest = if needed == 1 { frame.height } else { tallest_step(frame, count, needed) }
-
   var chosen = List<Direction>()
   for across in narrowest..widest + 1 {
     for q in reverse 1..tallest + 1 {
@@ -65,7 +83,7 @@ pub fn choose(frame: Frame, count: Count, needed: Count) -> List<Direction> {
     }
   }
 
-  fail TooFewDirections { found: chosen.size }
+  chosen
 }
 
 // Taller steps uncover more with each shadow, but the tallest fair ones would give nearly
@@ -80,9 +98,32 @@ fn tallest_step(frame: Frame, count: Count, needed: Count) -> Size {
   require 2 <= needed <= count
   claim (needed - 1) * result < frame.height
 
+  min(frame.height / (needed + 1), frame.height / 4 / steps_at_corner(count, needed))
+}
+
+// How many steps' heights can be uncovered above a corner of the middle half.
+fn steps_at_corner(count: Count, needed: Count) -> Size {
+  require needed <= count
+
   leaning_one_way = min(needed - 1, count.ceil_div(2))
   outer_columns = needed / 4
-  min(frame.height / (needed + 1), frame.height / 4 / (leaning_one_way - outer_columns))
+  leaning_one_way - outer_columns
+}
+
+// `tallest_step` supposes that every step is that tall. Where few heights are prime to the width,
+// most are far lower, and a taller one does no harm. These are its two limits, for the real
+// heights.
+fn hide_the_middle(chosen: [Direction], frame: Frame, count: Count, needed: Count) -> Bool {
+  require needed <= count
+
+  // No fewer steps lean to the right than to the left.
+  rightward = chosen.filter(direction => direction.p > 0)
+  total_of_tallest(chosen, needed - 1) + 2 * total_of_tallest(chosen, 1) <= frame.height
+    and total_of_tallest(rightward, steps_at_corner(count, needed)) <= frame.height / 4
+}
+
+fn total_of_tallest(steps: [Direction], count: Size) -> Int {
+  steps.map(step => Int(step.q)).sorted().last_items(count).sum()
 }
 
 // Whichever fair directions a player has gathered, they're enough just if there are `needed`.

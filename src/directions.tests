@@ -153,3 +153,16 @@ test "with one to go, steps of mixed widths can open 26 of the middle half's 38 
     choose(picture.frame, 64, 4).last_items(3).map(direction => mojette.cast(picture, direction))
   expect open_columns(picture, shadows).size == 26
 }
+
+test "steps that are taller than usual keep the middle half hidden too" {
+  (width, height, needed) = each((20, 32, 5), (24, 36, 6), (35, 36, 7), (32, 61, 8), (205, 200, 12))
+  picture = noise(width, height, 3)
+  chosen = choose(picture.frame, needed, needed)
+  expect chosen.any(direction => direction.q > tallest_step(picture.frame, needed, needed))
+  step = width.ceil_div(needed)
+  for left_out in 0..needed {
+    var shadows = chosen.map(direction => mojette.cast(picture, direction))
+    _ = shadows.remove(left_out)
+    expect open_columns(picture, shadows).all(x => x % step >= step - (needed * step - width))
+  }
+}
