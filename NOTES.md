@@ -1,11 +1,7 @@
 # Notes
 
 ## Open questions
-- SPEC.md says that a damaged or foreign file is refused, but not what becomes of the good files beside it. For now the whole command stops and names the file, so that a player can't miss it.
-- Should the default width be 648? At 640, which 12 doesn't divide, slits show 14% of the middle half with one shadow to go. It stays 640 for now, so that an earlier `make` command still replaces a lost file.
-- Should `make` choose other directions, or refuse some puzzles? Today's can show a little of the middle with two shadows to go and, if their widths differ, most of it with one. Mixed widths also peel hundreds of times slower in a large picture. They stay for now, for the same reason.
-- Does it matter that a player can look at the sums themselves? With `--need 2`, one shadow drawn as a gray picture plainly shows the trail and the X. Hiding that would take a new file format, such as one that scrambles the picture before it's cast.
-- Should `make` clear its drafts after Ctrl-C? For now they stay in a hidden folder, which may be large, and the next try says that the folder isn't empty.
+None.
 
 ## Rules that must always hold
 1. Any collection that meets the Katz criterion restores the picture exactly.
@@ -15,6 +11,7 @@
 5. When I set a puzzle that needs some number of shadows, any that many restore it, and no fewer do.
 6. The program never overwrites a shadow.
 7. A million pixels with a dozen shadows come back in seconds.
+8. A `make` command that gives its size and seed writes the same files as before. So the directions for a given size, and the format, stay as they are.
 
 ## Other rules
 - Two files belong to one puzzle if they came from the same picture and the same directions. So the same `make` command with the same seed replaces a lost file.
@@ -22,9 +19,9 @@
 - `make` refuses a folder that isn't empty. If it's stopped partway, it leaves only whole shadows, but perhaps not all of them, beside a hidden folder of drafts, and the folder has to be emptied for another try.
 - `make` refuses a picture that's too small for its shadows. As a guide, each side should be `--need` squared, and more for many spare shadows, but some larger sizes are refused too, such as 205 by 144 for a dozen. A puzzle has at most 65,535 shadows, and each file has 32 bytes for every one of them.
 - The middle half of the picture, each way, stays hidden with two shadows to go, except that with `--need` of 8 or more, a sliver may show at its corners. If all the steps have one width, that's narrower than a quarter of `--need` pixels, and the slits that may open with one to go are each narrower than `--need` pixels. If they don't, most of it may show.
-- Shadows aren't encryption. A player who studies the sums can guess at pixels that peeling leaves unknown.
+- Shadows aren't encryption. A player who studies the sums can guess at pixels that peeling leaves unknown. With `--need 2`, one shadow drawn as a gray picture shows the trail and the X.
 - A message may have the letters A to Z, which become capitals, digits, spaces and `. , ! ? ' - :`. One that has anything else, or can't fit, is refused.
 - A shadow may come through a pipe, which is held in memory.
-- If several files are bad, the first one is named. A file that's rewritten while it's being read may be refused as damaged.
+- One bad file stops the whole command, and is named. If several are bad, that's the first. A file that's rewritten while it's being read may be refused as damaged.
 - `peel` exits with 0 even if the picture is incomplete. Its `--out` replaces any plain file but a shadow, and refuses a pipe, or a device other than /dev/null.
 - A terminal with fewer than 256 colors gets the drawing without colors.
