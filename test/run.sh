@@ -42,6 +42,13 @@ cmp out whole
 expect_text err "isn't a shadow file"
 [ ! -e drained ] || { echo "check read all 50 MB of a pipe that isn't a shadow"; exit 1; }
 
+# Output that's lost is reported, as a file that can't be written is.
+to_full_disk() { "$PROGRAM" "$@" > /dev/full; }
+expect_exit 2 to_full_disk check hunt/*
+expect_text err 'the disk is full'
+expect_exit 2 to_full_disk make unheard
+expect_text err 'the disk is full'
+
 # There may be more shadows than files that can be open at once.
 (
   ulimit -n 100
