@@ -68,8 +68,13 @@ Command is cli.Cli
 data Failure { message: Text }
 
 fn main() -> u8 {
-  command = cli.read<Command>("shadows") catch e { return cli.report(e) }
-  run(command) catch e {
+  {
+    exit_code = run()
+
+    // Prints are buffered and can't fail, so this is where lost output is noticed.
+    io.with_stdout(_ => {})
+    exit_code
+  } catch e {
     match e {
       Failure(failure) => report(2, failure.message)
       io.Error(error) => report(2, "{error}")
@@ -82,7 +87,9 @@ fn report(exit_code: u8, message: Str) -> u8 {
   io.report(exit_code, "shadows: {system.unquoted_line(message)}")
 }
 
-fn run(command: Command) -> u8 {
+fn run() -> u8 {
+  // `cli.read` would print the help and quit, with no look at whether that was lost.
+  command = cli.read<Command>("shadows", prints_help: false) catch e { return cli.report(e) }
   match command {
     :make(folder, options) => make(folder, options)
     :check(files) => check(given(files))
