@@ -1,0 +1,37 @@
+#!/usr/bin/env python3
+# Stops the built program, $PROGRAM, while it makes a large puzzle.
+import glob, os, signal, subprocess, time
+
+BIG = ["--width", "16000", "--height", "12000"]
+
+
+def start(folder, options):
+    # A test runner may have been started with some of these ignored, which a child inherits.
+    def restore_signals():
+        for kind in [signal.SIGINT, signal.SIGTERM, signal.SIGHUP]:
+            signal.signal(kind, signal.SIG_DFL)
+
+    return subprocess.Popen([os.environ["PROGRAM"], "make", folder, *options],
+                            stdout=subprocess.PIPE, stderr=subprocess.PIPE,
+                            preexec_fn=restore_signals)
+
+
+def wait_for_drafts(process, folder):
+    while not any(os.path.getsize(path) > 0 for path in glob.glob(f"{folder}/.drafts-*/*")):
+        assert process.poll() is None, process.communicate()
+        time.sleep(0.001)
+
+
+def stop(folder, options, kind):
+    process = start(folder, options)
+    try:
+        wait_for_drafts(process, folder)
+        process.send_signal(kind)
+        output, _ = process.communicate(timeout=5)
+    finally:
+        process.kill()
+    assert (process.returncode, output) == (-kind, b""), (process.returncode, output)
+
+
+stop("big", BIG, signal.SIGINT)
+assert os.listdir("big") == [], os.listdir("big")
