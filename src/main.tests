@@ -6,6 +6,7 @@ import server/scenarios {
 
 import sha256 { sha256 }
 import sim
+import unix
 import ./mojette
 import ./plain_peeling
 import ./plain_png
@@ -88,6 +89,87 @@ test "whatever fails, make leaves only whole files, and all of them if it succee
       file = read_file_bytes("again/0{number}.shadow")
       expect file == contents("hunt/0{number}.shadow") or (file is none and exit_code != 0)
     }
+  })
+}
+
+// Every file and folder below this one, by its path.
+fn entries_of(folder: Str) -> List<Text> {
+  paths = main_host().edit_disk(disk => disk.files.keys() + disk.folders.keys())
+  paths.filter(path => path.starts_with("{folder}/")).sorted()
+}
+
+// Makes `with_puzzle`'s puzzle again in this folder. Just before the given file operation, this
+// calls `meanwhile` and sends a signal. Returns what that call did, or none if make had ended by
+// then.
+fn interrupt_make<R: Owned>(
+  folder: Str,
+  operation: Int,
+  kind: unix.SignalKind,
+  meanwhile: concurrent fn() -> R,
+) -> R? {
+  process = start_command("make {folder} {small} --seed 7")
+  (exit_code, done) = sim.pause_at_file_operation(
+    operation,
+    1m,
+    () => process.wait_for_exit(3s),
+    _ => {
+      outcome = meanwhile()
+      process.signal(kind)
+      outcome
+    },
+  )
+
+  expect exit_code == if done is none { 0 } else { Int(kind.exit_code()) }
+  expect process.stderr() == ""
+  done
+}
+
+test "whenever make is stopped, it leaves no shadows or all of them, and no drafts" with scenarios {
+  kind: unix.SignalKind = each(:int, :term, :hup)
+  with_puzzle(() => {
+    var operation = 1
+    loop {
+      folder = "try{operation}"
+      if interrupt_make(folder, operation, kind, () => true) is none { break }
+      if entries_of(folder).is_empty() {
+        expect run_command("make {folder} {small} --seed 7").exit_code == 0
+      }
+
+      expect entries_of(folder) == List.filled_by(4, at => "{folder}/0{at + 1}.shadow")
+      for number in 1..=4 {
+        expect contents("{folder}/0{number}.shadow") == contents("hunt/0{number}.shadow")
+      }
+
+      operation += 1
+    }
+
+    expect operation > 20
+  })
+}
+
+// Once there's a folder of drafts, puts a file in it and beside it, where the name is free.
+fn plant(folder: Str, name: Str) -> List<Text> {
+  drafts = entries_of(folder).first_where(path => path.contains("/.drafts-")) else return []
+  paths: List<Text> = ["{drafts}/{name}", "{folder}/{name}"]
+  free = paths.filter(path => read_file_bytes(path) is none)
+  for path in free { write_file(path, "mine") }
+  free
+}
+
+test "whenever make is stopped, it keeps whatever else has come, even among its drafts"
+    with scenarios {
+  name = each("note", "01.shadow", "04.shadow")
+  with_tool(() => {
+    var operation = 1, among_drafts = 0
+    loop {
+      folder = "try{operation}"
+      planted = interrupt_make(folder, operation, :int, () => plant(folder, name)) else break
+      for path in planted { expect contents(path) == "mine".bytes }
+      among_drafts += planted.count(path => path.contains("/.drafts-"))
+      operation += 1
+    }
+
+    expect among_drafts > 0
   })
 }
 

@@ -32,8 +32,19 @@ pub fn publish(folder: Path, picture: Picture, directions: [Direction]) {
   claim before io.File.write_at(file, _, _) { is_created(file.name) }
   claim before io.rename_new(from, _, _) { io.create_new(from) returned _ }
 
-  // It only removes its hidden folder, whose name was free, and it moves nothing into that.
-  claim before io.remove_tree(path, _) {
+  // It only removes drafts that it has created, and then their hidden folder, whose name was free.
+  // It moves nothing into that.
+  claim io.remove_tree never called
+  claim before io.remove(path, _) {
+    io.create_new(path) returned _
+      and any Random.below(_) returned number {
+        any index in 0..directions.size {
+          path == shadow_path(drafts_folder(folder, number), index)
+        }
+      }
+  }
+
+  claim before io.remove_folder_if_empty(path, _) {
     io.exists(path) returned false
       and any Random.below(_) returned number { path == drafts_folder(folder, number) }
   }

@@ -4,6 +4,9 @@ import glob, os, signal, subprocess, time
 
 BIG = ["--width", "16000", "--height", "12000"]
 
+# Each of these is written at one go, so the disk gives it no pause in which to notice a signal.
+MANY = ["--width", "200", "--height", "200", "--shadows", "20000", "--need", "1"]
+
 
 def start(folder, options):
     # A test runner may have been started with some of these ignored, which a child inherits.
@@ -17,7 +20,7 @@ def start(folder, options):
 
 
 def wait_for_drafts(process, folder):
-    while not any(os.path.getsize(path) > 0 for path in glob.glob(f"{folder}/.drafts-*/*")):
+    while not any(os.path.getsize(path) > 0 for path in glob.glob(f"{folder}/.drafts-*/01.shadow")):
         assert process.poll() is None, process.communicate()
         time.sleep(0.001)
 
@@ -33,5 +36,7 @@ def stop(folder, options, kind):
     assert (process.returncode, output) == (-kind, b""), (process.returncode, output)
 
 
-stop("big", BIG, signal.SIGINT)
-assert os.listdir("big") == [], os.listdir("big")
+for options in [BIG, MANY]:
+    for kind in [signal.SIGINT, signal.SIGTERM, signal.SIGHUP]:
+        stop("big", options, kind)
+        assert os.listdir("big") == [], os.listdir("big")
