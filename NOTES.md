@@ -12,11 +12,14 @@ None.
 6. The program never overwrites a shadow.
 7. A million pixels with a dozen shadows come back in seconds.
 8. A `make` command that gives its size and seed writes the same files as before. So the directions for a given size, and the format, stay as they are.
+9. Clearing drafts never removes a finished shadow, or anything that this run didn't create.
 
 ## Other rules
 - Two files belong to one puzzle if they came from the same picture and the same directions. So the same `make` command with the same seed replaces a lost file.
 - A file whose sums were edited and whose hashes were mended belongs to another puzzle. `check` can only notice that beside a genuine file. `peel` also refuses it if its sums contradict the pixels that are found.
-- `make` refuses a folder that isn't empty. If it's stopped partway, it leaves only whole shadows, but perhaps not all of them, beside a hidden folder of drafts, and the folder has to be emptied for another try.
+- `make` refuses a folder that isn't empty.
+- After Ctrl-C, a request to terminate or a hangup, `make` clears its drafts and ends by that signal, printing nothing more. It leaves no shadows, or all of them if it had begun to name them. That takes as long as the disk needs to free the drafts, about a second for each 3 GB, and it gives up after a minute.
+- If `make` is killed outright, it leaves only whole shadows, but perhaps not all of them, beside a hidden folder of drafts. A later `make` doesn't remove those.
 - If `make`'s output is lost, the shadows stay, though it exits with 2. A reader that goes away, as with `| head`, ends any command quietly with 141.
 - `make` refuses a picture that's too small for its shadows. As a guide, each side should be `--need` squared, and more for many spare shadows, but some larger sizes are refused too, such as 205 by 144 for a dozen. A puzzle has at most 65,535 shadows, and each file has 32 bytes for every one of them.
 - The middle half of the picture, each way, stays hidden with two shadows to go, except that with `--need` of 8 or more, a sliver may show at its corners. If all the steps have one width, that's narrower than a quarter of `--need` pixels, and the slits that may open with one to go are each narrower than `--need` pixels. If they don't, most of it may show.

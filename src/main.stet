@@ -3,15 +3,17 @@ import cli
 import cores
 import file_changes { Writer }
 import io
+import sockets
 import system
 import tasks
 import terminal
+import unix
 import ./banner
 import ./collection { Collection }
 import ./directions { Count }
 import ./font
 import ./gathering { Proposal, Refusal }
-import ./geometry { Frame, Side }
+import ./geometry { Direction, Frame, Side }
 import ./mojette { Picture }
 import ./png
 import ./preview
@@ -22,7 +24,7 @@ import ./treasure_map
 import ./view { View }
 
 // Only `save_png` can replace a file, and it looks first. Of the other calls, three could do harm:
-// `open_to_write`, `write_at` and `remove_tree`. `publish` claims that it keeps those to its
+// `open_to_write`, `write_at` and `remove`. `publish` claims that it keeps those to its
 // drafts.
 claim never uses files except [
   files.read,
@@ -34,7 +36,7 @@ claim never uses files except [
   io.File.sync,
   io.open_to_write,
   io.File.write_at,
-  io.remove_tree,
+  io.remove,
   save_png,
 ]
 
@@ -67,6 +69,9 @@ Command is cli.Cli
 // What was asked for can't be done.
 data Failure { message: Text }
 
+// The program was asked to stop, and has cleaned up.
+data Stopped { signal: unix.SignalKind }
+
 fn main() -> u8 {
   {
     exit_code = run()
@@ -79,6 +84,11 @@ fn main() -> u8 {
       Failure(failure) => report(2, failure.message)
       io.Error(error) => report(2, "{error}")
       Refusal(refusal) => report(3, refusal.message)
+      Stopped(stopped) => {
+        // Shells expect a program to end by the signal that it received.
+        Signals.exit_with_signal(stopped.signal)
+        stopped.signal.exit_code()
+      }
     }
   }
 }
@@ -127,7 +137,7 @@ fn make(folder: cli.File, options: Make) -> u8 {
   io.make_folders(folder.path())
   if not io.list_names(folder.path()).is_empty() { fail occupied }
 
-  publishing.publish(folder.path(), picture, chosen) catch io.Error { reason: :exists, .. } {
+  publish_until_signal(folder.path(), picture, chosen) catch io.Error { reason: :exists, .. } {
     fail occupied
   }
 
@@ -135,6 +145,22 @@ fn make(folder: cli.File, options: Make) -> u8 {
   Console.print("Any {needed} will restore it, and fewer won't.")
   Console.print("Keep the seed to yourself, since it draws the picture: {seed}")
   0
+}
+
+// Clearing the drafts is far quicker than this, unless the disk is stuck.
+const time_to_clear_drafts = 1m
+
+// Until now there was nothing to clear, so a signal could end the program at once.
+fn publish_until_signal(folder: Path, picture: Picture, chosen: [Direction]) {
+  claim if succeeds { publishing.publish returned _ }
+
+  (trouble, received) = sockets.until_signal([:int, :term, :hup], time_to_clear_drafts, () => {
+    publishing.publish(folder, picture, chosen) catch e { return some(e) }
+    none
+  })
+
+  if received is some(signal) { fail Stopped { signal } }
+  if trouble is some(error) { fail error }
 }
 
 fn draw(frame: Frame, seed: u64, message: Str) -> Picture {

@@ -5,13 +5,15 @@
 import cores
 import io
 import sha256 { sha256_of }
+import sockets
 import tasks
 import ./geometry { Direction }
 import ./hashing { Digest }
 import ./mojette { Picture }
 import ./shadow_file { Label, PartEncoder, Puzzle, part_of }
 
-// Fails with `exists` if one of the names is taken.
+// Fails with `exists` if one of the names is taken. If it fails or is canceled, it clears its
+// drafts.
 pub fn publish(folder: Path, picture: Picture, directions: [Direction]) {
   require 1 <= directions.size <= 65_535
 
@@ -34,7 +36,6 @@ pub fn publish(folder: Path, picture: Picture, directions: [Direction]) {
 
   // It only removes drafts that it has created, and then their hidden folder, whose name was free.
   // It moves nothing into that.
-  claim io.remove_tree never called
   claim before io.remove(path, _) {
     io.create_new(path) returned _
       and any Random.below(_) returned number {
@@ -55,25 +56,58 @@ pub fn publish(folder: Path, picture: Picture, directions: [Direction]) {
 
   drafts = drafts_folder(folder, Random.below(1 << 62))
   if io.exists(drafts) { fail io.error(drafts, :exists) }
-  io.make_folders(drafts, durable: false)
+
+  // The drafts from `named` up to `created` are this run's to remove.
+  var named: Size = 0, created: Size = 0
   {
+    io.make_folders(drafts, durable: false)
+    while created < directions.size {
+      invariant created <= directions.size and has_created(drafts, 0, created)
+
+      stop_if_canceled(drafts)
+      _ = io.create_new(shadow_path(drafts, created), replacing: none)
+      created += 1
+    }
+
     write_drafts(drafts, picture, directions)
 
-    // The names are taken in order, so of two setters, the one who's second takes none.
-    for index in 0..directions.size {
-      invariant every done in 0..index {
+    // The names are taken in order, so of two setters, the one who's second takes none. A cancel
+    // doesn't stop a rename, so it can't leave half a puzzle.
+    while named < created {
+      invariant every done in 0..named {
         io.rename_new(shadow_path(drafts, done), shadow_path(folder, done)) returned _
       }
 
-      io.rename_new(shadow_path(drafts, index), shadow_path(folder, index), durable: false)
+      io.rename_new(shadow_path(drafts, named), shadow_path(folder, named), durable: false)
+      named += 1
     }
+
+    _ = io.remove_folder_if_empty(drafts, durable: false)
   } catch e {
-    io.remove_tree(drafts) catch _ {}  // The first failure is the one to report.
+    // A second Ctrl-C would otherwise end the program with the job half done.
+    sockets.ignore_signals([:int], () => {
+      tasks.uncanceled(forever, () => clear_drafts(drafts, named, created))
+    })
+
     fail e
   }
 
-  _ = io.remove_folder_if_empty(drafts, durable: false)
   io.sync(folder)
+}
+
+// This follows another failure, which is the one to report.
+fn clear_drafts(drafts: Path, start: Size, end: Size) {
+  // Freeing a gigabyte can take half a second.
+  _ = cores.map(List.filled_by(end - start, at => start + at), index => {
+    io.remove(shadow_path(drafts, index), durable: false) catch _ {}
+  })
+
+  _ = io.remove_folder_if_empty(drafts, durable: false) catch _ { false }
+}
+
+// A cancel only arrives at a wait, and neither creating a file nor writing to it is one.
+fn stop_if_canceled(drafts: Path) {
+  if not tasks.yield_now() { fail io.error(drafts, :canceled) }
 }
 
 spec fn is_good(
@@ -119,6 +153,10 @@ spec fn is_created(name: Str) -> Bool {
   any io.create_new(path, _) returned _ { path.display() == name }
 }
 
+spec fn is_draft(name: Str, drafts: Path, count: Size) -> Bool {
+  any index in 0..count { name == shadow_path(drafts, index).display() }
+}
+
 spec fn has_created(drafts: Path, start: Size, end: Size) -> Bool {
   every index in start..end { io.create_new(shadow_path(drafts, index)) returned _ }
 }
@@ -129,7 +167,11 @@ fn name_of(index: Size) -> Text { "{(index + 1).zero_pad(2)}.shadow" }
 
 fn write_drafts(drafts: Path, picture: Picture, directions: [Direction]) {
   require 1 <= directions.size <= 65_535
-  claim if succeeds { has_created(drafts, 0, directions.size) }
+  claim before io.open_to_write(path, _, _) {
+    any index in 0..directions.size { path == shadow_path(drafts, index) }
+  }
+
+  claim before io.File.write_at(file, _, _) { is_draft(file.name, drafts, directions.size) }
   claim if succeeds {
     any shadow_file.puzzle_part(_, _) returned header {
       every index, direction in directions {
@@ -141,8 +183,6 @@ fn write_drafts(drafts: Path, picture: Picture, directions: [Direction]) {
 
   groups = hashing.groups(directions.size, cores.count())
   by_group = cores.map(groups, group => write_parts(drafts, picture, directions, group))
-  prove every group in groups { has_created(drafts, group.start, group.end) }
-  prove has_created(drafts, 0, directions.size)
   prove every group in groups {
     has_parts(drafts, picture, directions, group.start, group.end)
   }
@@ -217,6 +257,7 @@ spec fn are_digests(
 }
 
 fn write_headers(drafts: Path, header: [u8], group: hashing.Group) {
+  claim before io.File.write_at(file, _, _) { is_draft(file.name, drafts, group.end) }
   claim if succeeds { have_header(drafts, header, group.start, group.end) }
 
   for index in group.start..group.end {
@@ -230,26 +271,27 @@ fn write_headers(drafts: Path, header: [u8], group: hashing.Group) {
 
 const pieces_between_syncs = 16
 
-// Makes a draft for each of the group's directions, with all but its puzzle's part.
+// Fills the empty draft for each of the group's directions, with all but its puzzle's part.
 fn write_parts(
   drafts: Path,
   picture: Picture,
   directions: [Direction],
   group: hashing.Group,
 ) -> List<Digest> {
-  claim if succeeds { has_created(drafts, group.start, group.end) }
+  claim before io.File.write_at(file, _, _) { is_draft(file.name, drafts, group.end) }
   claim if succeeds {
     has_parts(drafts, picture, directions, group.start, group.end)
   }
 
   claim if succeeds { are_digests(result, picture, directions, group) }
 
+  stop_if_canceled(drafts)
   var files = List<io.File>()
   for index in group.start..group.end {
-    // This is why the pieces can only go to new files.
-    invariant every file in files { is_created(file.name) }
+    // This is why the pieces can only go to drafts.
+    invariant every file in files { is_draft(file.name, drafts, group.end) }
 
-    files.push(io.create_new(shadow_path(drafts, index), replacing: none))
+    files.push(io.open_to_write(shadow_path(drafts, index), create: false))
   }
 
   var encoder = PartEncoder(picture, directions[group.start..group.end], directions.size)

@@ -1,8 +1,9 @@
+import sockets { FakeSignals }
 import system { FakeDisk }
 import ./directions
 import ./samples { noise }
 
-with Fs, Disk, FileInfo, FileControl = FakeDisk.new()
+with Fs, Disk, FileInfo, FileControl = FakeDisk.new(), Signals = FakeSignals.new()
 
 test "a shadow that arrives after the folder was found empty is kept, and the drafts aren't" {
   picture = noise(24, 32, 1)

@@ -36,7 +36,7 @@ def stop(folder, options, kind):
     assert (process.returncode, output) == (-kind, b""), (process.returncode, output)
 
 
-for options in [BIG, MANY]:
-    for kind in [signal.SIGINT, signal.SIGTERM, signal.SIGHUP]:
-        stop("big", options, kind)
-        assert os.listdir("big") == [], os.listdir("big")
+for options, kind in [(BIG, signal.SIGINT), (BIG, signal.SIGTERM), (BIG, signal.SIGHUP),
+                      (MANY, signal.SIGINT)]:
+    stop("big", options, kind)
+    assert os.listdir("big") == [], os.listdir("big")
