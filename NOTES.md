@@ -17,7 +17,7 @@ None.
 ## Other rules
 - Two files belong to one puzzle if they came from the same picture and the same directions. So the same `make` command with the same seed replaces a lost file.
 - A file whose sums were edited and whose hashes were mended belongs to another puzzle. `check` can only notice that beside a genuine file. `peel` also refuses it if its sums contradict the pixels that are found.
-- `make` refuses a folder that isn't empty.
+- `make` refuses a folder that isn't empty. If all that's in it is hidden, the refusal names the first such entry, in order of name.
 - After Ctrl-C, a request to terminate or a hangup, `make` clears its drafts and ends by that signal, printing nothing more. It leaves no shadows, or all of them if it had begun to name them. That takes as long as the disk needs to free the drafts, about a second for each 3 GB, and it gives up after a minute.
 - If `make` is killed outright, it leaves only whole shadows, but perhaps not all of them, beside a hidden folder of drafts. A later `make` doesn't remove those.
 - If `make`'s output is lost, the shadows stay, though it exits with 2. A reader that goes away, as with `| head`, ends any command quietly with 141.

@@ -133,12 +133,16 @@ fn make(folder: cli.File, options: Make) -> u8 {
   seed = options.seed else Random.bytes(8).load_le64(0)
   picture = draw(frame, seed, options.message)
 
-  occupied = Failure { message: "{folder} isn't empty, and each puzzle needs its own folder" }
+  occupied = "{folder} isn't empty, and each puzzle needs its own folder"
   io.make_folders(folder.path())
-  if not io.list_names(folder.path()).is_empty() { fail occupied }
+  names = io.list_names(folder.path())
+  if names.any(name => not name.starts_with(".")) { fail Failure { message: occupied } }
+  if names.first() is some(name) {
+    fail Failure { message: "{occupied}. It holds {name}, which is hidden" }
+  }
 
   publish_until_signal(folder.path(), picture, chosen) catch io.Error { reason: :exists, .. } {
-    fail occupied
+    fail Failure { message: occupied }
   }
 
   Console.print("Wrote {options.shadows.with_noun("shadow", "shadows")} of a {frame} picture.")

@@ -73,6 +73,21 @@ test "make leaves an earlier puzzle alone" with scenarios {
   })
 }
 
+test "if all that's in a refused folder is hidden, the first of it is named" with scenarios {
+  with_tool(() => {
+    refusal = "hunt isn't empty, and each puzzle needs its own folder"
+    write_file("hunt/.drafts-17/01.shadow", "half written")
+    expect run_command("make hunt") == failure(2, "{refusal}. It holds .drafts-17, which is hidden")
+
+    for name in [".zebra", ".DS_Store", ".keep"] { write_file("hunt/{name}", "") }
+    expect run_command("make hunt") == failure(2, "{refusal}. It holds .DS_Store, which is hidden")
+
+    write_file(each("hunt/#note", "hunt/note"), "")
+    expect run_command("make hunt") == failure(2, refusal)
+    expect contents("hunt/.drafts-17/01.shadow") == "half written".bytes
+  })
+}
+
 test "two setters who pick one folder at once don't mix their puzzles" with scenarios {
   with_tool(() => check_concurrent("make hunt {small} --seed 1", "make hunt {small} --seed 2"))
 }
