@@ -204,6 +204,25 @@ test "make refuses a puzzle that can't be set" with scenarios {
   })
 }
 
+// The frame of the puzzle in hunt/, and the directions of its first `count` files.
+fn read_puzzle(count: Int) -> (Frame, List<Direction>) {
+  labels = List.filled_by(
+    count,
+    at => samples.decode(contents("hunt/{(at + 1).zero_pad(2)}.shadow")).label,
+  )
+  (labels[0].puzzle.frame, labels.map(label => label.direction))
+}
+
+test "with no size given, one shadow fewer than needed shows none of the middle" with scenarios {
+  (count, needed) = each((30, 18), (24, 12), (12, 12))
+  with_tool(() => {
+    made = run_command("make hunt --shadows {count} --need {needed} --seed 1")
+    expect made.exit_code == 0 and made.stderr == ""
+    (frame, chosen) = read_puzzle(count)
+    expect not samples.shows_the_middle(frame, chosen.last_items(needed - 1))
+  })
+}
+
 test "check says whether the shadows are enough, and counts a copy once" with scenarios {
   with_puzzle(() => {
     write_file("copy", contents("hunt/01.shadow"))

@@ -5,7 +5,7 @@ import ./bundles { Grid }
 import ./geometry { Direction, Frame }
 import ./hashing { Hash }
 import ./mojette { Picture, Shadow }
-import ./plan { Known }
+import ./plan { Known, Plan }
 import ./shadow_file { Label }
 import ./view { View }
 
@@ -59,6 +59,19 @@ pub fn view_of(frame: Frame, pixels: [u8?]) -> View {
 pub fn pixels_of(shown: View) -> List<u8?> {
   width = shown.frame().width
   List.filled_by(shown.frame().area(), at => shown.pixel(at % width, at / width))
+}
+
+// Whether peeling with these directions reveals a pixel that's wholly in the middle half, each way.
+pub fn shows_the_middle(frame: Frame, directions: [Direction]) -> Bool {
+  plan = Plan(frame, directions)
+  shown = View.blank(plan.grid, plan.known)
+  for y in frame.height.ceil_div(4)..3 * frame.height / 4 {
+    for x in frame.width.ceil_div(4)..3 * frame.width / 4 {
+      if shown.pixel(x, y) is not none { return true }
+    }
+  }
+
+  false
 }
 
 pub data ShadowFile { label: Label, shadow: Shadow }
