@@ -223,6 +223,26 @@ test "with no size given, one shadow fewer than needed shows none of the middle"
   })
 }
 
+test "unless make warns, no collection that's too small shows any of the middle" (
+  across: u8,
+  down: u8,
+  spare: u8,
+  pick: u8,
+) with scenarios {
+  (width, height, needed) = (8 + Int(across) % 64, 16 + Int(down) % 64, 1 + Int(pick) % 5)
+  count = needed + spare % 6
+  with_tool(() => {
+    made =
+      run_command("make hunt --width {width} --height {height} --shadows {count} --need {needed}")
+
+    if made.stderr.contains("hasn't room") { return }
+    expect made.exit_code == 0
+    (frame, chosen) = read_puzzle(count)
+    expect made.stderr.contains("some of the middle may show")
+      or samples.hide_the_middle(frame, chosen, needed)
+  })
+}
+
 test "check says whether the shadows are enough, and counts a copy once" with scenarios {
   with_puzzle(() => {
     write_file("copy", contents("hunt/01.shadow"))

@@ -74,6 +74,21 @@ pub fn shows_the_middle(frame: Frame, directions: [Direction]) -> Bool {
   false
 }
 
+// Tries every collection that's one short. A smaller one reveals no more.
+pub fn hide_the_middle(frame: Frame, chosen: [Direction], needed: Int) -> Bool {
+  for subset in u64(0)..u64(1) << chosen.size {
+    if subset.count_ones() != needed - 1 { continue }
+    var gathered = List<Direction>()
+    for at, direction in chosen {
+      if (subset >> at) & 1 == 1 { gathered.push(direction) }
+    }
+
+    if shows_the_middle(frame, gathered) { return false }
+  }
+
+  true
+}
+
 pub data ShadowFile { label: Label, shadow: Shadow }
 
 // Decodes a file that's all in memory.
