@@ -13,6 +13,7 @@ None.
 7. A million pixels with a dozen shadows come back in seconds.
 8. A `make` command that gives its size and seed writes the same files as before. So the directions for a given size, and the format, stay as they are.
 9. Clearing drafts never removes a finished shadow, or anything that this run didn't create.
+10. Unless `make` warned me, no collection that's too small shows any pixel that lies wholly in the picture's middle half, each way.
 
 ## Other rules
 - Two files belong to one puzzle if they came from the same picture and the same directions. So the same `make` command with the same seed replaces a lost file.
@@ -22,7 +23,7 @@ None.
 - If `make` is killed outright, it leaves only whole shadows, but perhaps not all of them, beside a hidden folder of drafts. A later `make` doesn't remove those.
 - If `make`'s output is lost, the shadows stay, though it exits with 2. A reader that goes away, as with `| head`, ends any command quietly with 141.
 - `make` refuses a picture that's too small for its shadows. As a guide, each side should be `--need` squared, and more for many spare shadows, but some larger sizes are refused too, such as 205 by 144 for a dozen. A puzzle has at most 65,535 shadows, and each file has 32 bytes for every one of them.
-- The middle half of the picture, each way, stays hidden with two shadows to go, except that with `--need` of 8 or more, a sliver may show at its corners. If all the steps have one width, that's narrower than a quarter of `--need` pixels, and the slits that may open with one to go are each narrower than `--need` pixels. If they don't, most of it may show.
+- `make` is sure that the middle stays hidden just if `--need` is 1, or it divides the width and all the steps have one width. It warns about any other size, even one that happens to hide it. The warning comes before the files are written, and not with a refusal of the command.
 - Shadows aren't encryption. A player who studies the sums can guess at pixels that peeling leaves unknown. With `--need 2`, one shadow drawn as a gray picture shows the trail and the X.
 - A message may have the letters A to Z, which become capitals, digits, spaces and `. , ! ? ' - :`. One that has anything else, or can't fit, is refused.
 - A shadow may come through a pipe, which is held in memory.

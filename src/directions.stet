@@ -54,12 +54,19 @@ pub fn choose(frame: Frame, count: Count, needed: Count) -> List<Direction> {
   var found = 0
   for tallest in usual..tallest_fair + 1 {
     chosen = steps_up_to(frame, count, needed, tallest)
-    if tallest > usual and not hide_the_middle(chosen, frame, count, needed) { break }
+    if tallest > usual and not are_low_enough(chosen, frame, count, needed) { break }
     if chosen.size == count { return chosen }
     found = chosen.size
   }
 
   fail TooFewDirections { found }
+}
+
+// Whether it's sure that fewer than `needed` of `choose`'s directions show none of the middle half.
+// It keeps them low enough, so only their widths are in doubt. If steps overshoot the frame, some
+// columns peel a shadow early, from top to bottom.
+pub fn surely_hide_the_middle(chosen: [Direction], frame: Frame, needed: Count) -> Bool {
+  needed == 1 or chosen.all(direction => needed * direction.p.abs() == frame.width)
 }
 
 // The first `count` fair steps that are no taller than `tallest`, or as many as there are.
@@ -88,7 +95,7 @@ fn steps_up_to(frame: Frame, count: Count, needed: Count, tallest: Size) -> List
 
 // Taller steps uncover more with each shadow, but the tallest fair ones would give nearly
 // everything away before the last. This is the tallest that keeps the middle half, each way, hidden
-// till then, apart from the slits and slivers that NOTES.md describes.
+// till then, if `needed` steps span the width exactly.
 //
 // What's unknown with one shadow to go is `needed` columns of stacked boxes. A box is as tall as
 // the height that the steps leave over, and the boxes in a column are two steps apart, so they need
@@ -113,7 +120,7 @@ fn steps_at_corner(count: Count, needed: Count) -> Size {
 // `tallest_step` supposes that every step is that tall. Where few heights are prime to the width,
 // most are far lower, and a taller one does no harm. These are its two limits, for the real
 // heights.
-fn hide_the_middle(chosen: [Direction], frame: Frame, count: Count, needed: Count) -> Bool {
+fn are_low_enough(chosen: [Direction], frame: Frame, count: Count, needed: Count) -> Bool {
   require needed <= count
 
   // No fewer steps lean to the right than to the left.

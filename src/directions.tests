@@ -166,3 +166,19 @@ test "steps that are taller than usual keep the middle half hidden too" {
     expect open_columns(picture, shadows).all(x => x % step >= step - (needed * step - width))
   }
 }
+
+test "wherever it's sure that the middle is hidden, no collection that's too small shows any" {
+  (needed, spare) = (each(2..=8), each(0, 1, 3))
+  var sure_count = 0
+  for width in needed..=5 * needed {
+    for height in 1..=80 {
+      frame = Frame { width, height }
+      chosen = choose(frame, needed + spare, needed) catch _ { continue }
+      if not surely_hide_the_middle(chosen, frame, needed) { continue }
+      expect samples.hide_the_middle(frame, chosen, needed)
+      sure_count += 1
+    }
+  }
+
+  expect sure_count > 0
+}

@@ -120,6 +120,11 @@ fn make(folder: cli.File, options: Make) -> u8 {
       )
   }
 
+  claim before publishing.publish(_, picture, chosen) {
+    directions.surely_hide_the_middle(chosen, picture.frame, options.need else options.shadows)
+      or warn_of_the_middle returned _
+  }
+
   frame = Frame { width: options.width, height: options.height }
   needed = options.need else options.shadows
   chosen = directions.choose(frame, options.shadows, needed) catch _ {
@@ -141,6 +146,8 @@ fn make(folder: cli.File, options: Make) -> u8 {
     fail Failure { message: "{occupied}. It holds {name}, which is hidden" }
   }
 
+  // The warning comes first, since shadows may be left even if what follows fails.
+  if not directions.surely_hide_the_middle(chosen, frame, needed) { warn_of_the_middle() }
   publish_until_signal(folder.path(), picture, chosen) catch io.Error { reason: :exists, .. } {
     fail Failure { message: occupied }
   }
@@ -149,6 +156,10 @@ fn make(folder: cli.File, options: Make) -> u8 {
   Console.print("Any {needed} will restore it, and fewer won't.")
   Console.print("Keep the seed to yourself, since it draws the picture: {seed}")
   0
+}
+
+fn warn_of_the_middle() {
+  io.print_error("shadows: with too few shadows, some of the middle may show.")
 }
 
 // Clearing the drafts is far quicker than this, unless the disk is stuck.

@@ -243,6 +243,14 @@ test "unless make warns, no collection that's too small shows any of the middle"
   })
 }
 
+test "make doesn't warn if one shadow is enough, or if it refuses" with scenarios {
+  with_tool(() => {
+    expect run_command("make hunt --width 7 --height 1 --need 1").stderr == ""
+    expect run_command("make hunt --width 640")
+      == failure(2, "hunt isn't empty, and each puzzle needs its own folder")
+  })
+}
+
 test "check says whether the shadows are enough, and counts a copy once" with scenarios {
   with_puzzle(() => {
     write_file("copy", contents("hunt/01.shadow"))
