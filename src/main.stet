@@ -19,6 +19,7 @@ import ./png
 import ./preview
 import ./publishing
 import ./shadow_file
+import ./sizing
 import ./sources { Given }
 import ./treasure_map
 import ./view { View }
@@ -147,7 +148,10 @@ fn make(folder: cli.File, options: Make) -> u8 {
   }
 
   // The warning comes first, since shadows may be left even if what follows fails.
-  if not directions.surely_hide_the_middle(chosen, frame, needed) { warn_of_the_middle() }
+  if not directions.surely_hide_the_middle(chosen, frame, needed) {
+    warn_of_the_middle(sizing.enlarge(frame, options.shadows, needed))
+  }
+
   publish_until_signal(folder.path(), picture, chosen) catch io.Error { reason: :exists, .. } {
     fail Failure { message: occupied }
   }
@@ -158,8 +162,14 @@ fn make(folder: cli.File, options: Make) -> u8 {
   0
 }
 
-fn warn_of_the_middle() {
-  io.print_error("shadows: with too few shadows, some of the middle may show.")
+fn warn_of_the_middle(safe: Frame?) {
+  advice = if safe is some(frame) {
+    " --width {frame.width} --height {frame.height} would hide it."
+  } else {
+    ""
+  }
+
+  io.print_error("shadows: with too few shadows, some of the middle may show.{advice}")
 }
 
 // Clearing the drafts is far quicker than this, unless the disk is stuck.

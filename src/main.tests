@@ -238,8 +238,36 @@ test "unless make warns, no collection that's too small shows any of the middle"
     if made.stderr.contains("hasn't room") { return }
     expect made.exit_code == 0
     (frame, chosen) = read_puzzle(count)
-    expect made.stderr.contains("some of the middle may show")
-      or samples.hide_the_middle(frame, chosen, needed)
+    expect made.stderr.starts_with(warning) or samples.hide_the_middle(frame, chosen, needed)
+  })
+}
+
+const warning = "shadows: with too few shadows, some of the middle may show."
+
+test "the warning names a size that make takes without one, if there is any" with scenarios {
+  with_tool(() => {
+    expect run_command("make hunt {each("--width 640", "--height 400")} --seed 1")
+      == CommandResult {
+        stdout: "Wrote 12 shadows of a 640 x 400 picture.\nAny 12 will restore it, and fewer won't.\n"
+          + "Keep the seed to yourself, since it draws the picture: 1\n",
+        stderr: "{warning} --width 648 --height 400 would hide it.\n",
+      }
+
+    expect run_command("make better --width 648 --height 400").stderr == ""
+    expect run_command("make widest --width 65535 --height 4 --shadows 2").stderr == "{warning}\n"
+  })
+}
+
+test "a puzzle that's warned about is still made as it was" with scenarios {
+  with_tool(() => {
+    made = run_command("make wide --shadows 30 --need 18 --seed 1 --width 640 --height 400")
+    expect made.exit_code == 0 and made.stderr.starts_with(warning)
+    files = List.filled_by(17, at => "wide/{14 + at}.shadow").join(" ")
+    expect run_command("check {files}") == CommandResult {
+      exit_code: 1,
+      stdout: "Not enough: you have 17 of 30 shadows.\n"
+        + "Katz criterion: 629 of 640 across, or 81 of 400 down.\n",
+    }
   })
 }
 
