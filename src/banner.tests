@@ -1,5 +1,3 @@
-import ./geometry { Frame }
-
 fn blank(width: Int, height: Int) -> Picture {
   Picture { frame: Frame { width, height }, pixels: List.filled(width * height, u8(0)) }
 }
@@ -42,4 +40,17 @@ test "a message that's blank or doesn't fit leaves the picture alone" {
   add(edit picture, "  ")
   expect add(edit picture, "antidisestablishment") fails TooLong {}
   expect picture == blank(40, 30)
+}
+
+test "words fit just when they can be added" (width: u8, height: u8, lengths: List<u8>) {
+  var picture = blank(1 + Int(width), 1 + Int(height))
+  message = lengths.map(length => "m".repeat(length % 8)).join(" ")
+  is_added = {
+    add(edit picture, message)
+    true
+  } catch TooLong {} {
+    false
+  }
+
+  expect fits(words_of(message), picture.frame) == is_added
 }
