@@ -16,14 +16,15 @@ None.
 10. Unless `make` warned me, no collection that's too small shows any pixel that lies wholly in the picture's middle half, each way.
 
 ## Other rules
-- Two files belong to one puzzle if they came from the same picture and the same directions. So the same `make` command with the same seed replaces a lost file.
+- Two files belong to one puzzle if they came from the same picture and the same directions.
 - A file whose sums were edited and whose hashes were mended belongs to another puzzle. `check` can only notice that beside a genuine file. `peel` also refuses it if its sums contradict the pixels that are found.
 - `make` refuses a folder that isn't empty. If all that's in it is hidden, the refusal names the first such entry, in order of name.
 - After Ctrl-C, a request to terminate or a hangup, `make` clears its drafts and ends by that signal, printing nothing more. It leaves no shadows, or all of them if it had begun to name them. That takes as long as the disk needs to free the drafts, about a second for each 3 GB, and it gives up after a minute.
 - If `make` is killed outright, it leaves only whole shadows, but perhaps not all of them, beside a hidden folder of drafts. A later `make` doesn't remove those.
 - If `make`'s output is lost, the shadows stay, though it exits with 2. A reader that goes away, as with `| head`, ends any command quietly with 141.
 - `make` refuses a picture that's too small for its shadows. As a guide, each side should be `--need` squared, and more for many spare shadows, but some larger sizes are refused too, such as 205 by 144 for a dozen. A puzzle has at most 65,535 shadows, and each file has 32 bytes for every one of them.
-- `make` is sure that the middle stays hidden just if `--need` is 1, or it divides the width and all the steps have one width. It warns about any other size, even one that happens to hide it. The warning comes before the files are written, and not with a refusal of the command.
+- `make` warns about any size that it isn't sure of, even one that happens to hide the middle. The warning comes just before the files are written, so a command that's refused earlier has none.
+- Of two sizes with equally few pixels, `make` picks the narrower. If no size will do, it writes nothing and exits with 2.
 - The size that a warning names has the fewest pixels of those with one of the next 72 widths that `--need` divides. It may be over 2,000 either way.
 - Shadows aren't encryption. A player who studies the sums can guess at pixels that peeling leaves unknown. With `--need 2`, one shadow drawn as a gray picture shows the trail and the X.
 - A message may have the letters A to Z, which become capitals, digits, spaces and `. , ! ? ' - :`. One that has anything else, or can't fit, is refused.

@@ -101,13 +101,13 @@ test "at other widths, it stays hidden with two shadows to go, and with one, onl
   }
 }
 
-test "with the defaults, 10 shadows hide the middle half, and 11 show 44 of its 320 columns" {
+test "at 640 by 400, 10 of a dozen shadows hide the middle half, and 11 show 44 of its 320 columns" {
   picture = noise(640, 400, 3)
   shadows = choose(picture.frame, 12, 12).map(direction => mojette.cast(picture, direction))
   expect open_columns(picture, shadows[..10]).is_empty()
   expect open_columns(picture, shadows[..11]).size == 44
 
-  // README.md suggests this width instead.
+  // So `make` picks this width instead.
   wider = noise(648, 400, 3)
   cast = choose(wider.frame, 12, 12).map(direction => mojette.cast(wider, direction))
   expect open_columns(wider, cast[..11]).is_empty()

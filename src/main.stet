@@ -53,8 +53,8 @@ type Files = List<cli.File> where it.size > 0
 
 data Make {
   message: Text = "",   // words to write on the map
-  width: Side = 640,    // in pixels
-  height: Side = 400,   // in pixels
+  width: Side?,         // in pixels (default: a size that hides the middle, or 640 with --height)
+  height: Side?,        // in pixels (default: a size that hides the middle, or 400 with --width)
   shadows: Count = 12,  // how many shadows to write
   need: Count?,         // how many of them it takes to restore the picture (default: all)
   seed: u64?,           // draw the same picture as before (default: a new one)
@@ -83,6 +83,8 @@ fn main() -> u8 {
   } catch e {
     match e {
       Failure(failure) => report(2, failure.message)
+      font.MissingGlyph(missing) =>
+        report(2, "the message can't have {missing.letter}, only A to Z, digits and . , ! ? ' - :")
       io.Error(error) => report(2, "{error}")
       Refusal(refusal) => report(3, refusal.message)
       Stopped(stopped) => {
@@ -112,7 +114,7 @@ fn make(folder: cli.File, options: Make) -> u8 {
   claim if succeeds { publishing.publish returned _ }
   claim before publishing.publish(to, picture, chosen) {
     to == folder.path()
-      and picture.frame == Frame { width: options.width, height: options.height }
+      and is_as_asked(picture.frame, options)
       and directions.make_a_puzzle(
         chosen,
         picture.frame,
@@ -126,8 +128,8 @@ fn make(folder: cli.File, options: Make) -> u8 {
       or warn_of_the_middle returned _
   }
 
-  frame = Frame { width: options.width, height: options.height }
   needed = options.need else options.shadows
+  frame = frame_for(options, needed)
   chosen = directions.choose(frame, options.shadows, needed) catch _ {
     fail Failure {
       message: "a {frame} picture hasn't room for {options.shadows} directions of which exactly "
@@ -162,6 +164,31 @@ fn make(folder: cli.File, options: Make) -> u8 {
   0
 }
 
+spec fn is_as_asked(frame: Frame, options: Make) -> Bool {
+  if options.width is none and options.height is none {
+    640 <= frame.width <= 2_000 and 400 <= frame.height <= 2_000
+  } else {
+    frame == Frame { width: options.width else 640, height: options.height else 400 }
+  }
+}
+
+fn frame_for(options: Make, needed: Count) -> Frame {
+  require needed <= options.shadows
+  claim if succeeds { is_as_asked(result, options) }
+
+  if options.width is not none or options.height is not none {
+    return Frame {
+      width: options.width else sizing.usual.width,
+      height: options.height else sizing.usual.height,
+    }
+  }
+
+  sizing.pick(options.shadows, needed, options.message) else fail Failure {
+    message: "no picture up to {sizing.largest_picked} has room for this puzzle and hides its middle. "
+      + "Give --width and --height, or ask for fewer",
+  }
+}
+
 fn warn_of_the_middle(safe: Frame?) {
   advice = if safe is some(frame) {
     " --width {frame.width} --height {frame.height} would hide it."
@@ -192,14 +219,8 @@ fn draw(frame: Frame, seed: u64, message: Str) -> Picture {
   claim if succeeds { result.frame == frame }
 
   var picture = treasure_map.draw(frame, seed)
-  banner.add(edit picture, message) catch e {
-    fail Failure {
-      message: match e {
-        font.MissingGlyph(missing) =>
-          "the message can't have {missing.letter}, only A to Z, digits and . , ! ? ' - :"
-        banner.TooLong(_) => "the message doesn't fit on a {frame} picture"
-      },
-    }
+  banner.add(edit picture, message) catch banner.TooLong {} {
+    fail Failure { message: "the message doesn't fit on a {frame} picture" }
   }
 
   picture

@@ -1,9 +1,15 @@
 // Finds a size of picture whose middle stays hidden until a player has enough shadows.
+import ./banner
 import ./directions { Count }
-import ./geometry { Frame, max_side }
+import ./geometry { Frame, Side, max_side }
+
+// A side that's left out is taken from `usual`. If both are, `make` picks a frame between these
+// two.
+pub const usual = Frame { width: 640, height: 400 }
+pub const largest_picked = Frame { width: 2_000, height: 2_000 }
 
 // `make` would neither refuse this frame for its directions, nor warn about it.
-pub fn is_safe(frame: Frame, count: Count, needed: Count) -> Bool {
+fn is_safe(frame: Frame, count: Count, needed: Count) -> Bool {
   require needed <= count
 
   // There are at most two steps of one width for each height, so this saves listing them.
@@ -12,11 +18,21 @@ pub fn is_safe(frame: Frame, count: Count, needed: Count) -> Bool {
   directions.surely_hide_the_middle(chosen, frame, needed)
 }
 
+// The smallest safe frame that has room for the message.
+pub fn pick(count: Count, needed: Count, message: Str) -> Frame? {
+  require needed <= count
+  claim if succeeds and result is some(frame) {
+    is_between(usual, frame, largest_picked) and is_safe(frame, count, needed)
+  }
+
+  smallest(usual, largest_picked, count, needed, banner.words_of(message))
+}
+
 // A step whose width is prime can have nearly any height, so it needs about the lowest picture.
 // Below `max_side`, this many widths in a row always include a prime.
 const step_widths_to_try = 72
 
-// A safe frame that's no smaller than this one either way.
+// A safe frame that's no smaller than this one either way, and so has room for the same message.
 pub fn enlarge(frame: Frame, count: Count, needed: Count) -> Frame? {
   require needed <= count
   claim if result is some(larger) {
@@ -24,11 +40,12 @@ pub fn enlarge(frame: Frame, count: Count, needed: Count) -> Frame? {
   }
 
   widest = min(frame.width + step_widths_to_try * needed - 1, max_side)
-  smallest(frame, Frame { width: widest, height: max_side }, count, needed)
+  smallest(frame, Frame { width: widest, height: max_side }, count, needed, [])
 }
 
-// The safe frame from `least` to `most` that has the fewest pixels, and the narrower on a tie.
-fn smallest(least: Frame, most: Frame, count: Count, needed: Count) -> Frame? {
+// Of the safe frames from `least` to `most` that have room for the words, the one with the fewest
+// pixels, and the narrower on a tie.
+fn smallest(least: Frame, most: Frame, count: Count, needed: Count, words: [List<Text>]) -> Frame? {
   require needed <= count
   claim if result is some(frame) {
     is_between(least, frame, most) and is_safe(frame, count, needed)
@@ -41,35 +58,40 @@ fn smallest(least: Frame, most: Frame, count: Count, needed: Count) -> Frame? {
     }
 
     width = step * needed
-    var low = Int(least.height)
-    var high = if best is some(frame) {
+    tallest = if best is some(frame) {
       min(most.height, (frame.area() - 1) / width)
     } else {
       most.height
     }
 
-    if high < low { break }
-    if not is_safe(Frame { width, height: high }, count, needed) { continue }
-
-    // A safe frame stays safe as it gets taller.
-    while low < high {
-      invariant least.height <= low <= high <= most.height
-        and is_safe(Frame { width, height: high }, count, needed)
-
-      middle = (low + high) / 2
-      if is_safe(Frame { width, height: middle }, count, needed) {
-        high = middle
-      } else {
-        low = middle + 1
-      }
-    }
-
-    best = Frame { width, height: high }
+    if tallest < least.height { break }
+    roomy = lowest(width, least.height, tallest, frame => banner.fits(words, frame)) else continue
+    best =
+      lowest(width, roomy.height, tallest, frame => is_safe(frame, count, needed)) else continue
   }
 
   best
 }
 
-pub spec fn is_between(least: Frame, frame: Frame, most: Frame) -> Bool {
+// The lowest frame of this width that passes a test. Whatever is taller than that has to pass too.
+fn lowest(width: Side, from: Side, to: Side, passes: fn(Frame) -> Bool) -> Frame? {
+  require from <= to
+  claim if result is some(frame) {
+    frame.width == width and from <= frame.height <= to and passes(frame)
+  }
+
+  if not passes(Frame { width, height: to }) { return none }
+  var low = from, high = to
+  while low < high {
+    invariant from <= low <= high <= to and passes(Frame { width, height: high })
+
+    middle = (low + high) / 2
+    if passes(Frame { width, height: middle }) { high = middle } else { low = middle + 1 }
+  }
+
+  Frame { width, height: high }
+}
+
+spec fn is_between(least: Frame, frame: Frame, most: Frame) -> Bool {
   least.width <= frame.width <= most.width and least.height <= frame.height <= most.height
 }

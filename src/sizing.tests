@@ -1,23 +1,43 @@
+import random
+import ./samples
+
 // Tries every frame, and asks just what `make` would.
-fn plain_smallest(least: Frame, most: Frame, count: Count, needed: Count) -> Frame? {
+fn plain_smallest(
+  least: Frame,
+  most: Frame,
+  count: Count,
+  needed: Count,
+  words: [List<Text>],
+) -> Frame? {
   var safe = List<Frame>()
   for width in least.width..=most.width {
     for height in least.height..=most.height {
       frame = Frame { width, height }
       chosen = directions.choose(frame, count, needed) catch _ { continue }
-      if directions.surely_hide_the_middle(chosen, frame, needed) { safe.push(frame) }
+      if directions.surely_hide_the_middle(chosen, frame, needed) and banner.fits(words, frame) {
+        safe.push(frame)
+      }
     }
   }
 
   safe.min_by(frame => (frame.area(), frame.width))
 }
 
-test "the search finds what trying every frame does" (width: u8, height: u8, spare: u8, pick: u8) {
+test "the search finds what trying every frame does" (
+  width: u8,
+  height: u8,
+  spare: u8,
+  choice: u8,
+  length: u8,
+) {
   least = Frame { width: 1 + Int(width) % 100, height: 1 + Int(height) % 60 }
   most = Frame { width: least.width + 24, height: least.height + 80 }
-  needed = 1 + Int(pick) % 9
+  needed = 1 + Int(choice) % 9
   count = needed + spare % 12
-  expect smallest(least, most, count, needed) == plain_smallest(least, most, count, needed)
+  for words in [[], banner.words_of("dig it ".repeat(length % 4))] {
+    expect smallest(least, most, count, needed, words)
+      == plain_smallest(least, most, count, needed, words)
+  }
 }
 
 test "a frame is enlarged across, down or both ways" {
@@ -29,4 +49,31 @@ test "a frame is enlarged across, down or both ways" {
 test "no frame is named if none within the limits is safe" {
   expect enlarge(Frame { width: 65_535, height: 400 }, 12, 12) is none
   expect enlarge(Frame { width: 2_000, height: 2_000 }, 40_000, 2) is none
+}
+
+test "the picked frame is the one that trying every frame near it finds" {
+  (count, needed) = each((12, 12), (12, 8), (7, 7), (30, 18), (24, 12), (40, 20))
+  picked = pick(count, needed, "") else panic("no frame")
+  most = Frame { width: picked.width + 2 * needed, height: picked.height + 20 }
+  expect plain_smallest(usual, most, count, needed, []) == picked
+}
+
+// The lowest safe frames have the least to spare. Steps that are tall and lean one way uncover
+// most.
+test "a picked or enlarged frame hides the middle when many are needed too" (
+  choice: u8,
+  spare: u8,
+  seed: Int,
+) {
+  needed = 2 + Int(choice) % 30
+  count = needed + spare % 40
+  for found in [pick(count, needed, ""), enlarge(Frame { width: 1, height: 1 }, count, needed)] {
+    frame = found else continue
+    chosen = directions.choose(frame, count, needed)
+    var shuffled = chosen, rng = random.new(seed)
+    rng.shuffle(edit shuffled)
+    for order in [chosen, chosen.reversed(), chosen.sorted_by(d => d.p < 0), shuffled] {
+      expect not samples.shows_the_middle(frame, order[..needed - 1])
+    }
+  }
 }
