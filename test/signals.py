@@ -4,6 +4,9 @@ import glob, os, signal, subprocess, time
 
 BIG = ["--width", "16000", "--height", "12000"]
 
+# This takes as long to write, and far less to draw.
+POSTER = ["--width", "4000", "--height", "3000", "--shadows", "100", "--need", "2"]
+
 # Each of these is written at one go, so the disk gives it no pause in which to notice a signal.
 MANY = ["--width", "200", "--height", "200", "--shadows", "20000", "--need", "1"]
 
@@ -34,9 +37,10 @@ def stop(folder, options, kind):
     finally:
         process.kill()
     assert (process.returncode, output) == (-kind, b""), (process.returncode, output)
+    assert os.listdir(folder) == [], os.listdir(folder)
 
 
-for options, kind in [(BIG, signal.SIGINT), (BIG, signal.SIGTERM), (BIG, signal.SIGHUP),
-                      (MANY, signal.SIGINT)]:
-    stop("big", options, kind)
-    assert os.listdir("big") == [], os.listdir("big")
+stop("big", BIG, signal.SIGINT)
+for options in [POSTER, MANY]:
+    for kind in [signal.SIGINT, signal.SIGTERM, signal.SIGHUP]:
+        stop("big", options, kind)
