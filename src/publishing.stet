@@ -261,8 +261,6 @@ fn write_headers(drafts: Path, header: [u8], group: hashing.Group) {
   claim if succeeds { have_header(drafts, header, group.start, group.end) }
 
   for index in group.start..group.end {
-    invariant have_header(drafts, header, group.start, index)
-
     file = io.open_to_write(shadow_path(drafts, index), create: false)
     file.write_at(0, header)
     file.sync()

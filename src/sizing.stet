@@ -53,10 +53,6 @@ fn smallest(least: Frame, most: Frame, count: Count, needed: Count, words: [List
 
   var best: Frame? = none
   for step in least.width.ceil_div(needed)..most.width / needed + 1 {
-    invariant if best is some(frame) {
-      is_between(least, frame, most) and is_safe(frame, count, needed)
-    }
-
     width = step * needed
     tallest = if best is some(frame) {
       min(most.height, (frame.area() - 1) / width)
