@@ -23,7 +23,7 @@ None.
 - If `make` is killed outright, it leaves only whole shadows, but perhaps not all of them, beside a hidden folder of drafts. A later `make` doesn't remove those.
 - If `make`'s output is lost, the shadows stay, though it exits with 2. A reader that goes away, as with `| head`, ends any command quietly with 141.
 - `make` refuses a picture that's too small for its shadows. As a guide, each side should be `--need` squared, and more for many spare shadows, but some larger sizes are refused too, such as 205 by 144 for a dozen. A puzzle has at most 65,535 shadows, and each file has 32 bytes for every one of them.
-- `make` warns about any size that it isn't sure of, even one that happens to hide the middle. The warning comes just before the files are written, so a command that's refused earlier has none.
+- `make` warns about any size that it isn't sure of, even one that happens to hide the middle. The warning comes just before the files are written, so a command that's refused earlier has none. If standard error can't be written, the warning is lost, and `make` still exits with 0.
 - Of two sizes with equally few pixels, `make` picks the narrower. If no size will do, it writes nothing and exits with 2.
 - The size that a warning names has the fewest pixels of those with one of the next 72 widths that `--need` divides. It may be over 2,000 either way.
 - Shadows aren't encryption. A player who studies the sums can guess at pixels that peeling leaves unknown. With `--need 2`, one shadow drawn as a gray picture shows the trail and the X.

@@ -123,9 +123,12 @@ fn make(folder: cli.File, options: Make) -> u8 {
       )
   }
 
+  // The setter has been warned, unless the steps are of the kind that hides the middle.
   claim before publishing.publish(_, picture, chosen) {
-    directions.surely_hide_the_middle(chosen, picture.frame, options.need else options.shadows)
-      or warn_of_the_middle returned _
+    enough = options.need else options.shadows
+    io.print_error called or enough == 1 or every direction in chosen {
+      enough * max(direction.p, -direction.p) == picture.frame.width
+    }
   }
 
   needed = options.need else options.shadows
