@@ -15,6 +15,7 @@ import ./font
 import ./gathering { Proposal, Refusal }
 import ./geometry { Direction, Frame, Side }
 import ./mojette { Picture }
+import ./palette { Color, Paints, Palette }
 import ./png
 import ./preview
 import ./publishing
@@ -251,17 +252,17 @@ fn check(files: [Given]) -> u8 {
 }
 
 fn peel(files: [Given], options: Peel) -> u8 {
-  claim before preview.draw(_, _, _) { Proposal.verify returned _ }
+  claim before preview.draw(_, _, _, _) { Proposal.verify returned _ }
 
   // Every pixel that's shown is right, and all are shown just if the shadows are said to be enough.
-  claim before preview.draw(view, _, _) { gathering.is_true_to(view, files) }
-  claim before preview.draw(view, _, _) {
+  claim before preview.draw(view, _, _, _) { gathering.is_true_to(view, files) }
+  claim before preview.draw(view, _, _, _) {
     every save_png(saved, _) returned _ { saved.view == view }
   }
 
   claim before verdict(gathered) { gathering.make_up(files, gathered) }
   claim before verdict(gathered) {
-    any preview.draw(view, _, _) returned _ {
+    any preview.draw(view, _, _, _) returned _ {
       view.shows_all() == geometry.are_enough(gathered.puzzle.frame, gathered.directions)
     }
   }
@@ -279,7 +280,7 @@ fn peel(files: [Given], options: Peel) -> u8 {
 
   prove gathering.is_true_to(proposal.view, files)
   (gathered, view) = (proposal.collection(), proposal.view)
-  drawing = preview.draw(view, options.columns, terminal.palette(:output))
+  drawing = preview.draw(view, :map, options.columns, terminal.palette(:output))
   io.with_stdout(add => add(drawing))
   Console.print(verdict(gathered))
   Console.print(
@@ -313,8 +314,8 @@ fn save_png(proposal: Proposal, out: cli.File) {
   claim before holds_shadow(path) { path == out.path() }
 
   // It's the proposal's view that's saved, and a device gets it only once it's verified.
-  claim before write_png(view, _) { view == proposal.view }
-  claim before png.write(view, _) { view == proposal.view and proposal.is_verified() }
+  claim before write_png(view, _, _) { view == proposal.view }
+  claim before png.write(view, _, _) { view == proposal.view and proposal.is_verified() }
   claim if succeeds { Proposal.verify returned _ and proposal.is_verified() }
   claim never uses files except [
     files.read,
@@ -327,11 +328,12 @@ fn save_png(proposal: Proposal, out: cli.File) {
 
   is_a_shadow = Failure { message: "{out} is a shadow, so it won't be overwritten" }
   if holds_shadow(out.path()) { fail is_a_shadow }
+  paints = Palette.map.paints()
 
   // A Writer can't take a device, such as /dev/null.
   if io.stat(out.path()) is some(stat) and stat.kind is not :file {
     proposal.verify()
-    io.save_with(out.path(), add => png.write(proposal.view, add))
+    io.save_with(out.path(), add => png.write(proposal.view, paints, add))
     return
   }
 
@@ -346,7 +348,7 @@ fn save_png(proposal: Proposal, out: cli.File) {
         and after Proposal.verify(_) returned _ { holds_shadow(_) returned false }
     }
 
-    writer = write_png(proposal.view, writer.take())
+    writer = write_png(proposal.view, paints, writer.take())
     writer.flush()
 
     // A sync goes on after its wait has timed out, and the next one says how it ended.
@@ -364,14 +366,14 @@ fn save_png(proposal: Proposal, out: cli.File) {
 type PngDraft { writer: Writer, checksum: png.Adler32 = png.Adler32.new() }
 
 // Makes the bands on all cores, and writes them in order.
-fn write_png(view: View, take writer: Writer) -> Writer {
+fn write_png(view: View, paints: Paints<Color>, take writer: Writer) -> Writer {
   var draft = PngDraft { writer }
   draft.writer.add(png.opening(view.frame()))
   draft = cores.fold(
     png.band_tops(view.frame()),
     :in_order,
     draft,
-    top => png.band(view, top),
+    top => png.band(view, paints, top),
     (edit written, take band) => {
       written.writer.add(band.bytes)
       written.checksum.append(band.checksum)

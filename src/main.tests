@@ -416,14 +416,14 @@ test "files of several pieces, with a copy among them, peel as the plain version
     shadows = chosen[..count].map(direction => mojette.cast(picture, direction))
     var expected = List<u8>()
     plain = samples.view_of(picture.frame, plain_peeling.restore(picture.frame, shadows).pixels)
-    plain_png.write(plain, piece => expected.extend(piece))
+    plain_png.write(plain, Palette.map.paints(), piece => expected.extend(piece))
     expect contents("map.png") == expected
   })
 }
 
 test "peel draws the map from enough shadows, and marks what fewer leave unknown" with scenarios {
   with_puzzle(() => {
-    expected = preview.draw(true_view(), 80, :plain)
+    expected = preview.draw(true_view(), :map, 80, :plain)
     whole = run_command("peel hunt/04.shadow hunt/01.shadow hunt/03.shadow").stdout
       .lines()
       .map(l => "{l}")
@@ -470,7 +470,7 @@ test "peel saves the whole picture as a PNG, over an earlier one" with scenarios
       == 0
 
     var expected = List<u8>()
-    png.write(true_view(), piece => expected.extend(piece))
+    png.write(true_view(), Palette.map.paints(), piece => expected.extend(piece))
     expect contents("map.png") == expected
   })
 }

@@ -1,6 +1,20 @@
-// What a pixel's byte means. Its top three bits are a material, and the rest are a shade of that.
+// What a pixel's byte means. On a made-up map, its top three bits are a material, and the rest are
+// a shade of that. A setter's own picture comes with a color for each value.
 
 pub data Color { red: u8, green: u8, blue: u8 }
+
+// The square of the distance.
+pub fn Color.distance(self, other: Color) -> Int {
+  (Int(@red) - other.red).pow(2)
+    + (Int(@green) - other.green).pow(2)
+    + (Int(@blue) - other.blue).pow(2)
+}
+
+// Red, green and blue, from the lowest byte up.
+pub fn Color.packed(self) -> u32 { u32(@red) | (u32(@green) << 8) | (u32(@blue) << 16) }
+
+pub type Colors = List<Color> where it.size == 256
+pub type Palette = map | own(Colors)
 
 // `symbols` go from dark to light, for a terminal with no colors.
 pub table Material | dark: u32 | light: u32 | symbols: Str {
@@ -28,7 +42,7 @@ pub fn symbol_of(value: u8) -> Char {
   symbols[Int(value) % shade_count * symbols.size / shade_count]
 }
 
-const colors: List<Color> = List.filled_by(256, value => blend(u8(value)))
+const map_colors: List<Color> = List.filled_by(256, value => blend(u8(value)))
 
 fn blend(value: u8) -> Color {
   Color { red: channel(value, 16), green: channel(value, 8), blue: channel(value, 0) }
@@ -41,10 +55,65 @@ fn channel(value: u8, shift: Int) -> u8 {
   u8(dark + (light - dark) * (Int(value) % shade_count) / (shade_count - 1))
 }
 
-// Unknown pixels are a checkerboard of two grays, and no known pixel is gray. `column` and `row`
-// say which square this is.
-pub fn color_of(value: u8?, column: Size, row: Size) -> Color {
-  if value is some(known) { return colors[known] }
-  gray: u8 = if (column + row) % 2 == 0 { 0x30 } else { 0x44 }
-  Color { red: gray, green: gray, blue: gray }
+// What a view is drawn with: a paint for each value, and two for the checkerboard of unknown
+// pixels.
+pub data Paints<T> { known: List<T>, unknown: (T, T) }
+
+// `column` and `row` say which square of the checkerboard this is.
+pub fn Paints.of(self, value: u8?, column: Size, row: Size) -> read T {
+  if value is some(known) { return @known[known] }
+  if (column + row) % 2 == 0 { @unknown.0 } else { @unknown.1 }
+}
+
+pub fn Paints.map<T, U>(self, convert: fn(T) -> U) -> Paints<U> {
+  Paints { known: @known.map(convert), unknown: (convert(@unknown.0), convert(@unknown.1)) }
+}
+
+// No pixel of a map is gray.
+const grays =
+  (Color { red: 0x30, green: 0x30, blue: 0x30 }, Color { red: 0x44, green: 0x44, blue: 0x44 })
+
+// There are 343 of these, so no picture has them all.
+const spread_colors = cube([0, 43, 85, 128, 170, 213, 255])
+
+pub fn Palette.paints(self) -> Paints<Color> {
+  claim if self is :own(colors) {
+    result.known == colors and not colors.has(result.unknown.0) and not colors.has(result.unknown.1)
+  }
+
+  match self {
+    :map => Paints { known: map_colors, unknown: grays }
+    :own(colors) => {
+      unused = spread_colors.filter(color => not colors.has(color))
+      Paints { known: colors, unknown: standing_out(unused, colors) }
+    }
+  }
+}
+
+// Every mix of these levels of red, green and blue, with blue changing fastest.
+pub fn cube(levels: [u8]) -> List<Color> {
+  var mixes = List<Color>()
+  for red in levels {
+    for green in levels {
+      for blue in levels { mixes.push(Color { red, green, blue }) }
+    }
+  }
+
+  mixes
+}
+
+// The choice that's farthest from all the colors, and then the one that's farthest from those and
+// it.
+pub fn standing_out(choices: [Color], colors: [Color]) -> (Color, Color) {
+  claim choices.has(result.0) and choices.has(result.1) and result.0 != result.1
+
+  first = farthest(choices, colors)
+  (first, farthest(choices.filter(choice => choice != first), colors + [first]))
+}
+
+fn farthest(choices: [Color], colors: [Color]) -> Color {
+  claim choices.has(result)
+
+  choices.max_by(choice => colors.map(color => color.distance(choice)).min() else 0)
+    else panic("there are at least two choices")
 }

@@ -1,6 +1,6 @@
 // Writes a PNG plainly, a pixel at a time. png.stet is compared with this.
 import crc
-import ./palette
+import ./palette { Color, Paints }
 import ./view { View }
 
 // The side, in pixels, of the squares that mark what's unknown.
@@ -8,7 +8,7 @@ const square_size = 8
 const max_block_size = 65_535
 
 // Passes the file to `add`, about a row at a time.
-pub fn write<E>(view: View, add: fn([u8]) fails E) {
+pub fn write<E>(view: View, paints: Paints<Color>, add: fn([u8]) fails E) {
   add([0x89, 'P', 'N', 'G', '\r', '\n', 0x1a, '\n'])
 
   var header = List<u8>()
@@ -21,7 +21,7 @@ pub fn write<E>(view: View, add: fn([u8]) fails E) {
   add(chunk("IDAT", [0x78, 0x01]))
   var checksum = Adler32 {}
   for y in 0..view.frame().height {
-    row = scanline(view, y)
+    row = scanline(view, paints, y)
     checksum.add(row)
     for block in row.chunks(max_block_size) {
       add(chunk("IDAT", stored_block(block, is_last: false)))
@@ -32,10 +32,10 @@ pub fn write<E>(view: View, add: fn([u8]) fails E) {
   add(chunk("IEND", []))
 }
 
-fn scanline(view: View, y: Size) -> List<u8> {
+fn scanline(view: View, paints: Paints<Color>, y: Size) -> List<u8> {
   var row: List<u8> = [0]  // No filter.
   for x in 0..view.frame().width {
-    color = palette.color_of(view.pixel(x, y), x / square_size, y / square_size)
+    color = paints.of(view.pixel(x, y), x / square_size, y / square_size)
     row.extend([color.red, color.green, color.blue])
   }
 

@@ -3,7 +3,7 @@
 // The file is an `opening`, the bands of rows and an `ending`. Any core can make any band.
 import crc
 import ./geometry { Frame }
-import ./palette { Color }
+import ./palette { Color, Paints }
 import ./view { View }
 
 // The side, in pixels, of the squares that mark what's unknown.
@@ -14,11 +14,11 @@ const max_block_size = 65_535
 const band_size = 256 * 1024
 
 // Passes the file to `add`, a band at a time.
-pub fn write<E>(view: View, add: fn([u8]) fails E) {
+pub fn write<E>(view: View, paints: Paints<Color>, add: fn([u8]) fails E) {
   add(opening(view.frame()))
   var checksum = Adler32.new()
   for top in band_tops(view.frame()) {
-    next = band(view, top)
+    next = band(view, paints, top)
     add(next.bytes)
     checksum.append(next.checksum)
   }
@@ -56,18 +56,19 @@ pub fn band_tops(frame: Frame) -> List<Size> {
   List.filled_by(frame.height.ceil_div(band_height(frame)), index => index * band_height(frame))
 }
 
-pub fn band(view: View, top: Size) -> Band {
+pub fn band(view: View, paints: Paints<Color>, top: Size) -> Band {
   frame = view.frame()
   size = scanline_size(frame)
+  packed_colors = paints.known.map(color => color.packed())
   var bytes = List<u8>(), checksum = Adler32.new()
   var values = List.filled(frame.width, u8(0))
   var scanline = List.filled(size + 1, u8(0))  // Its first byte says that it has no filter.
   bytes.reserve(band_height(frame) * (size + 17 * size.ceil_div(max_block_size)))
   for y in top..min(top + band_height(frame), frame.height) {
     view.copy_row(y, edit values)
-    paint(values, edit scanline[1..])
+    paint(values, packed_colors, edit scanline[1..])
     view.each_unknown_run(y, (start, end) => {
-      paint_unknown(start, y, edit scanline[1 + 3 * start..1 + 3 * end])
+      paint_unknown(paints, start, y, edit scanline[1 + 3 * start..1 + 3 * end])
     })
 
     checksum.append(Adler32.of(scanline[..size]))
@@ -79,16 +80,8 @@ pub fn band(view: View, top: Size) -> Band {
   Band { bytes, checksum }
 }
 
-// Each value's red, green and blue, from the lowest byte up.
-const packed_colors: List<u32> =
-  List.filled_by(256, value => packed(palette.color_of(u8(value), 0, 0)))
-
-fn packed(color: Color) -> u32 {
-  u32(color.red) | (u32(color.green) << 8) | (u32(color.blue) << 16)
-}
-
 // Four bytes are stored for each pixel, and the next one overwrites the last of them.
-fn paint(values: [u8], edit colors: [u8]) {
+fn paint(values: [u8], packed_colors: [u32], edit colors: [u8]) {
   require colors.size == 3 * values.size + 1
 
   known_colors = packed_colors[..256]
@@ -96,9 +89,9 @@ fn paint(values: [u8], edit colors: [u8]) {
 }
 
 // `colors` are those of the pixels from column `start` on.
-fn paint_unknown(start: Size, y: Size, edit colors: [u8]) {
+fn paint_unknown(paints: Paints<Color>, start: Size, y: Size, edit colors: [u8]) {
   for index in 0..colors.size / 3 {
-    color = palette.color_of(none, (start + index) / square_size, y / square_size)
+    color = paints.of(none, (start + index) / square_size, y / square_size)
     colors[3 * index..3 * index + 3].copy_from([color.red, color.green, color.blue])
   }
 }

@@ -1,19 +1,20 @@
 import codec
 import ./geometry { Direction }
 import ./mojette
+import ./palette { Palette }
 import ./plain_png
 import ./restoring
 import ./samples { noise, view_of }
 
-fn file_of(view: View) -> List<u8> {
+fn file_of(view: View, meaning: Palette) -> List<u8> {
   var file = List<u8>()
-  write(view, piece => file.extend(piece))
+  write(view, meaning.paints(), piece => file.extend(piece))
   file
 }
 
 // The signature, and then each chunk.
 fn pieces(view: View) -> List<Text> {
-  file = file_of(view)
+  file = file_of(view, :map)
   var found = [codec.hex(file[..8])].list(), at = 8
   while at < file.size {
     end = at + 12 + file.load_be32(at)
@@ -24,9 +25,9 @@ fn pieces(view: View) -> List<Text> {
   found
 }
 
-fn plain_file_of(view: View) -> List<u8> {
+fn plain_file_of(view: View, meaning: Palette) -> List<u8> {
   var file = List<u8>()
-  plain_png.write(view, piece => file.extend(piece))
+  plain_png.write(view, meaning.paints(), piece => file.extend(piece))
   file
 }
 
@@ -54,7 +55,9 @@ test "a whole or half-peeled view gives the plain version's file" {
   directions = [Direction { p, q: 1 }, Direction { p: -p, q: 1 }, Direction { p, q: 5 }]
   shadows = directions[..each(1..=3)].map(direction => mojette.cast(picture, direction))
   shown = restoring.restore(picture.frame, shadows)
-  expect file_of(shown) == plain_file_of(shown)
+  for meaning in [Palette.map, :own(samples.random_colors(1))] {
+    expect file_of(shown, meaning) == plain_file_of(shown, meaning)
+  }
 }
 
 test "the longest and brightest row doesn't overflow its checksum" {

@@ -5,6 +5,7 @@ import ./bundles { Grid }
 import ./geometry { Direction, Frame }
 import ./hashing { Hash }
 import ./mojette { Picture, Shadow }
+import ./palette { Color, Colors }
 import ./plan { Known, Plan }
 import ./shadow_file { Label }
 import ./view { View }
@@ -17,6 +18,16 @@ pub type Slopes = List<(SmallP, SmallQ)> where it.size <= 8
 pub fn noise(width: Int, height: Int, seed: Int) -> Picture {
   var rng = random.new(seed)
   Picture { frame: Frame { width, height }, pixels: rng.bytes(width * height) }
+}
+
+pub fn random_colors(seed: Int) -> Colors {
+  var rng = random.new(seed)
+  rng.bytes(3 * 256).chunks(3).map(rgb => Color { red: rgb[0], green: rgb[1], blue: rgb[2] })
+}
+
+// These colors, over and over.
+pub fn repeated(colors: [Color]) -> Colors {
+  List.filled_by(256, value => colors[value % colors.size])
 }
 
 // Puts the slopes in lowest terms, and drops any repeats.
