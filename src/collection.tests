@@ -35,8 +35,11 @@ test "an edited shadow with mended checksums belongs to another puzzle" {
   var shadows = files.map(file => file.shadow)
   shadows[1].sums[0] += 1
   parts = shadows.map(shadow => samples.shadow_part(shadow))
-  header =
-    shadow_file.puzzle_part(files[0].label.puzzle.frame, parts.map(part => sha256.sha256(part)))
+  header = shadow_file.puzzle_part(
+    files[0].label.puzzle.frame,
+    :map,
+    parts.map(part => sha256.sha256(part)),
+  )
 
   var collection = Collection.new(files[0].label)
   expect collection.add(samples.decode(header + parts[1]).label) fails OtherPuzzle {}

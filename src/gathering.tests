@@ -42,6 +42,17 @@ test "a file that's cut short anywhere, or has grown, is refused" {
   expect_refused(file + [0])
 }
 
+test "a file with any one byte of its colors changed is refused" {
+  original = files_of(samples.colored_noise(3, 4, 1), directions_of([(1, 1), (-2, 1)]))[0]
+  expect gather(saved([original])).puzzle.palette() == :own(samples.random_colors(1))
+  for at in 78..78 + 768 {
+    var file = copy original
+    file[at] ^= u8(1) << (at % 8)
+    expect gather(saved([file])) fails Refusal { .. }
+    expect peel(saved([file])) fails Refusal { .. }
+  }
+}
+
 test "a view that was peeled from a wrong sum is refused, though the file is mended meanwhile" {
   var files = puzzle_files()
   files[0][118] ^= 1  // The first line has just one pixel.
@@ -55,7 +66,7 @@ test "a view that was peeled from a wrong sum is refused, though the file is men
 test "a file that shrinks after its head was read is refused, even if its header lists what's left" {
   frame = geometry.Frame { width: 2, height: 1 }
   part: List<u8> = [0, 0, 0, 0, 1, 0, 0, 0, 0, 0, 0, 0]
-  header = shadow_file.puzzle_part(frame, [sha256.sha256(part)])
+  header = shadow_file.puzzle_part(frame, :map, [sha256.sha256(part)])
   proposal = Proposal(saved([header + part + [0, 0, 0, 0]]))
   _ = saved([header + part])
   expect proposal.verify() fails Refusal { .. }
@@ -77,6 +88,7 @@ test "two different shadows in one direction are refused, whichever comes first"
     [one, other].list().map(seed => samples.shadow_part(mojette.cast(noise(3, 4, seed), direction)))
   header = shadow_file.puzzle_part(
     geometry.Frame { width: 3, height: 4 },
+    :map,
     parts.map(part => sha256.sha256(part)),
   )
   expect peel(saved(parts.map(part => header + part))) fails Refusal {

@@ -15,7 +15,7 @@ import ./font
 import ./gathering { Proposal, Refusal }
 import ./geometry { Direction, Frame, Side }
 import ./mojette { Picture }
-import ./palette { Color, Paints, Palette }
+import ./palette { Color, Paints }
 import ./png
 import ./preview
 import ./publishing
@@ -280,7 +280,8 @@ fn peel(files: [Given], options: Peel) -> u8 {
 
   prove gathering.is_true_to(proposal.view, files)
   (gathered, view) = (proposal.collection(), proposal.view)
-  drawing = preview.draw(view, :map, options.columns, terminal.palette(:output))
+  drawing =
+    preview.draw(view, gathered.puzzle.palette(), options.columns, terminal.palette(:output))
   io.with_stdout(add => add(drawing))
   Console.print(verdict(gathered))
   Console.print(
@@ -328,7 +329,7 @@ fn save_png(proposal: Proposal, out: cli.File) {
 
   is_a_shadow = Failure { message: "{out} is a shadow, so it won't be overwritten" }
   if holds_shadow(out.path()) { fail is_a_shadow }
-  paints = Palette.map.paints()
+  paints = proposal.collection().puzzle.palette().paints()
 
   // A Writer can't take a device, such as /dev/null.
   if io.stat(out.path()) is some(stat) and stat.kind is not :file {
@@ -388,14 +389,14 @@ fn holds_shadow(path: Path) -> Bool {
   claim never uses files except [files.read]
   claim every contents: List<u8> {
     if succeeds and io.holds(path.display(), contents) and is_plain_file(path) {
-      result == contents.starts_with(shadow_file.magic)
+      result == shadow_file.starts_as_shadow(contents)
     }
   }
 
   stat = io.stat(path) else return false
   if stat.kind is not :file { return false }
-  start = io.open(path).read_exact(0, shadow_file.magic.size) else return false
-  start == shadow_file.magic.bytes
+  start = io.open(path).read_exact(0, shadow_file.magic_size) else return false
+  shadow_file.has_magic(start)
 }
 
 // The system hasn't said that it's missing, or that it's a folder, a pipe or a device.

@@ -8,6 +8,7 @@ import sha256 { sha256 }
 import sim
 import unix
 import ./mojette
+import ./palette { Palette }
 import ./plain_peeling
 import ./plain_png
 import ./samples
@@ -456,7 +457,7 @@ test "peel shows nothing if a file is refused" with scenarios {
     part: List<u8> = [0, 0, 0, 0, 1, 0, 0, 0, 0, 1, 0, 0]
     write_file(
       "forged",
-      shadow_file.puzzle_part(Frame { width: 1, height: 1 }, [sha256(part)]) + part,
+      shadow_file.puzzle_part(Frame { width: 1, height: 1 }, :map, [sha256(part)]) + part,
     )
     expect run_command("peel forged")
       == failure(3, "these files are damaged: no picture casts all of their shadows")
@@ -483,6 +484,25 @@ test "peel won't save over a shadow, whether or not it's an input" with scenario
         == failure(2, "{out} is a shadow, so it won't be overwritten")
       expect contents(out) == before
     }
+  })
+}
+
+test "peel draws a picture in the colors that its files have, and won't save over one"
+    with scenarios {
+  with_tool(() => {
+    picture = samples.colored_noise(5, 4, 1)
+    file = samples.files_of(picture, [Direction { p: 5, q: 1 }])[0]
+    write_file("own", file)
+    whole = samples.view_of(picture.frame, picture.pixels.map(value => some(value)))
+    expect run_command("peel own --out map.png").stdout
+      .starts_with(preview.draw(whole, picture.palette, 80, :plain))
+
+    var expected = List<u8>()
+    plain_png.write(whole, picture.palette.paints(), piece => expected.extend(piece))
+    expect contents("map.png") == expected
+    expect run_command("peel own --out own")
+      == failure(2, "own is a shadow, so it won't be overwritten")
+    expect contents("own") == file
   })
 }
 

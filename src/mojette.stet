@@ -3,9 +3,11 @@ import ./geometry {
   Coordinate, Crossing, Direction, Frame, crossing, family_size, first_line, line_count,
 }
 import ./layer { Layer }
+import ./palette { Palette }
 
 // The pixels go row by row from the top left.
-pub data Picture { frame: Frame, pixels: List<u8> } where pixels.size == frame.area()
+pub data Picture { frame: Frame, pixels: List<u8>, palette: Palette = :map }
+  where pixels.size == frame.area()
 
 // A sum for each line, in the order of `geometry.first_line`. A line has at most one pixel in each
 // row, so its sum is below 2^24.

@@ -17,9 +17,9 @@ import ./shadow_file { Label, PartEncoder, Puzzle, part_of }
 pub fn publish(folder: Path, picture: Picture, directions: [Direction]) {
   require 1 <= directions.size <= 65_535
 
-  // Each direction gets a good file, with the picture's sums, and all have one header.
+  // Each direction gets a good file, with the picture's sums and colors, and all have one header.
   claim if succeeds {
-    any shadow_file.puzzle_part(_, _) returned header {
+    any shadow_file.puzzle_part(_, _, _) returned header {
       every index, direction in directions {
         is_good(header, picture, directions.size, direction)
           and any io.rename_new(from, to, _) returned _ {
@@ -119,7 +119,9 @@ spec fn is_good(
   if not (1 <= shadow_count <= 65_535) or header.size > 1 << 22 { return false }
   label = Label { puzzle: Puzzle { header, frame: picture.frame, shadow_count }, direction }
   file = header + part_of(picture, direction)
-  shadow_file.is_intact(file, label) and shadow_file.has_sums_of(file, label, picture)
+  shadow_file.is_intact(file, label)
+    and shadow_file.has_sums_of(file, label, picture)
+    and shadow_file.has_palette(header, picture.palette)
 }
 
 spec fn has_shadow(path: Path, header: [u8], picture: Picture, direction: Direction) -> Bool {
@@ -173,7 +175,7 @@ fn write_drafts(drafts: Path, picture: Picture, directions: [Direction]) {
 
   claim before io.File.write_at(file, _, _) { is_draft(file.name, drafts, directions.size) }
   claim if succeeds {
-    any shadow_file.puzzle_part(_, _) returned header {
+    any shadow_file.puzzle_part(_, _, _) returned header {
       every index, direction in directions {
         is_good(header, picture, directions.size, direction)
           and has_shadow(shadow_path(drafts, index), header, picture, direction)
@@ -202,7 +204,7 @@ fn write_drafts(drafts: Path, picture: Picture, directions: [Direction]) {
     digests[group.start..group.end].copy_from(by_group[number])
   }
 
-  header = shadow_file.puzzle_part(picture.frame, digests)
+  header = shadow_file.puzzle_part(picture.frame, picture.palette, digests)
   prove every index, direction in directions {
     is_good(header, picture, directions.size, direction)
   } by {
@@ -217,7 +219,7 @@ fn write_drafts(drafts: Path, picture: Picture, directions: [Direction]) {
   _ = cores.map(groups, group => write_headers(drafts, header, group))
   prove every group in groups { have_header(drafts, header, group.start, group.end) }
   prove have_header(drafts, header, 0, directions.size)
-  prove header.size == 46 + 32 * directions.size
+  prove header.size == shadow_file.header_size(picture.palette, directions.size)
   prove every index, direction in directions {
     has_shadow(shadow_path(drafts, index), header, picture, direction)
   }
@@ -233,7 +235,7 @@ spec fn has_parts(
   every index in start..min(end, directions.size) {
     has_part(
       shadow_path(drafts, index).display(),
-      46 + 32 * directions.size,
+      shadow_file.header_size(picture.palette, directions.size),
       part_of(picture, directions[index]),
     )
   }

@@ -22,7 +22,7 @@ pub fn restore(frame: Frame, shadows: [Shadow]) -> View {
   }
 
   parts = shadows.map(shadow => samples.shadow_part(shadow))
-  header = shadow_file.puzzle_part(frame, parts.map(part => sha256(part)))
+  header = shadow_file.puzzle_part(frame, :map, parts.map(part => sha256(part)))
   var disk = FakeDisk.new(), files = List<Given>()
   for index, part in parts {
     disk.files["{index}"] = header + part

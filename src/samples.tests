@@ -25,6 +25,11 @@ pub fn random_colors(seed: Int) -> Colors {
   rng.bytes(3 * 256).chunks(3).map(rgb => Color { red: rgb[0], green: rgb[1], blue: rgb[2] })
 }
 
+// Noise in colors of its own.
+pub fn colored_noise(width: Int, height: Int, seed: Int) -> Picture {
+  Picture { ..noise(width, height, seed), palette: :own(random_colors(seed)) }
+}
+
 // These colors, over and over.
 pub fn repeated(colors: [Color]) -> Colors {
   List.filled_by(256, value => colors[value % colors.size])
@@ -52,7 +57,7 @@ pub fn shadow_part(shadow: Shadow) -> List<u8> {
 // A puzzle's files, made plainly.
 pub fn files_of(picture: Picture, directions: [Direction]) -> List<List<u8>> {
   parts = directions.map(direction => shadow_part(mojette.cast(picture, direction)))
-  header = shadow_file.puzzle_part(picture.frame, parts.map(part => sha256(part)))
+  header = shadow_file.puzzle_part(picture.frame, picture.palette, parts.map(part => sha256(part)))
   parts.map(part => header + part)
 }
 

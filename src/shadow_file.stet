@@ -1,9 +1,10 @@
 // The format of a shadow's file. Numbers are little-endian.
 //
 // The puzzle's part, which is the same in all of its files:
-//   8 bytes        "MOJETTE1"
+//   8 bytes        "MOJETTE1" for a made-up map, or "MOJETTE2" for a setter's own picture
 //   3 x 2 bytes    the width, the height and the number of shadows
 //   32 bytes each  the SHA-256 of each shadow's part
+//   256 x 3 bytes  only in "MOJETTE2": the red, green and blue that each value of a pixel stands for
 //   32 bytes       the SHA-256 of all of the above, which is the puzzle's id
 //
 // The shadow's part:
@@ -19,14 +20,30 @@ import ./directions { Count }
 import ./geometry { Direction, Frame, line_count }
 import ./hashing { Digest, Hash }
 import ./mojette { Picture }
+import ./palette { Color, Palette }
 
-pub const magic = "MOJETTE1"
+const map_magic = "MOJETTE1"
+const own_magic = "MOJETTE2"
+pub const magic_size = 8
 pub const digests_start = 14
 const digest_size = 32
+const colors_size = 256 * 3
 const direction_size = 8
 
 // `header` is the puzzle's part of its files.
 pub data Puzzle { header: List<u8>, frame: Frame, shadow_count: Count }
+
+pub fn Puzzle.palette(self) -> Palette {
+  claim if is_sealed(@header) { has_palette(@header, result) }
+
+  if not @header.starts_with(own_magic) { return :map }
+  bytes = @header[@header.size - digest_size - colors_size..]
+  :own(List.filled_by(256, value => Color {
+    red: bytes[3 * value],
+    green: bytes[3 * value + 1],
+    blue: bytes[3 * value + 2],
+  }))
+}
 
 // Which shadow a file holds.
 pub data Label { puzzle: Puzzle, direction: Direction }
@@ -39,11 +56,12 @@ pub table Flaw | message: Str {
 }
 
 // Each of the puzzle's files is this, followed by its shadow's part.
-pub fn puzzle_part(frame: Frame, digests: [Digest]) -> List<u8> {
+pub fn puzzle_part(frame: Frame, meaning: Palette, digests: [Digest]) -> List<u8> {
   require 1 <= digests.size <= 65_535
   claim is_header(result, frame, digests.size) and every digest in digests { lists(result, digest) }
+  claim has_palette(result, meaning) and result.size == header_size(meaning, digests.size)
 
-  var part = copy magic.bytes
+  var part = copy (if meaning is :map { map_magic } else { own_magic }).bytes
   part.put_le16(u16(frame.width))
   part.put_le16(u16(frame.height))
   part.put_le16(u16(digests.size))
@@ -54,12 +72,29 @@ pub fn puzzle_part(frame: Frame, digests: [Digest]) -> List<u8> {
     part.extend(digest)
   }
 
+  if meaning is :own(colors) { part.extend(color_bytes(colors)) }
   part.extend(sha256(part))
   part
 }
 
-fn puzzle_part_size(shadow_count: u16) -> Size {
-  digests_start + (Int(shadow_count) + 1) * digest_size
+fn color_bytes(colors: [Color]) -> List<u8> {
+  claim result.size == 3 * colors.size
+    and every value, color in colors { has_color(result, 3 * value, color) }
+
+  var bytes = List<u8>()
+  for color in colors { bytes.extend([color.red, color.green, color.blue]) }
+  bytes
+}
+
+fn puzzle_part_size(shadow_count: u16, has_colors: Bool) -> Size {
+  digests_start + (Int(shadow_count) + 1) * digest_size + if has_colors { colors_size } else { 0 }
+}
+
+// Whether a file that starts with these bytes says that it's a shadow.
+pub fn has_magic(start: [u8]) -> Bool {
+  claim result == starts_as_shadow(start)
+
+  start.starts_with(map_magic) or start.starts_with(own_magic)
 }
 
 // A piece of each of a few files fits in a core's cache.
@@ -88,12 +123,12 @@ pub fn PartEncoder.new(
   shadow_count: Count,
 ) -> PartEncoder {
   claim result.picture == picture and result.directions == directions
-  claim result.part_start == 46 + 32 * shadow_count and result.end == 0
+  claim result.part_start == header_size(picture.palette, shadow_count) and result.end == 0
 
   PartEncoder {
     picture,
     directions,
-    part_start: puzzle_part_size(u16(shadow_count)),
+    part_start: puzzle_part_size(u16(shadow_count), picture.palette is :own(_)),
     hashes: List.filled(directions.size, Hash.new()),
     buffers: List.filled(directions.size, []),
   }
@@ -206,9 +241,10 @@ pub type Head { pub readonly header: List<u8>, pub readonly label: Label? }
 // has.
 pub fn head_size(start: [u8]) -> Size {
   claim never panics
-  claim result == 54 + 32 * if start.size < 14 { 0 } else { number_at(start, 12) }
+  claim result
+    == 54 + size_of_colors(start) + 32 * if start.size < 14 { 0 } else { number_at(start, 12) }
 
-  puzzle_part_size(start.le16(12) else 0) + direction_size
+  puzzle_part_size(start.le16(12) else 0, start.starts_with(own_magic)) + direction_size
 }
 
 pub fn decode_head(start: [u8], file_size: Size) -> Head fails Flaw {
@@ -247,9 +283,9 @@ fn decode_header(start: [u8]) -> [u8] fails Flaw {
     if start.starts_with(header) and is_sealed(header) { succeeds and result == header }
   }
 
-  if not start.starts_with(magic) { fail :not_a_shadow }
+  if not has_magic(start) { fail :not_a_shadow }
   if start.size < digests_start { fail :bad_header }
-  id_start = digests_start + Int(start.load_le16(12)) * digest_size
+  id_start = puzzle_part_size(start.load_le16(12), start.starts_with(own_magic)) - digest_size
   id = start.slice(id_start, id_start + digest_size) else fail :bad_header
   if id != sha256(start[..id_start]) { fail :bad_header }
   start[..id_start + digest_size]
@@ -309,10 +345,11 @@ pub fn Head.accept(self, part: Hash) -> Label fails Flaw {
 }
 
 fn lists_digest(header: [u8], digest: Digest) -> Bool {
+  proved require is_sealed(header)
   claim never panics
   claim result == lists(header, digest)
 
-  for i in 0..(header.size - digests_start) / digest_size - 1 {
+  for i in 0..Int(header.load_le16(12)) {
     start = digests_start + i * digest_size
     if header[start..start + digest_size] == digest { return true }
   }
@@ -348,14 +385,43 @@ pub spec fn is_head(start: [u8], file_size: Int, label: Label) -> Bool {
     and file_size == header.size + 8 + 4 * line_count(label.puzzle.frame, label.direction)
 }
 
-// The header is as long as its count of shadows says, and ends with the hash of all that's before
-// that.
+// The header is as long as its magic and its count of shadows say, and ends with the hash of all
+// that's before that.
 spec fn is_sealed(header: [u8]) -> Bool {
   if header.size < 14 { return false }
-  end = 14 + 32 * number_at(header, 12)
-  header[..8] == "MOJETTE1".bytes
-    and header.size == end + 32
-    and header[end..] == sha256_of(header[..end])
+  end = 14 + 32 * number_at(header, 12) + size_of_colors(header)
+  starts_as_shadow(header) and header.size == end + 32 and header[end..] == sha256_of(header[..end])
+}
+
+pub spec fn starts_as_shadow(file: [u8]) -> Bool { is_version(file, '1') or is_version(file, '2') }
+
+spec fn is_version(file: [u8], digit: u8) -> Bool {
+  file.size >= 8 and file[..7] == "MOJETTE".bytes and file[7] == digit
+}
+
+spec fn size_of_colors(header: [u8]) -> Int {
+  if is_version(header, '2') { 768 } else { 0 }
+}
+
+pub spec fn header_size(meaning: Palette, shadow_count: Int) -> Int {
+  46 + 32 * shadow_count + if meaning is :map { 0 } else { 768 }
+}
+
+pub spec fn has_palette(header: [u8], meaning: Palette) -> Bool {
+  match meaning {
+    :map => is_version(header, '1')
+    :own(colors) => is_version(header, '2') and every value, color in colors {
+      has_color(header, 14 + 32 * number_at(header, 12) + 3 * value, color)
+    }
+  }
+}
+
+spec fn has_color(bytes: [u8], at: Int, color: Color) -> Bool {
+  0 <= at
+    and at + 3 <= bytes.size
+    and bytes[at] == color.red
+    and bytes[at + 1] == color.green
+    and bytes[at + 2] == color.blue
 }
 
 spec fn is_label(header: [u8], part: [u8], label: Label) -> Bool {
@@ -377,11 +443,13 @@ spec fn number_at(header: [u8], at: Int) -> Int {
   (header.get(at) else 0) + 256 * (header.get(at + 1) else 0)
 }
 
-// The part's hash is one of those that come before the id.
+// The part's hash is one of those that the header has for its shadows.
 pub spec fn vouches_for(header: [u8], part: [u8]) -> Bool { lists(header, sha256_of(part)) }
 
 spec fn lists(header: [u8], digest: [u8]) -> Bool {
-  any i in 0..(header.size - 46) / 32 { header[14 + 32 * i..46 + 32 * i] == digest }
+  any i in 0..min(number_at(header, 12), (header.size - 46) / 32) {
+    header[14 + 32 * i..46 + 32 * i] == digest
+  }
 }
 
 pub spec fn is_header(header: [u8], frame: Frame, shadow_count: Int) -> Bool {

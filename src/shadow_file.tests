@@ -1,12 +1,12 @@
 import codec
-import ./samples { Slopes, SmallSide, decode, directions_of, files_of, noise }
+import ./samples { Slopes, SmallSide, colored_noise, decode, directions_of, files_of, noise }
 
 fn sample_file() -> List<u8> {
   files_of(noise(3, 2, 1), directions_of([(1, 1), (-2, 1)]))[1]
 }
 
 // A file with good checksums, whatever its shadow's part holds.
-fn forged(frame: Frame, part: [u8]) -> List<u8> { puzzle_part(frame, [sha256(part)]) + part }
+fn forged(frame: Frame, part: [u8]) -> List<u8> { puzzle_part(frame, :map, [sha256(part)]) + part }
 
 // The hashes were computed by another program. Players may hold files like this, so it must stay.
 test "the format, worked by hand" {
@@ -18,13 +18,40 @@ test "the format, worked by hand" {
       + "ffffffff01000000010000000500000004000000"
 }
 
+test "the format with colors, worked by hand" {
+  colors =
+    samples.repeated([Color { red: 1, green: 2, blue: 3 }, Color { red: 4, green: 5, blue: 6 }])
+  picture = Picture {
+    frame: Frame { width: 2, height: 2 },
+    pixels: [1, 2, 3, 4],
+    palette: :own(colors),
+  }
+
+  expect codec.hex(files_of(picture, [Direction { p: -1, q: 1 }])[0])
+    == "4d4f4a4554544532020002000100"
+      + "4aadbe6ebf99a18822af3c8a7ad70d7d03c7da9e9fd8080e864ad675b9d09805"
+      + "010203040506".repeat(128)
+      + "bd7672fe6b49807a14725cf9dd4bae7f939f8d829d3063e3f0e71c2dc66b1112"
+      + "ffffffff01000000010000000500000004000000"
+}
+
+test "colors that spell a part's hash don't vouch for it" {
+  part: List<u8> = [0, 0, 0, 0, 1, 0, 0, 0, 9, 0, 0, 0]
+  colors = samples.repeated(concat([sha256(part), [0]])
+    .chunks(3)
+    .map(rgb => Color { red: rgb[0], green: rgb[1], blue: rgb[2] }))
+  header = puzzle_part(Frame { width: 1, height: 1 }, :own(colors), [sha256("another")])
+  expect decode(header + part) fails :bad_sums
+}
+
 test "each file reads back as its shadow, and all name the same puzzle" (
   width: SmallSide,
   height: SmallSide,
   seed: u8,
   slopes: Slopes,
+  is_own: Bool,
 ) {
-  picture = noise(width, height, seed)
+  picture = if is_own { colored_noise(width, height, seed) } else { noise(width, height, seed) }
   directions = directions_of(slopes)
   if directions.is_empty() { return }
   files = files_of(picture, directions).map(file => decode(file))
@@ -36,6 +63,7 @@ test "each file reads back as its shadow, and all name the same puzzle" (
 
   expect files.map(file => file.label) == directions.map(direction => Label { puzzle, direction })
   expect files.map(file => file.shadow) == directions.map(d => mojette.cast(picture, d))
+  expect puzzle.palette() == picture.palette
 }
 
 test "a file with any one bit flipped is refused" {
@@ -69,7 +97,7 @@ test "good checksums don't excuse impossible contents" {
 
 // With 4,094 shadows, the puzzle's part ends just short of a piece, and with 4,095 just after one.
 test "parts that are made a piece at a time are the plain ones" {
-  picture = noise(300, 200, 1)
+  (picture, extra) = each((noise(300, 200, 1), 0), (colored_noise(300, 200, 1), 768))
   directions = [(1, 1), (-200, 1), (151, 2), (300, 7)].map(((p, q)) => Direction { p, q })
   shadow_count = each(4, 4094, 4095)
   var encoder = PartEncoder(picture, directions, shadow_count)
@@ -79,7 +107,7 @@ test "parts that are made a piece at a time are the plain ones" {
     for index, edit part in parts {
       piece = encoder.piece(index)
       if piece.is_empty() { continue }
-      expect encoder.part_start + encoder.start == 46 + 32 * shadow_count + part.size
+      expect encoder.part_start + encoder.start == 46 + 32 * shadow_count + extra + part.size
       part.extend(piece)
     }
   }
