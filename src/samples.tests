@@ -6,6 +6,7 @@ import ./geometry { Direction, Frame }
 import ./hashing { Hash }
 import ./mojette { Picture, Shadow }
 import ./palette { Color, Colors }
+import ./photo { Photo }
 import ./plan { Known, Plan }
 import ./shadow_file { Label }
 import ./view { View }
@@ -20,9 +21,25 @@ pub fn noise(width: Int, height: Int, seed: Int) -> Picture {
   Picture { frame: Frame { width, height }, pixels: rng.bytes(width * height) }
 }
 
-pub fn random_colors(seed: Int) -> Colors {
+pub fn random_photo(width: Int, height: Int, seed: Int) -> Photo {
   var rng = random.new(seed)
-  rng.bytes(3 * 256).chunks(3).map(rgb => Color { red: rgb[0], green: rgb[1], blue: rgb[2] })
+  pixels = rng.bytes(3 * width * height)
+    .chunks(3)
+    .map(rgb => Color { red: rgb[0], green: rgb[1], blue: rgb[2] })
+  Photo { frame: Frame { width, height }, pixels }
+}
+
+pub fn random_colors(seed: Int) -> Colors { random_photo(16, 16, seed).pixels }
+
+pub fn p3_of(original: Photo) -> Text {
+  numbers = original.pixels.map(color => "{color.red} {color.green} {color.blue}\n").join("")
+  "P3\n{original.frame.width} {original.frame.height}\n255\n{numbers}"
+}
+
+pub fn p6_of(original: Photo) -> List<u8> {
+  var file = copy "P6\n{original.frame.width} {original.frame.height}\n255\n".bytes
+  for color in original.pixels { file.extend([color.red, color.green, color.blue]) }
+  file
 }
 
 // Noise in colors of its own.
