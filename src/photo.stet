@@ -6,14 +6,17 @@ import ./palette { Color }
 pub data Photo { frame: Frame, pixels: List<Color> } where pixels.size == frame.area()
 
 // Why a file isn't taken as a picture.
-pub table Flaw | message: Str {
-  other_kind   | "isn't a PNG or a PPM (P3 or P6)"
-  cut_short    | "is cut short"
-  bad_sides    | "doesn't have sides from 1 to 65,535 pixels"
-  bad_header   | "is damaged: its header makes no sense"
-  bad_pixels   | "is damaged: its pixels can't be read"
-  extra_pixels | "is damaged: it has more than its header says"
-  other_range  | "is a PPM whose largest value isn't given as 255"
+pub table Flaw  | message: Str {
+  other_kind    | "isn't a PNG or a PPM (P3 or P6)"
+  cut_short     | "is cut short"
+  bad_sides     | "doesn't have sides from 1 to 65,535 pixels"
+  bad_header    | "is damaged: its header makes no sense"
+  bad_pixels    | "is damaged: its pixels can't be read"
+  extra_pixels  | "is damaged: it has more than its header says"
+  other_range   | "is a PPM whose largest value isn't given as 255"
+  bad_checksum  | "is damaged: a chunk doesn't match its checksum"
+  bad_chunks    | "is damaged: a chunk is missing, malformed or out of place"
+  unknown_chunk | "is a PNG with a chunk that's needed but isn't standard"
 }
 
 pub fn frame_of(width: Int, height: Int) -> Frame fails Flaw {

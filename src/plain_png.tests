@@ -47,7 +47,7 @@ fn stored_block(bytes: [u8], is_last: Bool) -> List<u8> {
   concat([[u8(Int(is_last))], size.le_bytes(), (~size).le_bytes(), bytes])
 }
 
-fn chunk(kind: Str, body: [u8]) -> List<u8> {
+pub fn chunk(kind: Str, body: [u8]) -> List<u8> {
   checksum = crc.crc32(crc.crc32(0, kind), body)
   concat([u32(body.size).be_bytes(), kind, body, checksum.be_bytes()])
 }

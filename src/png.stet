@@ -4,6 +4,7 @@
 import crc
 import ./geometry { Frame }
 import ./palette { Color, Paints }
+import ./png_chunks
 import ./view { View }
 
 // The side, in pixels, of the squares that mark what's unknown.
@@ -27,7 +28,7 @@ pub fn write<E>(view: View, paints: Paints<Color>, add: fn([u8]) fails E) {
 }
 
 pub fn opening(frame: Frame) -> List<u8> {
-  var file: List<u8> = [0x89, 'P', 'N', 'G', '\r', '\n', 0x1a, '\n'], header = List<u8>()
+  var file = copy png_chunks.signature, header = List<u8>()
   header.put_be32(u32(frame.width))
   header.put_be32(u32(frame.height))
   header.extend([8, 2, 0, 0, 0])  // 8 bits each of red, green and blue, and no interlacing.
