@@ -3,6 +3,17 @@
 
 pub data Color { red: u8, green: u8, blue: u8 }
 
+pub const white = gray(255)
+
+pub fn gray(level: u8) -> Color { Color { red: level, green: level, blue: level } }
+
+// The color whose red, green and blue are the three bytes from `start` on.
+pub fn Color.at(bytes: [u8], start: Size) -> Color {
+  require start + 3 <= bytes.size
+
+  Color { red: bytes[start], green: bytes[start + 1], blue: bytes[start + 2] }
+}
+
 // The square of the distance.
 pub fn Color.distance(self, other: Color) -> Int {
   (Int(@red) - other.red).pow(2)
@@ -70,8 +81,7 @@ pub fn Paints.map<T, U>(self, convert: fn(T) -> U) -> Paints<U> {
 }
 
 // No pixel of a map is gray.
-const grays =
-  (Color { red: 0x30, green: 0x30, blue: 0x30 }, Color { red: 0x44, green: 0x44, blue: 0x44 })
+const grays = (gray(0x30), gray(0x44))
 
 // There are 343 of these, so no picture has them all.
 const spread_colors = cube([0, 43, 85, 128, 170, 213, 255])

@@ -33,7 +33,7 @@ test "an own picture's checkerboard has none of its colors, whichever it takes a
 }
 
 test "in a gray photo, the checkerboard has two pure, bright colors" {
-  colors = List.filled_by(256, value => Color { red: u8(value), green: u8(value), blue: u8(value) })
+  colors = List.filled_by(256, value => gray(u8(value)))
   unknown = Palette.own(colors).paints().unknown
   for color in [unknown.0, unknown.1] {
     expect Set.of([color.red, color.green, color.blue]) == Set.of([u8(0), 255])

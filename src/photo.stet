@@ -17,6 +17,8 @@ pub table Flaw  | message: Str {
   bad_checksum  | "is damaged: a chunk doesn't match its checksum"
   bad_chunks    | "is damaged: a chunk is missing, malformed or out of place"
   unknown_chunk | "is a PNG with a chunk that's needed but isn't standard"
+  too_deep      | "is a PNG with 16 bits a sample. Save it with 8"
+  interlaced    | "is an interlaced PNG. Save it without interlacing"
 }
 
 pub fn frame_of(width: Int, height: Int) -> Frame fails Flaw {

@@ -95,9 +95,5 @@ fn Rest.raw_pixels(edit self, count: Size) -> List<Color> fails Flaw {
 
   raw = @bytes.slice(0, 3 * count) else fail :cut_short
   @bytes = @bytes[raw.size..]
-  List.filled_by(count, at => Color {
-    red: raw[3 * at],
-    green: raw[3 * at + 1],
-    blue: raw[3 * at + 2],
-  })
+  List.filled_by(count, at => Color.at(raw, 3 * at))
 }

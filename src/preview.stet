@@ -3,7 +3,7 @@
 // A large view is sampled and never averaged, so whatever is shown is one real pixel.
 import colors { ColorSupport }
 import ./geometry { Side }
-import ./palette { Color, Colors, Paints, Palette }
+import ./palette { Color, Colors, Paints, Palette, gray }
 import ./view { View }
 
 // Fits the view in a square that's `columns` characters wide.
@@ -99,8 +99,6 @@ fn cube_level(channel: u8) -> Int {
 // The cube and the ramp, which are a terminal's colors from number 16 on.
 const cube_colors = palette.cube([0, 95, 135, 175, 215, 255])
 const terminal_colors = cube_colors + List.filled_by(24, step => gray(u8(8 + 10 * step)))
-
-fn gray(level: u8) -> Color { Color { red: level, green: level, blue: level } }
 
 // A picture might use every one of the terminal's colors, so two are set aside first.
 fn own_numbers(colors: Colors) -> Paints<Int> {

@@ -23,9 +23,7 @@ pub fn noise(width: Int, height: Int, seed: Int) -> Picture {
 
 pub fn random_photo(width: Int, height: Int, seed: Int) -> Photo {
   var rng = random.new(seed)
-  pixels = rng.bytes(3 * width * height)
-    .chunks(3)
-    .map(rgb => Color { red: rgb[0], green: rgb[1], blue: rgb[2] })
+  pixels = rng.bytes(3 * width * height).chunks(3).map(rgb => Color.at(rgb, 0))
   Photo { frame: Frame { width, height }, pixels }
 }
 

@@ -38,11 +38,7 @@ pub fn Puzzle.palette(self) -> Palette {
 
   if not @header.starts_with(own_magic) { return :map }
   bytes = @header[@header.size - digest_size - colors_size..]
-  :own(List.filled_by(256, value => Color {
-    red: bytes[3 * value],
-    green: bytes[3 * value + 1],
-    blue: bytes[3 * value + 2],
-  }))
+  :own(List.filled_by(256, value => Color.at(bytes, 3 * value)))
 }
 
 // Which shadow a file holds.

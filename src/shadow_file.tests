@@ -37,9 +37,7 @@ test "the format with colors, worked by hand" {
 
 test "colors that spell a part's hash don't vouch for it" {
   part: List<u8> = [0, 0, 0, 0, 1, 0, 0, 0, 9, 0, 0, 0]
-  colors = samples.repeated(concat([sha256(part), [0]])
-    .chunks(3)
-    .map(rgb => Color { red: rgb[0], green: rgb[1], blue: rgb[2] }))
+  colors = samples.repeated(concat([sha256(part), [0]]).chunks(3).map(rgb => Color.at(rgb, 0)))
   header = puzzle_part(Frame { width: 1, height: 1 }, :own(colors), [sha256("another")])
   expect decode(header + part) fails :bad_sums
 }
