@@ -2,6 +2,7 @@
 import ./banner
 import ./directions { Count }
 import ./geometry { Frame, Side, max_side }
+import ./placing { Placement, Rectangle }
 
 // A side that's left out is taken from `usual`. If both are, `make` picks a frame between these
 // two.
@@ -51,6 +52,56 @@ fn smallest(least: Frame, most: Frame, count: Count, needed: Count, words: [List
     is_between(least, frame, most) and is_safe(frame, count, needed)
   }
 
+  fewest_pixels(least, most, needed, (width, tallest) => {
+    roomy = try lowest(width, least.height, tallest, frame => banner.fits(words, frame))
+    lowest(width, roomy.height, tallest, frame => is_safe(frame, count, needed))
+  })
+}
+
+// Places a setter's picture in the smallest safe frame that has its secret in the middle half.
+pub fn surround(inner: Frame, secret: Rectangle?, count: Count, needed: Count) -> Placement? {
+  require needed <= count
+  claim if result is some(placed) {
+    placed.holds(inner) and placed.hides(secret) and is_safe(placed.frame, count, needed)
+  }
+
+  // Steps that are 1 wide can have any height, so no safe frame is lower than theirs. Without this,
+  // a puzzle that no frame has room for would have its steps listed for every width.
+  floor = try lowest(needed, 1, max_side, frame => is_safe(frame, count, needed))
+  least = Frame {
+    width: inner.width,
+    height: try height_for(inner, secret, floor.height, max_side),
+  }
+
+  most = Frame { width: max_side, height: max_side }
+  best = try fewest_pixels(least, most, needed, (width, tallest) => {
+    if placing.across(inner, secret, width) is none { return none }
+    safe = try lowest(width, least.height, tallest, frame => is_safe(frame, count, needed))
+    frame = Frame { width, height: try height_for(inner, secret, safe.height, tallest) }
+    if is_safe(frame, count, needed) { frame } else { none }
+  })
+
+  placing.place(inner, secret, best)
+}
+
+// The first height that can hold the picture. Each is tried, since a taller frame's middle half may
+// be lower: it has 4 rows of 8, but 3 of 9.
+fn height_for(inner: Frame, secret: Rectangle?, from: Side, to: Side) -> Side? {
+  for height in from..to + 1 {
+    if placing.down(inner, secret, height) is not none { return height }
+  }
+
+  none
+}
+
+// Of the frames that `lowest_of` finds, the one with the fewest pixels, and the narrower on a tie.
+// It's given each width that `needed` divides, and the tallest height that's worth trying.
+inline fn fewest_pixels(
+  least: Frame,
+  most: Frame,
+  needed: Count,
+  lowest_of: fn(Side, Side) -> Frame?,
+) -> Frame? {
   var best: Frame? = none
   for step in least.width.ceil_div(needed)..most.width / needed + 1 {
     width = step * needed
@@ -61,9 +112,7 @@ fn smallest(least: Frame, most: Frame, count: Count, needed: Count, words: [List
     }
 
     if tallest < least.height { break }
-    roomy = lowest(width, least.height, tallest, frame => banner.fits(words, frame)) else continue
-    best =
-      lowest(width, roomy.height, tallest, frame => is_safe(frame, count, needed)) else continue
+    best = lowest_of(width, tallest) else continue
   }
 
   best

@@ -77,3 +77,63 @@ test "a picked or enlarged frame hides the middle when many are needed too" (
     }
   }
 }
+
+fn placed_at(width: Side, height: Side, left: Int, top: Int) -> Placement {
+  Placement { frame: Frame { width, height }, left, top }
+}
+
+test "a picture is surrounded as trying every frame and place would" (
+  width: samples.SmallSide,
+  height: samples.SmallSide,
+  picks: [u8; 6],
+  has_secret: Bool,
+) {
+  inner = Frame { width, height }
+  (left, top) = (Int(picks[0]) % width, Int(picks[1]) % height)
+  given = Rectangle {
+    left,
+    top,
+    width: 1 + picks[2] % (width - left),
+    height: 1 + picks[3] % (height - top),
+  }
+
+  secret = if has_secret { some(given) } else { placing.middle_half(inner) }
+  needed = 1 + Int(picks[4]) % 5
+  count = needed + picks[5] % 6
+  found = surround(inner, secret, count, needed) else panic("no frame")
+
+  var tried = List<Placement>()
+  for across in 1..=found.frame.area() {
+    for down in 1..=found.frame.area() / across {
+      frame = Frame { width: across, height: down }
+      chosen = directions.choose(frame, count, needed) catch _ { continue }
+      if not directions.surely_hide_the_middle(chosen, frame, needed) { continue }
+      tried.push(samples.plain_place(inner, secret, frame) else continue)
+    }
+  }
+
+  expect tried.min_by(placed => (placed.frame.area(), placed.frame.width)) == found
+}
+
+test "a secret near a corner gets a border on that side" {
+  secret = Rectangle { left: 850, top: 100, width: 100, height: 80 }
+  expect surround(Frame { width: 1_000, height: 700 }, secret, 12, 12)
+    == placed_at(1_272, 800, 4, 100)
+}
+
+test "a height whose middle half is too low is passed over, though a lower one would do" {
+  inner = Frame { width: 1, height: 10 }
+  secret = Rectangle { left: 0, top: 0, width: 1, height: 10 }
+  expect height_for(inner, secret, 1, 99) == 20 and height_for(inner, secret, 21, 99) == 22
+}
+
+test "a side may reach 65,535, and no further" {
+  line = Frame { width: 65_535, height: 1 }
+  expect surround(line, none, 1, 1) == placed_at(65_535, 1, 0, 0)
+  expect surround(line, none, 2, 2) is none
+  tall = Frame { width: 4, height: 49_152 }
+  corner = Rectangle { left: 1, top: 0, width: 1, height: 1 }
+  expect surround(Frame { ..tall, height: 49_151 }, corner, 2, 2) == placed_at(4, 65_535, 0, 16_384)
+  expect surround(tall, corner, 2, 2) is none
+  expect surround(Frame { width: 1, height: 1 }, none, 20_000, 3) is none
+}
