@@ -14,6 +14,8 @@ pub fn Color.at(bytes: [u8], start: Size) -> Color {
   Color { red: bytes[start], green: bytes[start + 1], blue: bytes[start + 2] }
 }
 
+pub fn Color.levels(self) -> [u8; 3] { [@red, @green, @blue] }
+
 // The square of the distance.
 pub fn Color.distance(self, other: Color) -> Int {
   (Int(@red) - other.red).pow(2)
