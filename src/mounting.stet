@@ -1,0 +1,83 @@
+// Turns a setter's picture into one that can cast shadows, with a border and a byte for each pixel.
+import ./mojette { Picture }
+import ./palette { Color, white }
+import ./photo { Photo }
+import ./placing { Placement }
+import ./reducing { Reduction }
+
+pub data Mounted { picture: Picture, is_exact: Bool }
+
+// The picture is the original, in its place on white.
+pub spec fn Mounted.shows(self, original: Photo, placed: Placement) -> Bool {
+  @picture.frame == placed.frame
+    and @picture.palette is :own(colors)
+    and every y in 0..placed.frame.height {
+      every x in 0..placed.frame.width {
+        may_stand_for(
+          colors[@picture.pixel(x, y)],
+          color_at(original, x - placed.left, y - placed.top),
+          @is_exact,
+        )
+      }
+    }
+}
+
+spec fn color_at(original: Photo, x: Int, y: Int) -> Color {
+  if original.frame.has(x, y) { original.pixels[y * original.frame.width + x] } else { white }
+}
+
+spec fn may_stand_for(shown: Color, color: Color, is_exact: Bool) -> Bool {
+  if is_exact or (color.red == 255 and color.green == 255 and color.blue == 255) {
+    return shown == color
+  }
+
+  -32 <= shown.red - color.red <= 32
+    and -32 <= shown.green - color.green <= 32
+    and -32 <= shown.blue - color.blue <= 32
+}
+
+pub fn mount(original: Photo, placed: Placement) -> Mounted {
+  require placed.holds(original.frame)
+  claim result.shows(original, placed)
+
+  (inner, frame) = (original.frame, placed.frame)
+  reduction = reducing.reduce(original.pixels, has_border: frame != inner)
+  border = if frame == inner { 0 } else { checked_value(reduction, white) }
+  var pixels = List.filled(frame.area(), border), is_exact = true
+  for y in 0..inner.height {
+    start = (placed.top + y) * frame.width + placed.left
+    row = original.pixels[y * inner.width..(y + 1) * inner.width]
+    if not fill_row(reduction, row, edit pixels[start..start + inner.width]) { is_exact = false }
+  }
+
+  Mounted { picture: Picture { frame, pixels, palette: :own(reduction.colors) }, is_exact }
+}
+
+// Returns whether every color is kept exactly.
+fn fill_row(reduction: Reduction, row: [Color], edit values: [u8]) -> Bool {
+  require row.size == values.size
+  claim every x, color in row { may_stand_for(reduction.colors[values[x]], color, result) }
+
+  var is_exact = true
+  for x, color in row {
+    values[x] = checked_value(reduction, color)
+    if reduction.colors[values[x]] != color { is_exact = false }
+  }
+
+  is_exact
+}
+
+// Nothing is proved of how the colors are picked, so every pixel is checked.
+fn checked_value(reduction: Reduction, color: Color) -> u8 {
+  claim may_stand_for(reduction.colors[result], color, false)
+
+  value = reduction.value_of(color)
+  shown = reduction.colors[value]
+  limit = if color == white { 0 } else { reducing.most_change }
+  change = max(
+    max((Int(shown.red) - color.red).abs(), (Int(shown.green) - color.green).abs()),
+    (Int(shown.blue) - color.blue).abs(),
+  )
+  if change > limit { panic("white is kept, and no other color is moved far") }
+  value
+}
