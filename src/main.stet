@@ -15,7 +15,11 @@ import ./font
 import ./gathering { Proposal, Refusal }
 import ./geometry { Direction, Frame, Side }
 import ./mojette { Picture }
+import ./mounting
 import ./palette { Color, Paints }
+import ./photo
+import ./picture_file
+import ./placing { Placement, Rectangle }
 import ./png
 import ./preview
 import ./publishing
@@ -46,20 +50,30 @@ claim never uses files except [files.read, io.make_folders, publishing.publish, 
 
 // Hides a picture in its shadows, and peels it back into view.
 type Command =
-  | make(folder: cli.File, Make)  // make up a picture, and write its shadows to an empty folder
+  // make up a picture or take yours, and write its shadows to an empty folder
+  | make(folder: cli.File, Make)
   | check(files: Files)  // say whether these shadows are enough, and exit with 1 if they aren't
   | peel(files: Files, Peel)  // show as much of the picture as these shadows reveal
 
 type Files = List<cli.File> where it.size > 0
 
 data Make {
-  message: Text = "",   // words to write on the map
+  picture: cli.File?,  // hide this PNG or PPM file (default: a made-up map)
+  // the part of it to hide, as LEFT,TOP,WIDTH,HEIGHT (default: its middle half)
+  secret: Rectangle?,
+  message: Text?,       // words to write on the map
   width: Side?,         // in pixels (default: a size that hides the middle, or 640 with --height)
   height: Side?,        // in pixels (default: a size that hides the middle, or 400 with --width)
   shadows: Count = 12,  // how many shadows to write
   need: Count?,         // how many of them it takes to restore the picture (default: all)
   seed: u64?,           // draw the same picture as before (default: a new one)
-} where (need else shadows) <= shadows, "--need is more than --shadows"
+}
+  where (need else shadows) <= shadows, "--need is more than --shadows",
+    secret is none or picture is not none, "--secret needs --picture",
+    picture is none or (width is none and height is none and seed is none and message is none),
+    "--picture can't be used with --width, --height, --seed or --message"
+
+fn Make.needed(self) -> Count { @need else @shadows }
 
 data Peel {
   columns: Side = 80,  // the most characters to print across
@@ -115,7 +129,7 @@ fn make(folder: cli.File, options: Make) -> u8 {
   claim if succeeds { publishing.publish returned _ }
   claim before publishing.publish(to, picture, chosen) {
     to == folder.path()
-      and is_as_asked(picture.frame, options)
+      and (options.picture is not none or is_as_asked(picture.frame, options))
       and directions.make_a_puzzle(
         chosen,
         picture.frame,
@@ -132,8 +146,56 @@ fn make(folder: cli.File, options: Make) -> u8 {
     }
   }
 
-  needed = options.need else options.shadows
-  frame = frame_for(options, needed)
+  if options.picture is some(file) {
+    hide_own_picture(folder, file, options)
+  } else {
+    hide_a_map(folder, options)
+  }
+
+  0
+}
+
+fn hide_a_map(folder: cli.File, options: Make) {
+  frame = frame_for(options, options.needed())
+  chosen = directions_for(frame, options)
+  seed = options.seed else Random.bytes(8).load_le64(0)
+  set_puzzle(folder, draw(frame, seed, options.message else ""), chosen, options)
+  Console.print("Keep the seed to yourself, since it draws the picture: {seed}")
+}
+
+fn hide_own_picture(folder: cli.File, file: cli.File, options: Make) {
+  original = picture_file.read(file.path()) catch photo.Flaw(flaw) {
+    fail Failure { message: "{file} {flaw.message}" }
+  }
+
+  inner = original.frame
+  placed = placement_for(inner, options)
+  mounted = mounting.mount(original, placed)
+  set_puzzle(folder, mounted.picture, directions_for(placed.frame, options), options)
+  Console.print(
+    "Your {inner} picture is {placed.left} from the left and {placed.top} from the top."
+  )
+  if not mounted.is_exact { Console.print("Its colors were reduced.") }
+}
+
+fn placement_for(inner: Frame, options: Make) -> Placement {
+  if options.secret is some(given) and not given.is_inside(inner) {
+    fail Failure { message: "--secret {given} isn't wholly inside your {inner} picture" }
+  }
+
+  secret = options.secret else placing.middle_half(inner)
+  sizing.surround(inner, secret, options.shadows, options.needed()) else fail Failure {
+    message: "no size up to 65535 x 65535 has room for this puzzle and hides the secret of your "
+      + "{inner} picture. Use a smaller picture, or ask for fewer shadows",
+  }
+}
+
+fn directions_for(frame: Frame, options: Make) -> List<Direction> {
+  claim if succeeds {
+    directions.make_a_puzzle(result, frame, options.shadows, options.needed())
+  }
+
+  needed = options.needed()
   chosen = directions.choose(frame, options.shadows, needed) catch _ {
     fail Failure {
       message: "a {frame} picture hasn't room for {options.shadows} directions of which exactly "
@@ -142,9 +204,11 @@ fn make(folder: cli.File, options: Make) -> u8 {
   }
 
   proof directions.fair_directions_make_a_puzzle(chosen, frame, needed)
-  seed = options.seed else Random.bytes(8).load_le64(0)
-  picture = draw(frame, seed, options.message)
+  chosen
+}
 
+fn set_puzzle(folder: cli.File, picture: Picture, chosen: [Direction], options: Make) {
+  (frame, needed) = (picture.frame, options.needed())
   occupied = "{folder} isn't empty, and each puzzle needs its own folder"
   io.make_folders(folder.path())
   names = io.list_names(folder.path())
@@ -164,8 +228,6 @@ fn make(folder: cli.File, options: Make) -> u8 {
 
   Console.print("Wrote {options.shadows.with_noun("shadow", "shadows")} of a {frame} picture.")
   Console.print("Any {needed} will restore it, and fewer won't.")
-  Console.print("Keep the seed to yourself, since it draws the picture: {seed}")
-  0
 }
 
 spec fn is_as_asked(frame: Frame, options: Make) -> Bool {
@@ -187,7 +249,7 @@ fn frame_for(options: Make, needed: Count) -> Frame {
     }
   }
 
-  sizing.pick(options.shadows, needed, options.message) else fail Failure {
+  sizing.pick(options.shadows, needed, options.message else "") else fail Failure {
     message: "no picture up to {sizing.largest_picked} has room for this puzzle and hides its middle. "
       + "Give --width and --height, or ask for fewer",
   }

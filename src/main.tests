@@ -11,6 +11,7 @@ import ./mojette
 import ./palette { Palette }
 import ./plain_peeling
 import ./plain_png
+import ./png_reading
 import ./samples
 
 const small = "--width 24 --height 32 --shadows 4 --need 3"
@@ -573,5 +574,200 @@ test "a reader that goes away ends peel quietly" with scenarios {
     process = start_command("peel hunt/01.shadow")
     process.close_output()
     expect process.wait_for_exit(1m) == 141
+  })
+}
+
+const garden_rows = [
+  "kkkkkkkkkkkkk",
+  "kgg..bb...r.k",
+  "kgg..bb...rrk",
+  "k....bb.....k",
+  "k..sssssss..k",
+  "k..s.ddd.s..k",
+  "k..s.ddd.s..k",
+  "k..sssssss..k",
+  "kbb.......ggk",
+  "kkkkkkkkkkkkk",
+]
+
+// A 13 by 10 picture, whose flowers have this much red.
+fn garden(red: Int) -> Text {
+  rows = garden_rows.map(
+    row => row.bytes
+      .map(letter => match letter {
+        'k' => "0 0 0"
+        'g' => "0 192 0"
+        'b' => "90 140 255"
+        'r' => "{red} 0 0"
+        's' => "250 200 125"
+        'd' => "68 68 68"
+        else => "255 255 255"
+      })
+      .join(" ")
+  )
+  "P3\n# the garden\n13 10\n255\n{rows.join("\n")}\n"
+}
+
+const three_of_four = "--shadows 4 --need 3"
+
+test "make hides my own picture, and enough shadows draw it" with scenarios {
+  with_tool(() => {
+    write_file("garden.ppm", garden(191))
+    expect run_command("make hunt --picture garden.ppm {three_of_four}") == CommandResult {
+      stdout: "Wrote 4 shadows of a 15 x 16 picture.\nAny 3 will restore it, and fewer won't.\n"
+        + "Your 13 x 10 picture is 1 from the left and 3 from the top.\n",
+    }
+
+    expect run_command("peel hunt/04.shadow hunt/01.shadow hunt/03.shadow").stdout.lines() == [
+      "               ",
+      "               ",
+      " #++  ..   # # ",
+      " #    ..     # ",
+      " #  . +++ .  # ",
+      " #  .......  # ",
+      " ############# ",
+      "               ",
+      "Enough: you have 3 of 4 shadows.",
+      "Katz criterion: 15 of 15 across, or 4 of 16 down.",
+      "240 of 240 pixels are known.",
+    ]
+  })
+}
+
+test "pictures whose sums are the same, but whose colors aren't, are different puzzles"
+    with scenarios {
+  with_tool(() => {
+    for (name, red) in [("hunt", 191), ("other", 190)] {
+      write_file("garden.ppm", garden(red))
+      expect run_command("make {name} --picture garden.ppm {three_of_four}").exit_code == 0
+    }
+
+    expect samples.decode(contents("hunt/03.shadow")).shadow
+      == samples.decode(contents("other/03.shadow")).shadow
+    expect run_command("check hunt/01.shadow hunt/02.shadow other/03.shadow")
+      == failure(3, "other/03.shadow and hunt/01.shadow belong to different puzzles")
+  })
+}
+
+test "a secret near a corner is moved to the middle, and too few shadows don't show it"
+    with scenarios {
+  with_tool(() => {
+    write_file("garden.ppm", garden(191))
+    expect run_command("make hunt --picture garden.ppm --secret 10,1,2,2 {three_of_four}")
+      == CommandResult {
+        stdout: "Wrote 4 shadows of a 21 x 16 picture.\nAny 3 will restore it, and fewer won't.\n"
+          + "Your 13 x 10 picture is 3 from the left and 3 from the top.\n",
+      }
+
+    expect run_command("peel hunt/01.shadow hunt/02.shadow").stdout.lines() == [
+      "       ???????       ",
+      "?????????????????????",
+      "?????????????????????",
+      "?????????????????????",
+      "?????????????????????",
+      "?????????????????????",
+      "?????????????????????",
+      "       ???????       ",
+      "Not enough: you have 2 of 4 shadows.",
+      "Katz criterion: 14 of 21 across, or 4 of 16 down.",
+      "56 of 336 pixels are known.",
+    ]
+  })
+}
+
+// The pixels of the PNG that these files peel to.
+fn peeled(files: [Text]) -> photo.Photo {
+  expect run_command("peel {files.join(" ")} --out peeled.png").exit_code == 0
+  png_reading.decode(contents("peeled.png"))
+}
+
+test "enough shadows give back my picture, and one fewer show none of my secret" (
+  width: samples.SmallSide,
+  height: samples.SmallSide,
+  picks: [u8; 7],
+) with scenarios {
+  original = samples.random_photo(width, height, picks[0])
+  (left, top) = (Int(picks[1]) % width, Int(picks[2]) % height)
+  (right, bottom) = (left + 1 + picks[3] % (width - left), top + 1 + picks[4] % (height - top))
+  needed = 2 + Int(picks[5]) % 4
+  options = "--secret {left},{top},{right - left},{bottom - top} --shadows {needed + picks[6] % 3} --need {needed}"
+  with_tool(() => {
+    write_file("mine", samples.p6_of(original))
+    made = run_command("make hunt --picture mine {options}")
+    expect made.stderr == "" and made.stdout.lines().size == 3
+    [_, _, from_left, from_top] =
+      made.stdout.lines()[2].words().filter_map(word => word.to_int()) else panic("no place")
+    files = entries_of("hunt").last_items(needed).list()
+    (whole, part) = (peeled(files), peeled(files[1..]))
+    for at, color in whole.pixels {
+      (x, y) = (at % whole.frame.width - from_left, at / whole.frame.width - from_top)
+      expect color
+        == if 0 <= x < width and 0 <= y < height {
+          original.pixels[y * width + x]
+        } else {
+          palette.white
+        }
+
+      is_unknown = not whole.pixels.has(part.pixels[at])
+      expect is_unknown
+        or (part.pixels[at] == color and not (left <= x < right and top <= y < bottom))
+    }
+  })
+}
+
+test "the same pixels make the same files from any kind of file, and I'm told of a reduction"
+    with scenarios {
+  with_tool(() => {
+    original = samples.random_photo(30, 20, 1)
+    write_file("a.png", samples.p3_of(original))
+    write_file("b", samples.p6_of(original))
+    write_file("c.ppm", plain_png.file_of(original))
+    for name in ["b", "a.png", "c.ppm"] {
+      expect run_command("make {name}-hunt --picture {name} --shadows 2") == CommandResult {
+        stdout: "Wrote 2 shadows of a 30 x 20 picture.\nAny 2 will restore it, and fewer won't.\n"
+          + "Your 30 x 20 picture is 0 from the left and 0 from the top.\nIts colors were reduced.\n",
+      }
+
+      expect entries_of("{name}-hunt").map(path => contents(path))
+        == entries_of("b-hunt").map(path => contents(path))
+    }
+
+    expect samples.largest_change(original.pixels, peeled(entries_of("b-hunt")).pixels) is 1..=32
+  })
+}
+
+fn expect_refusal(options: Str, message: Str) {
+  refused = run_command("make hunt {options}")
+  expect refused.exit_code == 2 and refused.stdout == "" and refused.stderr.contains(message)
+  expect not main_host().edit_disk(disk => disk.folders.has("hunt"))
+}
+
+test "a picture that can't be taken is named, and nothing is made" with scenarios {
+  with_tool(() => {
+    write_file("short.ppm", "P3\n2 2\n255\n0 0 0 255 0 0\n0 255 0 0 0\n")
+    write_file("photo.png", [0xff, 0xd8, 0xff, 0xe0].list().map(byte => u8(byte)))
+    write_file("empty", "")
+    write_file("line", "P6 65535 1 255\n{"abc".repeat(65_535)}")
+    expect_refusal("--picture short.ppm", "shadows: short.ppm is cut short\n")
+    expect_refusal("--picture photo.png", "photo.png is a JPEG. Save it as a PNG")
+    expect_refusal("--picture empty", "empty isn't a PNG or a PPM")
+    expect_refusal("--picture lost", "\"lost\": no such file")
+    expect_refusal("--picture line", "no size up to 65535 x 65535 has room")
+  })
+}
+
+test "options that don't go with my picture are refused by name" with scenarios {
+  with_tool(() => {
+    write_file("garden.ppm", garden(191))
+    for secret in ["10,1,4,2", "0,9,1,2", "1,1,0,2", "1,1,2", "-1,1,2,2", "here", `""`] {
+      expect_refusal("--picture garden.ppm --secret {secret}", "--secret")
+    }
+
+    expect_refusal("--secret 1,1,2,2", "--secret needs --picture")
+    for option in ["--width 640", "--height 400", "--seed 1", "--message oak", `--message ""`] {
+      expect_refusal("--picture garden.ppm {option}", "--picture can't be used with")
+    }
+
+    expect run_command("make hunt --picture garden.ppm --secret 0,0,13,10").exit_code == 0
   })
 }

@@ -8,6 +8,7 @@ pub data Photo { frame: Frame, pixels: List<Color> } where pixels.size == frame.
 // Why a file isn't taken as a picture.
 pub table Flaw  | message: Str {
   other_kind    | "isn't a PNG or a PPM (P3 or P6)"
+  jpeg          | "is a JPEG. Save it as a PNG first"
   cut_short     | "is cut short"
   bad_sides     | "doesn't have sides from 1 to 65,535 pixels"
   bad_header    | "is damaged: its header makes no sense"

@@ -1,6 +1,9 @@
 // Writes a PNG plainly, a pixel at a time. png.stet is compared with this.
 import crc
+import gzip
 import ./palette { Color, Paints }
+import ./photo { Photo }
+import ./png_chunks
 import ./view { View }
 
 // The side, in pixels, of the squares that mark what's unknown.
@@ -30,6 +33,27 @@ pub fn write<E>(view: View, paints: Paints<Color>, add: fn([u8]) fails E) {
 
   add(chunk("IDAT", concat([stored_block([], is_last: true), checksum.value().be_bytes()])))
   add(chunk("IEND", []))
+}
+
+// A compressed file, as another program might save.
+pub fn file_of(original: Photo) -> List<u8> {
+  var rows = List<u8>()
+  for row in original.pixels.chunks(original.frame.width) {
+    rows.push(0)
+    for color in row { rows.extend(color.levels()) }
+  }
+
+  header = concat([
+    u32(original.frame.width).be_bytes(),
+    u32(original.frame.height).be_bytes(),
+    [8, 2, 0, 0, 0],
+  ])
+  concat([
+    png_chunks.signature,
+    chunk("IHDR", header),
+    chunk("IDAT", gzip.compress(rows, :zlib)),
+    chunk("IEND", []),
+  ])
 }
 
 fn scanline(view: View, paints: Paints<Color>, y: Size) -> List<u8> {

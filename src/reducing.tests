@@ -1,22 +1,11 @@
 import random
 import ./palette { gray }
-import ./samples { random_photo }
+import ./samples { largest_change, random_photo }
 
 // What each pixel is drawn as.
 fn drawn(pixels: [Color], has_border: Bool) -> List<Color> {
   reduction = reduce(pixels, has_border)
   pixels.map(color => reduction.colors[reduction.value_of(color)])
-}
-
-fn largest_change(pixels: [Color], shown: [Color]) -> Int {
-  var largest = 0
-  for at, color in pixels {
-    for channel, level in color.levels() {
-      largest = max(largest, (Int(level) - shown[at].levels()[channel]).abs())
-    }
-  }
-
-  largest
 }
 
 test "up to 256 colors are kept exactly, however close they are, and a border counts as one" {

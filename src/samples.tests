@@ -30,6 +30,18 @@ pub fn random_photo(width: Int, height: Int, seed: Int) -> Photo {
 
 pub fn random_colors(seed: Int) -> Colors { random_photo(16, 16, seed).pixels }
 
+// How far any pixel's red, green or blue has moved.
+pub fn largest_change(pixels: [Color], shown: [Color]) -> Int {
+  var largest = 0
+  for at, color in pixels {
+    for channel, level in color.levels() {
+      largest = max(largest, (Int(level) - shown[at].levels()[channel]).abs())
+    }
+  }
+
+  largest
+}
+
 pub fn p3_of(original: Photo) -> Text {
   numbers = original.pixels.map(color => "{color.red} {color.green} {color.blue}\n").join("")
   "P3\n{original.frame.width} {original.frame.height}\n255\n{numbers}"
