@@ -1,0 +1,86 @@
+#!/usr/bin/env python3
+# Hides a 4,000 by 3,000 photo with the built program, $PROGRAM. Python's own zlib packs and unpacks
+# the PNGs, so it also checks that other programs' files can be read.
+import glob, hashlib, os, random, resource, struct, subprocess, zlib
+
+PROGRAM = os.environ["PROGRAM"]
+WIDTH, HEIGHT = 4000, 3000
+
+# A lost shadow has to be replaceable by any later version, on any machine.
+SHADOWS = "640561ed6fb6c027e9e4db1df19a15cc50b3e5dced57579db2ed14f30df0be1e"
+
+
+# Counting its own time on the processor leaves out a busy machine's delays.
+def run(*arguments, exit_code=0, within=10, **options):
+    before = resource.getrusage(resource.RUSAGE_CHILDREN).ru_utime
+    ended = subprocess.run([PROGRAM, *arguments], capture_output=True, **options)
+    seconds = resource.getrusage(resource.RUSAGE_CHILDREN).ru_utime - before
+    assert ended.returncode == exit_code and seconds < within, (ended, seconds)
+    return (ended.stdout + ended.stderr).decode()
+
+
+def chunk(kind, body):
+    return struct.pack(">I", len(body)) + kind + body + struct.pack(">I", zlib.crc32(kind + body))
+
+
+def write_png(path, rows):
+    header = struct.pack(">IIBBBBB", WIDTH, HEIGHT, 8, 2, 0, 0, 0)
+    stream = zlib.compress(b"".join(b"\0" + row for row in rows), 1)
+    with open(path, "wb") as file:
+        file.write(b"\x89PNG\r\n\x1a\n" + chunk(b"IHDR", header))
+        for at in range(0, len(stream), 8192):
+            file.write(chunk(b"IDAT", stream[at : at + 8192]))
+        file.write(chunk(b"IEND", b""))
+
+
+def peeled_rows(files):
+    run("peel", *files, "--out", "peeled.png")
+    data, at, stream = open("peeled.png", "rb").read(), 8, []
+    while at < len(data):
+        size, kind = struct.unpack_from(">I4s", data, at)
+        if kind == b"IDAT":
+            stream.append(data[at + 8 : at + 8 + size])
+        at += 12 + size
+    rows, size = zlib.decompress(b"".join(stream)), 1 + 3 * struct.unpack_from(">I", data, 16)[0]
+    return [rows[at + 1 : at + size] for at in range(0, len(rows), size)]
+
+
+def colors_in(rows):
+    return {color for row in rows for color in zip(row[0::3], row[1::3], row[2::3])}
+
+
+def hash_of(folder):
+    whole = hashlib.sha256()
+    for path in sorted(glob.glob(f"{folder}/*")):
+        whole.update(open(path, "rb").read())
+    return whole.hexdigest()
+
+
+# Noise has millions of colors, which is the most work to reduce.
+noise = random.Random(1)
+rows = [noise.randbytes(3 * WIDTH) for _ in range(HEIGHT)]
+write_png("photo.png", rows)
+secret = ["--secret", "3400,400,400,320"]
+assert run("make", "hunt", "--picture", "photo.png", *secret) == (
+    "Wrote 12 shadows of a 5076 x 3467 picture.\nAny 12 will restore it, and fewer won't.\n"
+    "Your 4000 x 3000 picture is 7 from the left and 467 from the top.\nIts colors were reduced.\n")
+
+ppm = b"P6 4000 3000 255\n" + b"".join(rows)
+run("make", "again", "--picture", "/dev/stdin", *secret, input=ppm, env={"STET_CORES": "1"})
+assert hash_of("hunt") == hash_of("again") == SHADOWS, hash_of("hunt")
+
+files = sorted(glob.glob("hunt/*"))
+whole = peeled_rows(files)
+assert colors_in(whole[:467]) == {(255, 255, 255)}
+for y in range(0, HEIGHT, 7):
+    assert max(abs(a - b) for a, b in zip(rows[y], whole[467 + y][3 * 7 :])) <= 32
+
+hidden = colors_in(row[3 * 3407 : 3 * 3807] for row in peeled_rows(files[1:])[867:1187])
+assert len(hidden) == 2 and hidden.isdisjoint(colors_in(whole[::7]))
+
+# What isn't a picture is refused before its end, and a hopeless search gives up at once.
+assert "isn't a PNG" in run("make", "none", "--picture", "/dev/zero", exit_code=2, within=1)
+for count, needed in [("65535", "2"), ("20000", "3"), ("65535", "65535")]:
+    assert "no size" in run("make", "none", "--picture", "/dev/stdin", "--shadows", count, "--need",
+                            needed, input=b"P3 1 1 255 0 0 0", exit_code=2, within=1)
+assert not os.path.exists("none")
