@@ -146,6 +146,27 @@ fn make(folder: cli.File, options: Make) -> u8 {
     }
   }
 
+  // The setter's own picture never needs that warning, and it's what its file was read as.
+  claim before publishing.publish(_, picture, chosen) {
+    if options.picture is some(file) {
+      directions.surely_hide_the_middle(chosen, picture.frame, options.needed())
+        and any picture_file.read(path) returned original {
+          path == file.path() and any mounting.mount(_, placed) returned mounted {
+            mounted.picture == picture
+              and mounted.shows(original, placed)
+              and placed.holds(original.frame)
+              and keeps_the_secret(placed, original.frame, options)
+          }
+        }
+    }
+  }
+
+  claim if succeeds {
+    after mounting.mount(_, _) returned mounted {
+      mounted.is_exact or Console.print("Its colors were reduced.") called
+    }
+  }
+
   if options.picture is some(file) {
     hide_own_picture(folder, file, options)
   } else {
@@ -178,7 +199,28 @@ fn hide_own_picture(folder: cli.File, file: cli.File, options: Make) {
   if not mounted.is_exact { Console.print("Its colors were reduced.") }
 }
 
+// Each pixel of the secret, or with none given of the picture's middle half, is in the frame's.
+spec fn keeps_the_secret(placed: Placement, inner: Frame, options: Make) -> Bool {
+  every y in 0..inner.height {
+    every x in 0..inner.width {
+      is_secret = if options.secret is some(given) {
+        given.has(x, y)
+      } else {
+        placing.is_in_the_middle(inner, x, y)
+      }
+
+      if is_secret {
+        placing.is_in_the_middle(placed.frame, placed.left + x, placed.top + y)
+      }
+    }
+  }
+}
+
 fn placement_for(inner: Frame, options: Make) -> Placement {
+  claim if succeeds {
+    result.holds(inner) and keeps_the_secret(result, inner, options)
+  }
+
   if options.secret is some(given) and not given.is_inside(inner) {
     fail Failure { message: "--secret {given} isn't wholly inside your {inner} picture" }
   }
@@ -324,8 +366,9 @@ fn peel(files: [Given], options: Peel) -> u8 {
 
   claim before verdict(gathered) { gathering.make_up(files, gathered) }
   claim before verdict(gathered) {
-    any preview.draw(view, _, _, _) returned _ {
+    any preview.draw(view, meaning, _, _) returned _ {
       view.shows_all() == geometry.are_enough(gathered.puzzle.frame, gathered.directions)
+        and shadow_file.has_palette(gathered.puzzle.header, meaning)
     }
   }
 

@@ -45,6 +45,20 @@ pub fn mount(original: Photo, placed: Placement) -> Mounted {
   border = if frame == inner { 0 } else { checked_value(reduction, white) }
   var pixels = List.filled(frame.area(), border), is_exact = true
   for y in 0..inner.height {
+    // The rows above this one are done, and the rest are still all border.
+    invariant pixels.size == frame.area()
+    invariant every done in 0..placed.top + y {
+      every x in 0..frame.width {
+        may_stand_for(
+          reduction.colors[pixels[done * frame.width + x]],
+          color_at(original, x - placed.left, done - placed.top),
+          is_exact,
+        )
+      }
+    }
+
+    invariant every at in (placed.top + y) * frame.width..pixels.size { pixels[at] == border }
+
     start = (placed.top + y) * frame.width + placed.left
     row = original.pixels[y * inner.width..(y + 1) * inner.width]
     if not fill_row(reduction, row, edit pixels[start..start + inner.width]) { is_exact = false }
