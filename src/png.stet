@@ -91,9 +91,11 @@ fn paint(values: [u8], packed_colors: [u32], edit colors: [u8]) {
 
 // `colors` are those of the pixels from column `start` on.
 fn paint_unknown(paints: Paints<Color>, start: Size, y: Size, edit colors: [u8]) {
+  (even, odd) =
+    (paints.of(none, 0, y / square_size).packed(), paints.of(none, 1, y / square_size).packed())
   for index in 0..colors.size / 3 {
-    color = paints.of(none, (start + index) / square_size, y / square_size)
-    colors[3 * index..3 * index + 3].copy_from([color.red, color.green, color.blue])
+    color = if (start + index) / square_size % 2 == 0 { even } else { odd }
+    colors[3 * index..3 * index + 3].copy_from(color.le_bytes()[..3])
   }
 }
 
