@@ -137,3 +137,17 @@ test "a side may reach 65,535, and no further" {
   expect surround(tall, corner, 2, 2) is none
   expect surround(Frame { width: 1, height: 1 }, none, 20_000, 3) is none
 }
+
+// `surround` relies on both of these to skip frames.
+test "a frame that's safe stays so if it's made taller, or its steps are made 1 wide" {
+  (needed, spare) = (each(1, 2, 3, 5, 8, 12), each(0, 1, 7, 18))
+  for step in 1..=15 {
+    var was_safe = false
+    for height in 1..=250 {
+      is_safe_now = is_safe(Frame { width: step * needed, height }, needed + spare, needed)
+      expect is_safe_now or not was_safe
+      expect not is_safe_now or is_safe(Frame { width: needed, height }, needed + spare, needed)
+      was_safe = is_safe_now
+    }
+  }
+}
