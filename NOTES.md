@@ -26,7 +26,7 @@ None.
 - After Ctrl-C, a request to terminate or a hangup, `make` clears its drafts and ends by that signal, printing nothing more. It leaves no shadows, or all of them if it had begun to name them. That takes as long as the disk needs to free the drafts, about a second for each 3 GB, and it gives up after a minute.
 - If `make` is killed outright, it leaves only whole shadows, but perhaps not all of them, beside a hidden folder of drafts. A later `make` doesn't remove those.
 - If `make`'s output is lost, the shadows stay, though it exits with 2. A reader that goes away, as with `| head`, ends any command quietly with 141.
-- `make` refuses a picture that's too small for its shadows. As a guide, each side should be `--need` squared, and more for many spare shadows, but some larger sizes are refused too, such as 205 by 144 for a dozen. A puzzle has at most 65,535 shadows, and each file has 32 bytes for every one of them.
+- `make` refuses a made-up map that's too small for its shadows. As a guide, each side should be `--need` squared, and more for many spare shadows, but some larger sizes are refused too, such as 205 by 144 for a dozen. A puzzle has at most 65,535 shadows, and each file has 32 bytes for every one of them.
 - `make` warns about any size that it isn't sure of, even one that happens to hide the middle. The warning comes just before the files are written, so a command that's refused earlier has none. If standard error can't be written, the warning is lost, and `make` still exits with 0.
 - Of two sizes with equally few pixels, `make` picks the narrower. If no size will do, it writes nothing and exits with 2.
 - The size that a warning names has the fewest pixels of those with one of the next 72 widths that `--need` divides. It may be over 2,000 either way.
@@ -40,5 +40,5 @@ None.
 - `--secret` is four runs of digits, with commas between them and no signs or spaces.
 - A PNG is damaged if any checksum is wrong, its chunks are out of order, a pixel isn't in its palette, or it has more or less data than its rows need. Whatever follows its last chunk is ignored, and so is an animation.
 - Only white space and comments may follow a PPM's pixels, so a file of several pictures is refused. A P3 file may have comments anywhere, and needn't end with a newline, so one that's cut short inside its very last number isn't noticed.
-- A picture may come through a pipe.
+- A picture may come through a pipe. It's held in memory, at 4 bytes a pixel, and is read in full before a size is looked for.
 - For my own picture, the checkerboard has two colors that are far from all of the picture's. A terminal with 256 colors draws each known pixel in the nearest of its colors but those two.

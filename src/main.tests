@@ -690,7 +690,8 @@ test "enough shadows give back my picture, and one fewer show none of my secret"
   (left, top) = (Int(picks[1]) % width, Int(picks[2]) % height)
   (right, bottom) = (left + 1 + picks[3] % (width - left), top + 1 + picks[4] % (height - top))
   needed = 2 + Int(picks[5]) % 4
-  options = "--secret {left},{top},{right - left},{bottom - top} --shadows {needed + picks[6] % 3} --need {needed}"
+  options = "--secret {left},{top},{right - left},{bottom - top} "
+    + "--shadows {needed + picks[6] % 3} --need {needed}"
   with_tool(() => {
     write_file("mine", samples.p6_of(original))
     made = run_command("make hunt --picture mine {options}")

@@ -4,7 +4,7 @@
 //   8 bytes        "MOJETTE1" for a made-up map, or "MOJETTE2" for a setter's own picture
 //   3 x 2 bytes    the width, the height and the number of shadows
 //   32 bytes each  the SHA-256 of each shadow's part
-//   256 x 3 bytes  only in "MOJETTE2": the red, green and blue that each value of a pixel stands for
+//   256 x 3 bytes  only in "MOJETTE2": the red, green and blue of each value that a pixel can have
 //   32 bytes       the SHA-256 of all of the above, which is the puzzle's id
 //
 // The shadow's part:
