@@ -4,7 +4,6 @@
 // enough that no color moves too far, however rare it is. Then the group that's drawn worst is
 // split in two, until there are 256 or each has just one color. Only whole numbers are used, so
 // every machine picks the same.
-import arrays
 import ./palette { Color, Colors, white }
 
 // How far a pixel's red, green or blue may move.
@@ -49,11 +48,7 @@ pub fn reduce(pixels: [Color], has_border: Bool) -> Reduction {
 fn first_groups(counts: ColorTable) -> List<Group> {
   var cubes = List<List<Tally>>.filled(65, [])
   counts.for_each((color, count) => {
-    [red, green, blue] = arrays.map(color.levels(), level => Int(level) / (2 * most_change))
-    cubes[if color == white { 64 } else { 16 * red + 4 * green + blue }].push(Tally {
-      color,
-      count,
-    })
+    cubes[if color == white { 64 } else { cube_of(color) }].push(Tally { color, count })
   })
 
   var groups = List<Group>()
@@ -62,6 +57,11 @@ fn first_groups(counts: ColorTable) -> List<Group> {
   }
 
   groups
+}
+
+fn cube_of(color: Color) -> Size {
+  side = 2 * most_change
+  16 * (Int(color.red) / side) + 4 * (Int(color.green) / side) + Int(color.blue) / side
 }
 
 // How many pixels have a color.
@@ -79,7 +79,7 @@ fn Group.new(take tallies: List<Tally>) -> Group {
   Group { tallies, spreads }
 }
 
-fn Group.color(self) -> Color { Color.at(arrays.map(@spreads, spread => spread.level()), 0) }
+fn Group.color(self) -> Color { Color.at(@spreads.map(spread => spread.level()), 0) }
 fn Group.error(self) -> Int { @spreads.sum(spread => spread.error()) }
 
 // Cuts it at the mean of the channel that's drawn worst, which has colors on both sides.
