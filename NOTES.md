@@ -1,7 +1,7 @@
 # Notes
 
 ## Open questions
-None.
+- Is white the right stand-in for a reflection of the secret? The ticket for `--mirror` has the whole border reflect the picture, but where that puts a copy of the secret in a corner, too few shadows would show it, against rule 11. The rule wins: just those pixels stay white, and `make` prints nothing about it. It could instead say so, or refuse.
 
 ## Rules that must always hold
 1. Any collection that meets the Katz criterion restores the picture exactly.
@@ -14,10 +14,10 @@ None.
 8. A `make` command that gives its size and seed writes the same files as before. So the directions for a given size, and the format, stay as they are.
 9. Clearing drafts never removes a finished shadow, or anything that this run didn't create.
 10. Unless `make` warned me, no collection that's too small shows any pixel that lies wholly in the picture's middle half, each way.
-11. If I hide my own picture, no pixel of my secret shows until a player has enough shadows.
-12. Enough shadows give back my picture: exactly, or with no red, green or blue moved by more than 32 if I was told that its colors were reduced. Pure white stays pure.
+11. If I hide my own picture, no pixel of my secret shows until a player has enough shadows, and nor does a reflection of one.
+12. Enough shadows give back my picture, in the place that `make` named, with or without `--mirror`: exactly, or with no red, green or blue moved by more than 32 if I was told that its colors were reduced. Pure white stays pure.
 13. No picture file, however damaged, crashes the program.
-14. The same pixels and options always write the same files, from either kind of picture file. So the size, the placing and the way that colors are picked stay as they are.
+14. The same pixels and options always write the same files, from either kind of picture file. So the size, the placing, the border and the way that colors are picked stay as they are.
 
 ## Other rules
 - Two files belong to one puzzle if they have the same directions and their pictures come back the same, in the same colors.
@@ -30,13 +30,15 @@ None.
 - `make` warns about any size that it isn't sure of, even one that happens to hide the middle. The warning comes just before the files are written, so a command that's refused earlier has none. If standard error can't be written, the warning is lost, and `make` still exits with 0.
 - Of two sizes with equally few pixels, `make` picks the narrower. If no size will do, it writes nothing and exits with 2.
 - The size that a warning names has the fewest pixels of those with one of the next 72 widths that `--need` divides. It may be over 2,000 either way.
-- Shadows aren't encryption. A player who studies the sums can guess at pixels that peeling leaves unknown. With `--need 2`, one shadow drawn as a gray picture shows the trail and the X. Each file of my own picture lists its colors, and a player who guesses that the border is white can work out more than `peel` shows.
+- Shadows aren't encryption. A player who studies the sums can guess at pixels that peeling leaves unknown. With `--need 2`, one shadow drawn as a gray picture shows the trail and the X. Each file of my own picture lists its colors, and a player who guesses that the border is white, or that it's a reflection, can work out more than `peel` shows.
 - A message may have the letters A to Z, which become capitals, digits, spaces and `. , ! ? ' - :`. One that has anything else, or can't fit, is refused.
 - A shadow may come through a pipe, which is held in memory.
 - One bad file stops the whole command, and is named. If several are bad, that's the first. A file that's rewritten while it's being read may be refused as damaged.
 - `peel` exits with 0 even if the picture is incomplete. Its `--out` replaces any plain file but a shadow, and refuses a pipe, or a device other than /dev/null.
 - A terminal with fewer than 256 colors gets the drawing without colors.
 - A picture that's 1 or 2 pixels wide or tall has no pixel wholly in its middle half. So without `--secret` it has no secret, and is just centered.
+- With `--mirror`, a pixel of the border stays white just if it would reflect the secret and some collection that's too small would show it. That goes for the default secret too, and never happens with `--need 1`. Such a pixel makes white count toward the 256 colors.
+- With `--mirror`, colors are picked by how often they're in my picture itself, and not in its reflections.
 - `--secret` is four runs of digits, with commas between them and no signs or spaces.
 - A PNG is damaged if any checksum is wrong, its chunks are out of order, a pixel isn't in its palette, or it has more or less data than its rows need. Whatever follows its last chunk is ignored, and so is an animation.
 - Only white space and comments may follow a PPM's pixels, so a file of several pictures is refused. A P3 file may have comments anywhere, and needn't end with a newline, so one that's cut short inside its very last number isn't noticed.
