@@ -118,8 +118,9 @@ pub fn shows_the_middle(frame: Frame, directions: [Direction]) -> Bool {
   false
 }
 
-// Tries every collection that's one short. A smaller one reveals no more.
-pub fn hide_the_middle(frame: Frame, chosen: [Direction], needed: Int) -> Bool {
+// Every collection that's one short. A smaller one reveals no more.
+fn one_short(chosen: [Direction], needed: Int) -> List<List<Direction>> {
+  var collections = List<List<Direction>>()
   for subset in u64(0)..u64(1) << chosen.size {
     if subset.count_ones() != needed - 1 { continue }
     var gathered = List<Direction>()
@@ -127,10 +128,27 @@ pub fn hide_the_middle(frame: Frame, chosen: [Direction], needed: Int) -> Bool {
       if (subset >> at) & 1 == 1 { gathered.push(direction) }
     }
 
-    if shows_the_middle(frame, gathered) { return false }
+    collections.push(gathered)
   }
 
-  true
+  collections
+}
+
+pub fn hide_the_middle(frame: Frame, chosen: [Direction], needed: Int) -> Bool {
+  not one_short(chosen, needed).any(gathered => shows_the_middle(frame, gathered))
+}
+
+// For each pixel, row by row, whether any collection that's too small reveals it.
+pub fn shown_early(frame: Frame, chosen: [Direction], needed: Int) -> List<Bool> {
+  var are_shown = List.filled(frame.area(), false)
+  for gathered in one_short(chosen, needed) {
+    plan = Plan(frame, gathered)
+    for at, pixel in pixels_of(View.blank(plan.grid, plan.known)) {
+      if pixel is not none { are_shown[at] = true }
+    }
+  }
+
+  are_shown
 }
 
 // Tries every place for a picture in a frame.
