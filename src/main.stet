@@ -10,10 +10,12 @@ import terminal
 import unix
 import ./banner
 import ./collection { Collection }
+import ./corners { Corners }
 import ./directions { Count }
 import ./font
 import ./gathering { Proposal, Refusal }
 import ./geometry { Direction, Frame, Side }
+import ./mirroring { Mirror }
 import ./mojette { Picture }
 import ./mounting
 import ./palette { Color, Paints }
@@ -61,6 +63,8 @@ data Make {
   picture: cli.File?,  // hide this PNG or PPM file (default: a made-up map)
   // the part of it to hide, as LEFT,TOP,WIDTH,HEIGHT (default: its middle half)
   secret: Rectangle?,
+  // fill its border with its reflections, not white, except where they'd show the secret early
+  mirror: Bool,
   message: Text?,       // words to write on the map
   width: Side?,         // in pixels (default: a size that hides the middle, or 640 with --height)
   height: Side?,        // in pixels (default: a size that hides the middle, or 400 with --width)
@@ -70,10 +74,13 @@ data Make {
 }
   where (need else shadows) <= shadows, "--need is more than --shadows",
     secret is none or picture is not none, "--secret needs --picture",
+    not mirror or picture is not none, "--mirror needs --picture",
     picture is none or (width is none and height is none and seed is none and message is none),
     "--picture can't be used with --width, --height, --seed or --message"
 
 fn Make.needed(self) -> Count { @need else @shadows }
+
+fn Make.secret_of(self, inner: Frame) -> Rectangle? { @secret else placing.middle_half(inner) }
 
 data Peel {
   columns: Side = 80,  // the most characters to print across
@@ -151,9 +158,10 @@ fn make(folder: cli.File, options: Make) -> u8 {
     if options.picture is some(file) {
       directions.surely_hide_the_middle(chosen, picture.frame, options.needed())
         and any picture_file.read(path) returned original {
-          path == file.path() and any mounting.mount(_, placed) returned mounted {
+          path == file.path() and any mounting.mount(_, placed, mirror) returned mounted {
             mounted.picture == picture
-              and mounted.shows(original, placed)
+              and mounted.shows(original, placed, mirror)
+              and (mirror is not none) == options.mirror
               and placed.holds(original.frame)
               and keeps_the_secret(placed, original.frame, options)
           }
@@ -162,7 +170,7 @@ fn make(folder: cli.File, options: Make) -> u8 {
   }
 
   claim if succeeds {
-    after mounting.mount(_, _) returned mounted {
+    after mounting.mount(_, _, _) returned mounted {
       mounted.is_exact or Console.print("Its colors were reduced.") called
     }
   }
@@ -191,8 +199,9 @@ fn hide_own_picture(folder: cli.File, file: cli.File, options: Make) {
 
   inner = original.frame
   placed = placement_for(inner, options)
-  mounted = mounting.mount(original, placed)
-  set_puzzle(folder, mounted.picture, directions_for(placed.frame, options), options)
+  chosen = directions_for(placed.frame, options)
+  mounted = mounting.mount(original, placed, mirror_for(inner, placed, chosen, options))
+  set_puzzle(folder, mounted.picture, chosen, options)
   Console.print(
     "Your {inner} picture is {placed.left} from the left and {placed.top} from the top."
   )
@@ -225,11 +234,17 @@ fn placement_for(inner: Frame, options: Make) -> Placement {
     fail Failure { message: "--secret {given} isn't wholly inside your {inner} picture" }
   }
 
-  secret = options.secret else placing.middle_half(inner)
-  sizing.surround(inner, secret, options.shadows, options.needed()) else fail Failure {
-    message: "no size up to 65535 x 65535 has room for this puzzle and hides the secret of your "
-      + "{inner} picture. Use a smaller picture, or ask for fewer shadows",
-  }
+  sizing.surround(inner, options.secret_of(inner), options.shadows, options.needed())
+    else fail Failure {
+      message: "no size up to 65535 x 65535 has room for this puzzle and hides the secret of your "
+        + "{inner} picture. Use a smaller picture, or ask for fewer shadows",
+    }
+}
+
+fn mirror_for(inner: Frame, placed: Placement, chosen: [Direction], options: Make) -> Mirror? {
+  if not options.mirror { return none }
+  corners = Corners(placed.frame, chosen, options.needed())
+  Mirror { inner, placed, secret: options.secret_of(inner), corners }
 }
 
 fn directions_for(frame: Frame, options: Make) -> List<Direction> {

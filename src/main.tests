@@ -772,3 +772,134 @@ test "options that don't go with my picture are refused by name" with scenarios 
     expect run_command("make hunt --picture garden.ppm --secret 0,0,13,10").exit_code == 0
   })
 }
+
+const field_rows = [
+  "#+..........+.o#",
+  "+#..........#.+o",
+  ".o++++......oo#+",
+  "o.#+++......#+.o",
+  "#+..oooooooo..+#",
+  "+#..o##oo##o..#+",
+  "o...oo####oo..+.",
+  "#...ooo##ooo..oo",
+  "+o..oo####oo...#",
+  ".#..o##oo##o..#.",
+  "#...oooooooo..o+",
+  "++..oooooooo..##",
+  "+#####....++++#o",
+  "o+###......+++o#",
+  "#.##........++.+",
+  ".+#..........+#.",
+]
+
+// A 16 by 16 picture in four shades. Its 256 colors all differ, and none is white.
+fn field() -> Text {
+  var file = "P3\n16 16\n255\n"
+  for y, row in field_rows {
+    for x, symbol in row.bytes {
+      level = match symbol {
+        '#' => 10
+        '+' => 85
+        '.' => 150
+        else => 220
+      }
+
+      file.add("{level + x} {level + y} {level}\n")
+    }
+  }
+
+  file
+}
+
+test "a mirror fills the border with my picture, and adds no white to its colors" with scenarios {
+  with_tool(() => {
+    write_file("field.ppm", field())
+    made = "Wrote 5 shadows of a 20 x 24 picture.\nAny 4 will restore it, and fewer won't.\n"
+      + "Your 16 x 16 picture is 2 from the left and 4 from the top.\n"
+    expect run_command("make hunt --picture field.ppm --mirror --shadows 5 --need 4")
+      == CommandResult { stdout: made }
+    expect run_command("peel hunt/05.shadow hunt/01.shadow hunt/02.shadow hunt/04.shadow").stdout
+        .lines()
+      == [
+        ".  .#+++......#+.  .",
+        "#++#..........#.+  +",
+        "+##+..........+. ## ",
+        " .. ++++......  #++#",
+        "+##+..        ..+##+",
+        ".  ...  ####  ..+..+",
+        " ++ ..  ####  ...##.",
+        ".##...        .. ++ ",
+        "#++#####....++++#  #",
+        ".##.##........++.++.",
+        "+..+#..........+#..#",
+        "+  +###......+++ ## ",
+        "Enough: you have 4 of 5 shadows.",
+        "Katz criterion: 20 of 20 across, or 9 of 24 down.",
+        "480 of 480 pixels are known.",
+      ]
+
+    expect run_command("peel hunt/01.shadow hunt/02.shadow hunt/03.shadow").stdout.lines() == [
+      ".  .#?????....#+.  .",
+      "???????????????.+  +",
+      "????????????????????",
+      "????????????????????",
+      "????????????????????",
+      "????????????????????",
+      "????????????????????",
+      "????????????????????",
+      "????????????????????",
+      "????????????????????",
+      "+..+#???????????????",
+      "+  +###...?????+ ## ",
+      "Not enough: you have 3 of 5 shadows.",
+      "Katz criterion: 15 of 20 across, or 8 of 24 down.",
+      "100 of 480 pixels are known.",
+    ]
+
+    expect run_command("make plain --picture field.ppm --shadows 5 --need 4")
+      == CommandResult { stdout: "{made}Its colors were reduced.\n" }
+    expect run_command("check hunt/01.shadow hunt/02.shadow plain/03.shadow")
+      == failure(3, "plain/03.shadow and hunt/01.shadow belong to different puzzles")
+  })
+}
+
+test "a small picture is reflected back and forth" with scenarios {
+  with_tool(() => {
+    write_file(
+      "strip.ppm",
+      "P3\n2 3\n255\n0 0 0 0 200 0\n90 140 255 0 0 0\n255 255 255 90 140 255\n",
+    )
+    expect run_command("make hunt --mirror --picture strip.ppm --shadows 7") == CommandResult {
+      stdout: "Wrote 7 shadows of a 7 x 36 picture.\nAny 7 will restore it, and fewer won't.\n"
+        + "Your 2 x 3 picture is 2 from the left and 16 from the top.\n",
+    }
+
+    expect run_command("peel {entries_of("hunt").join(" ")}") == CommandResult {
+      stdout: ".  ..  \n#..##..\n+##++##\n".repeat(6)
+        + "Enough: you have 7 of 7 shadows.\nKatz criterion: 7 of 7 across, or 19 of 36 down.\n"
+        + "252 of 252 pixels are known.\n",
+    }
+  })
+}
+
+test "a mirror changes nothing if my picture needs no border" with scenarios {
+  with_tool(() => {
+    (width, height) = each((16, 16), (30, 20))
+    write_file("mine", samples.p6_of(samples.random_photo(width, height, 1)))
+    made = run_command("make plain --picture mine --shadows 2")
+    expect made.stdout.starts_with("Wrote 2 shadows of a {width} x {height} picture.")
+    expect run_command("make hunt --picture mine --shadows 2 --mirror") == made
+    expect entries_of("hunt").map(path => contents(path))
+      == entries_of("plain").map(path => contents(path))
+  })
+}
+
+test "--mirror is in the help, needs a picture and takes no value" with scenarios {
+  with_tool(() => {
+    write_file("field.ppm", field())
+    expect run_command("make --help").stdout.contains("--mirror")
+    expect_refusal("--mirror --seed 5", "--mirror needs --picture")
+    expect_refusal("--mirror", "--mirror needs --picture")
+    expect_refusal("--picture field.ppm --mirror={each("yes", "true", "false")}", "--mirror")
+  })
+}

@@ -8,9 +8,19 @@ pub data Mirror { inner: Frame, placed: Placement, secret: Rectangle?, corners: 
   where placed.holds(inner), corners.frame == placed.frame
 
 // Which of a side's pixels is seen at this distance from its start.
-fn reflected(at: Int, side: Side) -> Coordinate {
+pub fn reflected(at: Int, side: Side) -> Coordinate {
   turn = at.floor_mod(2 * side)
   if turn < side { turn } else { 2 * side - 1 - turn }
+}
+
+// The frame's pixel would reflect the secret, and could show early.
+pub spec fn Mirror.leaves_out(self, x: Int, y: Int) -> Bool {
+  @secret is some(area)
+    and area.has(
+      reflected(x - @placed.left, @inner.width),
+      reflected(y - @placed.top, @inner.height),
+    )
+    and @corners.has(x, y)
 }
 
 // The picture's column for each of the frame's.

@@ -1,4 +1,5 @@
 // Turns a setter's picture into one that can cast shadows, with a border and a byte for each pixel.
+import ./mirroring { Mirror, reflected }
 import ./mojette { Picture }
 import ./palette { Color, white }
 import ./photo { Photo }
@@ -7,15 +8,19 @@ import ./reducing { Reduction }
 
 pub data Mounted { picture: Picture, is_exact: Bool }
 
-// The picture is the original, in its place on white.
-pub spec fn Mounted.shows(self, original: Photo, placed: Placement) -> Bool {
+// The picture is the original, in its place among any reflections, and white elsewhere.
+pub spec fn Mounted.shows(self, original: Photo, placed: Placement, mirror: Mirror?) -> Bool {
   @picture.frame == placed.frame
     and @picture.palette is :own(colors)
     and every y in 0..placed.frame.height {
       every x in 0..placed.frame.width {
         may_stand_for(
           colors[@picture.pixel(x, y)],
-          color_at(original, x - placed.left, y - placed.top),
+          if mirror is some(glass) and not glass.leaves_out(x, y) {
+            reflection_at(original, x - placed.left, y - placed.top)
+          } else {
+            color_at(original, x - placed.left, y - placed.top)
+          },
           @is_exact,
         )
       }
@@ -24,6 +29,10 @@ pub spec fn Mounted.shows(self, original: Photo, placed: Placement) -> Bool {
 
 spec fn color_at(original: Photo, x: Int, y: Int) -> Color {
   if original.frame.has(x, y) { original.pixels[y * original.frame.width + x] } else { white }
+}
+
+spec fn reflection_at(original: Photo, x: Int, y: Int) -> Color {
+  color_at(original, reflected(x, original.frame.width), reflected(y, original.frame.height))
 }
 
 spec fn may_stand_for(shown: Color, color: Color, is_exact: Bool) -> Bool {
@@ -36,13 +45,15 @@ spec fn may_stand_for(shown: Color, color: Color, is_exact: Bool) -> Bool {
     and -32 <= shown.blue - color.blue <= 32
 }
 
-pub fn mount(original: Photo, placed: Placement) -> Mounted {
+pub fn mount(original: Photo, placed: Placement, mirror: Mirror? = none) -> Mounted {
   require placed.holds(original.frame)
-  claim result.shows(original, placed)
+  require mirror is not some(glass) or (glass.inner == original.frame and glass.placed == placed)
+  claim result.shows(original, placed, mirror)
 
   (inner, frame) = (original.frame, placed.frame)
-  reduction = reducing.reduce(original.pixels, has_border: frame != inner)
-  border = if frame == inner { 0 } else { checked_value(reduction, white) }
+  adds_white = if mirror is some(glass) { glass.leaves_gaps() } else { frame != inner }
+  reduction = reducing.reduce(original.pixels, adds_white)
+  border = if adds_white { checked_value(reduction, white) } else { 0 }
   var pixels = List.filled(frame.area(), border), is_exact = true
   for y in 0..inner.height {
     // The rows above this one are done, and the rest are still all border.
@@ -64,6 +75,7 @@ pub fn mount(original: Photo, placed: Placement) -> Mounted {
     if not fill_row(reduction, row, edit pixels[start..start + inner.width]) { is_exact = false }
   }
 
+  if mirror is some(glass) { glass.fill(edit pixels) }
   Mounted { picture: Picture { frame, pixels, palette: :own(reduction.colors) }, is_exact }
 }
 

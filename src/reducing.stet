@@ -16,12 +16,12 @@ pub type Reduction { pub readonly colors: Colors, values: ColorTable }
 // `color` has to be one of the picture's.
 pub fn Reduction.value_of(self, color: Color) -> u8 { u8(@values.get(color)) }
 
-pub fn reduce(pixels: [Color], has_border: Bool) -> Reduction {
+pub fn reduce(pixels: [Color], adds_white: Bool) -> Reduction {
   require not pixels.is_empty()
 
   var numbers = ColorTable.new()
   for color in pixels { numbers.put(color, numbers.get(color) + 1) }
-  if has_border { numbers.put(white, 1) }
+  if adds_white { numbers.put(white, 1) }
 
   var groups = first_groups(numbers)
   while groups.size < 256 {

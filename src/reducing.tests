@@ -3,8 +3,8 @@ import ./palette { gray }
 import ./samples { largest_change, random_photo }
 
 // What each pixel is drawn as.
-fn drawn(pixels: [Color], has_border: Bool) -> List<Color> {
-  reduction = reduce(pixels, has_border)
+fn drawn(pixels: [Color], adds_white: Bool) -> List<Color> {
+  reduction = reduce(pixels, adds_white)
   pixels.map(color => reduction.colors[reduction.value_of(color)])
 }
 
@@ -12,10 +12,10 @@ test "up to 256 colors are kept exactly, however close they are, and a border co
   close =
     List.filled_by(256, at => Color { red: u8(at % 7), green: u8(at / 7 % 7), blue: u8(at / 49) })
   pixels = each(close, samples.random_colors(1))
-  expect drawn(pixels, has_border: false) == pixels
-  expect drawn(pixels[1..], has_border: true) == pixels[1..]
-  expect drawn(pixels[1..] + [white], has_border: true) == pixels[1..] + [white]
-  expect drawn(pixels, has_border: true) != pixels
+  expect drawn(pixels, adds_white: false) == pixels
+  expect drawn(pixels[1..], adds_white: true) == pixels[1..]
+  expect drawn(pixels[1..] + [white], adds_white: true) == pixels[1..] + [white]
+  expect drawn(pixels, adds_white: true) != pixels
 }
 
 test "no color moves too far, even beside a far commoner one, and white stays pure" (
@@ -24,7 +24,7 @@ test "no color moves too far, even beside a far commoner one, and white stays pu
 ) {
   var pixels = random_photo(40, 40, seed).pixels + [white, gray(254), gray(0), gray(63), gray(192)]
   for color in common.first_items(5) { pixels.grow_by(2_000, color) }
-  shown = drawn(pixels, has_border: false)
+  shown = drawn(pixels, adds_white: false)
   expect largest_change(pixels, shown) <= 32
   expect shown[1_600] == white
 }
@@ -45,7 +45,7 @@ test "the colors suit the picture: a green photo stays close, and its one red pi
     blue: color.blue / 8,
   }) + [red]
 
-  shown = drawn(pixels, has_border: true)
+  shown = drawn(pixels, adds_white: true)
   expect largest_change(pixels, shown) <= 6 and shown.last() == red
   expect Set.of(shown).size == 255
 }
@@ -54,7 +54,7 @@ test "the colors don't depend on the pixels' order, and reducing them again chan
   pixels = random_photo(30, 30, 1).pixels
   var shuffled = copy pixels, rng = random.new(1)
   rng.shuffle(edit shuffled)
-  colors = reduce(pixels, has_border: true).colors
-  expect reduce(shuffled, has_border: true).colors == colors
-  expect reduce(drawn(pixels, has_border: true), has_border: true).colors == colors
+  colors = reduce(pixels, adds_white: true).colors
+  expect reduce(shuffled, adds_white: true).colors == colors
+  expect reduce(drawn(pixels, adds_white: true), adds_white: true).colors == colors
 }
