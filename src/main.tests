@@ -681,6 +681,13 @@ fn peeled(files: [Text]) -> photo.Photo {
   png_reading.decode(contents("peeled.png"))
 }
 
+// Where make said that the picture is.
+fn place_in(made: CommandResult) -> (Int, Int) {
+  [_, _, left, top] =
+    made.stdout.lines()[2].words().filter_map(word => word.to_int()) else panic("no place")
+  (left, top)
+}
+
 test "enough shadows give back my picture, and one fewer show none of my secret" (
   width: samples.SmallSide,
   height: samples.SmallSide,
@@ -696,8 +703,7 @@ test "enough shadows give back my picture, and one fewer show none of my secret"
     write_file("mine", samples.p6_of(original))
     made = run_command("make hunt --picture mine {options}")
     expect made.stderr == "" and made.stdout.lines().size == 3
-    [_, _, from_left, from_top] =
-      made.stdout.lines()[2].words().filter_map(word => word.to_int()) else panic("no place")
+    (from_left, from_top) = place_in(made)
     files = entries_of("hunt").last_items(needed).list()
     (whole, part) = (peeled(files), peeled(files[1..]))
     for at, color in whole.pixels {
@@ -901,5 +907,91 @@ test "--mirror is in the help, needs a picture and takes no value" with scenario
     expect_refusal("--mirror --seed 5", "--mirror needs --picture")
     expect_refusal("--mirror", "--mirror needs --picture")
     expect_refusal("--picture field.ppm --mirror={each("yes", "true", "false")}", "--mirror")
+  })
+}
+
+// Which of a side's pixels is seen at this distance from its start, an edge at a time.
+fn bounced(at: Int, side: Int) -> Int {
+  if at < 0 { return bounced(-1 - at, side) }
+  if at >= side { bounced(2 * side - 1 - at, side) } else { at }
+}
+
+test "a mirrored border is all reflections, but for those of my secret that could show early" (
+  width: samples.SmallSide,
+  height: samples.SmallSide,
+  picks: [u8; 7],
+) with scenarios {
+  original = samples.random_photo(width, height, picks[0])
+  (left, top) = (Int(picks[1]) % width, Int(picks[2]) % height)
+  (right, bottom) = (left + 1 + picks[3] % (width - left), top + 1 + picks[4] % (height - top))
+  needed = 1 + Int(picks[5]) % 5
+  count = needed + picks[6] % 3
+  options = "--secret {left},{top},{right - left},{bottom - top} --shadows {count} --need {needed}"
+  with_tool(() => {
+    write_file("mine", samples.p6_of(original))
+    made = run_command("make hunt --picture mine --mirror {options}")
+    expect made == run_command("make plain --picture mine {options}")
+    (frame, chosen) = read_puzzle(count)
+    expect chosen == entries_of("plain").map(path => samples.decode(contents(path)).label.direction)
+
+    (from_left, from_top) = place_in(made)
+    are_early = samples.shown_early(frame, chosen, needed)
+    for at, color in peeled(entries_of("hunt").last_items(needed)).pixels {
+      x = bounced(at % frame.width - from_left, width)
+      y = bounced(at / frame.width - from_top, height)
+      would_leak = are_early[at] and left <= x < right and top <= y < bottom
+      expect color == if would_leak { palette.white } else { original.pixels[y * width + x] }
+    }
+  })
+}
+
+test "with a mirror, what too few shadows show doesn't depend on my secret" with scenarios {
+  // The first is the default, which so small a picture's border reaches.
+  (option, left, top, size) = each(
+    ("", 1, 1, 2),
+    ("--secret 0,0,2,2", 0, 0, 2),
+    ("--secret 3,3,1,1", 3, 3, 1),
+    ("--secret 0,0,4,4", 0, 0, 4),
+  )
+  with_tool(() => {
+    for (name, level) in [("dark", 0), ("light", 150)] {
+      pixels = List.filled_by(16, at => {
+        is_secret = left <= at % 4 < left + size and top <= at / 4 < top + size
+        palette.gray(if is_secret { u8(level) } else { 85 })
+      })
+
+      write_file("mine", samples.p6_of(photo.Photo {
+        frame: Frame { width: 4, height: 4 },
+        pixels,
+      }))
+
+      expect run_command(
+        "make {name} --picture mine --mirror {option} --shadows 5 --need 4"
+      ).exit_code == 0
+    }
+
+    for subset in u64(1)..32 {
+      numbers = [1, 2, 3, 4, 5].filter(number => (subset >> (number - 1)) & 1 == 1)
+      dark = run_command("peel {numbers.map(number => "dark/0{number}.shadow").join(" ")}")
+      light = run_command("peel {numbers.map(number => "light/0{number}.shadow").join(" ")}")
+      expect (dark == light) == (numbers.size < 4)
+    }
+  })
+}
+
+test "white that stands in for my secret counts as a color, and a reflection has its original's"
+    with scenarios {
+  with_tool(() => {
+    write_file("field.ppm", field())
+    made = run_command("make hunt --picture field.ppm --mirror --secret 0,0,2,2 --shadows 4")
+    expect made.stdout.ends_with("Its colors were reduced.\n")
+    (whole, (left, top)) = (peeled(entries_of("hunt")), place_in(made))
+    width = whole.frame.width
+    expect whole.pixels.has(palette.white)
+    for at, color in whole.pixels {
+      (x, y) = (bounced(at % width - left, 16), bounced(at / width - top, 16))
+      expect color == whole.pixels[(top + y) * width + left + x]
+        or (color == palette.white and x < 2 and y < 2)
+    }
   })
 }
