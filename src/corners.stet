@@ -33,8 +33,13 @@ fn staircase(steps: [Direction], needed: Count) -> List<Int> {
   List.filled_by(needed, column => gathered[min(column, gathered.size)..].sum())
 }
 
-pub fn Corners.has(self, x: Coordinate, y: Coordinate) -> Bool {
+pub spec fn Corners.has(self, x: Int, y: Int) -> Bool {
+  @frame.has(x, y) and (y < @depths[x] or @frame.height - 1 - y < @depths[@frame.width - 1 - x])
+}
+
+// At this x, the rows that stay hidden go from the first number up to the second.
+pub fn Corners.hidden_rows(self, x: Coordinate) -> (Int, Int) {
   require x < @frame.width
 
-  y < @depths[x] or @frame.height - 1 - y < @depths[@frame.width - 1 - x]
+  (@depths[x], @frame.height - @depths[@frame.width - 1 - x])
 }

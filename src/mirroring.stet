@@ -23,32 +23,36 @@ pub spec fn Mirror.leaves_out(self, x: Int, y: Int) -> Bool {
     and @corners.has(x, y)
 }
 
-// The picture's column for each of the frame's.
-fn Mirror.columns(self) -> List<Coordinate> {
-  List.filled_by(@placed.frame.width, x => reflected(x - @placed.left, @inner.width))
-}
+// One of the frame's columns, which reflects the picture's column `source`. It can safely reflect
+// the secret's rows from `top` up to `bottom`.
+data Column { source: Coordinate, top: Int, bottom: Int }
 
-fn Mirror.row(self, y: Coordinate) -> Coordinate { reflected(y - @placed.top, @inner.height) }
-
-// Whether the frame's pixel (x, y) would show the secret early, if it had the picture's pixel at
-// this column and row.
-inline fn Mirror.would_leak(self, x: Coordinate, y: Coordinate, column: Int, row: Int) -> Bool {
+fn Mirror.column(self, x: Coordinate) -> Column {
   require x < @placed.frame.width
 
-  @secret is some(area)
-    and area.top <= row < area.top + area.height
-    and area.left <= column < area.left + area.width
-    and @corners.has(x, y)
+  source = reflected(x - @placed.left, @inner.width)
+  is_secret = @secret is some(area) and area.left <= source < area.left + area.width
+  (top, bottom) = if is_secret { @corners.hidden_rows(x) } else { (0, @placed.frame.height) }
+  Column { source, top, bottom }
+}
+
+// The picture's row that the frame's row reflects.
+fn Mirror.row(self, y: Coordinate) -> Coordinate { reflected(y - @placed.top, @inner.height) }
+
+fn Mirror.is_secret_row(self, y: Coordinate) -> Bool {
+  @secret is some(area) and area.top <= @row(y) < area.top + area.height
 }
 
 // Whether `fill` leaves any of the border as it was.
 pub fn Mirror.leaves_gaps(self) -> Bool {
-  columns = @columns()
+  var top = 0, bottom = Int(@placed.frame.height)
+  for x in 0..@placed.frame.width {
+    column = @column(x)
+    (top, bottom) = (max(top, column.top), min(bottom, column.bottom))
+  }
+
   for y in 0..@placed.frame.height {
-    row = @row(y)
-    for x, column in columns {
-      if @would_leak(x, y, column, row) { return true }
-    }
+    if @is_secret_row(y) and not (top <= y < bottom) { return true }
   }
 
   false
@@ -58,25 +62,20 @@ pub fn Mirror.leaves_gaps(self) -> Bool {
 pub fn Mirror.fill(self, edit pixels: [u8]) {
   require pixels.size == @placed.frame.area()
 
-  (width, columns) = (@placed.frame.width, @columns())
+  width = @placed.frame.width
+  columns = List.filled_by(width, x => @column(x))
   for y in 0..@placed.frame.height {
-    row = @row(y)
-    start = (@placed.top + row) * width + @placed.left
-    @fill_row(
-      y,
-      columns,
-      copy pixels[start..start + @inner.width],
-      edit pixels[y * width..(y + 1) * width],
-    )
+    start = (@placed.top + @row(y)) * width + @placed.left
+    original = copy pixels[start..start + @inner.width]
+    @fill_row(y, columns, original, edit pixels[y * width..(y + 1) * width])
   }
 }
 
-// `source` is the row of the picture that this one reflects.
-fn Mirror.fill_row(self, y: Coordinate, columns: [Coordinate], source: [u8], edit values: [u8]) {
-  require columns.size == @placed.frame.width, values.size == columns.size
+fn Mirror.fill_row(self, y: Coordinate, columns: [Column], original: [u8], edit values: [u8]) {
+  require values.size == columns.size
 
-  row = @row(y)
+  is_secret = @is_secret_row(y)
   for x, column in columns {
-    if not @would_leak(x, y, column, row) { values[x] = source[column] }
+    if not is_secret or column.top <= y < column.bottom { values[x] = original[column.source] }
   }
 }
