@@ -169,6 +169,21 @@ fn make(folder: cli.File, options: Make) -> u8 {
     }
   }
 
+  // A mirror leaves out the reflections of just the setter's secret, in this very puzzle's corners.
+  claim before publishing.publish(_, picture, chosen) {
+    every mounting.mount(original, _, mirror) returned _ {
+      if mirror is some(glass) {
+        Corners.new(picture.frame, chosen, options.needed()) == glass.corners
+          and every y in 0..original.frame.height {
+            every x in 0..original.frame.width {
+              is_secret(original.frame, options, x, y)
+                == (glass.secret is some(area) and area.has(x, y))
+            }
+          }
+      }
+    }
+  }
+
   claim if succeeds {
     after mounting.mount(_, _, _) returned mounted {
       mounted.is_exact or Console.print("Its colors were reduced.") called
@@ -208,17 +223,20 @@ fn hide_own_picture(folder: cli.File, file: cli.File, options: Make) {
   if not mounted.is_exact { Console.print("Its colors were reduced.") }
 }
 
-// Each pixel of the secret, or with none given of the picture's middle half, is in the frame's.
+// With no secret given, it's the picture's middle half.
+spec fn is_secret(inner: Frame, options: Make, x: Int, y: Int) -> Bool {
+  if options.secret is some(given) {
+    given.has(x, y)
+  } else {
+    placing.is_in_the_middle(inner, x, y)
+  }
+}
+
+// Each pixel of the secret is in the frame's middle half.
 spec fn keeps_the_secret(placed: Placement, inner: Frame, options: Make) -> Bool {
   every y in 0..inner.height {
     every x in 0..inner.width {
-      is_secret = if options.secret is some(given) {
-        given.has(x, y)
-      } else {
-        placing.is_in_the_middle(inner, x, y)
-      }
-
-      if is_secret {
+      if is_secret(inner, options, x, y) {
         placing.is_in_the_middle(placed.frame, placed.left + x, placed.top + y)
       }
     }

@@ -50,33 +50,78 @@ pub fn mount(original: Photo, placed: Placement, mirror: Mirror? = none) -> Moun
   require mirror is not some(glass) or (glass.inner == original.frame and glass.placed == placed)
   claim result.shows(original, placed, mirror)
 
+  // Even if the colors are reduced, a reflection has just the same one as its original.
+  claim if mirror is some(glass) {
+    every y in 0..placed.frame.height {
+      every x in 0..placed.frame.width {
+        glass.leaves_out(x, y)
+          or result.picture.pixel(x, y) == result.picture.pixels[glass.source_of(x, y)]
+      }
+    }
+  }
+
   (inner, frame) = (original.frame, placed.frame)
   adds_white = if mirror is some(glass) { glass.leaves_gaps() } else { frame != inner }
   reduction = reducing.reduce(original.pixels, adds_white)
   border = if adds_white { checked_value(reduction, white) } else { 0 }
-  var pixels = List.filled(frame.area(), border), is_exact = true
+  var pixels = List.filled(frame.area(), border)
+  is_exact = put_in_place(original, placed, reduction, edit pixels)
+  if mirror is some(glass) { glass.fill(edit pixels) }
+  Mounted { picture: Picture { frame, pixels, palette: :own(reduction.colors) }, is_exact }
+}
+
+// Leaves the border as it is, and returns whether every color is kept exactly.
+fn put_in_place(
+  original: Photo,
+  placed: Placement,
+  reduction: Reduction,
+  edit pixels: [u8],
+) -> Bool {
+  require placed.holds(original.frame), pixels.size == placed.frame.area()
+  claim every y in 0..placed.frame.height {
+    every x in 0..placed.frame.width {
+      at = y * placed.frame.width + x
+      if original.frame.has(x - placed.left, y - placed.top) {
+        may_stand_for(
+          reduction.colors[pixels[at]],
+          color_at(original, x - placed.left, y - placed.top),
+          result,
+        )
+      } else {
+        pixels[at] == (old pixels)[at]
+      }
+    }
+  }
+
+  (inner, frame) = (original.frame, placed.frame)
+  var is_exact = true
   for y in 0..inner.height {
-    // The rows above this one are done, and the rest are still all border.
-    invariant pixels.size == frame.area()
+    // The rows above this one are done, and the rest are as they were.
     invariant every done in 0..placed.top + y {
       every x in 0..frame.width {
-        may_stand_for(
-          reduction.colors[pixels[done * frame.width + x]],
-          color_at(original, x - placed.left, done - placed.top),
-          is_exact,
-        )
+        at = done * frame.width + x
+        if inner.has(x - placed.left, done - placed.top) {
+          may_stand_for(
+            reduction.colors[pixels[at]],
+            color_at(original, x - placed.left, done - placed.top),
+            is_exact,
+          )
+        } else {
+          pixels[at] == (old pixels)[at]
+        }
       }
     }
 
-    invariant every at in (placed.top + y) * frame.width..pixels.size { pixels[at] == border }
+    invariant every at in (placed.top + y) * frame.width..pixels.size {
+      pixels[at] == (old pixels)[at]
+    }
 
     start = (placed.top + y) * frame.width + placed.left
     row = original.pixels[y * inner.width..(y + 1) * inner.width]
     if not fill_row(reduction, row, edit pixels[start..start + inner.width]) { is_exact = false }
   }
 
-  if mirror is some(glass) { glass.fill(edit pixels) }
-  Mounted { picture: Picture { frame, pixels, palette: :own(reduction.colors) }, is_exact }
+  is_exact
 }
 
 // Returns whether every color is kept exactly.
