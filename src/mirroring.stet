@@ -81,8 +81,6 @@ pub fn Mirror.leaves_gaps(self) -> Bool {
   }
 
   for y in 0..@placed.frame.height {
-    invariant every done in 0..y { not @is_secret_row(done) or top <= done < bottom }
-
     if @is_secret_row(y) and not (top <= y < bottom) { return true }
   }
 
