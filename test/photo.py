@@ -8,6 +8,7 @@ WIDTH, HEIGHT = 4000, 3000
 
 # A lost shadow has to be replaceable by any later version, on any machine.
 SHADOWS = "640561ed6fb6c027e9e4db1df19a15cc50b3e5dced57579db2ed14f30df0be1e"
+MIRRORED_SHADOWS = "41ae8bf2095fa157832cf3a61e39e57720689021ffe17c6509a91ac93975250a"
 
 
 # Counting its own time on the processor leaves out a busy machine's delays.
@@ -61,7 +62,8 @@ noise = random.Random(1)
 rows = [noise.randbytes(3 * WIDTH) for _ in range(HEIGHT)]
 write_png("photo.png", rows)
 secret = ["--secret", "3400,400,400,320"]
-assert run("make", "hunt", "--picture", "photo.png", *secret) == (
+made = run("make", "hunt", "--picture", "photo.png", *secret)
+assert made == (
     "Wrote 12 shadows of a 5076 x 3467 picture.\nAny 12 will restore it, and fewer won't.\n"
     "Your 4000 x 3000 picture is 7 from the left and 467 from the top.\nIts colors were reduced.\n")
 
@@ -77,6 +79,26 @@ for y in range(0, HEIGHT, 7):
 
 hidden = colors_in(row[3 * 3407 : 3 * 3807] for row in peeled_rows(files[1:])[867:1187])
 assert len(hidden) == 2 and hidden.isdisjoint(colors_in(whole[::7]))
+
+# The secret is reflected to the right, above, and both ways. Each copy is white where it could show.
+assert run("make", "mirrored", "--picture", "photo.png", "--mirror", *secret) == made
+assert hash_of("mirrored") == MIRRORED_SHADOWS, hash_of("mirrored")
+files = sorted(glob.glob("mirrored/*"))
+whole, part = peeled_rows(files), peeled_rows(files[1:])
+gaps = 0
+for y in range(0, 3467, 7):
+    row = y - 467 if y >= 467 else 466 - y
+    original = whole[467 + row][3 * 7 : 3 * 4007]
+    assert max(abs(a - b) for a, b in zip(rows[row], original)) <= 32
+    for x, column in enumerate([*range(6, -1, -1), *range(4000), *range(3999, 2930, -1)]):
+        color, early = whole[y][3 * x : 3 * x + 3], part[y][3 * x : 3 * x + 3]
+        is_secret = 3400 <= column < 3800 and 400 <= row < 720
+        if color != original[3 * column : 3 * column + 3]:
+            assert is_secret and color == b"\xff\xff\xff"
+            gaps += 1
+        elif is_secret:
+            assert early != color or color == b"\xff\xff\xff"
+assert gaps > 0
 
 # What isn't a picture is refused before its end, and a hopeless search gives up at once.
 assert "isn't a PNG" in run("make", "none", "--picture", "/dev/zero", exit_code=2, within=1)
