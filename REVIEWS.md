@@ -37,3 +37,28 @@ Two more gaps are as NOTES.md says, and seem harmless. `check` calls a wholly fo
 - Symbolic and hard links, pipes, `--out` onto a shadow by several names, `peel`'s PNG as `make`'s picture, odd file names, closed outputs and a limit on file size.
 - Three setters in one folder at once, a shadow that's rewritten during `peel`, and `make` under Ctrl-C and `nohup`.
 - Sides of 1 and 65,535, 2,000 shadows, a million pixels (0.14 s at worst) and a 4,000 by 3,000 picture of noise (2 s).
+
+## 2027-01-07, at 6680338
+
+I looked where the review above didn't, and found no new bug. The code hasn't changed since, so its bug and its six questions still stand.
+
+### For the owner to decide
+1. **A second `--secret` drops the first, with no warning.** Any repeated option takes its last value, which is common, but here a setter who has two things to hide gives one away. With a 1,000 by 700 picture:
+
+       shadows make hunt --picture park.ppm --secret 20,20,100,80 --secret 450,300,100,80
+
+   This exits with 0, and writes the same files as the second `--secret` alone does. Though all 12 shadows are needed, `peel` shows 1,980 of the first rectangle's 8,000 pixels with shadows 1 and 2, and all of them with 1 to 8. Should it be refused? Neither README.md nor NOTES.md says what happens.
+2. **A P6 file whose header has Windows line ends is usually refused, but sometimes hidden in the wrong colors.** Such a file breaks the format, and the extra byte shifts every sample by one. If its last byte happens to be white space or `#`, NOTES.md's rule on what may follow the pixels lets it through. `P6\r\n2 1\r\n255\r\n` with the pixels (255, 0, 0) and (200, 0, 32) is accepted, and comes back as (10, 255, 0) and (0, 200, 0). With 33 in place of 32, it's refused as damaged.
+3. **A PNG's EXIF orientation is ignored, which README.md doesn't say.** A 40 by 20 PNG whose `eXIf` chunk says to turn it a quarter is hidden unturned. A setter who measures `--secret` in a viewer that does turn it would hide the wrong part.
+
+### What I tried, and found right
+- The largest map, 65,535 by 65,535, with 15 shadows and a message: 28 GB of files, made in 27 s, checked in 11 s and peeled in 32 s and 4.1 GB. I also peeled 9 of the 15.
+- 1,121 random maps of up to 4 million pixels, with either side up to 65,535 and up to 40 shadows. Different collections gave the same picture, and the sizes that the warnings named drew no warning (I tried those under 30 million pixels). For maps under 400,000 pixels, each partial picture and its count agreed with the whole one.
+- Those maps on a terminal with full color, 256 colors and `NO_COLOR`, in 1 to 400 columns. Each drawing marked as unknown just what the PNG did, and in full color the known pixels matched too.
+- The middle half at sizes that I gave: the lowest heights that draw no warning, for over 300 mixes of width, `--shadows` and `--need`, with the tallest steps of either lean. None of it showed.
+- 600 small pictures, against a search of every size and place. Each got the smallest size, and was as near to centered as it could be.
+- The time to pick or name a size, for 1,500 commands with up to 65,535 shadows. None took 2 s.
+- Builds of older commits. 290 maps had the same files as before the tuning (9a984b4). 300 maps and 300 pictures had the same files and output as before `--mirror` (4c666ba), and that build peeled mirrored puzzles just as this one does. One to four cores write the same files.
+- Every bit of a shadow's direction flipped, in four puzzles, alone and among good files.
+- Two or many signals in a row during `make`, `make` suspended for 75 s, pipes that stall for 75 s, and six `peel`s saving to one name at once.
+- `--out` onto a dangling link, a folder, a private file and a link to standard output. Folders reached through links and `..`, names that aren't UTF-8, odd messages and a low limit on open files.
