@@ -559,6 +559,67 @@ test "a message can be read once there are enough shadows" with scenarios {
   })
 }
 
+test "a player with every shadow is told the locker that the drawing garbles" with scenarios {
+  with_tool(() => {
+    expect run_command(`make hunt --seed 1 --message "Locker 88 main hall"`) == CommandResult {
+      stdout: "Wrote 12 shadows of a 648 x 400 picture.\nAny 12 will restore it, and fewer won't.\n"
+        + "Keep the seed to yourself, since it draws the picture: 1\n",
+    }
+
+    expect run_command("peel {entries_of("hunt").join(" ")}").stdout.lines() == [
+      "                                                                        ",
+      "              ~~~~.~~~~...,,&&&&&&&,,,,,,~~~~~~                         ",
+      "              ~~~.,,,,,,,,,&&&&&&&,,,,,,,,,,,,,....~~                   ",
+      "      o  oo o ~~~,&&&,,,,,,&&&,,,,,,,..,,,,,,,,&&&&&,.~~~~              ",
+      "       ~    ~~~.oo&&,,,,,,,&&&,,,,,,.~,&&&,,,^^^&&&&&&,,,.~~~  ~        ",
+      "      ~~~~~~~~,,&&&o^^^,,&&&&&&&&&&&&&&&&,^^^^^^^^&&&&&,&&,...~~~~      ",
+      "       ~~..,,,&&&&&&^o^^^&&&&&&&&&&&&&&&&^^^^^^^^^,&&&&&&&&,,,,,.~~~    ",
+      "      ~~~~.,,&&&&&&&^^^^&o&&&&& X XX&&&&&&^^^^^^^^^,&&&&&&&&&&&,,.~~~~  ",
+      "      ~~~~.,&&&&&&&^^^^&&&&&&&&&XXX &&&&&&&&&&&&,,,&&&&&&&&&&&&&&&,.~~  ",
+      "     ~~~~~~.,&&&&&&&^^&&&&&&&&& &&& &&&&&&&&&&&&&&&&&&&&&&&&&&&&&&&&.~~ ",
+      " ..,,...~~..,,&&&&&&&&&&&&&&&&&&&&&&&&&&&&&&&&&&&&,,,,,&&&^^,,,,,,,,,.~ ",
+      " ,,,,.....,&,&&&&&& █   ▀▀▄ ▄▀▀  ▄▀ █▀▀ ▀▄   █▀██▀█  &&&&&^^^^^,,,,,,,~ ",
+      " ~~.~~..,,,,,&&,,,, █▄▄ ▄▄▀ ▀▄▄  ▀▄ █▄▄  █   █▄██▄█  ,,,,,^^^^^&&,,,,.~ ",
+      " ~~.,.,,,,,&&&&,,,, ▄     ▄  ▄▄▄▄  ▄   ▄▄  ▄  ▄  ▄   ,,,,,^^^&&&&,,,~~  ",
+      " ~.,,,,,,,&&,&&,.., █▀▄▀ █▄█  █ █▀▄█   ██ █▄█ █  █   ,,,,,,&&&&&&,,.~   ",
+      " ~.,,&&,,,,,,,,,,,, █    █ █ ▄█▄█  █   ██ █ █ █▄ █▄▄ &,,,&&&&&&&,,.~~   ",
+      " .,,,&&&,,,,,,,,..~~~~~~~~.,,,,,,,,,,,,,&,&&&&&&&&&&&&&&&&&,,,,,,.~~    ",
+      " ~...,&&,,,,,,.~~~~~~~~..,,,,,,,,,,,,,,,&&&&&&&&&&&&&&&&&&,..,,,. ~     ",
+      " ~~~~~,,,,,,,,..~~~~~~.....,,&&&,,,,,,,,,&&&&&&&&&&&&&&,..~~~~~~o ▄▄▄   ",
+      "      ~~,,,,,,.~~~~  ~~~~~~.,&&&&,,,,,,,&&&&&&&&&&&&,,,,...~~~ ▀▀█      ",
+      "         ~~~~~~~        ~~~~.,,&&,,,.,,..,,&&&&&&&&&,.~~~.~~~~   █      ",
+      " ▄▄▄▄▄▄▄▄▄▄▄▄▄▄▄▄▄▄▄▄▄▄▄▄▄▄▄▄▄▄▄▄▄▄▄▄▄▄▄▄▄▄▄▄▄▄▄▄▄▄▄▄▄▄▄▄▄▄▄▄▄▄▄▄▄▄▄▄▄▄ ",
+      "                                                                        ",
+      "Enough: you have 12 of 12 shadows.",
+      "Katz criterion: 648 of 648 across, or 252 of 400 down.",
+      "259,200 of 259,200 pixels are known.",
+      "The message says: LOCKER 88 MAIN HALL",
+    ]
+  })
+}
+
+test "a message is spelled out where the drawing is too small to show it" with scenarios {
+  with_tool(() => {
+    options = "--shadows 3 --need 2 --width 200 --height 130 --seed 4"
+    message = " It's  10:05 - go, dig at B8 or S5. Zone 2?! "
+    expect run_command("make hunt {options} --message \"{message}\"") == CommandResult {
+      stdout: "Wrote 3 shadows of a 200 x 130 picture.\nAny 2 will restore it, and fewer won't.\n"
+        + "Keep the seed to yourself, since it draws the picture: 4\n",
+    }
+
+    expect run_command("peel hunt/03.shadow hunt/01.shadow --columns 10").stdout.lines() == [
+      "  ,,,     ",
+      ".,^,,&,^&~",
+      "▄~~&&&&,, ",
+      "     ~,   ",
+      "Enough: you have 2 of 3 shadows.",
+      "Katz criterion: 200 of 200 across, or 60 of 130 down.",
+      "26,000 of 26,000 pixels are known.",
+      "The message says: IT'S 10:05 - GO, DIG AT B8 OR S5. ZONE 2?!",
+    ]
+  })
+}
+
 test "a message that can't be written is refused" with scenarios {
   with_tool(() => {
     expect run_command("make hunt {small} --message café")
