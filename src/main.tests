@@ -620,6 +620,32 @@ test "a message is spelled out where the drawing is too small to show it" with s
   })
 }
 
+const message_letters = "ABCDEFGHIJKLMNOPQRSTUVWXYZ0123456789.,!?'-:abcxyz      \t"
+
+test "enough shadows spell out the message that was set, at any size, and fewer never do" (
+  picks: List<u8>,
+  across: u8,
+  down: u8,
+  columns: u8,
+  seed: u8,
+) with scenarios {
+  message = picks.map(pick => "{Char(message_letters[Int(pick) % message_letters.size])}").join("")
+  spelled = message.upper_ascii().words().list().join(" ")
+  size = "--width {100 + Int(across)} --height {60 + Int(down)}"
+  with_tool(() => {
+    made = run_command("make hunt {size} {three_of_four} --seed {seed} \"--message={message}\"")
+    if made.stderr.contains("the message doesn't fit") { return }
+    expect made.exit_code == 0
+
+    for count in 1..=4 {
+      files = entries_of("hunt").last_items(count).join(" ")
+      printed = run_command("peel {files} --columns {1 + Int(columns)}").stdout
+      expect printed.cut_text(" pixels are known.\n").1
+        == if count >= 3 and spelled != "" { "The message says: {spelled}\n" } else { "" }
+    }
+  })
+}
+
 test "a message that can't be written is refused" with scenarios {
   with_tool(() => {
     expect run_command("make hunt {small} --message café")
