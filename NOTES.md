@@ -18,6 +18,7 @@
 12. Enough shadows give back my picture, in the place that `make` named, with or without `--mirror`: exactly, or with no red, green or blue moved by more than 32 if I was told that its colors were reduced. Pure white stays pure.
 13. No picture file, however damaged, crashes the program.
 14. The same pixels and options always write the same files, from either kind of picture file. So the size, the placing, the border and the way that colors are picked stay as they are.
+15. The message that `peel` spells out is the one that was set, and too few shadows never get that line. It's read off the pixels of puzzles that have been handed out, so the font and the banner's layout and shades stay as they are.
 
 ## Other rules
 - Two files belong to one puzzle if they have the same directions and their pictures come back the same, in the same colors.
@@ -32,6 +33,7 @@
 - The size that a warning names has the fewest pixels of those with one of the next 72 widths that `--need` divides. It may be over 2,000 either way.
 - Shadows aren't encryption. A player who studies the sums can guess at pixels that peeling leaves unknown. With `--need 2`, one shadow drawn as a gray picture shows the trail and the X. Each file of my own picture lists its colors, and a player who guesses that the border is white, or that it's a reflection, can work out more than `peel` shows.
 - A message may have the letters A to Z, which become capitals, digits, spaces and `. , ! ? ' - :`. One that has anything else, or can't fit, is refused.
+- Too few shadows get no line with the message, even if they happen to show all of its lettering.
 - A shadow may come through a pipe, which is held in memory.
 - One bad file stops the whole command, and is named. If several are bad, that's the first. A file that's rewritten while it's being read may be refused as damaged.
 - `peel` exits with 0 even if the picture is incomplete. Its `--out` replaces any plain file but a shadow, and refuses a pipe, or a device other than /dev/null.

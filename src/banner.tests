@@ -1,3 +1,6 @@
+import ./samples
+import ./treasure_map
+
 fn blank(width: Int, height: Int) -> Picture {
   Picture { frame: Frame { width, height }, pixels: List.filled(width * height, u8(0)) }
 }
@@ -53,4 +56,56 @@ test "words fit just when they can be added" (width: u8, height: u8, lengths: Li
   }
 
   expect fits(words_of(message), picture.frame) == is_added
+}
+
+fn read_off(picture: Picture) -> Text? {
+  read(samples.view_of(picture.frame, picture.pixels.map(value => some(value))))
+}
+
+const letters = "ABCDEFGHIJKLMNOPQRSTUVWXYZ0123456789.,!?'-:       "
+
+test "a map has no message until one is added, and then that one" (
+  width: u8,
+  height: u8,
+  seed: u64,
+  picks: List<u8>,
+) {
+  var picture =
+    treasure_map.draw(Frame { width: 1 + 2 * Int(width), height: 1 + Int(height) }, seed)
+  expect read_off(picture) is none
+
+  message = picks.map(pick => "{Char(letters[Int(pick) % letters.size])}").join("")
+  add(edit picture, message) catch TooLong {} { return }
+  expect read_off(picture)
+    == if message.is_blank() { none } else { message.words().list().join(" ") }
+}
+
+// Eight lines of small dots are as tall as one line of dots that are seven times the size.
+test "marks that leave most of a line empty read back, in any number of lines" {
+  mark = each(".", "'", "-", ",", ":", "..", "1")
+  (width, height) = each((12, 400), (18, 25), (40, 175), (90, 175), (400, 30))
+  for count in 1..=17 {
+    var picture = treasure_map.draw(Frame { width, height }, 1)
+    message = List.filled(count, mark).join(" ")
+    add(edit picture, message) catch TooLong {} { break }
+    expect read_off(picture) == message
+  }
+}
+
+test "a map's middle half has neither of a banner's shades" (seed: u64) {
+  picture = treasure_map.draw(
+    each(Frame { width: 200, height: 200 }, Frame { width: 30, height: 300 }),
+    seed,
+  )
+  Frame { width, height } = picture.frame
+  for y in height / 4 - 1..=height * 3 / 4 + 1 {
+    for x in width / 4 - 1..=width * 3 / 4 + 1 {
+      expect not is_banner(picture.pixels[y * width + x])
+    }
+  }
+}
+
+test "a forged map that's all paper or all ink has no message" {
+  frame = Frame { width: each(1, 7, 60), height: each(1, 7, 49) }
+  expect read_off(Picture { frame, pixels: List.filled(frame.area(), each(ink, paper)) }) is none
 }

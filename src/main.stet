@@ -405,6 +405,17 @@ fn peel(files: [Given], options: Peel) -> u8 {
     }
   }
 
+  // A message is read off the view that was drawn, and only if that's the whole of a made-up map.
+  claim before banner.read(view) {
+    any preview.draw(drawn, meaning, _, _) returned _ {
+      drawn == view and meaning is :map and view.shows_all()
+    }
+  }
+
+  claim before spell_out(message) {
+    any banner.read(_) returned found { found == message }
+  }
+
   proposal = Proposal(files)
   if options.out is some(out) { verify_and_save(proposal, out) } else { proposal.verify() }
   prove proposal.is_of(files) and proposal.is_verified()
@@ -418,15 +429,23 @@ fn peel(files: [Given], options: Peel) -> u8 {
 
   prove gathering.is_true_to(proposal.view, files)
   (gathered, view) = (proposal.collection(), proposal.view)
-  drawing =
-    preview.draw(view, gathered.puzzle.palette(), options.columns, terminal.palette(:output))
+  meaning = gathered.puzzle.palette()
+  drawing = preview.draw(view, meaning, options.columns, terminal.palette(:output))
   io.with_stdout(add => add(drawing))
   Console.print(verdict(gathered))
   Console.print(
     "{view.known_count().with_commas()} of {view.frame().area().with_commas()} pixels are known."
   )
+
+  if gathered.is_enough() and meaning is :map and banner.read(view) is some(message) {
+    spell_out(message)
+  }
+
   0
 }
+
+// The drawing is sampled, so its lettering may lose strokes.
+fn spell_out(message: Text) { Console.print("The message says: {message}") }
 
 fn verify_and_save(proposal: Proposal, out: cli.File) {
   claim if succeeds { Proposal.verify returned _ and proposal.is_verified() }

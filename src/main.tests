@@ -646,6 +646,34 @@ test "enough shadows spell out the message that was set, at any size, and fewer 
   })
 }
 
+test "too few shadows get no message, even if they show all of it" with scenarios {
+  with_tool(() => {
+    var picture = treasure_map.draw(Frame { width: 60, height: 40 }, 1)
+    banner.add(edit picture, "oak")
+
+    // This leaves only the pixels at the top left and the bottom right unknown.
+    write_file("most", samples.files_of(picture, [Direction { p: 59, q: 39 }])[0])
+    printed = run_command("peel most").stdout
+    expect printed.contains("█▀█") and printed.ends_with("2,398 of 2,400 pixels are known.\n")
+  })
+}
+
+test "a blank message isn't spelled out, and nor is one in my own picture" with scenarios {
+  with_tool(() => {
+    size = "--width 60 --height 40 --shadows 1"
+    expect run_command("make blank {size} {each("", `--message ""`, `--message "  "`)}").exit_code
+      == 0
+    expect run_command("peel blank/01.shadow").stdout.ends_with("pixels are known.\n")
+
+    // Only the palette tells this from a map.
+    var picture = samples.colored_noise(60, 40, 1)
+    picture.pixels = treasure_map.draw(picture.frame, 1).pixels
+    banner.add(edit picture, "oak")
+    write_file("own", samples.files_of(picture, [Direction { p: 60, q: 1 }])[0])
+    expect run_command("peel own").stdout.ends_with("2,400 of 2,400 pixels are known.\n")
+  })
+}
+
 test "a message that can't be written is refused" with scenarios {
   with_tool(() => {
     expect run_command("make hunt {small} --message café")

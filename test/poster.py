@@ -34,7 +34,9 @@ assert hash_of(files) == SHADOWS
 for count, expected in PEELS.items():
     run("check", *files[:count], exit_code=0 if count >= 12 else 1)
     out = ["--out", "map.png"] if count == 12 else []
-    assert hashlib.sha256(run("peel", *files[:count], *out)).hexdigest() == expected, count
+    before, _, message = run("peel", *files[:count], *out).partition(b"The message says: ")
+    assert hashlib.sha256(before).hexdigest() == expected, count
+    assert message == (b"UNDER THE OLD OAK\n" if count >= 12 else b""), (count, message)
 
 assert hash_of(["map.png"]) == PNG
 

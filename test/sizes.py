@@ -1,5 +1,5 @@
 #!/usr/bin/env python3
-# Checks that the built program, $PROGRAM, still makes older puzzles, and finds sizes quickly.
+# Checks that the built program, $PROGRAM, still makes and reads older puzzles, and finds sizes quickly.
 import glob, hashlib, os, signal, subprocess
 
 PROGRAM = os.environ["PROGRAM"]
@@ -14,8 +14,11 @@ for number, (options, expected) in enumerate(OLDER.items()):
     subprocess.run([PROGRAM, "make", f"older{number}", "--shadows", *options.split(), "--seed", "1",
                     "--message", "Under the old oak", "--width", "640", "--height", "400"],
                    check=True, capture_output=True)
-    files = b"".join(open(path, "rb").read() for path in sorted(glob.glob(f"older{number}/*")))
+    paths = sorted(glob.glob(f"older{number}/*"))
+    files = b"".join(open(path, "rb").read() for path in paths)
     assert hashlib.sha256(files).hexdigest() == expected, options
+    peeled = subprocess.run([PROGRAM, "peel", *paths], check=True, capture_output=True).stdout
+    assert peeled.endswith(b"\nThe message says: UNDER THE OLD OAK\n"), options
 
 
 # The time until make's first complaint. It's then killed, since some of these puzzles are huge.
