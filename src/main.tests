@@ -894,6 +894,33 @@ test "options that don't go with my picture are refused by name" with scenarios 
   })
 }
 
+test "a second --secret is refused, even if it's the same" with scenarios {
+  with_tool(() => {
+    write_file(
+      "yard.ppm",
+      "P3\n4 4\n255\n0 0 0 60 0 0 120 0 0 180 0 0\n0 60 0 60 60 0 120 60 0 180 60 0\n"
+        + "0 120 0 60 120 0 120 120 0 180 120 0\n0 180 0 60 180 0 120 180 0 180 180 0\n",
+    )
+
+    second = each("--secret 2,2,1,1", "--secret=2,2,1,1", "--secret 0,0,1,1")
+    expect_refusal(
+      "--picture yard.ppm --secret 0,0,1,1 --shadows 2 {second}",
+      "--secret can only be given once. Give one rectangle around everything",
+    )
+  })
+}
+
+test "any other option that's repeated takes its last value" with scenarios {
+  with_tool(() => {
+    expect run_command("make hunt --seed 1 --width 9 --shadows 9 --need 1 {small} --seed 7")
+      == run_command("make other {small} --seed 7")
+
+    write_file("garden.ppm", garden(191))
+    expect run_command("make own --picture lost --mirror --picture garden.ppm --mirror").exit_code
+      == 0
+  })
+}
+
 const field_rows = [
   "#+..........+.o#",
   "+#..........#.+o",
