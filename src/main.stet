@@ -62,7 +62,7 @@ type Files = List<cli.File> where it.size > 0
 data Make {
   picture: cli.File?,  // hide this PNG or PPM file (default: a made-up map)
   // the part of it to hide, as LEFT,TOP,WIDTH,HEIGHT (default: its middle half)
-  secret: Rectangle?,
+  secrets: List<Rectangle>,
   // fill its border with its reflections, not white, except where they'd show the secret early
   mirror: Bool,
   message: Text?,       // words to write on the map
@@ -73,14 +73,16 @@ data Make {
   seed: u64?,           // draw the same picture as before (default: a new one)
 }
   where (need else shadows) <= shadows, "--need is more than --shadows",
-    secret is none or picture is not none, "--secret needs --picture",
+    secrets.is_empty() or picture is not none, "--secret needs --picture",
     not mirror or picture is not none, "--mirror needs --picture",
     picture is none or (width is none and height is none and seed is none and message is none),
     "--picture can't be used with --width, --height, --seed or --message"
 
 fn Make.needed(self) -> Count { @need else @shadows }
 
-fn Make.secret_of(self, inner: Frame) -> Rectangle? { @secret else placing.middle_half(inner) }
+fn Make.secret_of(self, inner: Frame) -> Rectangle? {
+  @secrets.last() else placing.middle_half(inner)
+}
 
 data Peel {
   columns: Side = 80,  // the most characters to print across
@@ -88,6 +90,7 @@ data Peel {
 }
 
 Command is cli.Cli
+Make is cli.Cli { secrets as "--secret" }
 
 // What was asked for can't be done.
 data Failure { message: Text }
@@ -223,12 +226,12 @@ fn hide_own_picture(folder: cli.File, file: cli.File, options: Make) {
   if not mounted.is_exact { Console.print("Its colors were reduced.") }
 }
 
-// With no secret given, it's the picture's middle half.
+// The pixel is in any rectangle that the setter named, or with none, in the picture's middle half.
 spec fn is_secret(inner: Frame, options: Make, x: Int, y: Int) -> Bool {
-  if options.secret is some(given) {
-    given.has(x, y)
-  } else {
+  if options.secrets.is_empty() {
     placing.is_in_the_middle(inner, x, y)
+  } else {
+    any given in options.secrets { given.has(x, y) }
   }
 }
 
@@ -248,7 +251,7 @@ fn placement_for(inner: Frame, options: Make) -> Placement {
     result.holds(inner) and keeps_the_secret(result, inner, options)
   }
 
-  if options.secret is some(given) and not given.is_inside(inner) {
+  if options.secrets.last() is some(given) and not given.is_inside(inner) {
     fail Failure { message: "--secret {given} isn't wholly inside your {inner} picture" }
   }
 
