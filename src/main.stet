@@ -61,7 +61,7 @@ type Files = List<cli.File> where it.size > 0
 
 data Make {
   picture: cli.File?,  // hide this PNG or PPM file (default: a made-up map)
-  // the part of it to hide, as LEFT,TOP,WIDTH,HEIGHT (default: its middle half)
+  // the one part of it to hide, as LEFT,TOP,WIDTH,HEIGHT (default: its middle half)
   secrets: List<Rectangle>,
   // fill its border with its reflections, not white, except where they'd show the secret early
   mirror: Bool,
@@ -73,6 +73,7 @@ data Make {
   seed: u64?,           // draw the same picture as before (default: a new one)
 }
   where (need else shadows) <= shadows, "--need is more than --shadows",
+    secrets.size <= 1, "there can be only one, so give one rectangle around everything",
     secrets.is_empty() or picture is not none, "--secret needs --picture",
     not mirror or picture is not none, "--mirror needs --picture",
     picture is none or (width is none and height is none and seed is none and message is none),
@@ -81,7 +82,7 @@ data Make {
 fn Make.needed(self) -> Count { @need else @shadows }
 
 fn Make.secret_of(self, inner: Frame) -> Rectangle? {
-  @secrets.last() else placing.middle_half(inner)
+  @secrets.first() else placing.middle_half(inner)
 }
 
 data Peel {
@@ -127,12 +128,20 @@ fn report(exit_code: u8, message: Str) -> u8 {
 
 fn run() -> u8 {
   // `cli.read` would print the help and quit, with no look at whether that was lost.
-  command = cli.read<Command>("shadows", prints_help: false) catch e { return cli.report(e) }
+  command = cli.read<Command>("shadows", prints_help: false) catch e { return explain(e) }
   match command {
     :make(folder, options) => make(folder, options)
     :check(files) => check(given(files))
     :peel(files, options) => peel(given(files), options)
   }
+}
+
+// cli's help offers to repeat any option that's a list, but `secrets` is one only so that a second
+// can be refused.
+fn explain(stop: cli.Error) -> u8 {
+  if stop.reason is not :help { return cli.report(stop) }
+  for line in stop.help { Console.print("{line}".trim_suffix(" (can be repeated)")) }
+  0
 }
 
 fn make(folder: cli.File, options: Make) -> u8 {
@@ -251,7 +260,7 @@ fn placement_for(inner: Frame, options: Make) -> Placement {
     result.holds(inner) and keeps_the_secret(result, inner, options)
   }
 
-  if options.secrets.last() is some(given) and not given.is_inside(inner) {
+  if options.secrets.first() is some(given) and not given.is_inside(inner) {
     fail Failure { message: "--secret {given} isn't wholly inside your {inner} picture" }
   }
 

@@ -905,8 +905,16 @@ test "a second --secret is refused, even if it's the same" with scenarios {
     second = each("--secret 2,2,1,1", "--secret=2,2,1,1", "--secret 0,0,1,1")
     expect_refusal(
       "--picture yard.ppm --secret 0,0,1,1 --shadows 2 {second}",
-      "--secret can only be given once. Give one rectangle around everything",
+      "--secret: there can be only one, so give one rectangle around everything",
     )
+  })
+}
+
+test "the help doesn't offer a second --secret" with scenarios {
+  with_tool(() => {
+    help = run_command("make --help")
+    expect help.exit_code == 0 and help.stdout.contains("--secret TEXT   the one part")
+    expect not help.stdout.contains("repeated")
   })
 }
 
