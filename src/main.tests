@@ -878,6 +878,23 @@ test "a picture that can't be taken is named, and nothing is made" with scenario
   })
 }
 
+test "a PNG that says to turn it a quarter is refused, with a secret or without" with scenarios {
+  with_tool(() => {
+    turn = plain_png.chunk("eXIf", concat([
+      "MM",
+      [0, 42, 0, 0, 0, 8, 0, 1],
+      [1, 0x12, 0, 3, 0, 0, 0, 1, 0, 6, 0, 0],
+      [0, 0, 0, 0],
+    ]))
+
+    write_file("turned.png", plain_png.file_of(samples.random_photo(40, 20, 1), turn))
+    expect_refusal(
+      "--picture turned.png {each("", "--secret 2,2,4,4")}",
+      "turned.png is a PNG whose EXIF data says to turn or flip it. Save it upright, without an orientation",
+    )
+  })
+}
+
 test "options that don't go with my picture are refused by name" with scenarios {
   with_tool(() => {
     write_file("garden.ppm", garden(191))

@@ -35,8 +35,8 @@ pub fn write<E>(view: View, paints: Paints<Color>, add: fn([u8]) fails E) {
   add(chunk("IEND", []))
 }
 
-// A compressed file, as another program might save.
-pub fn file_of(original: Photo) -> List<u8> {
+// A compressed file, as another program might save, with any chunks that go around its pixels.
+pub fn file_of(original: Photo, earlier: [u8] = [], later: [u8] = []) -> List<u8> {
   var rows = List<u8>()
   for row in original.pixels.chunks(original.frame.width) {
     rows.push(0)
@@ -51,7 +51,9 @@ pub fn file_of(original: Photo) -> List<u8> {
   concat([
     png_chunks.signature,
     chunk("IHDR", header),
+    earlier,
     chunk("IDAT", gzip.compress(rows, :zlib)),
+    later,
     chunk("IEND", []),
   ])
 }
