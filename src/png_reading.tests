@@ -143,3 +143,69 @@ test "good checksums don't excuse too little data, too much, or a wrong filter" 
   expect decode(file_of(header, [], zipped([0, 1, 5, 2]))) fails :bad_pixels
   expect decode(file_of(header, [], stream[..stream.size - 1] + [0])) fails :bad_pixels
 }
+
+// One of EXIF's tags, with a whole number of 1, 2 or 4 bytes.
+data Field { tag: u16, size: Int = 2, value: u8 }
+
+const orientation: u16 = 0x112
+
+// EXIF data that describes the main picture, after a gap, and then its thumbnail.
+fn exif_of(order: Str, gap: Int, main: [Field], thumbnail: [Field]) -> List<u8> {
+  var bytes = concat([order, written(order, 42, 2), written(order, 8 + gap, 4)])
+  bytes.grow_by(gap, 0)
+  for index, fields in [main, thumbnail] {
+    bytes.extend(written(order, fields.size, 2))
+    for field in fields {
+      kind = if field.size == 1 { 1 } else if field.size == 2 { 3 } else { 4 }
+      bytes.extend(concat([written(order, field.tag, 2), written(order, kind, 2)]))
+      bytes.extend(concat([written(order, 1, 4), written(order, field.value, field.size)]))
+      bytes.grow_by(4 - field.size, 0xff)
+    }
+
+    bytes.extend(written(order, if index == 0 { bytes.size + 4 } else { 0 }, 4))
+  }
+
+  bytes
+}
+
+fn written(order: Str, number: Int, size: Int) -> List<u8> {
+  bytes = u32(number).le_bytes()[..size].list()
+  if order == "II" { bytes } else { bytes.reversed() }
+}
+
+// A picture with these EXIF chunks either is read as it is without them, or is refused as turned.
+fn is_refused_as_turned(exifs: [List<u8>]) -> Bool {
+  original = samples.random_photo(3, 2, 1)
+  chunks = exifs.flat_map(exif => chunk("eXIf", exif))
+  file = each(plain_png.file_of(original, chunks, []), plain_png.file_of(original, [], chunks))
+  decoded = decode(file) catch flaw {
+    expect flaw.message.contains("Save it upright")
+    return true
+  }
+
+  expect decoded == original
+  false
+}
+
+test "a PNG is refused just if its main picture has an orientation from 2 to 8" (
+  others: List<(u16, u8)>,
+  place: u8,
+  gap: u8,
+  of_thumbnail: u8,
+) {
+  value = each(0..=10)
+  var main = others
+    .filter(((tag, _)) => tag != orientation)
+    .map(((tag, number)) => Field { tag, value: number })
+  if value < 10 {
+    main.insert(place % (main.size + 1), Field {
+      tag: orientation,
+      size: 1 << (place % 3),
+      value: u8(value),
+    })
+  }
+
+  thumbnail = [Field { tag: orientation, value: of_thumbnail % 10 }]
+  expect is_refused_as_turned([exif_of(each("II", "MM"), gap, main, thumbnail)])
+    == (2 <= value <= 8)
+}
