@@ -43,6 +43,7 @@
 - With `--mirror`, colors are picked by how often they're in my picture itself, and not in its reflections.
 - `--secret` is four runs of digits, with commas between them and no signs or spaces.
 - A PNG is damaged if any checksum is wrong, its chunks are out of order, a pixel isn't in its palette, or it has more or less data than its rows need. Whatever follows its last chunk is ignored, and so is an animation.
+- A PNG's orientation counts if it's one whole field with one unsigned number, of 1, 2 or 4 bytes, in any of its `eXIf` chunks, even after JPEG's `Exif` label. A PNG that's damaged as well is refused as damaged.
 - Only white space and comments may follow a PPM's pixels, so a file of several pictures is refused. A P3 file may have comments anywhere, and needn't end with a newline, so one that's cut short inside its very last number isn't noticed.
 - A picture may come through a pipe. It's held in memory, at 4 bytes a pixel, and is read in full before a size is looked for.
 - For my own picture, the checkerboard has two colors that are far from all of the picture's. A terminal with 256 colors draws each known pixel in the nearest of its colors but those two.

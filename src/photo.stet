@@ -20,6 +20,7 @@ pub table Flaw  | message: Str {
   unknown_chunk | "is a PNG with a chunk that's needed but isn't standard"
   too_deep      | "is a PNG with 16 bits a sample. Save it with 8"
   interlaced    | "is an interlaced PNG. Save it without interlacing"
+  turned        | "is a PNG whose EXIF data says to turn or flip it. Save it upright, without an orientation"
 }
 
 pub fn frame_of(width: Int, height: Int) -> Frame fails Flaw {

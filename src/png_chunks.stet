@@ -1,6 +1,7 @@
 // Takes a PNG file apart into the chunks that decide its pixels, and checks all the others.
 import crc
 import cursor
+import ./exif
 import ./photo { Flaw }
 
 pub const signature: List<u8> = [0x89, 'P', 'N', 'G', '\r', '\n', 0x1a, '\n']
@@ -11,6 +12,7 @@ pub data Chunks {
   colors: [u8]? = none,
   transparency: [u8]? = none,
   compressed: List<u8> = [],
+  is_turned: Bool = false,  // Whether any eXIf chunk says to turn or flip the picture.
 }
 
 // Whatever follows IEND is ignored.
@@ -35,6 +37,7 @@ pub fn split(file: [u8]) -> Chunks fails Flaw {
       }
       "IEND" if stage is :after_pixels and body.is_empty() => return chunks
       "IHDR" | "PLTE" | "tRNS" | "IDAT" | "IEND" => fail :bad_chunks
+      "eXIf" if exif.turns_picture(body) => chunks.is_turned = true
 
       // A capital says that the picture can't be drawn without understanding this chunk.
       ['A'..='Z', ..] => fail :unknown_chunk

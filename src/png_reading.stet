@@ -32,6 +32,9 @@ pub fn decode(file: [u8]) -> Photo fails Flaw {
   }
 
   if pixels.size != header.frame.area() { fail :cut_short }
+
+  // Some viewers turn it and some don't, so there's no telling where the setter saw the secret.
+  if chunks.is_turned { fail :turned }
   Photo { frame: header.frame, pixels }
 }
 

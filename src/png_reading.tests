@@ -209,3 +209,27 @@ test "a PNG is refused just if its main picture has an orientation from 2 to 8" 
   expect is_refused_as_turned([exif_of(each("II", "MM"), gap, main, thumbnail)])
     == (2 <= value <= 8)
 }
+
+fn exif_with(order: Str, value: u8) -> List<u8> {
+  exif_of(order, 0, [Field { tag: orientation, value }], [])
+}
+
+test "an orientation counts in any of several chunks, and after JPEG's label" {
+  (upright, turned) = (exif_with("II", 1), exif_with("MM", 6))
+  expect is_refused_as_turned(each([upright, turned], [turned, upright], [[], turned]))
+  expect is_refused_as_turned([concat(["Exif", [0, 0], turned])])
+}
+
+test "EXIF data that can't be understood is ignored" {
+  turned = exif_with(each("II", "MM"), 6)
+
+  // These are in the byte order, the 42, the start of the fields, and the tag, type and count.
+  var spoiled = copy turned
+  spoiled[each(each(0..8), each(10..18))] ^= 0x80
+  expect not is_refused_as_turned([spoiled])
+}
+
+test "EXIF data that's cut short has an orientation only if that's all there" {
+  (turned, size) = (exif_with(each("II", "MM"), 6), each(0..=26))
+  expect is_refused_as_turned([turned[..size].list()]) == (size >= 22)
+}
