@@ -895,6 +895,29 @@ test "a PNG that says to turn it a quarter is refused, with a secret or without"
   })
 }
 
+test "a P6 file with Windows line ends is refused, though its last byte is a space" with scenarios {
+  with_tool(() => {
+    write_file("windows.ppm", concat([
+      "P6\r\n2 1\r\n255\r\n",
+      each([255, 0, 0, 200, 0, 32], "x00d0 ".bytes.list()),
+    ]))
+    expect_refusal("--picture windows.ppm --shadows 1", "windows.ppm is damaged")
+  })
+}
+
+test "a P6 file may start with a pixel like a space, or else end with a newline" with scenarios {
+  (file, first) = each(("P6\r2 1\r255\r\nx00d0", '\n'), ("P6\n2 1\n255\nx00d0 \n", 'x'))
+  with_tool(() => {
+    write_file("mine.ppm", file)
+    expect run_command("make hunt --picture mine.ppm --shadows 1") == CommandResult {
+      stdout: "Wrote 1 shadow of a 2 x 1 picture.\nAny 1 will restore it, and fewer won't.\n"
+        + "Your 2 x 1 picture is 0 from the left and 0 from the top.\n",
+    }
+
+    expect Char(peeled(entries_of("hunt")).pixels[0].red) == first
+  })
+}
+
 test "options that don't go with my picture are refused by name" with scenarios {
   with_tool(() => {
     write_file("garden.ppm", garden(191))
