@@ -71,3 +71,26 @@ test flaw_of {
   "P3 1 1 255\n1 2 3x"                 => :extra_pixels
   "P6 1 1 255\r\nABC"                  => :extra_pixels
 }
+
+// Half of these could be taken for a blank.
+const tricky_bytes = " \t\n\u{b}\u{c}\r#\u{0}\u{8}\u{e}!$0A"
+
+test "however a P6 file is padded, it's read in its own colors or not at all" (
+  picks: List<[u8; 3]>,
+  last: [u8; 3],
+) {
+  raw = (picks + [last]).flat_map(rgb => rgb.list().map(pick => tricky_bytes[Int(pick) % 14]))
+  space = each("\n", " ", "\r")
+  (before, after) =
+    (each("", "\n", " ", "\r\n", "#\n", "# a\r\n"), each("", "\n", "\r\n", "#", " # a"))
+  file = concat(["P6 {raw.size / 3} 1 255{space}{before}", raw, after])
+
+  is_clear = before == "" and (after == "" or not tricky_bytes[..7].has(raw[0]))
+  decoded = decode(file) catch flaw {
+    expect not is_clear and flaw.message.starts_with("is damaged")
+    return
+  }
+
+  expect decoded.pixels == raw.chunks(3).map(rgb => Color.at(rgb, 0))
+  expect is_clear
+}
