@@ -2,6 +2,7 @@
 
 ## Open questions
 - Is white the right stand-in for a reflection of the secret? The ticket for `--mirror` has the whole border reflect the picture, but where that puts a copy of the secret in a corner, too few shadows would show it, against rule 11. The rule wins: just those pixels stay white, and `make` prints nothing about it. It could instead say so, or refuse.
+- Should a P6 file be refused if a comment touches its `255`, and spare blanks follow that? Programs disagree on whether the comment's line end is the space before the pixels, so the file's size decides: the blanks count as the header's while there are bytes to spare. `255#\n` and then ` AB\n` is read as the pixel `AB\n`, with nothing after it, so it's accepted. Its writer may have meant the pixel ` AB` and a newline.
 
 ## Rules that must always hold
 1. Any collection that meets the Katz criterion restores the picture exactly.

@@ -14,6 +14,7 @@ pub table Flaw  | message: Str {
   bad_header    | "is damaged: its header makes no sense"
   bad_pixels    | "is damaged: its pixels can't be read"
   extra_pixels  | "is damaged: it has more than its header says"
+  unclear_start | "is damaged: there's no telling where its pixels start. Its header may have Windows line ends"
   other_range   | "is a PPM whose largest value isn't given as 255"
   bad_checksum  | "is damaged: a chunk doesn't match its checksum"
   bad_chunks    | "is damaged: a chunk is missing, malformed or out of place"

@@ -23,8 +23,12 @@ pub fn decode(file: [u8]) -> Photo fails Flaw {
     rest.raw_pixels(frame.area())
   }
 
+  has_more = not rest.bytes.is_empty()
   rest.skip_blanks()
   if not rest.bytes.is_empty() { fail :extra_pixels }
+
+  // That first byte may really be the header's, as after a CR LF, and the last may be a pixel's.
+  if file[1] == '6' and has_more and starts_blank(pixels[0].red) { fail :unclear_start }
   Photo { frame, pixels }
 }
 
@@ -34,10 +38,12 @@ type Rest { bytes: [u8] }
 const spaces = ascii_set(" \t\n\u{b}\u{c}\r")
 const line_ends = ascii_set("\n\r")
 
+fn starts_blank(byte: u8) -> Bool { byte == '#' or spaces.has(byte) }
+
 // Skips one space, or one comment with the end of its line, and says whether there was one.
 fn Rest.skip_blank(edit self) -> Bool {
   first = @bytes.first() else return false
-  if first != '#' and not spaces.has(first) { return false }
+  if not starts_blank(first) { return false }
   last = if first == '#' { @bytes.find_in(line_ends) else @bytes.size - 1 } else { 0 }
   @bytes = @bytes[last + 1..]
   true

@@ -32,7 +32,8 @@ test "a header may have any spaces and comments" {
 test "a raw pixel may look like a space or a comment" {
   for pixel in ["\n\n\n", "#a\n", " #\r"] {
     expected = one_pixel(pixel[0], pixel[1], pixel[2])
-    expect decode("P6 1 1 255\n{pixel}{each("", "\n")}") == expected
+    expect decode("P6 1 1 255\n{pixel}") == expected
+    expect decode("P6 1 1 255\n{pixel}\n") fails :unclear_start
     expect decode("P6 1 1 255#\n{pixel}") == expected
     expect decode("P6 1 1 255#\n\n{pixel}") == expected
   }
@@ -70,6 +71,8 @@ test flaw_of {
   "P3 1 1 255\n1 2 3 4"                => :extra_pixels
   "P3 1 1 255\n1 2 3x"                 => :extra_pixels
   "P6 1 1 255\r\nABC"                  => :extra_pixels
+  "P6 1 1 255\r\nAB "                  => :unclear_start
+  "P3 1 1 255\r\n32 2 3\r\n"           => none
 }
 
 // Half of these could be taken for a blank.
