@@ -50,6 +50,10 @@ claim never uses files except [
 
 claim never uses files except [files.read, io.make_folders, publishing.publish, save_png]
 
+// A signal would otherwise end the program at once, so a draft is only made while those are caught.
+claim before io.create_new(_, _) inside sockets.until_signal { true }
+claim before file_changes.save_by_writer(_, _, _) inside sockets.until_signal { true }
+
 // Hides a picture in its shadows, and peels it back into view.
 type Command =
   // make up a picture or take yours, and write its shadows to an empty folder

@@ -115,16 +115,15 @@ fn entries_of(folder: Str) -> List<Text> {
   paths.filter(path => path.starts_with("{folder}/")).sorted()
 }
 
-// Makes `with_puzzle`'s puzzle again in this folder. Just before the given file operation, this
-// calls `meanwhile` and sends a signal. Returns what that call did, or none if make had ended by
-// then.
-fn interrupt_make<R: Owned>(
-  folder: Str,
+// Runs a command. Just before the given file operation, this calls `meanwhile` and sends a signal.
+// Returns what that call did, or none if the command had ended by then.
+fn interrupt<R: Owned>(
+  command: Str,
   operation: Int,
   kind: unix.SignalKind,
   meanwhile: concurrent fn() -> R,
 ) -> R? {
-  process = start_command("make {folder} {small} --seed 7")
+  process = start_command(command)
   (exit_code, done) = sim.pause_at_file_operation(
     operation,
     1m,
@@ -147,7 +146,7 @@ test "whenever make is stopped, it leaves no shadows or all of them, and no draf
     var operation = 1
     loop {
       folder = "try{operation}"
-      if interrupt_make(folder, operation, kind, () => true) is none { break }
+      if interrupt("make {folder} {small} --seed 7", operation, kind, () => true) is none { break }
       if entries_of(folder).is_empty() {
         expect run_command("make {folder} {small} --seed 7").exit_code == 0
       }
@@ -180,7 +179,8 @@ test "whenever make is stopped, it keeps whatever else has come, even among its 
     var operation = 1, among_drafts = 0
     loop {
       folder = "try{operation}"
-      planted = interrupt_make(folder, operation, :int, () => plant(folder, name)) else break
+      command = "make {folder} {small} --seed 7"
+      planted = interrupt(command, operation, :int, () => plant(folder, name)) else break
       for path in planted { expect contents(path) == "mine".bytes }
       among_drafts += planted.count(path => path.contains("/.drafts-"))
       operation += 1
@@ -548,6 +548,30 @@ test "whatever fails, the PNG is the old one or the new one" with scenarios {
   with_puzzle(() => {
     write_file("map.png", "old")
     check_all_or_nothing("peel hunt/01.shadow --out map.png")
+  })
+}
+
+test "whenever peel is stopped, it leaves the old PNG or the new one, and no other change"
+    with scenarios {
+  kind: unix.SignalKind = each(:int, :term, :hup)
+  earlier: List<u8>? = each(none, copy "old".bytes)
+  with_puzzle(() => {
+    expect run_command("peel hunt/01.shadow --out new.png").exit_code == 0
+    var operation = 1
+    loop {
+      folder = "try{operation}"
+      (out, others) = ("{folder}/x.png", ["{folder}/.x.png", "{folder}/.x.png.saving"])
+      for path in others { write_file(path, "mine") }
+      if earlier is some(bytes) { write_file(out, bytes) }
+
+      if interrupt("peel hunt/01.shadow --out {out}", operation, kind, () => true) is none { break }
+      expect read_file_bytes(out) == earlier or read_file_bytes(out) == contents("new.png")
+      expect entries_of(folder).filter(path => path != out) == others
+      for path in others { expect contents(path) == "mine".bytes }
+      operation += 1
+    }
+
+    expect operation > 15
   })
 }
 
