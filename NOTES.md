@@ -13,7 +13,7 @@
 6. The program never overwrites a shadow.
 7. A million pixels with a dozen shadows come back in seconds.
 8. A `make` command that gives its size and seed writes the same files as before. So the directions for a given size, and the format, stay as they are.
-9. Clearing drafts never removes a finished shadow, or anything that this run didn't create.
+9. Clearing drafts, or stopping `peel`, never removes or spoils a finished shadow, or anything that this run didn't create.
 10. Unless `make` warned me, no collection that's too small shows any pixel that lies wholly in the picture's middle half, each way.
 11. If I hide my own picture, no pixel of my secret shows until a player has enough shadows, and nor does a reflection of one.
 12. Enough shadows give back my picture, in the place that `make` named, with or without `--mirror`: exactly, or with no red, green or blue moved by more than 32 if I was told that its colors were reduced. Pure white stays pure.
@@ -27,6 +27,7 @@
 - `make` refuses a folder that isn't empty. If all that's in it is hidden, the refusal names the first such entry, in order of name.
 - After Ctrl-C, a request to terminate or a hangup, `make` clears its drafts and ends by that signal, printing nothing more. It leaves no shadows, or all of them if it had begun to name them. That takes as long as the disk needs to free the drafts, about a second for each 3 GB, and it gives up after a minute.
 - If `make` is killed outright, it leaves only whole shadows, but perhaps not all of them, beside a hidden folder of drafts. A later `make` doesn't remove those.
+- After those signals `peel` ends by the signal too, and prints nothing more. Its draft goes at once, but it may take two or three seconds to end while the disk frees the largest, and it gives up after a minute. If it's killed outright, the draft stays as a hidden file, until the next save to that name removes it.
 - If `make`'s output is lost, the shadows stay, though it exits with 2. A reader that goes away, as with `| head`, ends any command quietly with 141.
 - `make` refuses a made-up map that's too small for its shadows. As a guide, each side should be `--need` squared, and more for many spare shadows, but some larger sizes are refused too, such as 205 by 144 for a dozen. A puzzle has at most 65,535 shadows, and each file has 32 bytes for every one of them.
 - `make` warns about any size that it isn't sure of, even one that happens to hide the middle. The warning comes just before the files are written, so a command that's refused earlier has none. If standard error can't be written, the warning is lost, and `make` still exits with 0.

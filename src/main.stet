@@ -7,7 +7,6 @@ import sockets
 import system
 import tasks
 import terminal
-import unix
 import ./banner
 import ./collection { Collection }
 import ./corners { Corners }
@@ -28,6 +27,7 @@ import ./publishing
 import ./shadow_file
 import ./sizing
 import ./sources { Given }
+import ./stopping { Stopped }
 import ./treasure_map
 import ./view { View }
 
@@ -99,9 +99,6 @@ Make is cli.Cli { secrets as "--secret" }
 
 // What was asked for can't be done.
 data Failure { message: Text }
-
-// The program was asked to stop, and has cleaned up.
-data Stopped { signal: unix.SignalKind }
 
 fn main() -> u8 {
   {
@@ -313,7 +310,9 @@ fn set_puzzle(folder: cli.File, picture: Picture, chosen: [Direction], options: 
     warn_of_the_middle(sizing.enlarge(frame, options.shadows, needed))
   }
 
-  publish_until_signal(folder.path(), picture, chosen) catch io.Error { reason: :exists, .. } {
+  stopping.until_signal(
+    () => publishing.publish(folder.path(), picture, chosen)
+  ) catch io.Error { reason: :exists, .. } {
     fail Failure { message: occupied }
   }
 
@@ -354,22 +353,6 @@ fn warn_of_the_middle(safe: Frame?) {
   }
 
   io.print_error("shadows: with too few shadows, some of the middle may show.{advice}")
-}
-
-// Clearing the drafts is far quicker than this, unless the disk is stuck.
-const time_to_clear_drafts = 1m
-
-// Until now there was nothing to clear, so a signal could end the program at once.
-fn publish_until_signal(folder: Path, picture: Picture, chosen: [Direction]) {
-  claim if succeeds { publishing.publish returned _ }
-
-  (trouble, received) = sockets.until_signal([:int, :term, :hup], time_to_clear_drafts, () => {
-    publishing.publish(folder, picture, chosen) catch e { return some(e) }
-    none
-  })
-
-  if received is some(signal) { fail Stopped { signal } }
-  if trouble is some(error) { fail error }
 }
 
 fn draw(frame: Frame, seed: u64, message: Str) -> Picture {
@@ -468,7 +451,7 @@ fn verify_and_save(proposal: Proposal, out: cli.File) {
 
   save_png(proposal, out) catch e {
     // A refusal comes before any trouble with the PNG.
-    if e is not Refusal(_) { proposal.verify() }
+    if e is not Refusal(_) | Stopped(_) { proposal.verify() }
     fail e
   }
 }
@@ -511,7 +494,7 @@ fn save_png(proposal: Proposal, out: cli.File) {
     return
   }
 
-  file_changes.save_by_writer(out.path(), (edit writer) => {
+  stopping.until_signal(() => file_changes.save_by_writer(out.path(), (edit writer) => {
     claim if succeeds { Proposal.verify returned _ and proposal.is_verified() }
 
     // The draft replaces the file only if that still wasn't a shadow once all the slow work was
@@ -534,7 +517,7 @@ fn save_png(proposal: Proposal, out: cli.File) {
     proposal.verify()
     writer.sync()
     if holds_shadow(out.path()) { fail is_a_shadow }
-  })
+  }))
 }
 
 type PngDraft { writer: Writer, checksum: png.Adler32 = png.Adler32.new() }
@@ -547,7 +530,10 @@ fn write_png(view: View, paints: Paints<Color>, take writer: Writer) -> Writer {
     png.band_tops(view.frame()),
     :in_order,
     draft,
-    top => png.band(view, paints, top),
+    top => {
+      stopping.stop_if_canceled()
+      png.band(view, paints, top)
+    },
     (edit written, take band) => {
       written.writer.add(band.bytes)
       written.checksum.append(band.checksum)

@@ -575,6 +575,30 @@ test "whenever peel is stopped, it leaves the old PNG or the new one, and no oth
   })
 }
 
+test "stopping one peel doesn't spoil another's save to the same name" with scenarios {
+  with_puzzle(() => {
+    var operation = 1
+    loop {
+      write_file("out/x.png", "old")
+      going = start_command("peel hunt/02.shadow --out out/x.png")
+      stopped = start_command("peel hunt/01.shadow --out out/x.png")
+      ((exit_code, _), signaled) = sim.pause_at_file_operation(
+        operation,
+        1m,
+        () => (going.wait_for_exit(3s), stopped.wait_for_exit(3s)),
+        _ => stopped.signal(:int),
+      )
+
+      if signaled is none { break }
+      expect exit_code == 0 and entries_of("out") == ["out/x.png"]
+      expect png_reading.decode(contents("out/x.png")).frame == Frame { width: 24, height: 32 }
+      operation += 1
+    }
+
+    expect operation > 30
+  })
+}
+
 test "a message can be read once there are enough shadows" with scenarios {
   with_tool(() => {
     expect run_command("make hunt --width 40 --height 40 --shadows 2 --message oak").exit_code == 0

@@ -11,6 +11,7 @@ import ./geometry { Direction }
 import ./hashing { Digest }
 import ./mojette { Picture }
 import ./shadow_file { Label, PartEncoder, Puzzle, part_of }
+import ./stopping { stop_if_canceled }
 
 // Fails with `exists` if one of the names is taken. If it fails or is canceled, it clears its
 // drafts.
@@ -64,7 +65,7 @@ pub fn publish(folder: Path, picture: Picture, directions: [Direction]) {
     while created < directions.size {
       invariant created <= directions.size and has_created(drafts, 0, created)
 
-      stop_if_canceled(drafts)
+      stop_if_canceled()
       _ = io.create_new(shadow_path(drafts, created), replacing: none)
       created += 1
     }
@@ -103,11 +104,6 @@ fn clear_drafts(drafts: Path, start: Size, end: Size) {
   })
 
   _ = io.remove_folder_if_empty(drafts, durable: false) catch _ { false }
-}
-
-// A cancel only arrives at a wait, and neither creating a file nor writing to it is one.
-fn stop_if_canceled(drafts: Path) {
-  if not tasks.yield_now() { fail io.error(drafts, :canceled) }
 }
 
 spec fn is_good(
@@ -285,7 +281,7 @@ fn write_parts(
 
   claim if succeeds { are_digests(result, picture, directions, group) }
 
-  stop_if_canceled(drafts)
+  stop_if_canceled()
   var files = List<io.File>()
   for index in group.start..group.end {
     // This is why the pieces can only go to drafts.

@@ -4,6 +4,7 @@ import ./checking { allows_all, sums_padding }
 import ./geometry { Direction, line_count }
 import ./hashing { Hash }
 import ./sources { OpenSource }
+import ./stopping
 import ./view { View }
 
 // A piece of each of a few files fits in a core's cache.
@@ -169,6 +170,7 @@ pub fn read_to_end(edit scans: [Scan], edit hashes: [Hash], shown: read View?) {
 
     invariant every scan in scans { scan.is_faithful() }
 
+    stopping.stop_if_canceled()
     spec before = scans
     for i in 0..scans.size {
       invariant every j, scan in scans {
