@@ -1,7 +1,6 @@
 # Notes
 
 ## Open questions
-- Is white the right stand-in for a reflection of the secret? The ticket for `--mirror` has the whole border reflect the picture, but where that puts a copy of the secret in a corner, too few shadows would show it, against rule 11. The rule wins: just those pixels stay white, and `make` prints nothing about it. It could instead say so, or refuse.
 - Should a P6 file be refused if a comment touches its `255`, and spare blanks follow that? Programs disagree on whether the comment's line end is the space before the pixels, so the file's size decides: the blanks count as the header's while there are bytes to spare. `255#\n` and then ` AB\n` is read as the pixel `AB\n`, with nothing after it, so it's accepted. Its writer may have meant the pixel ` AB` and a newline.
 
 ## Rules that must always hold
@@ -41,7 +40,7 @@
 - `peel` exits with 0 even if the picture is incomplete. Its `--out` replaces any plain file but a shadow, and refuses a pipe, or a device other than /dev/null.
 - A terminal with fewer than 256 colors gets the drawing without colors.
 - A picture that's 1 or 2 pixels wide or tall has no pixel wholly in its middle half. So without `--secret` it has no secret, and is just centered.
-- With `--mirror`, a pixel of the border stays white just if it would reflect the secret and some collection that's too small would show it. That goes for the default secret too, and never happens with `--need 1`. Such a pixel makes white count toward the 256 colors.
+- With `--mirror`, a pixel of the border stays white just if it would reflect the secret and some collection that's too small would show it. That goes for the default secret too, and never happens with `--need 1`. Such a pixel makes white count toward the 256 colors, and `make` neither warns of it nor refuses.
 - With `--mirror`, colors are picked by how often they're in my picture itself, and not in its reflections.
 - `--secret` is four runs of digits, with commas between them and no signs or spaces.
 - A PNG is damaged if any checksum is wrong, its chunks are out of order, a pixel isn't in its palette, or it has more or less data than its rows need. Whatever follows its last chunk is ignored, and so is an animation.
