@@ -1233,3 +1233,66 @@ test "white that stands in for my secret counts as a color, and a reflection has
     }
   })
 }
+
+// An 8 by 6 picture in four grays.
+fn tiles() -> Text {
+  levels = [
+    [20, 20, 100, 100, 160, 160, 230, 230],
+    [20, 100, 160, 230, 230, 160, 100, 20],
+    [230, 160, 100, 20, 20, 100, 160, 230],
+    [100, 230, 20, 160, 160, 20, 230, 100],
+    [160, 160, 20, 20, 230, 230, 100, 100],
+    [230, 100, 230, 100, 20, 160, 20, 160],
+  ]
+
+  rows = levels.map(row => row.map(level => "{level} {level} {level}").join(" "))
+  "P3\n8 6\n255\n{rows.join("\n")}\n"
+}
+
+test "a hunt for my own picture is set and played, and survives a player's slips" with scenarios {
+  with_tool(() => {
+    write_file("tiles.ppm", tiles())
+    expect run_command("make hunt --picture tiles.ppm --shadows 9 --need 2 --shadows 3")
+      == CommandResult {
+        stdout: "Wrote 3 shadows of a 10 x 8 picture.\nAny 2 will restore it, and fewer won't.\n"
+          + "Your 8 x 6 picture is 1 from the left and 1 from the top.\n",
+      }
+
+    enough = "Enough: you have 2 of 3 shadows.\nKatz criterion: 10 of 10 across, or 3 of 8 down.\n"
+    expect run_command("check hunt/03.shadow hunt/01.shadow hunt/03.shadow")
+      == CommandResult { stdout: enough }
+
+    third = contents("hunt/03.shadow")
+    expect run_command("peel hunt/01.shadow hunt/02.shadow --out hunt/03.shadow")
+      == failure(2, "hunt/03.shadow is a shadow, so it won't be overwritten")
+    expect contents("hunt/03.shadow") == third
+
+    expect run_command("peel hunt/03.shadow hunt/02.shadow --out map.png") == CommandResult {
+      stdout: "          \n #+.  .+# \n + #..# + \n  + +#.#. \n{enough}80 of 80 pixels are known.\n",
+    }
+
+    expect run_command("check hunt/01.shadow hunt/02.shadow map.png")
+      == failure(3, "map.png isn't a shadow file")
+  })
+}
+
+test "a message with an ampersand is refused" with scenarios {
+  with_tool(() => expect_refusal(`--message "Tom & Ann"`, "the message can't have &,"))
+}
+
+test "if a comment touches a P6 file's 255, a spare space after it is the header's" with scenarios {
+  with_tool(() => {
+    write_file("comment.ppm", "P6 1 1 255#\n UU\n")
+    expect run_command("make hunt --picture comment.ppm --shadows 1") == CommandResult {
+      stdout: "Wrote 1 shadow of a 1 x 1 picture.\nAny 1 will restore it, and fewer won't.\n"
+        + "Your 1 x 1 picture is 0 from the left and 0 from the top.\n",
+    }
+
+    expect run_command("peel hunt/01.shadow") == CommandResult {
+      stdout: "#\nEnough: you have 1 of 1 shadow.\nKatz criterion: 1 of 1 across, or 1 of 1 down.\n"
+        + "1 of 1 pixels are known.\n",
+    }
+
+    expect peeled(entries_of("hunt")).pixels == [Color { red: 'U', green: 'U', blue: '\n' }]
+  })
+}
