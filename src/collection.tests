@@ -1,5 +1,5 @@
 import sha256
-import ./mojette
+import ./models/plain_casting
 import ./restoring
 import ./samples { ShadowFile, directions_of, files_of, noise }
 
@@ -18,7 +18,7 @@ test "copies of a shadow count once, in any order" (first: u8, rest: List<u8>) {
 
   expect collection.directions.size == held.size
   expect collection.is_enough() == (held.size >= 2)
-  shadows = collection.directions.map(direction => mojette.cast(noise(4, 9, 1), direction))
+  shadows = collection.directions.map(direction => plain_casting.cast(noise(4, 9, 1), direction))
   expect (samples.pixels_of(restoring.restore(collection.puzzle.frame, shadows))
       == noise(4, 9, 1).pixels.map(pixel => some(pixel)))
     == (held.size >= 2)

@@ -1,10 +1,11 @@
+import ./models/plain_casting
 import ./mojette
 import ./restoring
 import ./samples { noise }
 
 // The shadows whose bits are set in `subset`.
-fn members(shadows: [mojette.Shadow], subset: u64) -> List<mojette.Shadow> {
-  var gathered = List<mojette.Shadow>()
+fn members(shadows: [plain_casting.Shadow], subset: u64) -> List<plain_casting.Shadow> {
+  var gathered = List<plain_casting.Shadow>()
   for i, shadow in shadows {
     if (subset >> i) & 1 == 1 { gathered.push(shadow) }
   }
@@ -49,7 +50,8 @@ test "205 by 200 has room for a dozen, though few heights are prime to its step 
 test "any shadows that are as many as needed restore the picture, and no fewer do" {
   picture = noise(each(24, 25, 29), 48, 3)
   needed = each(1..=5)
-  shadows = choose(picture.frame, 6, needed).map(direction => mojette.cast(picture, direction))
+  shadows =
+    choose(picture.frame, 6, needed).map(direction => plain_casting.cast(picture, direction))
   for subset in u64(0)..64 {
     gathered = members(shadows, subset)
     view = restoring.restore(picture.frame, gathered)
@@ -59,7 +61,7 @@ test "any shadows that are as many as needed restore the picture, and no fewer d
 }
 
 // The columns in which any pixel of the middle half, each way, is known.
-fn open_columns(picture: mojette.Picture, gathered: [mojette.Shadow]) -> List<Int> {
+fn open_columns(picture: mojette.Picture, gathered: [plain_casting.Shadow]) -> List<Int> {
   Frame { width, height } = picture.frame
   view = restoring.restore(picture.frame, gathered)
   var open = List<Int>()
@@ -75,7 +77,8 @@ fn open_columns(picture: mojette.Picture, gathered: [mojette.Shadow]) -> List<In
 test "the middle half stays hidden until the last shadow, if the number needed divides the width" {
   picture = noise(60, 240, 3)
   (count, needed) = each((2, 2), (6, 2), (3, 3), (6, 3), (4, 4), (6, 4), (6, 5), (6, 6))
-  shadows = choose(picture.frame, count, needed).map(direction => mojette.cast(picture, direction))
+  shadows =
+    choose(picture.frame, count, needed).map(direction => plain_casting.cast(picture, direction))
   for subset in u64(0)..u64(1) << count {
     if subset.count_ones() != needed - 1 { continue }
     view = restoring.restore(picture.frame, members(shadows, subset))
@@ -91,7 +94,8 @@ test "at other widths, it stays hidden with two shadows to go, and with one, onl
   (count, needed) = each((2, 2), (4, 2), (3, 3), (5, 3), (4, 4), (6, 4), (6, 5), (6, 6))
   step = picture.frame.width.ceil_div(needed)
   slit = needed * step - picture.frame.width
-  shadows = choose(picture.frame, count, needed).map(direction => mojette.cast(picture, direction))
+  shadows =
+    choose(picture.frame, count, needed).map(direction => plain_casting.cast(picture, direction))
   expect shadows.all(shadow => shadow.direction.p.abs() == step)
   for subset in u64(0)..u64(1) << count {
     to_go = needed - subset.count_ones()
@@ -103,13 +107,13 @@ test "at other widths, it stays hidden with two shadows to go, and with one, onl
 
 test "at 640 by 400, 10 of a dozen shadows hide the middle half, and 11 show 44 of its 320 columns" {
   picture = noise(640, 400, 3)
-  shadows = choose(picture.frame, 12, 12).map(direction => mojette.cast(picture, direction))
+  shadows = choose(picture.frame, 12, 12).map(direction => plain_casting.cast(picture, direction))
   expect open_columns(picture, shadows[..10]).is_empty()
   expect open_columns(picture, shadows[..11]).size == 44
 
   // So `make` picks this width instead.
   wider = noise(648, 400, 3)
-  cast = choose(wider.frame, 12, 12).map(direction => mojette.cast(wider, direction))
+  cast = choose(wider.frame, 12, 12).map(direction => plain_casting.cast(wider, direction))
   expect open_columns(wider, cast[..11]).is_empty()
 }
 
@@ -122,14 +126,14 @@ test "with two shadows to go, it's hidden in a small picture too, which may have
   picture = noise(Int(width) + 1, Int(height) + 1, 3)
   needed = 3 + Int(pick) % 4
   chosen = choose(picture.frame, needed + spare % 8, needed) catch _ { return }
-  shadows = chosen.last_items(needed - 2).map(direction => mojette.cast(picture, direction))
+  shadows = chosen.last_items(needed - 2).map(direction => plain_casting.cast(picture, direction))
   expect open_columns(picture, shadows).is_empty()
 }
 
 // All but two of a puzzle's shadows. Those that lean one way come first, and uncover the most.
-fn all_but_two(picture: mojette.Picture, needed: Count) -> List<mojette.Shadow> {
+fn all_but_two(picture: mojette.Picture, needed: Count) -> List<plain_casting.Shadow> {
   chosen = choose(picture.frame, needed, needed).sorted_by(direction => direction.p < 0)
-  chosen[..needed - 2].map(direction => mojette.cast(picture, direction))
+  chosen[..needed - 2].map(direction => plain_casting.cast(picture, direction))
 }
 
 test "with 8 or more needed, two to go can show a sliver at either side of the middle half" {
@@ -149,8 +153,9 @@ test "each such sliver is narrower than a quarter of the number needed" {
 
 test "with one to go, steps of mixed widths can open 26 of the middle half's 38 columns" {
   picture = noise(78, 100, 3)
-  shadows =
-    choose(picture.frame, 64, 4).last_items(3).map(direction => mojette.cast(picture, direction))
+  shadows = choose(picture.frame, 64, 4)
+    .last_items(3)
+    .map(direction => plain_casting.cast(picture, direction))
   expect open_columns(picture, shadows).size == 26
 }
 
@@ -161,7 +166,7 @@ test "steps that are taller than usual keep the middle half hidden too" {
   expect chosen.any(direction => direction.q > tallest_step(picture.frame, needed, needed))
   step = width.ceil_div(needed)
   for left_out in 0..needed {
-    var shadows = chosen.map(direction => mojette.cast(picture, direction))
+    var shadows = chosen.map(direction => plain_casting.cast(picture, direction))
     _ = shadows.remove(left_out)
     expect open_columns(picture, shadows).all(x => x % step >= step - (needed * step - width))
   }

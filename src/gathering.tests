@@ -1,6 +1,6 @@
 import sha256
 import system { FakeDisk }
-import ./mojette
+import ./models/plain_casting
 import ./samples { directions_of, files_of, noise }
 
 with Fs, Disk, FileInfo, FileControl = FakeDisk.new()
@@ -84,8 +84,8 @@ test "one wrong bit in a direction doesn't make a view far larger than its pictu
 test "two different shadows in one direction are refused, whichever comes first" {
   (one, other) = each((1, 2), (2, 1))
   direction = Direction { p: 3, q: 1 }
-  parts =
-    [one, other].list().map(seed => samples.shadow_part(mojette.cast(noise(3, 4, seed), direction)))
+  parts = [one, other].list()
+    .map(seed => samples.shadow_part(plain_casting.cast(noise(3, 4, seed), direction)))
   header = shadow_file.puzzle_part(
     geometry.Frame { width: 3, height: 4 },
     :map,

@@ -7,10 +7,10 @@ import server/scenarios {
 import sha256 { sha256 }
 import sim
 import unix
-import ./mojette
+import ./models/plain_casting
 import ./palette { Palette }
-import ./plain_peeling
-import ./plain_png
+import ./models/tally_peeling
+import ./models/plain_png
 import ./png_reading
 import ./samples
 
@@ -48,7 +48,7 @@ test "make writes each shadow of the seed's picture to its own file" with scenar
     picture = treasure_map.draw(Frame { width: 24, height: 32 }, 7)
     for at, direction in directions.choose(picture.frame, 4, 3) {
       expect samples.decode(contents("hunt/0{at + 1}.shadow")).shadow
-        == mojette.cast(picture, direction)
+        == plain_casting.cast(picture, direction)
     }
 
     expect read_file_bytes("hunt/05.shadow") is none
@@ -415,9 +415,9 @@ test "files of several pieces, with a copy among them, peel as the plain version
     (names, count) = each(("0 0 1", 2), ("0 0 1 2", 3))
     expect run_command("peel {names} --out map.png").exit_code == 0
 
-    shadows = chosen[..count].map(direction => mojette.cast(picture, direction))
+    shadows = chosen[..count].map(direction => plain_casting.cast(picture, direction))
     var expected = List<u8>()
-    plain = samples.view_of(picture.frame, plain_peeling.restore(picture.frame, shadows).pixels)
+    plain = samples.view_of(picture.frame, tally_peeling.restore(picture.frame, shadows).pixels)
     plain_png.write(plain, Palette.map.paints(), piece => expected.extend(piece))
     expect contents("map.png") == expected
   })

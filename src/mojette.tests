@@ -1,3 +1,4 @@
+import ./models/plain_casting { cast }
 import ./samples { Slopes, SmallSide, directions_of, noise }
 
 test "shadows worked by hand" {

@@ -1,12 +1,13 @@
 import random
 import ./geometry { Frame }
-import ./mojette { Picture, Shadow }
-import ./plain_peeling
+import ./models/plain_casting { Shadow }
+import ./mojette { Picture }
+import ./models/tally_peeling
 import ./restoring { Contradiction, restore }
 import ./samples { Slopes, SmallSide, directions_of, noise, pixels_of }
 
 fn peel_from(picture: Picture, directions: [Direction]) -> View {
-  restore(picture.frame, directions.map(direction => mojette.cast(picture, direction)))
+  restore(picture.frame, directions.map(direction => plain_casting.cast(picture, direction)))
 }
 
 fn whole(picture: Picture) -> List<u8?> { picture.pixels.map(pixel => some(pixel)) }
@@ -86,15 +87,15 @@ test "true shadows never contradict each other" (
   slopes: Slopes,
 ) {
   picture = noise(width, height, seed)
-  shadows = directions_of(slopes).map(direction => mojette.cast(picture, direction))
+  shadows = directions_of(slopes).map(direction => plain_casting.cast(picture, direction))
   expect pixels_of(restore(picture.frame, shadows))
-    == plain_peeling.peel(picture.frame, shadows).pixels
+    == tally_peeling.peel(picture.frame, shadows).pixels
 }
 
 test "any one wrong sum contradicts the rest, even if its lowest byte is right" {
   picture = noise(4, 3, 5)
   directions = directions_of([(0, 1), (1, 1), (-1, 1), (2, 1)])
-  shadows = directions.map(direction => mojette.cast(picture, direction))
+  shadows = directions.map(direction => plain_casting.cast(picture, direction))
   s = each(0..shadows.size)
   for line in 0..shadows[s].sums.size {
     for error in [u32(1), 256, 1 << 31, 0xffff_ffff] {
@@ -119,7 +120,7 @@ fn widened(slopes: Slopes, lanes: Int) -> List<Direction> {
 
 // Both give the same view, or both find a contradiction.
 fn expect_plain_outcome(frame: Frame, shadows: [Shadow]) {
-  plain = plain_peeling.restore(frame, shadows) catch _ {
+  plain = tally_peeling.restore(frame, shadows) catch _ {
     expect restore(frame, shadows) fails Contradiction {}
     return
   }
@@ -138,7 +139,7 @@ test "cells of any width peel as their pixels do, even if a sum is wrong" (
   var rng = random.new(seed)
   lanes = [1, 2, 7, 20, 64, 67, 131][rng.below(7)]
   picture = noise(columns * lanes - rng.below(lanes), height, seed)
-  var shadows = widened(slopes, lanes).map(direction => mojette.cast(picture, direction))
+  var shadows = widened(slopes, lanes).map(direction => plain_casting.cast(picture, direction))
   expect_plain_outcome(picture.frame, shadows)
   if shadows.is_empty() { return }
 
@@ -153,7 +154,7 @@ test "every sum of a half-peeled picture is judged as the plain check judges it"
   (width, lanes, stride) = each((10, 3, 1), (11, 3, 1), (12, 3, 1), (221, 67, 22), (266, 67, 22))
   picture = noise(width, 4, 1)
   directions = widened([(1, 1), (-1, 1), (1, 2), (-1, 2)], lanes)[..each(1..=4)]
-  shadows = directions.map(direction => mojette.cast(picture, direction))
+  shadows = directions.map(direction => plain_casting.cast(picture, direction))
   for s, shadow in shadows {
     for line in 0..shadow.sums.size by stride {
       for sum in [u32(0), 1, 255, 256, 510, 511, 765, 766] {
@@ -170,7 +171,7 @@ test "a line of more bright pixels than a u16 can add up is checked exactly" {
   frame = Frame { width, height: 600 }
   picture = Picture { frame, pixels: List.filled(width * 600, u8(255)) }
   directions = [Direction { p: 0, q: 1 }, Direction { p: width, q: 1 }]
-  var shadows = directions.map(direction => mojette.cast(picture, direction))
+  var shadows = directions.map(direction => plain_casting.cast(picture, direction))
   expect pixels_of(restore(frame, shadows)) == whole(picture)
   shadows[0].sums[1] -= 65_536
   expect restore(frame, shadows) fails Contradiction {}
@@ -179,6 +180,6 @@ test "a line of more bright pixels than a u16 can add up is checked exactly" {
 test "wide steps with no common factor peel in runs, as their pixels do" {
   picture = noise(5000, 9, 1)
   directions = [(1201, 2), (-1200, 1), (1300, 1), (-1301, 3)].map(((p, q)) => Direction { p, q })
-  shadows = directions[..each(2..=4)].map(direction => mojette.cast(picture, direction))
+  shadows = directions[..each(2..=4)].map(direction => plain_casting.cast(picture, direction))
   expect_plain_outcome(picture.frame, shadows)
 }

@@ -1,8 +1,8 @@
 import codec
 import ./geometry { Direction }
-import ./mojette
+import ./models/plain_casting
 import ./palette { Palette }
-import ./plain_png
+import ./models/plain_png
 import ./restoring
 import ./samples { noise, view_of }
 
@@ -53,7 +53,7 @@ test "a whole or half-peeled view gives the plain version's file" {
   (width, height, p) = each((20, 9, 7), (21, 9, 7), (5, 3, 9), (400, 300, 134), (30_000, 5, 10_001))
   picture = noise(width, height, 1)
   directions = [Direction { p, q: 1 }, Direction { p: -p, q: 1 }, Direction { p, q: 5 }]
-  shadows = directions[..each(1..=3)].map(direction => mojette.cast(picture, direction))
+  shadows = directions[..each(1..=3)].map(direction => plain_casting.cast(picture, direction))
   shown = restoring.restore(picture.frame, shadows)
   for meaning in [Palette.map, :own(samples.random_colors(1))] {
     expect file_of(shown, meaning) == plain_file_of(shown, meaning)

@@ -1,4 +1,4 @@
-import ./plain_png { chunk }
+import ./models/plain_png { chunk }
 
 // Each chunk's body is its place in the file.
 fn file_of(kinds: Str) -> List<u8> {

@@ -1,6 +1,6 @@
 import random
 import ./palette { gray }
-import ./plain_png { chunk }
+import ./models/plain_png { chunk }
 import ./samples { SmallSide }
 
 fn header_of(width: Int, height: Int, depth: Int, code: Int) -> List<u8> {

@@ -3,7 +3,7 @@ import sha256 { sha256 }
 import system { FakeDisk }
 import ./gathering { Proposal }
 import ./geometry { Frame }
-import ./mojette { Shadow }
+import ./models/plain_casting { Shadow }
 import ./plan { Plan }
 import ./samples
 import ./shadow_file

@@ -4,7 +4,8 @@ import sha256 { sha256 }
 import ./bundles { Grid }
 import ./geometry { Direction, Frame }
 import ./hashing { Hash }
-import ./mojette { Picture, Shadow }
+import ./models/plain_casting { Shadow }
+import ./mojette { Picture }
 import ./palette { Color, Colors }
 import ./photo { Photo }
 import ./placing { Placement, Rectangle }
@@ -84,7 +85,7 @@ pub fn shadow_part(shadow: Shadow) -> List<u8> {
 
 // A puzzle's files, made plainly.
 pub fn files_of(picture: Picture, directions: [Direction]) -> List<List<u8>> {
-  parts = directions.map(direction => shadow_part(mojette.cast(picture, direction)))
+  parts = directions.map(direction => shadow_part(plain_casting.cast(picture, direction)))
   header = shadow_file.puzzle_part(picture.frame, picture.palette, parts.map(part => sha256(part)))
   parts.map(part => header + part)
 }

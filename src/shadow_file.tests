@@ -1,5 +1,6 @@
 import codec
 import ./samples { Slopes, SmallSide, colored_noise, decode, directions_of, files_of, noise }
+import ./models/plain_casting
 
 fn sample_file() -> List<u8> {
   files_of(noise(3, 2, 1), directions_of([(1, 1), (-2, 1)]))[1]
@@ -60,7 +61,7 @@ test "each file reads back as its shadow, and all name the same puzzle" (
   }
 
   expect files.map(file => file.label) == directions.map(direction => Label { puzzle, direction })
-  expect files.map(file => file.shadow) == directions.map(d => mojette.cast(picture, d))
+  expect files.map(file => file.shadow) == directions.map(d => plain_casting.cast(picture, d))
   expect puzzle.palette() == picture.palette
 }
 
@@ -110,6 +111,6 @@ test "parts that are made a piece at a time are the plain ones" {
     }
   }
 
-  expect parts == directions.map(d => samples.shadow_part(mojette.cast(picture, d)))
+  expect parts == directions.map(d => samples.shadow_part(plain_casting.cast(picture, d)))
   expect encoder.digests() == parts.map(part => sha256(part))
 }

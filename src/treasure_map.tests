@@ -1,5 +1,5 @@
 import ./palette { Material }
-import ./plain_map
+import ./models/plain_map
 
 const frame = Frame { width: 64, height: 40 }
 

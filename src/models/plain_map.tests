@@ -3,9 +3,9 @@
 import math
 import random
 import shading { Vec2, abs, fract, noise, sin, smoothstep, vec2 }
-import ./geometry { Frame }
-import ./mojette { Picture }
-import ./palette { pixel }
+import ../geometry { Frame }
+import ../mojette { Picture }
+import ../palette { pixel }
 
 // Places are measured from the picture's center, and its shorter side is 2 long.
 pub type Chart {

@@ -1,10 +1,10 @@
 // Writes a PNG plainly, a pixel at a time. png.stet is compared with this.
 import crc
 import gzip
-import ./palette { Color, Paints }
-import ./photo { Photo }
-import ./png_chunks
-import ./view { View }
+import ../palette { Color, Paints }
+import ../photo { Photo }
+import ../png_chunks
+import ../view { View }
 
 // The side, in pixels, of the squares that mark what's unknown.
 const square_size = 8

@@ -1,6 +1,7 @@
 // Peels one pixel at a time, with every shadow in memory. peeling.stet is compared with this.
-import ./geometry { Direction, Frame, first_line, line_count }
-import ./mojette { Picture, Shadow }
+import ../geometry { Direction, Frame, first_line, line_count }
+import ./plain_casting { Shadow }
+import ../mojette { Picture }
 
 // A picture as far as it's known. The pixels go row by row from the top left.
 pub data View { frame: Frame, pixels: List<u8?> } where pixels.size == frame.area()
@@ -114,8 +115,8 @@ fn could_cast(view: View, shadows: [Shadow]) -> Bool {
   darkest = Picture { frame: view.frame, pixels: view.pixels.map(pixel => pixel else 0) }
   brightest = Picture { frame: view.frame, pixels: view.pixels.map(pixel => pixel else 255) }
   for shadow in shadows {
-    least = mojette.cast(darkest, shadow.direction).sums
-    most = mojette.cast(brightest, shadow.direction).sums
+    least = plain_casting.cast(darkest, shadow.direction).sums
+    most = plain_casting.cast(brightest, shadow.direction).sums
     for line, sum in shadow.sums {
       if not (least[line] <= sum <= most[line]) { return false }
     }
