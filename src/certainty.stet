@@ -4,12 +4,12 @@
 // The check only bounds a sum whose line has unknown pixels, but it's exact for one that has none.
 // The plan reads each pixel off a line whose other pixels were known before it. So if those are
 // right, that line's sum leaves just one value for this one.
+import ./bundles
 import ./geometry { Direction, line_count, line_start }
+import ./layer
 import ./mojette { Picture }
 import ./plan { Plan }
 import ./view { View }
-import ./bundles
-import ./layer
 
 // The view allows all of the picture's sums in this direction.
 pub spec fn allows_shadow(view: View, picture: Picture, direction: Direction) -> Bool {

@@ -8,9 +8,9 @@ import sha256 { sha256 }
 import sim
 import unix
 import ./models/plain_casting
-import ./palette { Palette }
-import ./models/tally_peeling
 import ./models/plain_png
+import ./models/tally_peeling
+import ./palette { Palette }
 import ./png_reading
 import ./samples
 
@@ -404,7 +404,7 @@ test "of several bad files, the first is named, and damage comes before being fo
   })
 }
 
-test "files of several pieces, with a copy among them, peel as the plain version does"
+test "files of several pieces, with a copy among them, peel as the tally model does"
     with scenarios {
   with_tool(() => {
     picture = samples.noise(401, 330, 1)
@@ -417,8 +417,8 @@ test "files of several pieces, with a copy among them, peel as the plain version
 
     shadows = chosen[..count].map(direction => plain_casting.cast(picture, direction))
     var expected = List<u8>()
-    plain = samples.view_of(picture.frame, tally_peeling.restore(picture.frame, shadows).pixels)
-    plain_png.write(plain, Palette.map.paints(), piece => expected.extend(piece))
+    view = samples.view_of(picture.frame, tally_peeling.restore(picture.frame, shadows))
+    plain_png.write(view, Palette.map.paints(), piece => expected.extend(piece))
     expect contents("map.png") == expected
   })
 }

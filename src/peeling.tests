@@ -1,8 +1,9 @@
 import random
 import ./geometry { Frame }
 import ./models/plain_casting { Shadow }
-import ./mojette { Picture }
+import ./models/plain_peeling
 import ./models/tally_peeling
+import ./mojette { Picture }
 import ./restoring { Contradiction, restore }
 import ./samples { Slopes, SmallSide, directions_of, noise, pixels_of }
 
@@ -11,34 +12,6 @@ fn peel_from(picture: Picture, directions: [Direction]) -> View {
 }
 
 fn whole(picture: Picture) -> List<u8?> { picture.pixels.map(pixel => some(pixel)) }
-
-// SPEC.md's method, word for word, on the textbook's sums. It shares nothing with the real code.
-fn plain_peel(picture: Picture, directions: [Direction]) -> List<u8?> {
-  width = picture.frame.width
-  var sums = Map<(Int, Int), Int>(), unknown = Map<(Int, Int), List<Int>>()
-  for at, pixel in picture.pixels {
-    for s, direction in directions {
-      sums.get_or_insert((s, textbook_bin(direction, width, at)), 0) += pixel
-      unknown.get_or_insert((s, textbook_bin(direction, width, at)), []).push(at)
-    }
-  }
-
-  var pixels = List<u8?>.filled(picture.pixels.size, none)
-  loop {
-    lone = unknown.filter_map((bin, left) => if left.size == 1 { (bin, left[0]) } else { none })
-    (bin, at) = lone.first() else return pixels
-    value = sums.get(bin) else panic("every bin has a sum")
-    pixels[at] = u8(value)
-    for s, direction in directions {
-      sums.get_or_insert((s, textbook_bin(direction, width, at)), 0) -= value
-      unknown.get_or_insert((s, textbook_bin(direction, width, at)), []).retain(each => each != at)
-    }
-  }
-}
-
-fn textbook_bin(direction: Direction, width: Int, at: Int) -> Int {
-  direction.q * (at % width) - direction.p * (at / width)
-}
 
 test "too few shadows leave the middle unknown" {
   picture = Picture { frame: Frame { width: 3, height: 2 }, pixels: [1, 2, 3, 4, 5, 6] }
@@ -54,7 +27,7 @@ test "peeling reveals just what the plain method does" (
 ) {
   picture = noise(width, height, seed)
   directions = directions_of(slopes)
-  expect pixels_of(peel_from(picture, directions)) == plain_peel(picture, directions)
+  expect pixels_of(peel_from(picture, directions)) == plain_peeling.peel(picture, directions)
 }
 
 test "in every small collection, what's shown is right, and it's all shown just if Katz is met" {
@@ -72,7 +45,7 @@ test "in every small collection, what's shown is right, and it's all shown just 
   }
 }
 
-test "the longest lines and the largest coordinates fit in a tally" {
+test "the longest lines and the largest coordinates peel" {
   tall = noise(2, 65_535, 1)
   expect pixels_of(peel_from(tall, directions_of([(0, 1), (1, 1), (-1, 1)]))) == whole(tall)
   expect peel_from(tall, directions_of([(0, 1)])).known_count() == 0
@@ -80,7 +53,7 @@ test "the longest lines and the largest coordinates fit in a tally" {
   expect pixels_of(peel_from(wide, directions_of([(0, 1), (1, 1)]))) == whole(wide)
 }
 
-test "true shadows never contradict each other" (
+test "true shadows are accepted, and peeling reveals just what the tally model does" (
   width: SmallSide,
   height: SmallSide,
   seed: u8,
@@ -88,8 +61,7 @@ test "true shadows never contradict each other" (
 ) {
   picture = noise(width, height, seed)
   shadows = directions_of(slopes).map(direction => plain_casting.cast(picture, direction))
-  expect pixels_of(restore(picture.frame, shadows))
-    == tally_peeling.peel(picture.frame, shadows).pixels
+  expect pixels_of(restore(picture.frame, shadows)) == tally_peeling.peel(picture.frame, shadows)
 }
 
 test "any one wrong sum contradicts the rest, even if its lowest byte is right" {
@@ -118,16 +90,16 @@ fn widened(slopes: Slopes, lanes: Int) -> List<Direction> {
   directions_of(slopes).filter_map(slope => Direction.of(slope.p * lanes, slope.q))
 }
 
-// Both give the same view, or both find a contradiction.
-fn expect_plain_outcome(frame: Frame, shadows: [Shadow]) {
-  plain = tally_peeling.restore(frame, shadows) catch _ {
+// The program and the tally model give the same pixels, or both find a contradiction.
+fn expect_tally_outcome(frame: Frame, shadows: [Shadow]) {
+  expected = tally_peeling.restore(frame, shadows) catch _ {
     expect restore(frame, shadows) fails Contradiction {}
     return
   }
 
   shown = restore(frame, shadows)
-  expect pixels_of(shown) == plain.pixels
-  expect shown.known_count() == plain.pixels.count(pixel => pixel is not none)
+  expect pixels_of(shown) == expected
+  expect shown.known_count() == expected.count(pixel => pixel is not none)
 }
 
 test "cells of any width peel as their pixels do, even if a sum is wrong" (
@@ -140,16 +112,16 @@ test "cells of any width peel as their pixels do, even if a sum is wrong" (
   lanes = [1, 2, 7, 20, 64, 67, 131][rng.below(7)]
   picture = noise(columns * lanes - rng.below(lanes), height, seed)
   var shadows = widened(slopes, lanes).map(direction => plain_casting.cast(picture, direction))
-  expect_plain_outcome(picture.frame, shadows)
+  expect_tally_outcome(picture.frame, shadows)
   if shadows.is_empty() { return }
 
   edit sums = shadows[rng.below(shadows.size)].sums
   line = rng.below(sums.size)
   sums[line] = sums[line] +% [u32(1), 100, 256, 700, 65_536, 0xffff_ff00][rng.below(6)]
-  expect_plain_outcome(picture.frame, shadows)
+  expect_tally_outcome(picture.frame, shadows)
 }
 
-test "every sum of a half-peeled picture is judged as the plain check judges it" {
+test "every sum of a half-peeled picture is judged as the tally model judges it" {
   // Cells of 67 pixels are checked another way than those of 3. Every 22nd of their lines is tried.
   (width, lanes, stride) = each((10, 3, 1), (11, 3, 1), (12, 3, 1), (221, 67, 22), (266, 67, 22))
   picture = noise(width, 4, 1)
@@ -160,7 +132,7 @@ test "every sum of a half-peeled picture is judged as the plain check judges it"
       for sum in [u32(0), 1, 255, 256, 510, 511, 765, 766] {
         var wrong = copy shadows
         wrong[s].sums[line] = sum
-        expect_plain_outcome(picture.frame, wrong)
+        expect_tally_outcome(picture.frame, wrong)
       }
     }
   }
@@ -181,5 +153,5 @@ test "wide steps with no common factor peel in runs, as their pixels do" {
   picture = noise(5000, 9, 1)
   directions = [(1201, 2), (-1200, 1), (1300, 1), (-1301, 3)].map(((p, q)) => Direction { p, q })
   shadows = directions[..each(2..=4)].map(direction => plain_casting.cast(picture, direction))
-  expect_plain_outcome(picture.frame, shadows)
+  expect_tally_outcome(picture.frame, shadows)
 }

@@ -1,4 +1,4 @@
-import ./samples
+import ./models/plain_placing
 
 fn parse(text: Str) -> Rectangle? { Rectangle.read(text) }
 
@@ -34,7 +34,7 @@ test "a picture goes where trying every place would put it" {
         )
         frame = Frame { width: outer, height: 7 }
         for area in [some(secret), none] {
-          expect place(inner, area, frame) == samples.plain_place(inner, area, frame)
+          expect place(inner, area, frame) == plain_placing.place(inner, area, frame)
         }
       }
     }

@@ -1,8 +1,8 @@
 import codec
 import ./geometry { Direction }
 import ./models/plain_casting
-import ./palette { Palette }
 import ./models/plain_png
+import ./palette { Palette }
 import ./restoring
 import ./samples { noise, view_of }
 

@@ -1,6 +1,6 @@
 import random
-import ./palette { gray }
 import ./models/plain_png { chunk }
+import ./palette { gray }
 import ./samples { SmallSide }
 
 fn header_of(width: Int, height: Int, depth: Int, code: Int) -> List<u8> {

@@ -8,7 +8,6 @@ import ./models/plain_casting { Shadow }
 import ./mojette { Picture }
 import ./palette { Color, Colors }
 import ./photo { Photo }
-import ./placing { Placement, Rectangle }
 import ./plan { Known, Plan }
 import ./shadow_file { Label }
 import ./view { View }
@@ -150,30 +149,6 @@ pub fn shown_early(frame: Frame, chosen: [Direction], needed: Int) -> List<Bool>
   }
 
   are_shown
-}
-
-// Tries every place for a picture in a frame.
-pub fn plain_place(inner: Frame, secret: Rectangle?, frame: Frame) -> Placement? {
-  var found = List<Placement>()
-  for top in 0..=frame.height - inner.height {
-    for left in 0..=frame.width - inner.width {
-      if secret is some(area) {
-        (x, y) = (left + area.left, top + area.top)
-        if 4 * x < frame.width or 4 * (x + area.width) > 3 * frame.width { continue }
-        if 4 * y < frame.height or 4 * (y + area.height) > 3 * frame.height { continue }
-      }
-
-      found.push(Placement { frame, left, top })
-    }
-  }
-
-  found.min_by(
-    placed => (
-      (2 * placed.left + inner.width - frame.width).abs()
-        + (2 * placed.top + inner.height - frame.height).abs(),
-      placed.left + placed.top,
-    )
-  )
 }
 
 pub data ShadowFile { label: Label, shadow: Shadow }

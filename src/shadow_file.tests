@@ -1,6 +1,6 @@
 import codec
-import ./samples { Slopes, SmallSide, colored_noise, decode, directions_of, files_of, noise }
 import ./models/plain_casting
+import ./samples { Slopes, SmallSide, colored_noise, decode, directions_of, files_of, noise }
 
 fn sample_file() -> List<u8> {
   files_of(noise(3, 2, 1), directions_of([(1, 1), (-2, 1)]))[1]

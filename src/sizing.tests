@@ -1,4 +1,5 @@
 import random
+import ./models/plain_placing
 import ./samples
 
 // Tries every frame, and asks just what `make` would.
@@ -108,7 +109,7 @@ test "a picture is surrounded as trying every frame and place would" (
       frame = Frame { width: across, height: down }
       chosen = directions.choose(frame, count, needed) catch _ { continue }
       if not directions.surely_hide_the_middle(chosen, frame, needed) { continue }
-      tried.push(samples.plain_place(inner, secret, frame) else continue)
+      tried.push(plain_placing.place(inner, secret, frame) else continue)
     }
   }
 

@@ -1,5 +1,5 @@
-import ./palette { Material }
 import ./models/plain_map
+import ./palette { Material }
 
 const frame = Frame { width: 64, height: 40 }
 

@@ -1,10 +1,9 @@
-// Peels one pixel at a time, with every shadow in memory. peeling.stet is compared with this.
+// Peels one pixel at a time, with every shadow in memory and a tally for each line. The program is
+// compared with this where plain_peeling.tests won't do: on pictures that are too large for that,
+// and on shadows whose sums are wrong. Both give the pixels row by row from the top left.
 import ../geometry { Direction, Frame, first_line, line_count }
-import ./plain_casting { Shadow }
 import ../mojette { Picture }
-
-// A picture as far as it's known. The pixels go row by row from the top left.
-pub data View { frame: Frame, pixels: List<u8?> } where pixels.size == frame.area()
+import ./plain_casting { Shadow }
 
 // A pixel and its position, packed so that a line's whole state is the sum of its pixels' tallies:
 //
@@ -60,7 +59,7 @@ fn add_positions(edit tallies: [Tally], y: u16) {
 
 // Finds a line with one unknown pixel, reads that off, subtracts it from every shadow, and carries
 // on until no such line is left. Each pixel is subtracted once from each shadow.
-pub fn peel(frame: Frame, shadows: [Shadow]) -> View {
+pub fn peel(frame: Frame, shadows: [Shadow]) -> List<u8?> {
   require every shadow in shadows { shadow.sums.size == line_count(frame, shadow.direction) }
 
   Lines { tallies, row_starts } = Lines.new(frame, shadows)
@@ -84,7 +83,7 @@ pub fn peel(frame: Frame, shadows: [Shadow]) -> View {
     next_wave.clear()
   }
 
-  View { frame, pixels }
+  pixels
 }
 
 // Several lines may come down to the same pixel, and only the first adds it to `found`.
@@ -100,20 +99,20 @@ inline fn read_off(line: Tally, frame: Frame, edit pixels: [u8?], edit found: Li
 // The shadows aren't all of one picture.
 pub data Contradiction {}
 
-// Peels, and then checks the view against the whole of every sum, since `peel` takes the shadows on
-// trust. For a complete view, that means casting the very same shadows again.
-pub fn restore(frame: Frame, shadows: [Shadow]) -> View {
+// Peels, and then checks the pixels against the whole of every sum, since `peel` takes the shadows
+// on trust. If all are known, that means casting the very same shadows again.
+pub fn restore(frame: Frame, shadows: [Shadow]) -> List<u8?> {
   require every shadow in shadows { shadow.sums.size == line_count(frame, shadow.direction) }
 
-  view = peel(frame, shadows)
-  if not could_cast(view, shadows) { fail Contradiction {} }
-  view
+  pixels = peel(frame, shadows)
+  if not could_cast(frame, pixels, shadows) { fail Contradiction {} }
+  pixels
 }
 
-// Whether each sum is between the least and the most that the view's unknown pixels allow.
-fn could_cast(view: View, shadows: [Shadow]) -> Bool {
-  darkest = Picture { frame: view.frame, pixels: view.pixels.map(pixel => pixel else 0) }
-  brightest = Picture { frame: view.frame, pixels: view.pixels.map(pixel => pixel else 255) }
+// Whether each sum is between the least and the most that the unknown pixels allow.
+fn could_cast(frame: Frame, pixels: [u8?], shadows: [Shadow]) -> Bool {
+  darkest = Picture { frame, pixels: pixels.map(pixel => pixel else 0) }
+  brightest = Picture { frame, pixels: pixels.map(pixel => pixel else 255) }
   for shadow in shadows {
     least = plain_casting.cast(darkest, shadow.direction).sums
     most = plain_casting.cast(brightest, shadow.direction).sums
