@@ -58,9 +58,7 @@ test "words fit just when they can be added" (width: u8, height: u8, lengths: Li
   expect fits(words_of(message), picture.frame) == is_added
 }
 
-fn read_off(picture: Picture) -> Text? {
-  read(samples.view_of(picture.frame, picture.pixels.map(value => some(value))))
-}
+fn read_off(picture: Picture) -> Text? { read(samples.whole_view(picture)) }
 
 const letters = "ABCDEFGHIJKLMNOPQRSTUVWXYZ0123456789.,!?'-:       "
 

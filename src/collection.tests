@@ -1,4 +1,3 @@
-import sha256
 import ./models/plain_casting
 import ./restoring
 import ./samples { ShadowFile, directions_of, files_of, noise }
@@ -20,7 +19,7 @@ test "copies of a shadow count once, in any order" (first: u8, rest: List<u8>) {
   expect collection.is_enough() == (held.size >= 2)
   shadows = collection.directions.map(direction => plain_casting.cast(noise(4, 9, 1), direction))
   expect (samples.pixels_of(restoring.restore(collection.puzzle.frame, shadows))
-      == noise(4, 9, 1).pixels.map(pixel => some(pixel)))
+      == samples.all_pixels(noise(4, 9, 1)))
     == (held.size >= 2)
 }
 
@@ -34,13 +33,8 @@ test "an edited shadow with mended checksums belongs to another puzzle" {
   files = puzzle_files(1)
   var shadows = files.map(file => file.shadow)
   shadows[1].sums[0] += 1
-  parts = shadows.map(shadow => samples.shadow_part(shadow))
-  header = shadow_file.puzzle_part(
-    files[0].label.puzzle.frame,
-    :map,
-    parts.map(part => sha256.sha256(part)),
-  )
+  edited = samples.files_for(files[0].label.puzzle.frame, shadows)[1]
 
   var collection = Collection.new(files[0].label)
-  expect collection.add(samples.decode(header + parts[1]).label) fails OtherPuzzle {}
+  expect collection.add(samples.decode(edited).label) fails OtherPuzzle {}
 }

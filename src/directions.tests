@@ -55,8 +55,7 @@ test "any shadows that are as many as needed restore the picture, and no fewer d
   for subset in u64(0)..64 {
     gathered = members(shadows, subset)
     view = restoring.restore(picture.frame, gathered)
-    expect (samples.pixels_of(view) == picture.pixels.map(pixel => some(pixel)))
-      == (gathered.size >= needed)
+    expect (samples.pixels_of(view) == samples.all_pixels(picture)) == (gathered.size >= needed)
   }
 }
 

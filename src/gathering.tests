@@ -1,4 +1,3 @@
-import sha256
 import system { FakeDisk }
 import ./models/plain_casting
 import ./samples { directions_of, files_of, noise }
@@ -66,7 +65,7 @@ test "a view that was peeled from a wrong sum is refused, though the file is men
 test "a file that shrinks after its head was read is refused, even if its header lists what's left" {
   frame = geometry.Frame { width: 2, height: 1 }
   part: List<u8> = [0, 0, 0, 0, 1, 0, 0, 0, 0, 0, 0, 0]
-  header = shadow_file.puzzle_part(frame, :map, [sha256.sha256(part)])
+  header = samples.header_for(frame, [part])
   proposal = Proposal(saved([header + part + [0, 0, 0, 0]]))
   _ = saved([header + part])
   expect proposal.verify() fails Refusal { .. }
@@ -84,14 +83,9 @@ test "one wrong bit in a direction doesn't make a view far larger than its pictu
 test "two different shadows in one direction are refused, whichever comes first" {
   (one, other) = each((1, 2), (2, 1))
   direction = Direction { p: 3, q: 1 }
-  parts = [one, other].list()
-    .map(seed => samples.shadow_part(plain_casting.cast(noise(3, 4, seed), direction)))
-  header = shadow_file.puzzle_part(
-    geometry.Frame { width: 3, height: 4 },
-    :map,
-    parts.map(part => sha256.sha256(part)),
-  )
-  expect peel(saved(parts.map(part => header + part))) fails Refusal {
+  shadows = [one, other].list().map(seed => plain_casting.cast(noise(3, 4, seed), direction))
+  files = samples.files_for(geometry.Frame { width: 3, height: 4 }, shadows)
+  expect peel(saved(files)) fails Refusal {
     message: "these files are damaged: no picture casts all of their shadows",
   }
 }

@@ -4,7 +4,6 @@ import server/scenarios {
   start_command, write_file,
 }
 
-import sha256 { sha256 }
 import sim
 import unix
 import ./models/plain_casting
@@ -28,8 +27,7 @@ fn with_puzzle(scene: fn()) {
 
 // The whole of that puzzle's picture, without going through its shadows.
 fn true_view() -> View {
-  picture = treasure_map.draw(Frame { width: 24, height: 32 }, 7)
-  samples.view_of(picture.frame, picture.pixels.map(value => some(value)))
+  samples.whole_view(treasure_map.draw(Frame { width: 24, height: 32 }, 7))
 }
 
 fn failure(exit_code: Int, message: Str) -> CommandResult {
@@ -416,10 +414,8 @@ test "files of several pieces, with a copy among them, peel as the tally model d
     expect run_command("peel {names} --out map.png").exit_code == 0
 
     shadows = chosen[..count].map(direction => plain_casting.cast(picture, direction))
-    var expected = List<u8>()
     view = samples.view_of(picture.frame, tally_peeling.restore(picture.frame, shadows))
-    plain_png.write(view, Palette.map.paints(), piece => expected.extend(piece))
-    expect contents("map.png") == expected
+    expect contents("map.png") == plain_png.file_of_view(view, :map)
   })
 }
 
@@ -456,10 +452,7 @@ test "peel shows nothing if a file is refused" with scenarios {
 
     // One pixel can't add up to 256.
     part: List<u8> = [0, 0, 0, 0, 1, 0, 0, 0, 0, 1, 0, 0]
-    write_file(
-      "forged",
-      shadow_file.puzzle_part(Frame { width: 1, height: 1 }, :map, [sha256(part)]) + part,
-    )
+    write_file("forged", samples.forged(Frame { width: 1, height: 1 }, part))
     expect run_command("peel forged")
       == failure(3, "these files are damaged: no picture casts all of their shadows")
   })
@@ -494,13 +487,11 @@ test "peel draws a picture in the colors that its files have, and won't save ove
     picture = samples.colored_noise(5, 4, 1)
     file = samples.files_of(picture, [Direction { p: 5, q: 1 }])[0]
     write_file("own", file)
-    whole = samples.view_of(picture.frame, picture.pixels.map(value => some(value)))
+    whole = samples.whole_view(picture)
     expect run_command("peel own --out map.png").stdout
       .starts_with(preview.draw(whole, picture.palette, 80, :plain))
 
-    var expected = List<u8>()
-    plain_png.write(whole, picture.palette.paints(), piece => expected.extend(piece))
-    expect contents("map.png") == expected
+    expect contents("map.png") == plain_png.file_of_view(whole, picture.palette)
     expect run_command("peel own --out own")
       == failure(2, "own is a shadow, so it won't be overwritten")
     expect contents("own") == file
@@ -851,17 +842,22 @@ fn place_in(made: CommandResult) -> (Int, Int) {
   (left, top)
 }
 
+fn covers(area: Rectangle, x: Int, y: Int) -> Bool {
+  area.left <= x < area.left + area.width and area.top <= y < area.top + area.height
+}
+
 test "enough shadows give back my picture, and one fewer show none of my secret" (
   width: samples.SmallSide,
   height: samples.SmallSide,
-  picks: [u8; 7],
+  seed: u8,
+  area: [u8; 4],
+  choice: u8,
+  spare: u8,
 ) with scenarios {
-  original = samples.random_photo(width, height, picks[0])
-  (left, top) = (Int(picks[1]) % width, Int(picks[2]) % height)
-  (right, bottom) = (left + 1 + picks[3] % (width - left), top + 1 + picks[4] % (height - top))
-  needed = 2 + Int(picks[5]) % 4
-  options = "--secret {left},{top},{right - left},{bottom - top} "
-    + "--shadows {needed + picks[6] % 3} --need {needed}"
+  original = samples.random_photo(width, height, seed)
+  secret = samples.secret_in(original.frame, area)
+  needed = 2 + Int(choice) % 4
+  options = "--secret {secret} --shadows {needed + spare % 3} --need {needed}"
   with_tool(() => {
     write_file("mine", samples.p6_of(original))
     made = run_command("make hunt --picture mine {options}")
@@ -879,8 +875,7 @@ test "enough shadows give back my picture, and one fewer show none of my secret"
         }
 
       is_unknown = not whole.pixels.has(part.pixels[at])
-      expect is_unknown
-        or (part.pixels[at] == color and not (left <= x < right and top <= y < bottom))
+      expect is_unknown or (part.pixels[at] == color and not covers(secret, x, y))
     }
   })
 }
@@ -1157,14 +1152,16 @@ fn bounced(at: Int, side: Int) -> Int {
 test "a mirrored border is all reflections, but for those of my secret that could show early" (
   width: samples.SmallSide,
   height: samples.SmallSide,
-  picks: [u8; 7],
+  seed: u8,
+  area: [u8; 4],
+  choice: u8,
+  spare: u8,
 ) with scenarios {
-  original = samples.random_photo(width, height, picks[0])
-  (left, top) = (Int(picks[1]) % width, Int(picks[2]) % height)
-  (right, bottom) = (left + 1 + picks[3] % (width - left), top + 1 + picks[4] % (height - top))
-  needed = 1 + Int(picks[5]) % 5
-  count = needed + picks[6] % 3
-  options = "--secret {left},{top},{right - left},{bottom - top} --shadows {count} --need {needed}"
+  original = samples.random_photo(width, height, seed)
+  secret = samples.secret_in(original.frame, area)
+  needed = 1 + Int(choice) % 5
+  count = needed + spare % 3
+  options = "--secret {secret} --shadows {count} --need {needed}"
   with_tool(() => {
     write_file("mine", samples.p6_of(original))
     made = run_command("make hunt --picture mine --mirror {options}")
@@ -1177,7 +1174,7 @@ test "a mirrored border is all reflections, but for those of my secret that coul
     for at, color in peeled(entries_of("hunt").last_items(needed)).pixels {
       x = bounced(at % frame.width - from_left, width)
       y = bounced(at / frame.width - from_top, height)
-      would_leak = are_early[at] and left <= x < right and top <= y < bottom
+      would_leak = are_early[at] and covers(secret, x, y)
       expect color == if would_leak { palette.white } else { original.pixels[y * width + x] }
     }
   })

@@ -5,13 +5,11 @@ import ./models/plain_peeling
 import ./models/tally_peeling
 import ./mojette { Picture }
 import ./restoring { Contradiction, restore }
-import ./samples { Slopes, SmallSide, directions_of, noise, pixels_of }
+import ./samples { Slopes, SmallSide, all_pixels, directions_of, noise, pixels_of }
 
 fn peel_from(picture: Picture, directions: [Direction]) -> View {
   restore(picture.frame, directions.map(direction => plain_casting.cast(picture, direction)))
 }
-
-fn whole(picture: Picture) -> List<u8?> { picture.pixels.map(pixel => some(pixel)) }
 
 test "too few shadows leave the middle unknown" {
   picture = Picture { frame: Frame { width: 3, height: 2 }, pixels: [1, 2, 3, 4, 5, 6] }
@@ -41,16 +39,17 @@ test "in every small collection, what's shown is right, and it's all shown just 
 
     view = peel_from(picture, directions)
     for at, pixel in pixels_of(view) { expect pixel is none or pixel == picture.pixels[at] }
-    expect (pixels_of(view) == whole(picture)) == geometry.meets_katz(picture.frame, directions)
+    expect (pixels_of(view) == all_pixels(picture))
+      == geometry.meets_katz(picture.frame, directions)
   }
 }
 
 test "the longest lines and the largest coordinates peel" {
   tall = noise(2, 65_535, 1)
-  expect pixels_of(peel_from(tall, directions_of([(0, 1), (1, 1), (-1, 1)]))) == whole(tall)
+  expect pixels_of(peel_from(tall, directions_of([(0, 1), (1, 1), (-1, 1)]))) == all_pixels(tall)
   expect peel_from(tall, directions_of([(0, 1)])).known_count() == 0
   wide = noise(65_535, 2, 2)
-  expect pixels_of(peel_from(wide, directions_of([(0, 1), (1, 1)]))) == whole(wide)
+  expect pixels_of(peel_from(wide, directions_of([(0, 1), (1, 1)]))) == all_pixels(wide)
 }
 
 test "true shadows are accepted, and peeling reveals just what the tally model does" (
@@ -144,7 +143,7 @@ test "a line of more bright pixels than a u16 can add up is checked exactly" {
   picture = Picture { frame, pixels: List.filled(width * 600, u8(255)) }
   directions = [Direction { p: 0, q: 1 }, Direction { p: width, q: 1 }]
   var shadows = directions.map(direction => plain_casting.cast(picture, direction))
-  expect pixels_of(restore(frame, shadows)) == whole(picture)
+  expect pixels_of(restore(frame, shadows)) == all_pixels(picture)
   shadows[0].sums[1] -= 65_536
   expect restore(frame, shadows) fails Contradiction {}
 }

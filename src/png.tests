@@ -25,12 +25,6 @@ fn pieces(view: View) -> List<Text> {
   found
 }
 
-fn plain_file_of(view: View, meaning: Palette) -> List<u8> {
-  var file = List<u8>()
-  plain_png.write(view, meaning.paints(), piece => file.extend(piece))
-  file
-}
-
 // The checksums were computed by another program.
 test "a known pixel and an unknown one" {
   expect pieces(view_of(Frame { width: 2, height: 1 }, [0, none])) == [
@@ -56,7 +50,7 @@ test "a whole or half-peeled view gives the plain version's file" {
   shadows = directions[..each(1..=3)].map(direction => plain_casting.cast(picture, direction))
   shown = restoring.restore(picture.frame, shadows)
   for meaning in [Palette.map, :own(samples.random_colors(1))] {
-    expect file_of(shown, meaning) == plain_file_of(shown, meaning)
+    expect file_of(shown, meaning) == plain_png.file_of_view(shown, meaning)
   }
 }
 

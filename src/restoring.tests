@@ -1,12 +1,10 @@
 // Saves shadows as files, and peels those just as the command does.
-import sha256 { sha256 }
 import system { FakeDisk }
 import ./gathering { Proposal }
 import ./geometry { Frame }
 import ./models/plain_casting { Shadow }
 import ./plan { Plan }
 import ./samples
-import ./shadow_file
 import ./sources { Given }
 import ./view { View }
 
@@ -21,11 +19,9 @@ pub fn restore(frame: Frame, shadows: [Shadow]) -> View {
     return View.blank(plan.grid, plan.known)
   }
 
-  parts = shadows.map(shadow => samples.shadow_part(shadow))
-  header = shadow_file.puzzle_part(frame, :map, parts.map(part => sha256(part)))
   var disk = FakeDisk.new(), files = List<Given>()
-  for index, part in parts {
-    disk.files["{index}"] = header + part
+  for index, file in samples.files_for(frame, shadows) {
+    disk.files["{index}"] = file
     files.push(Given { name: "{index}", path: "./{index}" })
   }
 

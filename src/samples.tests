@@ -1,4 +1,4 @@
-// Small pictures and directions for the other tests.
+// Small pictures, directions, files and views for the other tests.
 import random
 import sha256 { sha256 }
 import ./bundles { Grid }
@@ -6,8 +6,9 @@ import ./geometry { Direction, Frame }
 import ./hashing { Hash }
 import ./models/plain_casting { Shadow }
 import ./mojette { Picture }
-import ./palette { Color, Colors }
+import ./palette { Color, Colors, Palette }
 import ./photo { Photo }
+import ./placing { Rectangle }
 import ./plan { Known, Plan }
 import ./shadow_file { Label }
 import ./view { View }
@@ -29,6 +30,17 @@ pub fn random_photo(width: Int, height: Int, seed: Int) -> Photo {
 }
 
 pub fn random_colors(seed: Int) -> Colors { random_photo(16, 16, seed).pixels }
+
+// A rectangle of the frame, which any four bytes can pick.
+pub fn secret_in(frame: Frame, picks: [u8; 4]) -> Rectangle {
+  (left, top) = (Int(picks[0]) % frame.width, Int(picks[1]) % frame.height)
+  Rectangle {
+    left,
+    top,
+    width: 1 + picks[2] % (frame.width - left),
+    height: 1 + picks[3] % (frame.height - top),
+  }
+}
 
 // How far any pixel's red, green or blue has moved.
 pub fn largest_change(pixels: [Color], shown: [Color]) -> Int {
@@ -82,11 +94,25 @@ pub fn shadow_part(shadow: Shadow) -> List<u8> {
   part
 }
 
-// A puzzle's files, made plainly.
-pub fn files_of(picture: Picture, directions: [Direction]) -> List<List<u8>> {
-  parts = directions.map(direction => shadow_part(plain_casting.cast(picture, direction)))
-  header = shadow_file.puzzle_part(picture.frame, picture.palette, parts.map(part => sha256(part)))
+// A header that vouches for these parts, whatever they hold.
+pub fn header_for(frame: Frame, parts: [List<u8>], meaning: Palette = :map) -> List<u8> {
+  shadow_file.puzzle_part(frame, meaning, parts.map(part => sha256(part)))
+}
+
+// A file with good checksums, whatever its shadow's part holds.
+pub fn forged(frame: Frame, part: List<u8>) -> List<u8> { header_for(frame, [part]) + part }
+
+// The files of one puzzle. Their checksums are good, whatever the sums are.
+pub fn files_for(frame: Frame, shadows: [Shadow], meaning: Palette = :map) -> List<List<u8>> {
+  parts = shadows.map(shadow => shadow_part(shadow))
+  header = header_for(frame, parts, meaning)
   parts.map(part => header + part)
+}
+
+// The files that hold a picture's true shadows.
+pub fn files_of(picture: Picture, directions: [Direction]) -> List<List<u8>> {
+  shadows = directions.map(direction => plain_casting.cast(picture, direction))
+  files_for(picture.frame, shadows, picture.palette)
 }
 
 pub fn view_of(frame: Frame, pixels: [u8?]) -> View {
@@ -98,6 +124,11 @@ pub fn view_of(frame: Frame, pixels: [u8?]) -> View {
 
   shown
 }
+
+// What `pixels_of` gives for a view of the whole picture.
+pub fn all_pixels(picture: Picture) -> List<u8?> { picture.pixels.map(pixel => some(pixel)) }
+
+pub fn whole_view(picture: Picture) -> View { view_of(picture.frame, all_pixels(picture)) }
 
 // Row by row from the top left.
 pub fn pixels_of(shown: View) -> List<u8?> {

@@ -1,13 +1,12 @@
 import codec
 import ./models/plain_casting
-import ./samples { Slopes, SmallSide, colored_noise, decode, directions_of, files_of, noise }
+import ./samples {
+  Slopes, SmallSide, colored_noise, decode, directions_of, files_of, forged, noise,
+}
 
 fn sample_file() -> List<u8> {
   files_of(noise(3, 2, 1), directions_of([(1, 1), (-2, 1)]))[1]
 }
-
-// A file with good checksums, whatever its shadow's part holds.
-fn forged(frame: Frame, part: [u8]) -> List<u8> { puzzle_part(frame, :map, [sha256(part)]) + part }
 
 // The hashes were computed by another program. Players may hold files like this, so it must stay.
 test "the format, worked by hand" {
@@ -39,7 +38,7 @@ test "the format with colors, worked by hand" {
 test "colors that spell a part's hash don't vouch for it" {
   part: List<u8> = [0, 0, 0, 0, 1, 0, 0, 0, 9, 0, 0, 0]
   colors = samples.repeated(concat([sha256(part), [0]]).chunks(3).map(rgb => Color.at(rgb, 0)))
-  header = puzzle_part(Frame { width: 1, height: 1 }, :own(colors), [sha256("another")])
+  header = samples.header_for(Frame { width: 1, height: 1 }, ["another".bytes], :own(colors))
   expect decode(header + part) fails :bad_sums
 }
 

@@ -86,21 +86,20 @@ fn placed_at(width: Side, height: Side, left: Int, top: Int) -> Placement {
 test "a picture is surrounded as trying every frame and place would" (
   width: samples.SmallSide,
   height: samples.SmallSide,
-  picks: [u8; 6],
+  area: [u8; 4],
+  choice: u8,
+  spare: u8,
   has_secret: Bool,
 ) {
   inner = Frame { width, height }
-  (left, top) = (Int(picks[0]) % width, Int(picks[1]) % height)
-  given = Rectangle {
-    left,
-    top,
-    width: 1 + picks[2] % (width - left),
-    height: 1 + picks[3] % (height - top),
+  secret = if has_secret {
+    some(samples.secret_in(inner, area))
+  } else {
+    placing.middle_half(inner)
   }
 
-  secret = if has_secret { some(given) } else { placing.middle_half(inner) }
-  needed = 1 + Int(picks[4]) % 5
-  count = needed + picks[5] % 6
+  needed = 1 + Int(choice) % 5
+  count = needed + spare % 6
   found = surround(inner, secret, count, needed) else panic("no frame")
 
   var tried = List<Placement>()

@@ -1,7 +1,7 @@
 // Writes a PNG plainly, a pixel at a time. png.stet is compared with this.
 import crc
 import gzip
-import ../palette { Color, Paints }
+import ../palette { Color, Paints, Palette }
 import ../photo { Photo }
 import ../png_chunks
 import ../view { View }
@@ -10,8 +10,14 @@ import ../view { View }
 const square_size = 8
 const max_block_size = 65_535
 
+pub fn file_of_view(view: View, meaning: Palette) -> List<u8> {
+  var file = List<u8>()
+  write(view, meaning.paints(), piece => file.extend(piece))
+  file
+}
+
 // Passes the file to `add`, about a row at a time.
-pub fn write<E>(view: View, paints: Paints<Color>, add: fn([u8]) fails E) {
+fn write<E>(view: View, paints: Paints<Color>, add: fn([u8]) fails E) {
   add([0x89, 'P', 'N', 'G', '\r', '\n', 0x1a, '\n'])
 
   var header = List<u8>()
