@@ -113,6 +113,14 @@ fn entries_of(folder: Str) -> List<Text> {
   paths.filter(path => path.starts_with("{folder}/")).sorted()
 }
 
+// Calls `attempt` with 1, 2, 3 and so on, for it to pause a command before that file operation.
+// Returns what each attempt gave, up to the none that says that the command ended first.
+fn at_each_file_operation<T>(attempt: fn(Int) -> T?) -> List<T> {
+  var outcomes = List<T>()
+  while attempt(outcomes.size + 1) is some(outcome) { outcomes.push(outcome) }
+  outcomes
+}
+
 // Runs a command. Just before the given file operation, this calls `meanwhile` and sends a signal.
 // Returns what that call did, or none if the command had ended by then.
 fn interrupt<R: Owned>(
@@ -141,10 +149,9 @@ fn interrupt<R: Owned>(
 test "whenever make is stopped, it leaves no shadows or all of them, and no drafts" with scenarios {
   kind: unix.SignalKind = each(:int, :term, :hup)
   with_puzzle(() => {
-    var operation = 1
-    loop {
+    stops = at_each_file_operation(operation => {
       folder = "try{operation}"
-      if interrupt("make {folder} {small} --seed 7", operation, kind, () => true) is none { break }
+      try interrupt("make {folder} {small} --seed 7", operation, kind, () => {})
       if entries_of(folder).is_empty() {
         expect run_command("make {folder} {small} --seed 7").exit_code == 0
       }
@@ -154,10 +161,10 @@ test "whenever make is stopped, it leaves no shadows or all of them, and no draf
         expect contents("{folder}/0{number}.shadow") == contents("hunt/0{number}.shadow")
       }
 
-      operation += 1
-    }
+      some(operation)
+    })
 
-    expect operation > 20
+    expect stops.size >= 20
   })
 }
 
@@ -174,17 +181,15 @@ test "whenever make is stopped, it keeps whatever else has come, even among its 
     with scenarios {
   name = each("note", "01.shadow", "04.shadow")
   with_tool(() => {
-    var operation = 1, among_drafts = 0
-    loop {
+    among_drafts = at_each_file_operation(operation => {
       folder = "try{operation}"
       command = "make {folder} {small} --seed 7"
-      planted = interrupt(command, operation, :int, () => plant(folder, name)) else break
+      planted = try interrupt(command, operation, :int, () => plant(folder, name))
       for path in planted { expect contents(path) == "mine".bytes }
-      among_drafts += planted.count(path => path.contains("/.drafts-"))
-      operation += 1
-    }
+      some(planted.count(path => path.contains("/.drafts-")))
+    })
 
-    expect among_drafts > 0
+    expect among_drafts.sum() > 0
   })
 }
 
@@ -501,19 +506,18 @@ test "peel draws a picture in the colors that its files have, and won't save ove
 test "a shadow that arrives at the PNG's name while it's being written is kept" with scenarios {
   with_puzzle(() => {
     shadow = contents("hunt/02.shadow")
-    var were_kept = List<Bool>()
-    loop {
+    were_kept = at_each_file_operation(operation => {
       write_file("map.png", "old")
       (_, arrival) = sim.pause_at_file_operation(
-        were_kept.size + 1,
+        operation,
         1m,
         () => run_command("peel hunt/01.shadow --out map.png"),
         _ => write_file("map.png", shadow),
       )
 
-      if arrival is none { break }
-      were_kept.push(contents("map.png") == shadow)
-    }
+      try arrival
+      some(contents("map.png") == shadow)
+    })
 
     // No look can see one that comes during the two operations that put the draft in its place.
     expect were_kept.count(is_kept => not is_kept) == 2
@@ -548,28 +552,26 @@ test "whenever peel is stopped, it leaves the old PNG or the new one, and no oth
   earlier: List<u8>? = each(none, copy "old".bytes)
   with_puzzle(() => {
     expect run_command("peel hunt/01.shadow --out new.png").exit_code == 0
-    var operation = 1
-    loop {
+    stops = at_each_file_operation(operation => {
       folder = "try{operation}"
       (out, others) = ("{folder}/x.png", ["{folder}/.x.png", "{folder}/.x.png.saving"])
       for path in others { write_file(path, "mine") }
       if earlier is some(bytes) { write_file(out, bytes) }
 
-      if interrupt("peel hunt/01.shadow --out {out}", operation, kind, () => true) is none { break }
+      try interrupt("peel hunt/01.shadow --out {out}", operation, kind, () => {})
       expect read_file_bytes(out) == earlier or read_file_bytes(out) == contents("new.png")
       expect entries_of(folder).filter(path => path != out) == others
       for path in others { expect contents(path) == "mine".bytes }
-      operation += 1
-    }
+      some(operation)
+    })
 
-    expect operation > 15
+    expect stops.size >= 15
   })
 }
 
 test "stopping one peel doesn't spoil another's save to the same name" with scenarios {
   with_puzzle(() => {
-    var operation = 1
-    loop {
+    stops = at_each_file_operation(operation => {
       write_file("out/x.png", "old")
       going = start_command("peel hunt/02.shadow --out out/x.png")
       stopped = start_command("peel hunt/01.shadow --out out/x.png")
@@ -580,13 +582,13 @@ test "stopping one peel doesn't spoil another's save to the same name" with scen
         _ => stopped.signal(:int),
       )
 
-      if signaled is none { break }
+      try signaled
       expect exit_code == 0 and entries_of("out") == ["out/x.png"]
       expect png_reading.decode(contents("out/x.png")).frame == Frame { width: 24, height: 32 }
-      operation += 1
-    }
+      some(operation)
+    })
 
-    expect operation > 30
+    expect stops.size >= 30
   })
 }
 
