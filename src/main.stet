@@ -100,7 +100,7 @@ Make is cli.Cli { secrets as "--secret" }
 // What was asked for can't be done.
 data Failure { message: Text }
 
-fn main() -> u8 {
+pub fn main() -> u8 {
   {
     exit_code = run()
 

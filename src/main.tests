@@ -1,40 +1,22 @@
 // These tests run the real main on a simulated machine.
+import sim
 import server/scenarios {
   CommandResult, check_all_or_nothing, check_concurrent, main_host, read_file_bytes, run_command,
   start_command, write_file,
 }
-
-import sim
-import unix
 import ./models/plain_casting
 import ./models/plain_png
 import ./models/tally_peeling
-import ./palette { Palette }
-import ./png_reading
 import ./samples
-
-const small = "--width 24 --height 32 --shadows 4 --need 3"
-
-fn with_tool(scene: fn()) { scenarios.run(main, autostart: false, scene) }
-
-// Any three of hunt/01.shadow to hunt/04.shadow are enough.
-fn with_puzzle(scene: fn()) {
-  with_tool(() => {
-    expect run_command("make hunt {small} --seed 7").exit_code == 0
-    scene()
-  })
+import ./scenes/helpers {
+  at_each_file_operation, contents, covers, entries_of, expect_refusal, failure, peeled, place_in,
+  read_puzzle, small, three_of_four, with_puzzle, with_tool,
 }
 
 // The whole of that puzzle's picture, without going through its shadows.
 fn true_view() -> View {
   samples.whole_view(treasure_map.draw(Frame { width: 24, height: 32 }, 7))
 }
-
-fn failure(exit_code: Int, message: Str) -> CommandResult {
-  CommandResult { exit_code, stderr: "shadows: {message}\n" }
-}
-
-fn contents(path: Str) -> List<u8> { read_file_bytes(path) else panic("{path} is missing") }
 
 test "make writes each shadow of the seed's picture to its own file" with scenarios {
   with_tool(() => {
@@ -107,92 +89,6 @@ test "whatever fails, make leaves only whole files, and all of them if it succee
   })
 }
 
-// Every file and folder below this one, by its path.
-fn entries_of(folder: Str) -> List<Text> {
-  paths = main_host().edit_disk(disk => disk.files.keys() + disk.folders.keys())
-  paths.filter(path => path.starts_with("{folder}/")).sorted()
-}
-
-// Calls `attempt` with 1, 2, 3 and so on, for it to pause a command before that file operation.
-// Returns what each attempt gave, up to the none that says that the command ended first.
-fn at_each_file_operation<T>(attempt: fn(Int) -> T?) -> List<T> {
-  var outcomes = List<T>()
-  while attempt(outcomes.size + 1) is some(outcome) { outcomes.push(outcome) }
-  outcomes
-}
-
-// Runs a command. Just before the given file operation, this calls `meanwhile` and sends a signal.
-// Returns what that call did, or none if the command had ended by then.
-fn interrupt<R: Owned>(
-  command: Str,
-  operation: Int,
-  kind: unix.SignalKind,
-  meanwhile: concurrent fn() -> R,
-) -> R? {
-  process = start_command(command)
-  (exit_code, done) = sim.pause_at_file_operation(
-    operation,
-    1m,
-    () => process.wait_for_exit(3s),
-    _ => {
-      outcome = meanwhile()
-      process.signal(kind)
-      outcome
-    },
-  )
-
-  expect exit_code == if done is none { 0 } else { Int(kind.exit_code()) }
-  expect process.stderr() == ""
-  done
-}
-
-test "whenever make is stopped, it leaves no shadows or all of them, and no drafts" with scenarios {
-  kind: unix.SignalKind = each(:int, :term, :hup)
-  with_puzzle(() => {
-    stops = at_each_file_operation(operation => {
-      folder = "try{operation}"
-      try interrupt("make {folder} {small} --seed 7", operation, kind, () => {})
-      if entries_of(folder).is_empty() {
-        expect run_command("make {folder} {small} --seed 7").exit_code == 0
-      }
-
-      expect entries_of(folder) == List.filled_by(4, at => "{folder}/0{at + 1}.shadow")
-      for number in 1..=4 {
-        expect contents("{folder}/0{number}.shadow") == contents("hunt/0{number}.shadow")
-      }
-
-      some(operation)
-    })
-
-    expect stops.size >= 20
-  })
-}
-
-// Once there's a folder of drafts, puts a file in it and beside it, where the name is free.
-fn plant(folder: Str, name: Str) -> List<Text> {
-  drafts = entries_of(folder).first_where(path => path.contains("/.drafts-")) else return []
-  paths: List<Text> = ["{drafts}/{name}", "{folder}/{name}"]
-  free = paths.filter(path => read_file_bytes(path) is none)
-  for path in free { write_file(path, "mine") }
-  free
-}
-
-test "whenever make is stopped, it keeps whatever else has come, even among its drafts"
-    with scenarios {
-  name = each("note", "01.shadow", "04.shadow")
-  with_tool(() => {
-    among_drafts = at_each_file_operation(operation => {
-      folder = "try{operation}"
-      command = "make {folder} {small} --seed 7"
-      planted = try interrupt(command, operation, :int, () => plant(folder, name))
-      for path in planted { expect contents(path) == "mine".bytes }
-      some(planted.count(path => path.contains("/.drafts-")))
-    })
-
-    expect among_drafts.sum() > 0
-  })
-}
-
 test "make refuses a puzzle that can't be set" with scenarios {
   with_tool(() => {
     expect run_command("make hunt --width 10 --height 10") == failure(
@@ -207,15 +103,6 @@ test "make refuses a puzzle that can't be set" with scenarios {
 
     expect read_file_bytes("hunt/01.shadow") is none
   })
-}
-
-// The frame of the puzzle in hunt/, and the directions of its first `count` files.
-fn read_puzzle(count: Int) -> (Frame, List<Direction>) {
-  labels = List.filled_by(
-    count,
-    at => samples.decode(contents("hunt/{(at + 1).zero_pad(2)}.shadow")).label,
-  )
-  (labels[0].puzzle.frame, labels.map(label => label.direction))
 }
 
 test "with no size given, one shadow fewer than needed shows none of the middle" with scenarios {
@@ -470,7 +357,7 @@ test "peel saves the whole picture as a PNG, over an earlier one" with scenarios
       == 0
 
     var expected = List<u8>()
-    png.write(true_view(), Palette.map.paints(), piece => expected.extend(piece))
+    png.write(true_view(), palette.Palette.map.paints(), piece => expected.extend(piece))
     expect contents("map.png") == expected
   })
 }
@@ -543,52 +430,6 @@ test "whatever fails, the PNG is the old one or the new one" with scenarios {
   with_puzzle(() => {
     write_file("map.png", "old")
     check_all_or_nothing("peel hunt/01.shadow --out map.png")
-  })
-}
-
-test "whenever peel is stopped, it leaves the old PNG or the new one, and no other change"
-    with scenarios {
-  kind: unix.SignalKind = each(:int, :term, :hup)
-  earlier: List<u8>? = each(none, copy "old".bytes)
-  with_puzzle(() => {
-    expect run_command("peel hunt/01.shadow --out new.png").exit_code == 0
-    stops = at_each_file_operation(operation => {
-      folder = "try{operation}"
-      (out, others) = ("{folder}/x.png", ["{folder}/.x.png", "{folder}/.x.png.saving"])
-      for path in others { write_file(path, "mine") }
-      if earlier is some(bytes) { write_file(out, bytes) }
-
-      try interrupt("peel hunt/01.shadow --out {out}", operation, kind, () => {})
-      expect read_file_bytes(out) == earlier or read_file_bytes(out) == contents("new.png")
-      expect entries_of(folder).filter(path => path != out) == others
-      for path in others { expect contents(path) == "mine".bytes }
-      some(operation)
-    })
-
-    expect stops.size >= 15
-  })
-}
-
-test "stopping one peel doesn't spoil another's save to the same name" with scenarios {
-  with_puzzle(() => {
-    stops = at_each_file_operation(operation => {
-      write_file("out/x.png", "old")
-      going = start_command("peel hunt/02.shadow --out out/x.png")
-      stopped = start_command("peel hunt/01.shadow --out out/x.png")
-      ((exit_code, _), signaled) = sim.pause_at_file_operation(
-        operation,
-        1m,
-        () => (going.wait_for_exit(3s), stopped.wait_for_exit(3s)),
-        _ => stopped.signal(:int),
-      )
-
-      try signaled
-      expect exit_code == 0 and entries_of("out") == ["out/x.png"]
-      expect png_reading.decode(contents("out/x.png")).frame == Frame { width: 24, height: 32 }
-      some(operation)
-    })
-
-    expect stops.size >= 30
   })
 }
 
@@ -764,8 +605,6 @@ fn garden(red: Int) -> Text {
   "P3\n# the garden\n13 10\n255\n{rows.join("\n")}\n"
 }
 
-const three_of_four = "--shadows 4 --need 3"
-
 test "make hides my own picture, and enough shadows draw it" with scenarios {
   with_tool(() => {
     write_file("garden.ppm", garden(191))
@@ -831,23 +670,6 @@ test "a secret near a corner is moved to the middle, and too few shadows don't s
   })
 }
 
-// The pixels of the PNG that these files peel to.
-fn peeled(files: [Text]) -> photo.Photo {
-  expect run_command("peel {files.join(" ")} --out peeled.png").exit_code == 0
-  png_reading.decode(contents("peeled.png"))
-}
-
-// Where make said that the picture is.
-fn place_in(made: CommandResult) -> (Int, Int) {
-  [_, _, left, top] =
-    made.stdout.lines()[2].words().filter_map(word => word.to_int()) else panic("no place")
-  (left, top)
-}
-
-fn covers(area: Rectangle, x: Int, y: Int) -> Bool {
-  area.left <= x < area.left + area.width and area.top <= y < area.top + area.height
-}
-
 test "enough shadows give back my picture, and one fewer show none of my secret" (
   width: samples.SmallSide,
   height: samples.SmallSide,
@@ -901,12 +723,6 @@ test "the same pixels make the same files from any kind of file, and I'm told of
 
     expect samples.largest_change(original.pixels, peeled(entries_of("b-hunt")).pixels) is 1..=32
   })
-}
-
-fn expect_refusal(options: Str, message: Str) {
-  refused = run_command("make hunt {options}")
-  expect refused.exit_code == 2 and refused.stdout == "" and refused.stderr.contains(message)
-  expect not main_host().edit_disk(disk => disk.folders.has("hunt"))
 }
 
 test "a picture that can't be taken is named, and nothing is made" with scenarios {
