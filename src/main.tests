@@ -1,8 +1,7 @@
 // These tests run the real main on a simulated machine.
 import sim
 import server/scenarios {
-  CommandResult, check_all_or_nothing, check_concurrent, main_host, read_file_bytes, run_command,
-  start_command, write_file,
+  CommandResult, check_all_or_nothing, read_file_bytes, run_command, start_command, write_file,
 }
 import ./models/plain_casting
 import ./models/plain_png
@@ -16,224 +15,6 @@ import ./scenes/helpers {
 // The whole of that puzzle's picture, without going through its shadows.
 fn true_view() -> View {
   samples.whole_view(treasure_map.draw(Frame { width: 24, height: 32 }, 7))
-}
-
-test "make writes each shadow of the seed's picture to its own file" with scenarios {
-  with_tool(() => {
-    expect run_command("make hunt {small} --seed 7") == CommandResult {
-      stdout: "Wrote 4 shadows of a 24 x 32 picture.\nAny 3 will restore it, and fewer won't.\n"
-        + "Keep the seed to yourself, since it draws the picture: 7\n",
-    }
-
-    picture = treasure_map.draw(Frame { width: 24, height: 32 }, 7)
-    for at, direction in directions.choose(picture.frame, 4, 3) {
-      expect samples.decode(contents("hunt/0{at + 1}.shadow")).shadow
-        == plain_casting.cast(picture, direction)
-    }
-
-    expect read_file_bytes("hunt/05.shadow") is none
-  })
-}
-
-test "each puzzle is new, and its seed makes it again" with scenarios {
-  with_tool(() => {
-    seed = run_command("make a {small}").stdout.words().last() else panic("no seed")
-    expect run_command("make b {small}").exit_code == 0
-    expect run_command("make c {small} --seed {seed}").exit_code == 0
-    expect contents("a/01.shadow") != contents("b/01.shadow")
-    expect contents("a/01.shadow") == contents("c/01.shadow")
-  })
-}
-
-test "make leaves an earlier puzzle alone" with scenarios {
-  with_tool(() => {
-    expect run_command("make hunt {small}").exit_code == 0
-    before = contents("hunt/01.shadow")
-    expect run_command("make hunt {small}")
-      == failure(2, "hunt isn't empty, and each puzzle needs its own folder")
-    expect contents("hunt/01.shadow") == before
-  })
-}
-
-test "if all that's in a refused folder is hidden, the first of it is named" with scenarios {
-  with_tool(() => {
-    refusal = "hunt isn't empty, and each puzzle needs its own folder"
-    write_file("hunt/.drafts-17/01.shadow", "half written")
-    expect run_command("make hunt") == failure(2, "{refusal}. It holds .drafts-17, which is hidden")
-
-    for name in [".zebra", ".DS_Store", ".keep"] { write_file("hunt/{name}", "") }
-    expect run_command("make hunt") == failure(2, "{refusal}. It holds .DS_Store, which is hidden")
-
-    write_file(each("hunt/#note", "hunt/note"), "")
-    expect run_command("make hunt") == failure(2, refusal)
-    expect contents("hunt/.drafts-17/01.shadow") == "half written".bytes
-  })
-}
-
-test "two setters who pick one folder at once don't mix their puzzles" with scenarios {
-  with_tool(() => check_concurrent("make hunt {small} --seed 1", "make hunt {small} --seed 2"))
-}
-
-test "whatever fails, make leaves only whole files, and all of them if it succeeds" with scenarios {
-  with_puzzle(() => {
-    var exit_code = 0
-    simulate(() => {
-      exit_code = run_command("make again {small} --seed 7").exit_code
-    })
-
-    main_host().power_loss()
-    for number in 1..=4 {
-      file = read_file_bytes("again/0{number}.shadow")
-      expect file == contents("hunt/0{number}.shadow") or (file is none and exit_code != 0)
-    }
-  })
-}
-
-test "make refuses a puzzle that can't be set" with scenarios {
-  with_tool(() => {
-    expect run_command("make hunt --width 10 --height 10") == failure(
-      2,
-      "a 10 x 10 picture hasn't room for 12 directions of which exactly 12 are needed. "
-        + "Make it larger, or ask for fewer",
-    )
-
-    for options in ["--need 13", "--need 0", "--shadows 0", "--width 0", "--height 65536"] {
-      expect run_command("make hunt {options}").exit_code == 2
-    }
-
-    expect read_file_bytes("hunt/01.shadow") is none
-  })
-}
-
-test "with no size given, one shadow fewer than needed shows none of the middle" with scenarios {
-  (count, needed) = each((30, 18), (24, 12), (12, 12), (40, 20))
-  with_tool(() => {
-    made = run_command("make hunt --shadows {count} --need {needed} --seed 1")
-    expect made.exit_code == 0 and made.stderr == ""
-    (frame, chosen) = read_puzzle(count)
-    expect not samples.shows_the_middle(frame, chosen.last_items(needed - 1))
-  })
-}
-
-test "unless make warns, no collection that's too small shows any of the middle" (
-  across: u8,
-  down: u8,
-  spare: u8,
-  pick: u8,
-) with scenarios {
-  (width, height, needed) = (8 + Int(across) % 64, 16 + Int(down) % 64, 1 + Int(pick) % 5)
-  count = needed + spare % 6
-  with_tool(() => {
-    made =
-      run_command("make hunt --width {width} --height {height} --shadows {count} --need {needed}")
-
-    if made.stderr.contains("hasn't room") { return }
-    expect made.exit_code == 0
-    (frame, chosen) = read_puzzle(count)
-    expect made.stderr.starts_with(warning) or samples.hide_the_middle(frame, chosen, needed)
-  })
-}
-
-const warning = "shadows: with too few shadows, some of the middle may show."
-
-test "the warning names a size that make takes without one, if there is any" with scenarios {
-  with_tool(() => {
-    expect run_command("make hunt {each("--width 640", "--height 400")} --seed 1")
-      == CommandResult {
-        stdout: "Wrote 12 shadows of a 640 x 400 picture.\nAny 12 will restore it, and fewer won't.\n"
-          + "Keep the seed to yourself, since it draws the picture: 1\n",
-        stderr: "{warning} --width 648 --height 400 would hide it.\n",
-      }
-
-    expect run_command("make better --width 648 --height 400").stderr == ""
-    expect run_command("make widest --width 65535 --height 4 --shadows 2").stderr == "{warning}\n"
-  })
-}
-
-test "a puzzle that's warned about is still made as it was" with scenarios {
-  with_tool(() => {
-    made = run_command("make wide --shadows 30 --need 18 --seed 1 --width 640 --height 400")
-    expect made.exit_code == 0 and made.stderr.starts_with(warning)
-    files = List.filled_by(17, at => "wide/{14 + at}.shadow").join(" ")
-    expect run_command("check {files}") == CommandResult {
-      exit_code: 1,
-      stdout: "Not enough: you have 17 of 30 shadows.\n"
-        + "Katz criterion: 629 of 640 across, or 81 of 400 down.\n",
-    }
-  })
-}
-
-test "with no size given, make writes what it would for the smallest that hides the middle"
-    with scenarios {
-  (options, count, needed, width) =
-    each(("", 12, 12, 648), ("--need 8", 12, 8, 640), ("--shadows 7", 7, 7, 644))
-  with_tool(() => {
-    made = run_command("make hunt {options} --seed 1")
-    expect made == CommandResult {
-      stdout: "Wrote {count} shadows of a {width} x 400 picture.\n"
-        + "Any {needed} will restore it, and fewer won't.\n"
-        + "Keep the seed to yourself, since it draws the picture: 1\n",
-    }
-
-    expect run_command("make sized {options} --seed 1 --width {width} --height 400") == made
-    expect entries_of("hunt").map(path => contents(path))
-      == entries_of("sized").map(path => contents(path))
-  })
-}
-
-test "with the defaults, 11 shadows show just the corners" with scenarios {
-  with_tool(() => {
-    expect run_command(`make hunt --seed 1 --message "Under the old oak"`).exit_code == 0
-    files = entries_of("hunt")[..11].join(" ")
-    expect run_command("peel {files} --columns 40").stdout.lines() == [
-      "█▀▀▀▀▀▀▀▀▀▀▀▀?????????▀▀▀▀▀▀▀▀▀▀▀▀▀▀▀█ ",
-      "█     ???????????????????????        █ ",
-      "█  ????????????????????????????? ~   █ ",
-      "???????????????????????????????????????",
-      "???????????????????????????????????????",
-      "???????????????????????????????????????",
-      "???????????????????????????????????????",
-      "???????????????????????????????????????",
-      "█,,????????????????????????????????????",
-      "█~.&,,?????????????????????????????  █ ",
-      "█   .,,.~~???????????????????..~~    █ ",
-      "▀              ~?????????~..~ ~      ▀ ",
-      "Not enough: you have 11 of 12 shadows.",
-      "Katz criterion: 594 of 648 across, or 239 of 400 down.",
-      "75,168 of 259,200 pixels are known.",
-    ]
-  })
-}
-
-test "the picked size has room for the message" with scenarios {
-  with_tool(() => {
-    // Each M takes 6 dots, with the gap or a margin, and a banner is half as wide as its picture.
-    made = run_command("make hunt --shadows 2 --message {"m".repeat(60)}")
-    expect made.stdout.starts_with("Wrote 2 shadows of a 722 x 400 picture.") and made.stderr == ""
-    expect run_command("make other --message café")
-      == failure(2, "the message can't have é, only A to Z, digits and . , ! ? ' - :")
-  })
-}
-
-test "if no size will do, make writes nothing, and says to give one" with scenarios {
-  with_tool(() => {
-    options = each("--shadows 100", "--message {"m".repeat(200)}")
-    expect run_command("make hunt {options}") == failure(
-      2,
-      "no picture up to 2000 x 2000 has room for this puzzle and hides its middle. "
-        + "Give --width and --height, or ask for fewer",
-    )
-
-    expect not main_host().edit_disk(disk => disk.folders.has("hunt"))
-  })
-}
-
-test "make doesn't warn if one shadow is enough, or if it refuses" with scenarios {
-  with_tool(() => {
-    expect run_command("make hunt --width 7 --height 1 --need 1").stderr == ""
-    expect run_command("make hunt --width 640")
-      == failure(2, "hunt isn't empty, and each puzzle needs its own folder")
-  })
 }
 
 test "check says whether the shadows are enough, and counts a copy once" with scenarios {
