@@ -7,6 +7,8 @@ import ../photo
 import ../placing { Rectangle }
 import ../png_reading
 import ../samples
+import ../treasure_map
+import ../view { View }
 
 pub const three_of_four = "--shadows 4 --need 3"
 pub const small = "--width 24 --height 32 --shadows 4 --need 3"
@@ -19,6 +21,11 @@ pub fn with_puzzle(scene: fn()) {
     expect run_command("make hunt {small} --seed 7").exit_code == 0
     scene()
   })
+}
+
+// The whole of `with_puzzle`'s picture, without going through its shadows.
+pub fn true_view() -> View {
+  samples.whole_view(treasure_map.draw(Frame { width: 24, height: 32 }, 7))
 }
 
 pub fn failure(exit_code: Int, message: Str) -> CommandResult {
