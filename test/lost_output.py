@@ -1,18 +1,18 @@
 #!/usr/bin/env python3
 # Whatever the built program, $PROGRAM, has to print, and wherever that's cut off, it has to exit
 # with 2 and say why.
-import glob, os, resource, shutil, signal, subprocess
+import os, resource, shutil, signal, subprocess
+from helpers import files_in, run
 
 MAKE = ["make", "hunt", "--width", "24", "--height", "32", "--shadows", "4", "--need", "3",
         "--seed", "7"]
 LARGEST_FILE = 1 << 20
 
 
-def run(arguments, output, prepare=None):
+def print_to(arguments, output, prepare=None):
     if arguments == MAKE:
         shutil.rmtree("hunt", ignore_errors=True)
-    return subprocess.run([os.environ["PROGRAM"], *arguments], stdout=output,
-                          stderr=subprocess.PIPE, preexec_fn=prepare, env={})
+    return run(*arguments, exit_code=None, stdout=output, preexec_fn=prepare, env={})
 
 
 def limit_files():
@@ -23,7 +23,7 @@ def limit_files():
 def run_with_room(arguments, room):
     with open("out", "ab") as output:
         output.truncate(LARGEST_FILE - room)
-        return run(arguments, output, limit_files)
+        return print_to(arguments, output, limit_files)
 
 
 def expect_report(ended):
@@ -32,15 +32,15 @@ def expect_report(ended):
     assert ended.stderr.count(b"\n") == 1, ended
 
 
-run(MAKE, subprocess.DEVNULL)
-files = sorted(glob.glob("hunt/*"))
+print_to(MAKE, subprocess.DEVNULL)
+files = files_in("hunt")
 for arguments in [MAKE, ["check", *files], ["check", files[0]], ["peel", *files],
                   ["peel", files[0]], ["--help"], ["make", "--help"]]:
-    whole = run(arguments, subprocess.PIPE)
+    whole = print_to(arguments, subprocess.PIPE)
     size = len(whole.stdout)
     with open("/dev/full", "wb") as full:
-        expect_report(run(arguments, full))
-    expect_report(run(arguments, None, lambda: os.close(1)))
+        expect_report(print_to(arguments, full))
+    expect_report(print_to(arguments, None, lambda: os.close(1)))
 
     line_starts = [0] + [at + 1 for at in range(size - 1) if whole.stdout[at] == ord("\n")]
     for room in line_starts + [size - 1]:
@@ -48,4 +48,4 @@ for arguments in [MAKE, ["check", *files], ["check", files[0]], ["peel", *files]
 
     ended = run_with_room(arguments, size)
     assert (ended.returncode, ended.stderr) == (whole.returncode, b""), ended
-    assert sorted(glob.glob("hunt/*")) == files
+    assert files_in("hunt") == files

@@ -1,43 +1,25 @@
 #!/usr/bin/env python3
-# Runs the built program, $PROGRAM, on a million pixels and a dozen shadows. It reads the PNGs with
-# Python's own zlib, so it also checks that other programs can open them.
-import glob, os, struct, subprocess, time, zlib
+# Runs the built program, $PROGRAM, on a million pixels and a dozen shadows.
+import time
+from helpers import files_in, read_png, run
 
 SIDE = 1000
 UNKNOWN = {bytes([0x30] * 3), bytes([0x44] * 3)}
 
 
-def run(*arguments):
-    return subprocess.run([os.environ["PROGRAM"], *arguments], check=True, capture_output=True).stdout
-
-
 def peel(files):
     start = time.monotonic()
-    printed = run("peel", *files, "--out", "map.png").decode()
+    printed = run("peel", *files, "--out", "map.png").stdout.decode()
     seconds = time.monotonic() - start
     assert seconds < 10, f"peeling took {seconds} s"
-    return printed, read_png("map.png")
-
-
-def read_png(path):
-    data, at, stream = open(path, "rb").read(), 8, b""
-    while at < len(data):
-        (size,) = struct.unpack_from(">I", data, at)
-        chunk = data[at + 4 : at + 8 + size]
-        assert struct.unpack_from(">I", data, at + 8 + size) == (zlib.crc32(chunk),)
-        if chunk.startswith(b"IDAT"):
-            stream += chunk[4:]
-        at += 12 + size
-
-    rows, row_size = zlib.decompress(stream), 1 + 3 * SIDE
-    assert len(rows) == SIDE * row_size
-    starts = (y * row_size + 1 + 3 * x for y in range(SIDE) for x in range(SIDE))
-    return [rows[start : start + 3] for start in starts]
+    rows = read_png("map.png")
+    assert [len(row) for row in rows] == [3 * SIDE] * SIDE
+    return printed, [row[at : at + 3] for row in rows for at in range(0, len(row), 3)]
 
 
 picture = ["--width", str(SIDE), "--height", str(SIDE), "--seed", "5", "--message", "Under the oak"]
 run("make", "dozen", *picture)
-files = sorted(glob.glob("dozen/*"))
+files = files_in("dozen")
 assert len(files) == 12
 
 printed, whole = peel(files)
@@ -57,7 +39,7 @@ assert all(part[at] == whole[at] for at in known)
 # A long, low picture needs steps of several widths, which is the slowest way to peel.
 run("make", "banner", "--width", "20000", "--height", "50", "--seed", "5")
 start = time.monotonic()
-printed = run("peel", *glob.glob("banner/*")).decode()
+printed = run("peel", *files_in("banner")).stdout.decode()
 seconds = time.monotonic() - start
 assert seconds < 10, f"peeling took {seconds} s"
 assert "1,000,000 of 1,000,000 pixels are known" in printed

@@ -1,9 +1,9 @@
 #!/usr/bin/env python3
-# Hides a 4,000 by 3,000 photo with the built program, $PROGRAM. Python's own zlib packs and unpacks
-# the PNGs, so it also checks that other programs' files can be read.
-import glob, hashlib, os, random, resource, struct, subprocess, zlib
+# Hides a 4,000 by 3,000 photo with the built program, $PROGRAM. Python's own zlib packs the
+# PNG, so it also checks that other programs' files can be read.
+import os, random, resource, struct, zlib
+from helpers import files_in, hash_of, read_png, run
 
-PROGRAM = os.environ["PROGRAM"]
 WIDTH, HEIGHT = 4000, 3000
 
 # A lost shadow has to be replaceable by any later version, on any machine.
@@ -11,12 +11,13 @@ SHADOWS = "640561ed6fb6c027e9e4db1df19a15cc50b3e5dced57579db2ed14f30df0be1e"
 MIRRORED_SHADOWS = "41ae8bf2095fa157832cf3a61e39e57720689021ffe17c6509a91ac93975250a"
 
 
-# Counting its own time on the processor leaves out a busy machine's delays.
-def run(*arguments, exit_code=0, within=10, **options):
+# Returns all that it prints. Counting its own time on the processor leaves out a busy machine's
+# delays.
+def run_timed(*arguments, within=10, **options):
     before = resource.getrusage(resource.RUSAGE_CHILDREN).ru_utime
-    ended = subprocess.run([PROGRAM, *arguments], capture_output=True, **options)
+    ended = run(*arguments, **options)
     seconds = resource.getrusage(resource.RUSAGE_CHILDREN).ru_utime - before
-    assert ended.returncode == exit_code and seconds < within, (ended, seconds)
+    assert seconds < within, (ended, seconds)
     return (ended.stdout + ended.stderr).decode()
 
 
@@ -35,26 +36,12 @@ def write_png(path, rows):
 
 
 def peeled_rows(files):
-    run("peel", *files, "--out", "peeled.png")
-    data, at, stream = open("peeled.png", "rb").read(), 8, []
-    while at < len(data):
-        size, kind = struct.unpack_from(">I4s", data, at)
-        if kind == b"IDAT":
-            stream.append(data[at + 8 : at + 8 + size])
-        at += 12 + size
-    rows, size = zlib.decompress(b"".join(stream)), 1 + 3 * struct.unpack_from(">I", data, 16)[0]
-    return [rows[at + 1 : at + size] for at in range(0, len(rows), size)]
+    run_timed("peel", *files, "--out", "peeled.png")
+    return read_png("peeled.png")
 
 
 def colors_in(rows):
     return {color for row in rows for color in zip(row[0::3], row[1::3], row[2::3])}
-
-
-def hash_of(folder):
-    whole = hashlib.sha256()
-    for path in sorted(glob.glob(f"{folder}/*")):
-        whole.update(open(path, "rb").read())
-    return whole.hexdigest()
 
 
 # Noise has millions of colors, which is the most work to reduce.
@@ -62,16 +49,16 @@ noise = random.Random(1)
 rows = [noise.randbytes(3 * WIDTH) for _ in range(HEIGHT)]
 write_png("photo.png", rows)
 secret = ["--secret", "3400,400,400,320"]
-made = run("make", "hunt", "--picture", "photo.png", *secret)
+made = run_timed("make", "hunt", "--picture", "photo.png", *secret)
 assert made == (
     "Wrote 12 shadows of a 5076 x 3467 picture.\nAny 12 will restore it, and fewer won't.\n"
     "Your 4000 x 3000 picture is 7 from the left and 467 from the top.\nIts colors were reduced.\n")
 
 ppm = b"P6 4000 3000 255\n" + b"".join(rows)
-run("make", "again", "--picture", "/dev/stdin", *secret, input=ppm, env={"STET_CORES": "1"})
-assert hash_of("hunt") == hash_of("again") == SHADOWS, hash_of("hunt")
+run_timed("make", "again", "--picture", "/dev/stdin", *secret, input=ppm, env={"STET_CORES": "1"})
+files = files_in("hunt")
+assert hash_of(files) == hash_of(files_in("again")) == SHADOWS, hash_of(files)
 
-files = sorted(glob.glob("hunt/*"))
 whole = peeled_rows(files)
 assert colors_in(whole[:467]) == {(255, 255, 255)}
 for y in range(0, HEIGHT, 7):
@@ -81,9 +68,9 @@ hidden = colors_in(row[3 * 3407 : 3 * 3807] for row in peeled_rows(files[1:])[86
 assert len(hidden) == 2 and hidden.isdisjoint(colors_in(whole[::7]))
 
 # The secret is reflected to the right, above, and both ways. Each copy is white where it could show.
-assert run("make", "mirrored", "--picture", "photo.png", "--mirror", *secret) == made
-assert hash_of("mirrored") == MIRRORED_SHADOWS, hash_of("mirrored")
-files = sorted(glob.glob("mirrored/*"))
+assert run_timed("make", "mirrored", "--picture", "photo.png", "--mirror", *secret) == made
+files = files_in("mirrored")
+assert hash_of(files) == MIRRORED_SHADOWS, hash_of(files)
 whole, part = peeled_rows(files), peeled_rows(files[1:])
 gaps = 0
 for y in range(0, 3467, 7):
@@ -101,8 +88,8 @@ for y in range(0, 3467, 7):
 assert gaps > 0
 
 # What isn't a picture is refused before its end, and a hopeless search gives up at once.
-assert "isn't a PNG" in run("make", "none", "--picture", "/dev/zero", exit_code=2, within=1)
+assert "isn't a PNG" in run_timed("make", "none", "--picture", "/dev/zero", exit_code=2, within=1)
 for count, needed in [("65535", "2"), ("20000", "3"), ("65535", "65535")]:
-    assert "no size" in run("make", "none", "--picture", "/dev/stdin", "--shadows", count, "--need",
-                            needed, input=b"P3 1 1 255 0 0 0", exit_code=2, within=1)
+    assert "no size" in run_timed("make", "none", "--picture", "/dev/stdin", "--shadows", count,
+                                  "--need", needed, input=b"P3 1 1 255 0 0 0", exit_code=2, within=1)
 assert not os.path.exists("none")

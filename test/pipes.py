@@ -1,9 +1,9 @@
 #!/usr/bin/env python3
 # Gives the built program, $PROGRAM, shadows through a pipe. Wherever a shadow turns into something
 # else, it has to be refused as a file would be, and before much more than a shadow has been read.
-import os, subprocess
+import subprocess
+from helpers import PROGRAM, run
 
-PROGRAM = os.environ["PROGRAM"]
 HEAD_SIZE = 46 + 32 * 2 + 8
 ENDLESS = 200  # Pieces of 64 KB, which is far more than a pipe and a buffer hold.
 
@@ -25,12 +25,11 @@ def from_file(command, contents):
     with open("file", "wb") as file:
         file.write(contents)
     with open("file", "rb") as file:
-        ended = subprocess.run([PROGRAM, command, "/dev/stdin"], stdin=file, capture_output=True)
+        ended = run(command, "/dev/stdin", exit_code=None, stdin=file)
     return ended.returncode, ended.stdout, ended.stderr
 
 
-subprocess.run([PROGRAM, "make", "hunt", "--shadows", "2", "--seed", "1"], check=True,
-               capture_output=True)
+run("make", "hunt", "--shadows", "2", "--seed", "1")
 shadow = open("hunt/01.shadow", "rb").read()
 
 for command in ["check", "peel"]:

@@ -1,6 +1,7 @@
 #!/usr/bin/env python3
 # Stops the built program, $PROGRAM, while it makes a large puzzle, and while it saves a large PNG.
 import glob, os, signal, subprocess, time
+from helpers import PROGRAM
 
 BIG = ["--width", "16000", "--height", "12000"]
 
@@ -17,7 +18,7 @@ def start(*arguments):
         for kind in [signal.SIGINT, signal.SIGTERM, signal.SIGHUP]:
             signal.signal(kind, signal.SIG_DFL)
 
-    return subprocess.Popen([os.environ["PROGRAM"], *arguments],
+    return subprocess.Popen([PROGRAM, *arguments],
                             stdout=subprocess.PIPE, stderr=subprocess.PIPE,
                             preexec_fn=restore_signals)
 
