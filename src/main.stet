@@ -1,39 +1,35 @@
-// The command line, and what each command prints.
+// Runs each command, and prints what it has to say.
 import cli
-import cores
-import file_changes { Writer }
+import file_changes
 import io
 import sockets
 import system
-import tasks
 import terminal
 import ./banner
 import ./collection { Collection }
+import ./command_line { Command, Failure, Files, Make, Peel }
 import ./corners { Corners }
 import ./directions { Count }
 import ./font
 import ./gathering { Proposal, Refusal }
-import ./geometry { Direction, Frame, Side }
+import ./geometry { Direction, Frame }
 import ./mirroring { Mirror }
 import ./mojette { Picture }
 import ./mounting
-import ./palette { Color, Paints }
 import ./photo
 import ./picture_file
-import ./placing { Placement, Rectangle }
-import ./png
+import ./placing { Placement }
 import ./preview
 import ./publishing
+import ./saving
 import ./shadow_file
 import ./sizing
 import ./sources { Given }
 import ./stopping { Stopped }
 import ./treasure_map
-import ./view { View }
 
 // Only `save_png` can replace a file, and it looks first. Of the other calls, three could do harm:
-// `open_to_write`, `write_at` and `remove`. `publish` claims that it keeps those to its
-// drafts.
+// `open_to_write`, `write_at` and `remove`. `publish` claims that it keeps those to its drafts.
 claim never uses files except [
   files.read,
   io.make_folders,
@@ -45,60 +41,14 @@ claim never uses files except [
   io.open_to_write,
   io.File.write_at,
   io.remove,
-  save_png,
+  saving.save_png,
 ]
 
-claim never uses files except [files.read, io.make_folders, publishing.publish, save_png]
+claim never uses files except [files.read, io.make_folders, publishing.publish, saving.save_png]
 
 // A signal would otherwise end the program at once, so a draft is only made while those are caught.
 claim before io.create_new(_, _) inside sockets.until_signal { true }
 claim before file_changes.save_by_writer(_, _, _) inside sockets.until_signal { true }
-
-// Hides a picture in its shadows, and peels it back into view.
-type Command =
-  // make up a picture or take yours, and write its shadows to an empty folder
-  | make(folder: cli.File, Make)
-  | check(files: Files)  // say whether these shadows are enough, and exit with 1 if they aren't
-  | peel(files: Files, Peel)  // show as much of the picture as these shadows reveal
-
-type Files = List<cli.File> where it.size > 0
-
-data Make {
-  picture: cli.File?,  // hide this PNG or PPM file (default: a made-up map)
-  // the one part of it to hide, as LEFT,TOP,WIDTH,HEIGHT (default: its middle half)
-  secrets: List<Rectangle>,
-  // fill its border with its reflections, not white, except where they'd show the secret early
-  mirror: Bool,
-  message: Text?,       // words to write on the map
-  width: Side?,         // in pixels (default: a size that hides the middle, or 640 with --height)
-  height: Side?,        // in pixels (default: a size that hides the middle, or 400 with --width)
-  shadows: Count = 12,  // how many shadows to write
-  need: Count?,         // how many of them it takes to restore the picture (default: all)
-  seed: u64?,           // draw the same picture as before (default: a new one)
-}
-  where (need else shadows) <= shadows, "--need is more than --shadows",
-    secrets.size <= 1, "there can be only one, so give one rectangle around everything",
-    secrets.is_empty() or picture is not none, "--secret needs --picture",
-    not mirror or picture is not none, "--mirror needs --picture",
-    picture is none or (width is none and height is none and seed is none and message is none),
-    "--picture can't be used with --width, --height, --seed or --message"
-
-fn Make.needed(self) -> Count { @need else @shadows }
-
-fn Make.secret_of(self, inner: Frame) -> Rectangle? {
-  @secrets.first() else placing.middle_half(inner)
-}
-
-data Peel {
-  columns: Side = 80,  // the most characters to print across
-  out: cli.File?,      // also save every pixel to this PNG file
-}
-
-Command is cli.Cli
-Make is cli.Cli { secrets as "--secret" }
-
-// What was asked for can't be done.
-data Failure { message: Text }
 
 pub fn main() -> u8 {
   {
@@ -393,7 +343,7 @@ fn peel(files: [Given], options: Peel) -> u8 {
   // Every pixel that's shown is right, and all are shown just if the shadows are said to be enough.
   claim before preview.draw(view, _, _, _) { gathering.is_true_to(view, files) }
   claim before preview.draw(view, _, _, _) {
-    every save_png(saved, _) returned _ { saved.view == view }
+    every saving.save_png(saved, _) returned _ { saved.view == view }
   }
 
   claim before verdict(gathered) { gathering.make_up(files, gathered) }
@@ -416,7 +366,7 @@ fn peel(files: [Given], options: Peel) -> u8 {
   }
 
   proposal = Proposal(files)
-  if options.out is some(out) { verify_and_save(proposal, out) } else { proposal.verify() }
+  if options.out is some(out) { saving.verify_and_save(proposal, out) } else { proposal.verify() }
   prove proposal.is_of(files) and proposal.is_verified()
   prove proposal.has_intact_files()
   prove gathering.make_up(files, proposal.collection())
@@ -445,125 +395,6 @@ fn peel(files: [Given], options: Peel) -> u8 {
 
 // The drawing is sampled, so its lettering may lose strokes.
 fn spell_out(message: Text) { Console.print("The message says: {message}") }
-
-fn verify_and_save(proposal: Proposal, out: cli.File) {
-  claim if succeeds { Proposal.verify returned _ and proposal.is_verified() }
-
-  save_png(proposal, out) catch e {
-    // A refusal comes before any trouble with the PNG.
-    if e is not Refusal(_) | Stopped(_) { proposal.verify() }
-    fail e
-  }
-}
-
-// Writes a draft, and verifies the proposal while the disk stores that. It's kept only if that
-// succeeds.
-fn save_png(proposal: Proposal, out: cli.File) {
-  // It's an easy slip to write `--out *.shadow`, which would destroy a shadow that was hard to win.
-  claim before file_changes.save_by_writer(path, _, _) {
-    path == out.path() and last holds_shadow(path) returned false
-  }
-
-  claim before io.save_with(path, _, _) {
-    path == out.path() and last holds_shadow(path) returned false
-  }
-
-  claim before holds_shadow(path) { path == out.path() }
-
-  // It's the proposal's view that's saved, and a device gets it only once it's verified.
-  claim before write_png(view, _, _) { view == proposal.view }
-  claim before png.write(view, _, _) { view == proposal.view and proposal.is_verified() }
-  claim if succeeds { Proposal.verify returned _ and proposal.is_verified() }
-  claim never uses files except [
-    files.read,
-    file_changes.save_by_writer,
-    io.save_with,
-    Writer.add,
-    Writer.flush,
-    Writer.sync,
-  ]
-
-  is_a_shadow = Failure { message: "{out} is a shadow, so it won't be overwritten" }
-  if holds_shadow(out.path()) { fail is_a_shadow }
-  paints = proposal.collection().puzzle.palette().paints()
-
-  // A Writer can't take a device, such as /dev/null.
-  if io.stat(out.path()) is some(stat) and stat.kind is not :file {
-    proposal.verify()
-    io.save_with(out.path(), add => png.write(proposal.view, paints, add))
-    return
-  }
-
-  stopping.until_signal(() => file_changes.save_by_writer(out.path(), (edit writer) => {
-    claim if succeeds { Proposal.verify returned _ and proposal.is_verified() }
-
-    // The draft replaces the file only if that still wasn't a shadow once all the slow work was
-    // done.
-    claim if succeeds {
-      Writer.sync returned _
-        and after Writer.sync(_) returned _ { holds_shadow(_) returned false }
-        and after Proposal.verify(_) returned _ { holds_shadow(_) returned false }
-    }
-
-    writer = write_png(proposal.view, paints, writer.take())
-    writer.flush()
-
-    // A sync goes on after its wait has timed out, and the next one says how it ended.
-    tasks.limit_waits(100us, () => writer.sync()) catch io.Error {
-      reason: :busy | :canceled,
-      ..,
-    } {}
-
-    proposal.verify()
-    writer.sync()
-    if holds_shadow(out.path()) { fail is_a_shadow }
-  }))
-}
-
-type PngDraft { writer: Writer, checksum: png.Adler32 = png.Adler32.new() }
-
-// Makes the bands on all cores, and writes them in order.
-fn write_png(view: View, paints: Paints<Color>, take writer: Writer) -> Writer {
-  var draft = PngDraft { writer }
-  draft.writer.add(png.opening(view.frame()))
-  draft = cores.fold(
-    png.band_tops(view.frame()),
-    :in_order,
-    draft,
-    top => {
-      stopping.stop_if_canceled()
-      png.band(view, paints, top)
-    },
-    (edit written, take band) => {
-      written.writer.add(band.bytes)
-      written.checksum.append(band.checksum)
-    },
-  )
-
-  draft.writer.add(png.ending(draft.checksum))
-  take draft.writer
-}
-
-fn holds_shadow(path: Path) -> Bool {
-  claim never uses files except [files.read]
-  claim every contents: List<u8> {
-    if succeeds and io.holds(path.display(), contents) and is_plain_file(path) {
-      result == shadow_file.starts_as_shadow(contents)
-    }
-  }
-
-  stat = io.stat(path) else return false
-  if stat.kind is not :file { return false }
-  start = io.open(path).read_exact(0, shadow_file.magic_size) else return false
-  shadow_file.has_magic(start)
-}
-
-// The system hasn't said that it's missing, or that it's a folder, a pipe or a device.
-spec fn is_plain_file(path: Path) -> Bool {
-  every io.stat(asked) returned found {
-    asked != path or (found is some(stat) and stat.kind is :file)
-  }
-}
 
 fn verdict(gathered: Collection) -> Text {
   puzzle = gathered.puzzle
