@@ -8,17 +8,13 @@ import terminal
 import ./banner
 import ./collection { Collection }
 import ./command_line { Command, Failure, Files, Make, Peel }
-import ./corners { Corners }
-import ./directions { Count }
+import ./designing { Design }
+import ./directions
 import ./font
 import ./gathering { Proposal, Refusal }
 import ./geometry { Direction, Frame }
-import ./mirroring { Mirror }
 import ./mojette { Picture }
 import ./mounting
-import ./photo
-import ./picture_file
-import ./placing { Placement }
 import ./preview
 import ./publishing
 import ./saving
@@ -26,7 +22,6 @@ import ./shadow_file
 import ./sizing
 import ./sources { Given }
 import ./stopping { Stopped }
-import ./treasure_map
 
 // Only `save_png` can replace a file, and it looks first. Of the other calls, three could do harm:
 // `open_to_write`, `write_at` and `remove`. `publish` claims that it keeps those to its drafts.
@@ -96,208 +91,36 @@ fn explain(stop: cli.Error) -> u8 {
 }
 
 fn make(folder: cli.File, options: Make) -> u8 {
-  claim if succeeds { publishing.publish returned _ }
+  claim if succeeds {
+    publishing.publish returned _ and has_told_of_any_reduction()
+  }
+
   claim before publishing.publish(to, picture, chosen) {
     to == folder.path()
-      and (options.picture is not none or is_as_asked(picture.frame, options))
-      and directions.make_a_puzzle(
-        chosen,
-        picture.frame,
-        options.shadows,
-        options.need else options.shadows,
-      )
+      and designing.is_as_asked(picture, chosen, options)
+      and is_sure_or_has_warned(picture.frame, chosen, options)
   }
 
-  // The setter has been warned, unless the steps are of the kind that hides the middle.
   claim before publishing.publish(_, picture, chosen) {
-    enough = options.need else options.shadows
-    io.print_error called or enough == 1 or every direction in chosen {
-      enough * max(direction.p, -direction.p) == picture.frame.width
-    }
+    designing.mirrors_leave_out_the_secret(picture.frame, chosen, options)
   }
 
-  // The setter's own picture never needs that warning, and it's what its file was read as.
-  claim before publishing.publish(_, picture, chosen) {
-    if options.picture is some(file) {
-      directions.surely_hide_the_middle(chosen, picture.frame, options.needed())
-        and any picture_file.read(path) returned original {
-          path == file.path() and any mounting.mount(_, placed, mirror) returned mounted {
-            mounted.picture == picture
-              and mounted.shows(original, placed, mirror)
-              and (mirror is not none) == options.mirror
-              and placed.holds(original.frame)
-              and keeps_the_secret(placed, original.frame, options)
-          }
-        }
-    }
-  }
+  design = designing.design(options)
+  publishing.prepare_folder(folder)
 
-  // A mirror leaves out the reflections of just the setter's secret, in this very puzzle's corners.
-  claim before publishing.publish(_, picture, chosen) {
-    every mounting.mount(original, _, mirror) returned _ {
-      if mirror is some(glass) {
-        Corners.new(picture.frame, chosen, options.needed()) == glass.corners
-          and every y in 0..original.frame.height {
-            every x in 0..original.frame.width {
-              is_secret(original.frame, options, x, y)
-                == (glass.secret is some(area) and area.has(x, y))
-            }
-          }
-      }
-    }
-  }
-
-  claim if succeeds {
-    after mounting.mount(_, _, _) returned mounted {
-      mounted.is_exact or Console.print("Its colors were reduced.") called
-    }
-  }
-
-  if options.picture is some(file) {
-    hide_own_picture(folder, file, options)
-  } else {
-    hide_a_map(folder, options)
-  }
-
+  // The warning comes first, since shadows may be left even if what follows fails.
+  warn_unless_sure(design, options)
+  publishing.publish_until_signal(folder, design.picture, design.chosen)
+  announce(design, options)
   0
 }
 
-fn hide_a_map(folder: cli.File, options: Make) {
-  frame = frame_for(options, options.needed())
-  chosen = directions_for(frame, options)
-  seed = options.seed else Random.bytes(8).load_le64(0)
-  set_puzzle(folder, draw(frame, seed, options.message else ""), chosen, options)
-  Console.print("Keep the seed to yourself, since it draws the picture: {seed}")
-}
+fn warn_unless_sure(design: Design, options: Make) {
+  (frame, needed) = (design.picture.frame, options.needed())
+  if directions.surely_hide_the_middle(design.chosen, frame, needed) { return }
 
-fn hide_own_picture(folder: cli.File, file: cli.File, options: Make) {
-  original = picture_file.read(file.path()) catch photo.Flaw(flaw) {
-    fail Failure { message: "{file} {flaw.message}" }
-  }
-
-  inner = original.frame
-  placed = placement_for(inner, options)
-  chosen = directions_for(placed.frame, options)
-  mounted = mounting.mount(original, placed, mirror_for(inner, placed, chosen, options))
-  set_puzzle(folder, mounted.picture, chosen, options)
-  Console.print(
-    "Your {inner} picture is {placed.left} from the left and {placed.top} from the top."
-  )
-  if not mounted.is_exact { Console.print("Its colors were reduced.") }
-}
-
-// The pixel is in any rectangle that the setter named, or with none, in the picture's middle half.
-spec fn is_secret(inner: Frame, options: Make, x: Int, y: Int) -> Bool {
-  if options.secrets.is_empty() {
-    placing.is_in_the_middle(inner, x, y)
-  } else {
-    any given in options.secrets { given.has(x, y) }
-  }
-}
-
-// Each pixel of the secret is in the frame's middle half.
-spec fn keeps_the_secret(placed: Placement, inner: Frame, options: Make) -> Bool {
-  every y in 0..inner.height {
-    every x in 0..inner.width {
-      if is_secret(inner, options, x, y) {
-        placing.is_in_the_middle(placed.frame, placed.left + x, placed.top + y)
-      }
-    }
-  }
-}
-
-fn placement_for(inner: Frame, options: Make) -> Placement {
-  claim if succeeds {
-    result.holds(inner) and keeps_the_secret(result, inner, options)
-  }
-
-  if options.secrets.first() is some(given) and not given.is_inside(inner) {
-    fail Failure { message: "--secret {given} isn't wholly inside your {inner} picture" }
-  }
-
-  sizing.surround(inner, options.secret_of(inner), options.shadows, options.needed())
-    else fail Failure {
-      message: "no size up to 65535 x 65535 has room for this puzzle and hides the secret of your "
-        + "{inner} picture. Use a smaller picture, or ask for fewer shadows",
-    }
-}
-
-fn mirror_for(inner: Frame, placed: Placement, chosen: [Direction], options: Make) -> Mirror? {
-  if not options.mirror { return none }
-  corners = Corners(placed.frame, chosen, options.needed())
-  Mirror { inner, placed, secret: options.secret_of(inner), corners }
-}
-
-fn directions_for(frame: Frame, options: Make) -> List<Direction> {
-  claim if succeeds {
-    directions.make_a_puzzle(result, frame, options.shadows, options.needed())
-  }
-
-  needed = options.needed()
-  chosen = directions.choose(frame, options.shadows, needed) catch _ {
-    fail Failure {
-      message: "a {frame} picture hasn't room for {options.shadows} directions of which exactly "
-        + "{needed} are needed. Make it larger, or ask for fewer",
-    }
-  }
-
-  proof directions.fair_directions_make_a_puzzle(chosen, frame, needed)
-  chosen
-}
-
-fn set_puzzle(folder: cli.File, picture: Picture, chosen: [Direction], options: Make) {
-  (frame, needed) = (picture.frame, options.needed())
-  occupied = "{folder} isn't empty, and each puzzle needs its own folder"
-  io.make_folders(folder.path())
-  names = io.list_names(folder.path())
-  if names.any(name => not name.starts_with(".")) { fail Failure { message: occupied } }
-  if names.first() is some(name) {
-    fail Failure { message: "{occupied}. It holds {name}, which is hidden" }
-  }
-
-  // The warning comes first, since shadows may be left even if what follows fails.
-  if not directions.surely_hide_the_middle(chosen, frame, needed) {
-    warn_of_the_middle(sizing.enlarge(frame, options.shadows, needed))
-  }
-
-  stopping.until_signal(
-    () => publishing.publish(folder.path(), picture, chosen)
-  ) catch io.Error { reason: :exists, .. } {
-    fail Failure { message: occupied }
-  }
-
-  Console.print("Wrote {options.shadows.with_noun("shadow", "shadows")} of a {frame} picture.")
-  Console.print("Any {needed} will restore it, and fewer won't.")
-}
-
-spec fn is_as_asked(frame: Frame, options: Make) -> Bool {
-  if options.width is none and options.height is none {
-    640 <= frame.width <= 2_000 and 400 <= frame.height <= 2_000
-  } else {
-    frame == Frame { width: options.width else 640, height: options.height else 400 }
-  }
-}
-
-fn frame_for(options: Make, needed: Count) -> Frame {
-  require needed <= options.shadows
-  claim if succeeds { is_as_asked(result, options) }
-
-  if options.width is not none or options.height is not none {
-    return Frame {
-      width: options.width else sizing.usual.width,
-      height: options.height else sizing.usual.height,
-    }
-  }
-
-  sizing.pick(options.shadows, needed, options.message else "") else fail Failure {
-    message: "no picture up to {sizing.largest_picked} has room for this puzzle and hides its middle. "
-      + "Give --width and --height, or ask for fewer",
-  }
-}
-
-fn warn_of_the_middle(safe: Frame?) {
-  advice = if safe is some(frame) {
-    " --width {frame.width} --height {frame.height} would hide it."
+  advice = if sizing.enlarge(frame, options.shadows, needed) is some(safe) {
+    " --width {safe.width} --height {safe.height} would hide it."
   } else {
     ""
   }
@@ -305,15 +128,19 @@ fn warn_of_the_middle(safe: Frame?) {
   io.print_error("shadows: with too few shadows, some of the middle may show.{advice}")
 }
 
-fn draw(frame: Frame, seed: u64, message: Str) -> Picture {
-  claim if succeeds { result.frame == frame }
-
-  var picture = treasure_map.draw(frame, seed)
-  banner.add(edit picture, message) catch banner.TooLong {} {
-    fail Failure { message: "the message doesn't fit on a {frame} picture" }
+fn announce(design: Design, options: Make) {
+  count = options.shadows.with_noun("shadow", "shadows")
+  Console.print("Wrote {count} of a {design.picture.frame} picture.")
+  Console.print("Any {options.needed()} will restore it, and fewer won't.")
+  match design.origin {
+    :map(seed) => Console.print("Keep the seed to yourself, since it draws the picture: {seed}")
+    :own(inner, placed, is_exact) => {
+      Console.print(
+        "Your {inner} picture is {placed.left} from the left and {placed.top} from the top."
+      )
+      if not is_exact { Console.print("Its colors were reduced.") }
+    }
   }
-
-  picture
 }
 
 fn given(files: Files) -> List<Given> {
@@ -404,4 +231,20 @@ fn verdict(gathered: Collection) -> Text {
   "{answer}: you have {gathered.directions.size} of {total}.\n"
     + "Katz criterion: {reach.across} of {puzzle.frame.width} across, "
     + "or {reach.down} of {puzzle.frame.height} down."
+}
+
+// The rest says what a setter is told, for `make`'s claims.
+
+// The setter has been warned, unless the steps are of the kind that hides the middle.
+spec fn is_sure_or_has_warned(frame: Frame, chosen: [Direction], options: Make) -> Bool {
+  enough = options.need else options.shadows
+  io.print_error called
+    or enough == 1
+    or every direction in chosen { enough * max(direction.p, -direction.p) == frame.width }
+}
+
+spec fn has_told_of_any_reduction() -> Bool {
+  after mounting.mount(_, _, _) returned mounted {
+    mounted.is_exact or Console.print("Its colors were reduced.") called
+  }
 }

@@ -2,16 +2,41 @@
 //
 // Every file begins with the hashes of all the others. So they're written as drafts, with a gap for
 // that, and only get their names once they're whole and on the disk.
+import cli
 import cores
 import io
 import sha256 { sha256_of }
 import sockets
 import tasks
+import ./command_line { Failure }
 import ./geometry { Direction }
 import ./hashing { Digest }
 import ./mojette { Picture }
 import ./shadow_file { Label, PartEncoder, Puzzle, part_of }
 import ./stopping { stop_if_canceled }
+
+// Makes the folder if it's missing, and refuses it unless it's empty.
+pub fn prepare_folder(folder: cli.File) {
+  io.make_folders(folder.path())
+  names = io.list_names(folder.path())
+  if names.any(name => not name.starts_with(".")) { fail Failure { message: occupied(folder) } }
+  if names.first() is some(name) {
+    fail Failure { message: "{occupied(folder)}. It holds {name}, which is hidden" }
+  }
+}
+
+fn occupied(folder: cli.File) -> Text {
+  "{folder} isn't empty, and each puzzle needs its own folder"
+}
+
+// Another setter may have filled the folder since it was prepared, and it's then refused after all.
+pub fn publish_until_signal(folder: cli.File, picture: Picture, directions: [Direction]) {
+  stopping.until_signal(
+    () => publish(folder.path(), picture, directions)
+  ) catch io.Error { reason: :exists, .. } {
+    fail Failure { message: occupied(folder) }
+  }
+}
 
 // Fails with `exists` if one of the names is taken. If it fails or is canceled, it clears its
 // drafts.
