@@ -19,11 +19,11 @@ import ./certainty
 import ./checking
 import ./collection { Collection }
 import ./geometry { Direction, line_count }
-import ./hashing { Hash }
+import ./hashing { Hash, piece_size }
 import ./mojette { Picture }
 import ./peeling { Spot }
 import ./plan { Plan }
-import ./scanning { Scan, piece_size }
+import ./scanning { Scan }
 import ./shadow_file { Flaw, Head, Label, Puzzle, has_sums_of, is_head, is_intact }
 import ./sources { Given, OpenSource, Source }
 import ./view { View }

@@ -10,6 +10,10 @@ const block_size = 64
 const turn_size = 2 * block_size
 const largest_group = 4
 
+// Files are made, read and hashed a piece at a time. A piece of each of a few fits in a core's
+// cache.
+pub const piece_size = 128 * 1024
+
 // A SHA-256 hash, which for proofs remembers what it has been given.
 pub type Hash { state: Sha256, pub readonly input: ProofOnly<List<u8>> }
   claim @input.size >= 1 << 60 or @state.has_input(@input)

@@ -34,17 +34,17 @@ pub fn spots(plan: Plan) -> List<List<Spot>> {
 // Adds to `lowest` the lowest byte of each sum in the spots' bundles, with one for every lane.
 // `sums` has four little-endian bytes for each, and goes from the start of the first spot's bundle
 // to the end of the last one's.
-pub simd fn pick(
+pub simd fn add_lowest_bytes(
   grid: Grid,
   direction: Direction,
-  picked: [Spot],
+  wanted: [Spot],
   sums: [u8],
   edit lowest: List<u8>,
 ) {
-  first = picked[0].line(grid, direction)
+  first = wanted[0].line(grid, direction)
   var at = lowest.size
-  lowest.grow_by(picked.size * grid.lanes, 0)
-  for spot in picked {
+  lowest.grow_by(wanted.size * grid.lanes, 0)
+  for spot in wanted {
     start = spot.line(grid, direction) - first
     size = min(grid.lanes, sums.size / 4 - start)
     copy_lowest(sums[4 * start..4 * (start + size)], edit lowest[at..at + size])
@@ -58,37 +58,37 @@ inline fn copy_lowest(sums: [u8], edit lowest: [u8]) {
   for line in 0..lowest.size { lowest[line] = u8.wrap(sums.load_le32(4 * line)) }
 }
 
-// Some spots, and what `pick` found for them.
-pub data Picked { spots: List<Spot>, lowest: List<u8> }
+// Some spots, and what `add_lowest_bytes` found for them.
+pub data Fetched { spots: List<Spot>, lowest: List<u8> }
 
 // Puts each spot's bytes in its cell.
-pub fn place(found: [Picked], edit view: View) {
+pub fn place(found: [Fetched], edit view: View) {
   claim view.grid == old view.grid and view.known == old view.known
 
   grid = view.grid
   view.fill_strips((strip, known, edit pixels) => {
-    for picked in found { place_in_strip(picked, grid, known, strip, edit pixels) }
+    for fetched in found { place_in_strip(fetched, grid, known, strip, edit pixels) }
   })
 }
 
 simd fn place_in_strip(
-  picked: Picked,
+  fetched: Fetched,
   grid: Grid,
   known: [Known],
   strip: Strip,
   edit pixels: [u8],
 ) {
   (columns, lanes) = (grid.cells().width, strip.lanes)
-  for index, spot in picked.spots {
+  for index, spot in fetched.spots {
     cell = Int(spot.y) * columns + spot.x
     if known[cell] is :short_lanes and not strip.has_short_lanes() { continue }
     from = index * grid.lanes + strip.first_lane
-    if picked.spots.get(index + 8) is some(later) {
+    if fetched.spots.get(index + 8) is some(later) {
       pixels.prefetch((Int(later.y) * columns + later.x) * lanes)
-      picked.lowest.prefetch(from + 8 * grid.lanes)
+      fetched.lowest.prefetch(from + 8 * grid.lanes)
     }
 
-    copy_cell(picked.lowest[from..from + lanes], edit pixels[cell * lanes..(cell + 1) * lanes])
+    copy_cell(fetched.lowest[from..from + lanes], edit pixels[cell * lanes..(cell + 1) * lanes])
   }
 }
 

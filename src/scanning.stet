@@ -2,13 +2,10 @@
 import ./bundles { Grid }
 import ./checking { allows_all, sums_padding }
 import ./geometry { Direction, line_count }
-import ./hashing { Hash }
+import ./hashing { Hash, piece_size }
 import ./sources { OpenSource }
 import ./stopping
 import ./view { View }
-
-// A piece of each of a few files fits in a core's cache.
-pub const piece_size = 128 * 1024
 
 // One file's sums, as far as they've been read. A piece is some whole bundles.
 pub type Scan {

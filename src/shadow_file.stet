@@ -18,7 +18,7 @@ part proofs/shadow_file
 import sha256 { sha256, sha256_of }
 import ./directions { Count }
 import ./geometry { Direction, Frame, line_count }
-import ./hashing { Digest, Hash }
+import ./hashing { Digest, Hash, piece_size }
 import ./mojette { Picture }
 import ./palette { Color, Palette }
 
@@ -92,9 +92,6 @@ pub fn has_magic(start: [u8]) -> Bool {
 
   start.starts_with(map_magic) or start.starts_with(own_magic)
 }
-
-// A piece of each of a few files fits in a core's cache.
-const piece_size = 128 * 1024
 
 // Casts a few shadows side by side, and makes and hashes their parts, a piece of each at a time.
 pub type PartEncoder {

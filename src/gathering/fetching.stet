@@ -4,7 +4,7 @@ part of gathering
 // Reading this many bytes that aren't wanted takes about as long as starting another read.
 const largest_gap = 4096
 
-// About how many pixels a core picks out before they're placed.
+// About how many pixels a core fetches before they're placed.
 const job_size = 128 * 1024
 
 // Some of the spots of one shadow.
@@ -32,8 +32,8 @@ fn Hand.read_spots(self, plan: Plan) -> View {
     found = cores.map(batch, job => {
       wanted = spots[job.shadow][job.start..job.end]
       opened = @entries[originals[job.shadow]].source.open()
-      lowest = @pick(opened, plan.grid, plan.directions[job.shadow], wanted)
-      peeling.Picked { spots: wanted, lowest }
+      lowest = @read_bundles(opened, plan.grid, plan.directions[job.shadow], wanted)
+      peeling.Fetched { spots: wanted, lowest }
     })
 
     peeling.place(found, edit placed)
@@ -42,8 +42,9 @@ fn Hand.read_spots(self, plan: Plan) -> View {
   placed
 }
 
-// Reads the spots' bundles, taking those that are close together in one read.
-fn Hand.pick(
+// Returns the lowest byte of each sum in the spots' bundles. Those that are close together are
+// taken in one read.
+fn Hand.read_bundles(
   self,
   opened: OpenSource,
   grid: Grid,
@@ -64,7 +65,13 @@ fn Hand.pick(
     // The file's last bundle may be short. If more than that is missing, `verify` will say so.
     buffer.grow_to(end - start, 0)
     _ = opened.read_at(@head.sums_start() + start, edit buffer[..end - start])
-    peeling.pick(grid, direction, spots[first..first + count], buffer[..end - start], edit lowest)
+    peeling.add_lowest_bytes(
+      grid,
+      direction,
+      spots[first..first + count],
+      buffer[..end - start],
+      edit lowest,
+    )
     first += count
   }
 
