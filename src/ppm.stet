@@ -23,12 +23,6 @@ pub fn decode(file: [u8]) -> Photo fails Flaw {
     rest.raw_pixels(frame.area())
   }
 
-  has_more = not rest.bytes.is_empty()
-  rest.skip_blanks()
-  if not rest.bytes.is_empty() { fail :extra_pixels }
-
-  // That first byte may really be the header's, as after a CR LF, and the last may be a pixel's.
-  if file[1] == '6' and has_more and starts_blank(pixels[0].red) { fail :unclear_start }
   Photo { frame, pixels }
 }
 
@@ -51,6 +45,12 @@ fn Rest.skip_blank(edit self) -> Bool {
 
 fn Rest.skip_blanks(edit self) {
   while @skip_blank() {}
+}
+
+// Only blanks may follow the pixels.
+fn Rest.finish(edit self) fails Flaw {
+  @skip_blanks()
+  if not @bytes.is_empty() { fail :extra_pixels }
 }
 
 // No number that a picture may have is as large as this, so it stands for all the larger ones too.
@@ -81,25 +81,35 @@ fn Rest.written_pixels(edit self, count: Size) -> List<Color> fails Flaw {
     pixels.push(Color { red: @sample(), green: @sample(), blue: @sample() })
   }
 
+  @finish()
   pixels
 }
 
 fn Rest.sample(edit self) -> u8 fails Flaw { u8.of(@number(:bad_pixels)) else fail :bad_pixels }
 
+// A P6 file's first pixel may look like a blank, so this is the rule for where the pixels start:
+// - The header ends with just one space.
+// - If a comment comes before that space, some programs take its line's end for the space and some
+//   don't. So the header goes on, through comments and then a space, while there are bytes to
+//   spare.
+// - If the pixels then start with a blank, and more follows them, the file is refused. They could
+//   as well start later, as they do after a header with Windows line ends.
 fn Rest.raw_pixels(edit self, count: Size) -> List<Color> fails Flaw {
   claim if succeeds { result.size == count }
 
-  // Just one space ends the header, since a pixel may look like another, or like a comment. If a
-  // comment comes before that space, some programs take its line's end for the space and some
-  // don't, so the file's size decides.
+  size = 3 * count
   var was_comment = @bytes.starts_with("#")
   if not @skip_blank() { fail :bad_header }
-  while was_comment and @bytes.size > 3 * count {
+  while was_comment and @bytes.size > size {
     was_comment = @bytes.starts_with("#")
     _ = @skip_blank()
   }
 
-  raw = @bytes.slice(0, 3 * count) else fail :cut_short
-  @bytes = @bytes[raw.size..]
+  could_start_later = @bytes.size > size and starts_blank(@bytes[0])
+  raw = @bytes.slice(0, size) else fail :cut_short
+  @bytes = @bytes[size..]
+  @finish()
+  if could_start_later { fail :unclear_start }
+
   List.filled_by(count, at => Color.at(raw, 3 * at))
 }
