@@ -47,6 +47,3 @@
 **Being stopped**
 - After Ctrl-C, a request to terminate or a hangup, a command prints nothing more, clears its drafts and ends by that signal. `make` leaves no shadows, or all of them if it had begun to name them. The disk needs about a second to free each 3 GB of drafts, and the command gives up after a minute. One that's killed outright leaves its drafts, which are hidden. `peel`'s goes with the next save to that name. `make`'s stay for good, beside shadows that are whole but may not all be there.
 - If `make`'s output is lost, the shadows stay, though it exits with 2. A reader that goes away, as with `| head`, ends any command quietly with 141.
-
-**What a clever player can learn**
-- Each file of my own picture lists its colors. With `--need 2`, one shadow of a map, drawn as a gray picture, shows the trail and the X.
